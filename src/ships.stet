@@ -1,0 +1,22 @@
+// One ship's call at the port: what has happened to it so far, and what may happen next.
+import ./refusal { Refusal }
+
+// The time in whole seconds since 1970, up to the end of the year 9999.
+pub type Time = Int where 0 <= it <= 253_402_300_799
+
+const name_bytes = ascii_set_where(c => c is 'a'..='z' | '0'..='9' | '-' | '_' | '.' | '/')
+
+// The name of a ship or a berth. It has one spelling, and is safe to print as a word of a reply.
+pub type Name = Text where 1 <= it.size <= 64 and it.bytes.all(byte => name_bytes.has(byte))
+
+// `number` counts the port's arrivals, so it orders those of the same second.
+pub data Arrival { at: Time, number: Int }
+
+pub type Ship { pub readonly arrival: Arrival? = none }
+
+pub fn Ship.new() -> Ship { Ship {} }
+
+pub fn Ship.arrive(edit self, arrival: Arrival) {
+  if @arrival is not none { fail Refusal.already_arrived }
+  @arrival = arrival
+}
