@@ -1,24 +1,28 @@
 // The one task that owns the harbour. Connections send it requests, and it answers them in turn.
 import server/mailbox
-import ./harbour { Harbour }
+import ./access { Caller }
+import ./harbour { Entry, Harbour }
 import ./protocol { Request }
 import ./ships { Time }
 
-pub shared port Inbox = mailbox.Mailbox<Request, Text>
+// What a connection hands in at the desk.
+pub data Slip { caller: Caller, request: Request }
+
+pub shared port Inbox = mailbox.Mailbox<Slip, Text>
 
 pub fn run() {
   var state = Harbour()
-  mailbox.serve(Inbox, request => {
+  mailbox.serve(Inbox, slip => {
     now = Time.of(Clock.now().seconds()) else panic("the clock is between 1970 and 9999")
-    answer(edit state, request, now) catch refusal { "ERR {refusal.name}" }
+    answer(edit state, slip, now) catch refusal { "ERR {refusal.name}" }
   })
 }
 
-fn answer(edit state: Harbour, request: Request, now: Time) -> Text {
-  match request {
-    :arrive(name) => {
-      state.arrive(name, now)
-      "OK arrived"
-    }
+fn answer(edit state: Harbour, slip: Slip, now: Time) -> Text {
+  match slip.request {
+    :change(change) => state.apply(Entry { at: now, caller: slip.caller, change })
+    :status(name) => _ = state.ship(slip.caller, name)
   }
+
+  "OK arrived"
 }

@@ -1,9 +1,29 @@
 // These tests run the real main on a simulated network, clock and disk.
 import tasks
-import server/scenarios { checkpoint, send_sigterm, write_bytes }
+import server/scenarios { checkpoint, send_sigterm, start, write_bytes }
 
+const settings: List<Text> = [
+  "--listen",
+  "127.0.0.1:8090",
+  "OFFICE_TOKENS=olga:token-for-tests-office",
+  "AGENT_TOKENS=ann:token-for-tests-ann,bob:token-for-tests-bob",
+]
+
+// Starts the server, with a connection each for the office and the agents ann and bob.
 fn with_server(scenario: fn()) {
-  scenarios.run(main, settings: ["--listen", "127.0.0.1:8090"], scenario)
+  scenarios.run(main, settings: settings.map(setting => setting[..]), () => {
+    sign_all_in()
+    scenario()
+  })
+}
+
+fn sign_all_in() {
+  for who in ["office", "ann", "bob"] { sign_in(who, who) }
+}
+
+fn sign_in(connection: Str, who: Str) {
+  role = if who == "office" { "office" } else { "agent" }
+  expect ask(connection, "LOGIN token-for-tests-{who}") == "OK {role}"
 }
 
 // Sends a line on the named connection, and returns what arrives within a second.
@@ -11,10 +31,28 @@ fn ask(connection: Str, line: Str) -> Text {
   write_bytes(connection, "{line}\n", 1s).bytes().utf8_lossy().trim_suffix("\n")
 }
 
-test "a ship arrives once, even if several connections report it together" with scenarios {
+// ## Connections
+
+test "nothing is done before a valid token" with scenarios {
   with_server(() => {
-    replies = simulate(only: [], () => tasks.map_index(3, i => ask("line-{i}", "ARRIVE aurora")))
-    expect replies.sorted() == ["ERR already_arrived", "ERR already_arrived", "OK arrived"]
+    (line, refusal) = each(
+      ("ARRIVE aurora", "ERR login_first\n"),
+      ("LOGIN token-for-tests-eve", "ERR bad_token\n"),
+      ("LOGIN ", "ERR bad_token\n"),
+    )
+    reply = write_bytes("eve", "{line}\nARRIVE aurora\n", 1s)
+    expect reply.bytes() == refusal.bytes
+    expect reply.is_closed()
+    expect ask("office", "STATUS aurora") == "ERR unknown_ship"
+  })
+}
+
+test "a token can't be both an agent's and the office's" with scenarios {
+  with_server(() => {
+    send_sigterm()
+    since = checkpoint()
+    start(["AGENT_TOKENS=ann:token-for-tests-office"])
+    expect since.exit_codes() == [2]
   })
 }
 
@@ -33,5 +71,26 @@ test "a shutdown doesn't wait for an idle client" with scenarios {
     send_sigterm()
     expect since.exit_codes() == [0]
     expect checkpoint().at - since.at < 1000
+  })
+}
+
+// ## Ships
+
+test "a ship arrives once, even if several connections report it together" with scenarios {
+  with_server(() => {
+    for i in 0..3 { sign_in("line-{i}", "ann") }
+    replies = simulate(only: [], () => tasks.map_index(3, i => ask("line-{i}", "ARRIVE aurora")))
+    expect replies.sorted() == ["ERR already_arrived", "ERR already_arrived", "OK arrived"]
+  })
+}
+
+test "a ship is its agent's, and the office can see it" with scenarios {
+  with_server(() => {
+    expect ask("office", "ARRIVE aurora") == "ERR agents_only"
+    expect ask("ann", "ARRIVE aurora") == "OK arrived"
+    expect ask("office", "STATUS AURORA") == "OK arrived"
+    for command in ["ARRIVE aurora", "STATUS aurora"] {
+      expect ask("bob", command) == "ERR not_yours"
+    }
   })
 }

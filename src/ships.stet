@@ -12,9 +12,9 @@ pub type Name = Text where 1 <= it.size <= 64 and it.bytes.all(byte => name_byte
 // `number` counts the port's arrivals, so it orders those of the same second.
 pub data Arrival { at: Time, number: Int }
 
-pub type Ship { pub readonly arrival: Arrival? = none }
+pub type Ship { pub readonly agent: Text, pub readonly arrival: Arrival? = none }
 
-pub fn Ship.new() -> Ship { Ship {} }
+pub fn Ship.new(agent: Str) -> Ship { Ship { agent } }
 
 pub fn Ship.arrive(edit self, arrival: Arrival) {
   if @arrival is not none { fail Refusal.already_arrived }

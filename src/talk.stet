@@ -3,27 +3,51 @@ import net
 import tasks
 import server/listener
 import server/mailbox
-import ./desk { Inbox }
+import ./access { Caller, Tokens }
+import ./desk { Inbox, Slip }
 import ./protocol
 
 const max_line_size = 256
+const signed_in_idle_timeout = 1h
 
 pub const options: listener.Options = listener.Options {
+  read_timeout: 60s,
   shutdown_timeout: 4s,
   files_per_connection: 0,
   limits: tasks.Limits { cpu: :per_slice(10s), memory: 1 << 20 },
 }
 
-pub fn handle_connection(edit connection: listener.Connection) {
+pub fn handle_connection(edit connection: listener.Connection, tokens: Tokens) {
+  caller = sign_in(edit connection, tokens) else return
+  connection.idle_timeout = signed_in_idle_timeout
   loop {
     connection.mark_idle()  // A shutdown doesn't wait for a connection that is between requests.
     line = connection.read_line(max_line_size).utf8_lossy()
 
     // A bad line closes the connection, since the client may be speaking some other protocol.
     request = protocol.parse(line) else return connection.send("ERR bad_request\n")
-    reply = mailbox.call(Inbox, request) catch _ { "ERR down" }
+    reply = mailbox.call(Inbox, Slip { caller, request }) catch _ { "ERR down" }
     connection.send("{reply}\n")
   }
+}
+
+fn sign_in(edit connection: listener.Connection, tokens: Tokens) -> Caller? {
+  connection.mark_idle()
+  line = connection.read_line(max_line_size).utf8_lossy()
+  token = protocol.parse_login(line) else {
+    connection.send("ERR login_first\n")
+    return none
+  }
+
+  outcome = tokens.verify(connection.socket, token)
+  connection.send(match outcome {
+    :valid(:office(_)) => "OK office\n"
+    :valid(:agent(_)) => "OK agent\n"
+    :invalid => "ERR bad_token\n"
+    :try_later => "ERR busy\n"
+  })
+
+  if outcome is :valid(caller) { caller } else { none }
 }
 
 pub fn send_goodbye(socket: net.Conn, reason: listener.EndReason) {
