@@ -3,6 +3,7 @@ import server/mailbox
 import ./access { Caller }
 import ./harbour { Entry, Harbour }
 import ./protocol { Request }
+import ./replies
 import ./ships { Time }
 
 // What a connection hands in at the desk.
@@ -20,9 +21,12 @@ pub fn run() {
 
 fn answer(edit state: Harbour, slip: Slip, now: Time) -> Text {
   match slip.request {
-    :change(change) => state.apply(Entry { at: now, caller: slip.caller, change })
-    :status(name) => _ = state.ship(slip.caller, name)
+    :change(change) => {
+      state.apply(Entry { at: now, caller: slip.caller, change })
+      match change {
+        :report(name, _) => replies.status(state, state.ship(slip.caller, name))
+      }
+    }
+    :status(name) => replies.status(state, state.ship(slip.caller, name))
   }
-
-  "OK arrived"
 }

@@ -1,6 +1,6 @@
 // These tests run the real main on a simulated network, clock and disk.
 import tasks
-import server/scenarios { checkpoint, send_sigterm, start, write_bytes }
+import server/scenarios { checkpoint, send_sigterm, start, wait, write_bytes }
 
 const settings: List<Text> = [
   "--listen",
@@ -29,6 +29,11 @@ fn sign_in(connection: Str, who: Str) {
 // Sends a line on the named connection, and returns what arrives within a second.
 fn ask(connection: Str, line: Str) -> Text {
   write_bytes(connection, "{line}\n", 1s).bytes().utf8_lossy().trim_suffix("\n")
+}
+
+// Sends the lines together, so that they're handled in the same second.
+fn ask_all(connection: Str, lines: [Str]) -> List<Text> {
+  ask(connection, lines.join("\n")).lines().map(line => Text(line))
 }
 
 // ## Connections
@@ -87,10 +92,32 @@ test "a ship arrives once, even if several connections report it together" with 
 test "a ship is its agent's, and the office can see it" with scenarios {
   with_server(() => {
     expect ask("office", "ARRIVE aurora") == "ERR agents_only"
+    expect ask("office", "NOTICE aurora port 6h") == "ERR agents_only"
     expect ask("ann", "ARRIVE aurora") == "OK arrived"
     expect ask("office", "STATUS AURORA") == "OK arrived"
-    for command in ["ARRIVE aurora", "STATUS aurora"] {
+    for command in ["NOTICE aurora port 6h", "ARRIVE aurora", "STATUS aurora"] {
       expect ask("bob", command) == "ERR not_yours"
     }
+  })
+}
+
+// ## The queue
+
+test "a ship waits once it has tendered and arrived, and its notice sets its place" with scenarios {
+  with_server(() => {
+    expect ask("bob", "ARRIVE boreas") == "OK arrived"
+    expect ask("ann", "NOTICE aurora port 6h") == "OK expected"
+    wait(1s)
+    expect ask("bob", "NOTICE boreas berth 0h") == "OK waiting 1"
+    expect ask("ann", "NOTICE aurora wibon 0h") == "ERR already_tendered"
+    expect ask("ann", "ARRIVE aurora") == "OK waiting 1"
+    expect ask("bob", "STATUS boreas") == "OK waiting 2"
+  })
+}
+
+test "notices of the same second go in order of arrival" with scenarios {
+  with_server(() => {
+    lines = ["NOTICE aurora port 6h", "NOTICE boreas port 6h", "ARRIVE boreas", "ARRIVE aurora"]
+    expect ask_all("ann", lines) == ["OK expected", "OK expected", "OK waiting 1", "OK waiting 2"]
   })
 }

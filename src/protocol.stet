@@ -1,6 +1,6 @@
 // The lines that clients send.
-import ./harbour { Change }
-import ./ships { Name }
+import ./harbour { Change, Report }
+import ./ships { Name, NoticePeriod, Terms }
 
 pub type Request = change(Change) | status(Name)
 
@@ -9,6 +9,10 @@ pub fn parse_login(line: Str) -> Str? { line.strip_prefix("LOGIN ") }
 
 pub fn parse(line: Str) -> Request? {
   match line.words().list() {
+    ["NOTICE", ship, terms, period] => {
+      notice = Report.notice(try Terms.from_name(terms), try parse_period(period))
+      :change(:report(try parse_name(ship), notice))
+    }
     ["ARRIVE", ship] => :change(:report(try parse_name(ship), :arrival))
     ["STATUS", ship] => :status(try parse_name(ship))
     else => none
@@ -17,6 +21,22 @@ pub fn parse(line: Str) -> Request? {
 
 fn parse_name(word: Str) -> Name? { Name.of(word.lower_ascii()) }
 
+// Reads a period such as 6h, 90m or 30s.
+fn parse_period(word: Str) -> NoticePeriod? {
+  for (unit, seconds) in [("h", 3600), ("m", 60), ("s", 1)] {
+    digits = word.strip_suffix(unit) else continue
+    count = try NoticePeriod.of(try digits.parse_digits(10))
+    return NoticePeriod.of(count * seconds)
+  }
+
+  none
+}
+
+expect parse("NOTICE aurora wibon 6h") == :change(:report("aurora", :notice(:wibon, 21_600)))
+expect parse(each("NOTICE aurora dock 6h", "NOTICE aurora port")) is none
+expect parse_period(each("8760h", "525600m", "31536000s")) == 31_536_000
+expect parse_period("0s") == 0
+expect parse_period(each("8761h", "6", "h", "-1h", "+1h", "1.5h", "9223372036854775807h")) is none
 expect parse("ARRIVE Aurora/12") == :change(:report("aurora/12", :arrival))
 expect parse("ARRIVE {"a".repeat(64)}") is not none
 expect parse("ARRIVE {"a".repeat(65)}") is none

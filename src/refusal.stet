@@ -3,4 +3,5 @@ pub type Refusal =
   | agents_only  // the office can't make this report for a ship
   | not_yours    // the ship is another agent's
   | unknown_ship
+  | already_tendered
   | already_arrived

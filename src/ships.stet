@@ -9,12 +9,40 @@ const name_bytes = ascii_set_where(c => c is 'a'..='z' | '0'..='9' | '-' | '_' |
 // The name of a ship or a berth. It has one spelling, and is safe to print as a word of a reply.
 pub type Name = Text where 1 <= it.size <= 64 and it.bytes.all(byte => name_bytes.has(byte))
 
+// The charter's terms. `wibon` is 'whether in berth or not'.
+pub type Terms = berth | port | wibon
+
+// In seconds, and up to a year.
+pub type NoticePeriod = Int where 0 <= it <= 365 * 24 * 3600
+
+// A notice of readiness, which is accepted at the time that it's tendered.
+pub data Notice { at: Time, terms: Terms, period: NoticePeriod }
+
 // `number` counts the port's arrivals, so it orders those of the same second.
 pub data Arrival { at: Time, number: Int }
 
-pub type Ship { pub readonly agent: Text, pub readonly arrival: Arrival? = none }
+// A waiting ship's place in the queue. The lowest goes first.
+pub type Rank = (Time, Time, Int)
+
+pub type Ship {
+  pub readonly agent: Text,
+  pub readonly notice: Notice? = none,
+  pub readonly arrival: Arrival? = none,
+}
 
 pub fn Ship.new(agent: Str) -> Ship { Ship { agent } }
+
+// Returns none unless the ship is waiting for a berth, which takes both a notice and an arrival.
+pub fn Ship.rank(self) -> Rank? {
+  notice = try @notice
+  arrival = try @arrival
+  (notice.at, arrival.at, arrival.number)
+}
+
+pub fn Ship.tender(edit self, notice: Notice) {
+  if @notice is not none { fail Refusal.already_tendered }
+  @notice = notice
+}
 
 pub fn Ship.arrive(edit self, arrival: Arrival) {
   if @arrival is not none { fail Refusal.already_arrived }
