@@ -1,32 +1,44 @@
 // The one task that owns the harbour. Connections send it requests, and it answers them in turn.
 import server/mailbox
 import ./access { Caller }
-import ./harbour { Entry, Harbour }
+import ./harbour { Change, Entry, Harbour }
 import ./protocol { Request }
+import ./refusal { Refusal }
 import ./replies
-import ./ships { Time }
+import ./ships { Name, Time }
 
 // What a connection hands in at the desk.
 pub data Slip { caller: Caller, request: Request }
 
 pub shared port Inbox = mailbox.Mailbox<Slip, Text>
 
-pub fn run() {
-  var state = Harbour()
-  mailbox.serve(Inbox, slip => {
-    now = Time.of(Clock.now().seconds()) else panic("the clock is between 1970 and 9999")
-    answer(edit state, slip, now) catch refusal { "ERR {refusal.name}" }
-  })
+pub type Desk { berths: List<Name>, state: Harbour = Harbour() }
+
+pub fn Desk.new(berths: [Name]) -> Desk { Desk { berths } }
+
+pub fn Desk.run(edit self) {
+  mailbox.serve(Inbox, slip => @answer(slip) catch refusal { "ERR {refusal.name}" })
 }
 
-fn answer(edit state: Harbour, slip: Slip, now: Time) -> Text {
-  match slip.request {
+fn Desk.answer(edit self, slip: Slip) -> Text {
+  Slip { caller, request } = slip
+  now = Time.of(Clock.now().seconds()) else panic("the clock is between 1970 and 9999")
+  match request {
     :change(change) => {
-      state.apply(Entry { at: now, caller: slip.caller, change })
+      @admit(caller, change)
+      @state.apply(Entry { at: now, caller, change })
       match change {
-        :report(name, _) => replies.status(state, state.ship(slip.caller, name))
+        :report(name, _) => replies.status(@state, @state.ship(caller, name))
+        :release(berth) | :close(berth) => "OK {replies.berth_use(@state, berth)}"
       }
     }
-    :status(name) => replies.status(state, state.ship(slip.caller, name))
+    :status(name) => replies.status(@state, @state.ship(caller, name))
+  }
+}
+
+// A mistyped berth would take a ship out of the queue, and send it nowhere.
+fn Desk.admit(self, caller: Caller, change: Change) {
+  if caller is :office(_) and change is :release(berth) and not @berths.has(berth) {
+    fail Refusal.unknown_berth
   }
 }

@@ -1,21 +1,32 @@
-// The port's ships, and the rules for changing them. Nothing here waits or reads the clock.
+// The port's ships and berths, and the rules for changing them. Nothing here waits or reads the
+// clock.
 import ./access { Caller }
 import ./refusal { Refusal }
-import ./ships { Arrival, Name, Notice, NoticePeriod, Rank, Ship, Terms, Time }
+import ./ships { Arrival, Name, Notice, NoticePeriod, Rank, Ship, Terms, Time, Turn }
 
-pub type Report = notice(Terms, NoticePeriod) | arrival
-pub type Change = report(Name, Report)
+pub type Report = notice(Terms, NoticePeriod) | arrival | mooring | sailing
+pub type Change = report(ship: Name, Report) | release(berth: Name) | close(berth: Name)
 
 // A change, with who asked for it and when.
 pub data Entry { at: Time, caller: Caller, change: Change }
 
-pub type Harbour { pub readonly in_port: Map<Name, Ship> = Map(), arrivals: Int = 0 }
+// A berth that's neither free nor held by a ship in port is closed, until the office releases it.
+pub type Harbour {
+  pub readonly in_port: Map<Name, Ship> = Map(),  // from a ship's first report until it sails
+  pub readonly sailed: Map<Name, Ship> = Map(),
+  pub readonly free_berths: List<Name> = [],  // in the order of their release
+  arrivals: Int = 0,
+}
 
 pub fn Harbour.new() -> Harbour { Harbour {} }
 
+// ## Looking
+
+fn Harbour.find(self, name: Name) -> read Ship? { @in_port.get(name) else @sailed.get(name) }
+
 // The office may see any ship, and an agent only its own.
 pub fn Harbour.ship(self, caller: Caller, name: Name) -> Ship fails Refusal {
-  ship = @in_port.get(name) else fail Refusal.unknown_ship
+  ship = @find(name) else fail Refusal.unknown_ship
   if caller is :agent(agent) and agent != ship.agent { fail Refusal.not_yours }
   ship
 }
@@ -25,23 +36,92 @@ pub fn Harbour.position(self, rank: Rank) -> Int {
   1 + @in_port.count((_, ship) => ship.rank() is some(other) and other < rank)
 }
 
+// Returns the ship that's at the berth or shifting to it.
+pub fn Harbour.holder(self, berth: Name) -> Name? {
+  for name, ship in @in_port {
+    if ship.turn is some(turn) and turn.berth == berth { return name }
+  }
+
+  none
+}
+
+fn Harbour.first_in_queue(self) -> Name? {
+  var first: (Name, Rank)? = none
+  for name, ship in @in_port {
+    rank = ship.rank() else continue
+    if first is some((_, best)) and best <= rank { continue }
+    first = (name, rank)
+  }
+
+  first?.0
+}
+
+// ## Changing
+
 pub fn Harbour.apply(edit self, entry: Entry) fails Refusal {
   match entry.change {
-    :report(name, report) => {
-      @in_port[name] = @ship_after(entry.caller, name, report, entry.at)
-      if report is :arrival { @arrivals += 1 }
-    }
+    :report(name, report) => @record(entry.caller, name, report, entry.at)
+    :release(berth) => @release(entry.caller, berth, entry.at)
+    :close(berth) => @close(entry.caller, berth)
   }
 }
 
-// Returns the ship as the report would leave it. An agent's first report makes a ship its own.
+// Returns the ship as the report would leave it. An agent's first notice or arrival makes a ship
+// its own.
 fn Harbour.ship_after(self, caller: Caller, name: Name, report: Report, now: Time) -> Ship {
-  :agent(agent) = caller else fail Refusal.agents_only
-  var ship = if @in_port.has(name) { @ship(caller, name) } else { Ship(agent) }
+  var ship = match (caller, report) {
+    (:office(_), :notice(_, _) | :arrival) => fail Refusal.agents_only
+    (:agent(agent), :notice(_, _) | :arrival) if @find(name) is none => Ship(agent)
+    else => @ship(caller, name)
+  }
+
   match report {
     :notice(terms, period) => ship.tender(Notice { at: now, terms, period })
     :arrival => ship.arrive(Arrival { at: now, number: @arrivals })
+    :mooring => ship.moor(now)
+    :sailing => ship.sail(now)
   }
 
   ship
+}
+
+fn Harbour.record(edit self, caller: Caller, name: Name, report: Report, now: Time) {
+  var ship = @ship_after(caller, name, report, now)
+  if report is :arrival { @arrivals += 1 }
+
+  // While a berth is free nobody else is waiting, so this ship is first in the queue.
+  if ship.rank() is not none and not @free_berths.is_empty() {
+    ship.give_berth(Turn { at: now, berth: @free_berths.remove(0) })
+  }
+
+  if report is :sailing {
+    @in_port.swap_remove(name)
+    @sailed[name] = ship
+  } else {
+    @in_port[name] = ship
+  }
+}
+
+// A held berth is refused, so a release that's sent twice can't put a second ship on it.
+fn Harbour.check_release(self, caller: Caller, berth: Name) {
+  if caller is not :office(_) { fail Refusal.office_only }
+  if @free_berths.has(berth) { fail Refusal.already_free }
+  if @holder(berth) is not none { fail Refusal.occupied }
+}
+
+fn Harbour.release(edit self, caller: Caller, berth: Name, now: Time) {
+  @check_release(caller, berth)
+  name = @first_in_queue() else return @free_berths.push(berth)
+  edit ship = @in_port.get(name) else panic("a waiting ship is in port")
+  ship.give_berth(Turn { at: now, berth })
+}
+
+fn Harbour.check_close(self, caller: Caller, berth: Name) {
+  if caller is not :office(_) { fail Refusal.office_only }
+  if not @free_berths.has(berth) { fail Refusal.not_free }
+}
+
+fn Harbour.close(edit self, caller: Caller, berth: Name) {
+  @check_close(caller, berth)
+  @free_berths.retain(other => other != berth)
 }

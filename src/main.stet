@@ -1,4 +1,4 @@
-// anchorage --listen HOST:PORT
+// anchorage --listen HOST:PORT --berths NAME,NAME
 //
 // A berth queue with a line protocol. README.md lists the commands. OFFICE_TOKENS and AGENT_TOKENS
 // say who may sign in.
@@ -10,11 +10,26 @@ import server/listener
 import server/mailbox
 import server/rate
 import ./access
-import ./desk { Inbox }
+import ./desk { Desk, Inbox }
+import ./protocol
+import ./ships { Name }
 import ./talk
 
 data Options is cli.Cli {
   listen: net.Address,  // where agents and the office connect
+  berths: Text,         // the port's berths, separated by commas
+}
+
+fn parse_berths(list: Str) -> List<Name> {
+  var berths = List<Name>()
+  for word in list.split(',') {
+    berths.push_unique(
+      protocol.parse_name(word)
+        else fail cli.invalid("anchorage", "--berths takes names, as in north,south")
+    )
+  }
+
+  berths
 }
 
 fn serve(address: net.Address, tokens: access.Tokens) {
@@ -32,8 +47,14 @@ fn serve(address: net.Address, tokens: access.Tokens) {
 fn main() {
   system.private_file_modes()  // so that this machine's other users can't read what it saves
   options = cli.read<Options>("anchorage")
+  berths = parse_berths(options.berths)
   tokens = access.tokens_from_env()
+  var office_desk = Desk(berths)
   with Inbox = mailbox.new(), rate.Rates = rate.Meter.new() {
-    tasks.cancel_when(() => serve(options.listen, tokens), desk.run)
+    tasks.cancel_when_with(
+      edit office_desk,
+      () => serve(options.listen, tokens),
+      lent => lent.run(),
+    )
   }
 }

@@ -5,6 +5,8 @@ import server/scenarios { checkpoint, send_sigterm, start, wait, write_bytes }
 const settings: List<Text> = [
   "--listen",
   "127.0.0.1:8090",
+  "--berths",
+  "north,south",
   "OFFICE_TOKENS=olga:token-for-tests-office",
   "AGENT_TOKENS=ann:token-for-tests-ann,bob:token-for-tests-bob",
 ]
@@ -34,6 +36,11 @@ fn ask(connection: Str, line: Str) -> Text {
 // Sends the lines together, so that they're handled in the same second.
 fn ask_all(connection: Str, lines: [Str]) -> List<Text> {
   ask(connection, lines.join("\n")).lines().map(line => Text(line))
+}
+
+fn join_queue(agent: Str, ship: Str) {
+  expect ask(agent, "NOTICE {ship} port 6h") == "OK expected"
+  expect ask(agent, "ARRIVE {ship}").starts_with("OK waiting")
 }
 
 // ## Connections
@@ -95,8 +102,9 @@ test "a ship is its agent's, and the office can see it" with scenarios {
     expect ask("office", "NOTICE aurora port 6h") == "ERR agents_only"
     expect ask("ann", "ARRIVE aurora") == "OK arrived"
     expect ask("office", "STATUS AURORA") == "OK arrived"
-    for command in ["NOTICE aurora port 6h", "ARRIVE aurora", "STATUS aurora"] {
-      expect ask("bob", command) == "ERR not_yours"
+    expect ask("bob", "NOTICE aurora port 6h") == "ERR not_yours"
+    for command in ["ARRIVE", "MOOR", "SAIL", "STATUS"] {
+      expect ask("bob", "{command} aurora") == "ERR not_yours"
     }
   })
 }
@@ -119,5 +127,53 @@ test "notices of the same second go in order of arrival" with scenarios {
   with_server(() => {
     lines = ["NOTICE aurora port 6h", "NOTICE boreas port 6h", "ARRIVE boreas", "ARRIVE aurora"]
     expect ask_all("ann", lines) == ["OK expected", "OK expected", "OK waiting 1", "OK waiting 2"]
+  })
+}
+
+// ## Berths
+
+test "a berth passes from ship to ship, each time that the office releases it" with scenarios {
+  with_server(() => {
+    join_queue("ann", "aurora")
+    join_queue("bob", "boreas")
+    expect ask("ann", "MOOR aurora") == "ERR no_berth"
+    expect ask("ann", "RELEASE north") == "ERR office_only"
+    expect ask("office", "RELEASE nroth") == "ERR unknown_berth"
+    expect ask("office", "RELEASE north") == "OK held aurora"
+    expect ask("ann", "STATUS aurora") == "OK shifting north"
+    expect ask("ann", "MOOR aurora") == "OK moored north"
+    expect ask("ann", "MOOR aurora") == "ERR already_moored"
+    expect ask("office", "RELEASE north") == "ERR occupied"
+
+    expect ask("office", "SAIL aurora") == "OK sailed"
+    expect ask("ann", "NOTICE aurora port 6h") == "ERR already_sailed"
+    expect ask("bob", "STATUS boreas") == "OK waiting 1"
+    expect ask("office", "RELEASE north") == "OK held boreas"
+  })
+}
+
+test "a free berth goes to the next ship that waits, unless it's closed first" with scenarios {
+  with_server(() => {
+    expect ask("ann", "NOTICE aurora wibon 6h") == "OK expected"
+    expect ask_all("office", ["RELEASE south", "RELEASE north", "RELEASE north"])
+      == ["OK free", "OK free", "ERR already_free"]
+    expect ask("ann", "ARRIVE aurora") == "OK shifting south"
+    expect ask("ann", "CLOSE north") == "ERR office_only"
+    expect ask_all("office", ["CLOSE south", "CLOSE north"]) == ["ERR not_free", "OK closed"]
+    join_queue("bob", "boreas")
+  })
+}
+
+test "releases at the same time give each berth to one ship, in order" with scenarios {
+  with_server(() => {
+    for ship in ["aurora", "boreas", "castor"] { join_queue("ann", ship) }
+    for i in 0..4 { sign_in("clerk-{i}", "office") }
+    berths = ["north", "south", "north", "south"]
+    replies = simulate(only: [], () => {
+      tasks.map_index(4, i => ask("clerk-{i}", "RELEASE {berths[i]}"))
+    })
+
+    expect replies.sorted() == ["ERR occupied", "ERR occupied", "OK held aurora", "OK held boreas"]
+    expect ask("ann", "STATUS castor") == "OK waiting 1"
   })
 }

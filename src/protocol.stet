@@ -14,12 +14,16 @@ pub fn parse(line: Str) -> Request? {
       :change(:report(try parse_name(ship), notice))
     }
     ["ARRIVE", ship] => :change(:report(try parse_name(ship), :arrival))
+    ["MOOR", ship] => :change(:report(try parse_name(ship), :mooring))
+    ["SAIL", ship] => :change(:report(try parse_name(ship), :sailing))
+    ["RELEASE", berth] => :change(:release(try parse_name(berth)))
+    ["CLOSE", berth] => :change(:close(try parse_name(berth)))
     ["STATUS", ship] => :status(try parse_name(ship))
     else => none
   }
 }
 
-fn parse_name(word: Str) -> Name? { Name.of(word.lower_ascii()) }
+pub fn parse_name(word: Str) -> Name? { Name.of(word.lower_ascii()) }
 
 // Reads a period such as 6h, 90m or 30s.
 fn parse_period(word: Str) -> NoticePeriod? {

@@ -1,7 +1,15 @@
 // Why a request was refused. The client is sent `ERR` and the case's name, and nothing has changed.
 pub type Refusal =
-  | agents_only  // the office can't make this report for a ship
+  | office_only  // an agent can't release or close a berth
+  | agents_only  // the office can't tender notice or report an arrival
   | not_yours    // the ship is another agent's
   | unknown_ship
+  | unknown_berth
   | already_tendered
   | already_arrived
+  | already_moored
+  | already_sailed
+  | already_free
+  | no_berth  // the ship hasn't been given a berth to moor at
+  | occupied  // a ship is at the berth, or is shifting to it
+  | not_free  // only a free berth can be closed

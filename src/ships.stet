@@ -21,6 +21,9 @@ pub data Notice { at: Time, terms: Terms, period: NoticePeriod }
 // `number` counts the port's arrivals, so it orders those of the same second.
 pub data Arrival { at: Time, number: Int }
 
+// The berth that a ship was given, and when. It's shifting from then until it moors.
+pub data Turn { at: Time, berth: Name }
+
 // A waiting ship's place in the queue. The lowest goes first.
 pub type Rank = (Time, Time, Int)
 
@@ -28,23 +31,52 @@ pub type Ship {
   pub readonly agent: Text,
   pub readonly notice: Notice? = none,
   pub readonly arrival: Arrival? = none,
+  pub readonly turn: Turn? = none,
+  pub readonly moored_at: Time? = none,
+  pub readonly sailed_at: Time? = none,
 }
 
 pub fn Ship.new(agent: Str) -> Ship { Ship { agent } }
 
 // Returns none unless the ship is waiting for a berth, which takes both a notice and an arrival.
 pub fn Ship.rank(self) -> Rank? {
+  if @turn is not none or @sailed_at is not none { return none }
   notice = try @notice
   arrival = try @arrival
   (notice.at, arrival.at, arrival.number)
 }
 
 pub fn Ship.tender(edit self, notice: Notice) {
+  @check_not_sailed()
   if @notice is not none { fail Refusal.already_tendered }
   @notice = notice
 }
 
 pub fn Ship.arrive(edit self, arrival: Arrival) {
+  @check_not_sailed()
   if @arrival is not none { fail Refusal.already_arrived }
   @arrival = arrival
+}
+
+pub fn Ship.give_berth(edit self, turn: Turn) {
+  proved require @rank() is not none
+
+  @turn = turn
+}
+
+pub fn Ship.moor(edit self, now: Time) {
+  @check_not_sailed()
+  if @turn is none { fail Refusal.no_berth }
+  if @moored_at is not none { fail Refusal.already_moored }
+  @moored_at = now
+}
+
+// A ship may leave at any stage, which is also how it withdraws from the queue.
+pub fn Ship.sail(edit self, now: Time) {
+  @check_not_sailed()
+  @sailed_at = now
+}
+
+fn Ship.check_not_sailed(self) {
+  if @sailed_at is not none { fail Refusal.already_sailed }
 }

@@ -7,7 +7,7 @@ import unix
 fn main() {
   program = Env.get("PROGRAM") else panic("PROGRAM isn't set")
   port = settings.port("PORT") else panic("PORT isn't set")
-  command = exec.any_program(program, ["--listen", "127.0.0.1:{port}"])
+  command = exec.any_program(program, ["--listen", "127.0.0.1:{port}", "--berths", "north"])
   tokens = [
     exec.EnvVar { name: "OFFICE_TOKENS", value: "olga:token-for-tests-office" },
     exec.EnvVar { name: "AGENT_TOKENS", value: "ann:token-for-tests-ann" },
