@@ -12,7 +12,7 @@ pub data Slip { caller: Caller, request: Request }
 
 pub shared port Inbox = mailbox.Mailbox<Slip, Text>
 
-pub type Desk { berths: List<Name>, state: Harbour = Harbour() }
+pub type Desk { berths: List<Name>, state: Harbour = Harbour(), latest_time: Time = 0 }
 
 pub fn Desk.new(berths: [Name]) -> Desk { Desk { berths } }
 
@@ -22,7 +22,7 @@ pub fn Desk.run(edit self) {
 
 fn Desk.answer(edit self, slip: Slip) -> Text {
   Slip { caller, request } = slip
-  now = Time.of(Clock.now().seconds()) else panic("the clock is between 1970 and 9999")
+  now = @read_clock()
   match request {
     :change(change) => {
       @admit(caller, change)
@@ -33,7 +33,16 @@ fn Desk.answer(edit self, slip: Slip) -> Text {
       }
     }
     :status(name) => replies.status(@state, @state.ship(caller, name))
+    :statement(name) => replies.statement(@state.ship(caller, name), now)
   }
+}
+
+// If the machine's clock is set back, the desk's stands still until it has caught up. Otherwise a
+// new notice could go ahead of an older one, and a statement could shrink.
+fn Desk.read_clock(edit self) -> Time {
+  seconds = max(Clock.now().seconds(), @latest_time)
+  @latest_time = Time.of(seconds) else panic("the clock is before the year 10000")
+  @latest_time
 }
 
 // A mistyped berth would take a ship out of the queue, and send it nowhere.

@@ -15,6 +15,7 @@ pub type Harbour {
   pub readonly in_port: Map<Name, Ship> = Map(),  // from a ship's first report until it sails
   pub readonly sailed: Map<Name, Ship> = Map(),
   pub readonly free_berths: List<Name> = [],  // in the order of their release
+  pub readonly changed_at: Time = 0,
   arrivals: Int = 0,
 }
 
@@ -58,12 +59,16 @@ fn Harbour.first_in_queue(self) -> Name? {
 
 // ## Changing
 
+// An entry that's dated before the last change is made at the time of that change.
 pub fn Harbour.apply(edit self, entry: Entry) fails Refusal {
+  now = max(entry.at, @changed_at)
   match entry.change {
-    :report(name, report) => @record(entry.caller, name, report, entry.at)
-    :release(berth) => @release(entry.caller, berth, entry.at)
+    :report(name, report) => @record(entry.caller, name, report, now)
+    :release(berth) => @release(entry.caller, berth, now)
     :close(berth) => @close(entry.caller, berth)
   }
+
+  @changed_at = now
 }
 
 // Returns the ship as the report would leave it. An agent's first notice or arrival makes a ship

@@ -1,6 +1,6 @@
 // These tests run the real main on a simulated network, clock and disk.
 import tasks
-import server/scenarios { checkpoint, send_sigterm, start, wait, write_bytes }
+import server/scenarios { checkpoint, move_clock, send_sigterm, start, wait, write_bytes }
 
 const settings: List<Text> = [
   "--listen",
@@ -103,7 +103,7 @@ test "a ship is its agent's, and the office can see it" with scenarios {
     expect ask("ann", "ARRIVE aurora") == "OK arrived"
     expect ask("office", "STATUS AURORA") == "OK arrived"
     expect ask("bob", "NOTICE aurora port 6h") == "ERR not_yours"
-    for command in ["ARRIVE", "MOOR", "SAIL", "STATUS"] {
+    for command in ["ARRIVE", "MOOR", "SAIL", "STATUS", "STATEMENT"] {
       expect ask("bob", "{command} aurora") == "ERR not_yours"
     }
   })
@@ -175,5 +175,55 @@ test "releases at the same time give each berth to one ship, in order" with scen
 
     expect replies.sorted() == ["ERR occupied", "ERR occupied", "OK held aurora", "OK held boreas"]
     expect ask("ann", "STATUS castor") == "OK waiting 1"
+  })
+}
+
+// ## Statements
+
+fn laytime_of(ship: Str) -> Int {
+  ask("office", "STATEMENT {ship}").cut_last(' ').1?.to_int() else panic("there's no total")
+}
+
+test "a statement lists each stage, and what counted in it" with scenarios {
+  with_server(() => {
+    expect ask("ann", "NOTICE aurora wibon 1m") == "OK expected"
+    wait(100s)
+    expect ask("ann", "ARRIVE aurora") == "OK waiting 1"
+    wait(200s)
+    expect ask("office", "RELEASE north") == "OK held aurora"
+    wait(30s)
+    expect ask("ann", "MOOR aurora") == "OK moored north"
+    wait(400s)
+    expect ask("ann", "SAIL aurora") == "OK sailed"
+    wait(50s)
+    expect ask("ann", "STATEMENT aurora") == """
+      OK 7
+      as_of 2027-03-01T09:13:00Z
+      notice wibon 2027-03-01T09:00:00Z 2027-03-01T09:01:00Z
+      outside 2027-03-01T09:00:00Z 2027-03-01T09:01:40Z 100 40
+      anchorage 2027-03-01T09:01:40Z 2027-03-01T09:05:00Z 200 200
+      shifting 2027-03-01T09:05:00Z 2027-03-01T09:05:30Z 30 0
+      alongside 2027-03-01T09:05:30Z 2027-03-01T09:12:10Z 400 400
+      laytime 640
+      """
+  })
+}
+
+test "a ship has a statement before it tenders" with scenarios {
+  with_server(() => {
+    expect ask("ann", "ARRIVE aurora") == "OK arrived"
+    expect ask("ann", "STATEMENT aurora") == "OK 2\nas_of 2027-03-01T09:00:00Z\nlaytime 0"
+  })
+}
+
+test "setting the clock back doesn't reorder the queue or take laytime back" with scenarios {
+  with_server(() => {
+    expect ask_all("ann", ["NOTICE aurora port 0s", "ARRIVE aurora"])[1] == "OK waiting 1"
+    wait(100s)
+    expect laytime_of("aurora") == 100
+    move_clock(-1h)
+    expect ask_all("bob", ["NOTICE boreas port 0s", "ARRIVE boreas"])[1] == "OK waiting 2"
+    expect ask("office", "RELEASE north") == "OK held aurora"
+    expect laytime_of("aurora") == 100
   })
 }

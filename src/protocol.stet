@@ -2,7 +2,7 @@
 import ./harbour { Change, Report }
 import ./ships { Name, NoticePeriod, Terms }
 
-pub type Request = change(Change) | status(Name)
+pub type Request = change(Change) | status(Name) | statement(Name)
 
 // Returns the token in a connection's first line.
 pub fn parse_login(line: Str) -> Str? { line.strip_prefix("LOGIN ") }
@@ -19,6 +19,7 @@ pub fn parse(line: Str) -> Request? {
     ["RELEASE", berth] => :change(:release(try parse_name(berth)))
     ["CLOSE", berth] => :change(:close(try parse_name(berth)))
     ["STATUS", ship] => :status(try parse_name(ship))
+    ["STATEMENT", ship] => :statement(try parse_name(ship))
     else => none
   }
 }

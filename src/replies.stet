@@ -1,6 +1,8 @@
 // The text of the replies, without their last newline.
+import time
 import ./harbour { Harbour }
-import ./ships { Name, Ship }
+import ./laytime
+import ./ships { Name, Ship, Time }
 
 pub fn status(state: Harbour, ship: Ship) -> Text {
   if ship.sailed_at is not none { return "OK sailed" }
@@ -20,3 +22,29 @@ pub fn berth_use(state: Harbour, berth: Name) -> Text {
   if state.holder(berth) is some(ship) { return "held {ship}" }
   if state.free_berths.has(berth) { "free" } else { "closed" }
 }
+
+pub fn statement(ship: Ship, now: Time) -> Text {
+  sheet = laytime.statement(ship, now)
+  var lines: List<Text> = ["as_of {timestamp(now)}"]
+  if ship.notice is some(notice) {
+    ends = notice.at + notice.period
+    lines.push("notice {notice.terms.name} {timestamp(notice.at)} {timestamp(ends)}")
+  }
+
+  for period in sheet.periods {
+    if period.from == period.to { continue }
+    span = "{timestamp(period.from)} {timestamp(period.to)}"
+    lines.push("{period.stage.name} {span} {period.to - period.from} {period.counted}")
+  }
+
+  lines.push("laytime {sheet.laytime}")
+  listing(lines)
+}
+
+fn listing(lines: [Text]) -> Text {
+  var text = "OK {lines.size}"
+  for line in lines { text.add("\n{line}") }
+  text
+}
+
+fn timestamp(seconds: Int) -> Text { "{time.Timestamp.of(Moment.from_seconds(seconds))}" }

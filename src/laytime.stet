@@ -1,0 +1,53 @@
+// How much of a ship's time counts against the charterer. It's worked out from the times of the
+// ship's events, so there's no running total to go wrong over a restart.
+import ./ships { Notice, Ship, Terms, Time }
+
+// Where a ship lies. `outside` is outside port limits, and `anchorage` is inside them.
+pub type Stage = outside | anchorage | shifting | alongside
+
+// Whether a stage counts, once the notice period is over.
+table counts(terms: Terms, stage: Stage) -> Bool {
+  :wibon          | :outside   => true
+  :wibon or :port | :anchorage => true
+  _               | :alongside => true
+  _               | _          => false
+}
+
+// The time that a ship spent at one stage, and how many seconds of it are laytime.
+pub data Period { stage: Stage, from: Time, to: Time, counted: Size }
+
+// The periods run from the tender of notice until the ship sails, or until now. There's one for
+// each stage, which may be empty, or there are none if no notice has been tendered.
+pub data Statement { periods: List<Period>, laytime: Size }
+
+pub fn statement(ship: Ship, now: Time) -> Statement {
+  notice = ship.notice else return Statement { periods: [], laytime: 0 }
+  end = max(notice.at, min(ship.sailed_at else now, now))
+  arrived = time_within(ship.arrival?.at, notice.at, end)
+  called = time_within(ship.turn?.at, notice.at, end)
+  moored = time_within(ship.moored_at, notice.at, end)
+  periods = [
+    period(notice, :outside, notice.at, arrived),
+    period(notice, :anchorage, arrived, called),
+    period(notice, :shifting, called, moored),
+    period(notice, :alongside, moored, end),
+  ]
+
+  Statement { periods, laytime: periods.sum(each => each.counted) }
+}
+
+// An event from before the statement's start is put at its start, and one that's still to come is
+// put at its end.
+fn time_within(event: Time?, start: Time, end: Time) -> Time {
+  max(start, min(event else end, end))
+}
+
+fn period(notice: Notice, stage: Stage, from: Time, to: Time) -> Period {
+  after_notice_period = max(0, to - max(from, notice.at + notice.period))
+  Period {
+    stage,
+    from,
+    to,
+    counted: if counts(notice.terms, stage) { after_notice_period } else { 0 },
+  }
+}
