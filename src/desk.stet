@@ -1,5 +1,8 @@
 // The one task that owns the harbour. Connections send it requests, and it answers them in turn.
+import bytes
+import tasks
 import server/mailbox
+import server/wal
 import ./access { Caller }
 import ./harbour { Change, Entry, Harbour }
 import ./protocol { Request }
@@ -12,21 +15,58 @@ pub data Slip { caller: Caller, request: Request }
 
 pub shared port Inbox = mailbox.Mailbox<Slip, Text>
 
-pub type Desk { berths: List<Name>, state: Harbour = Harbour(), latest_time: Time = 0 }
+// The reply when a change may or may not have been saved.
+pub const down = "ERR down"
 
-pub fn Desk.new(berths: [Name]) -> Desk { Desk { berths } }
+type Unconfirmed {}
 
-pub fn Desk.run(edit self) {
-  mailbox.serve(Inbox, slip => @answer(slip) catch refusal { "ERR {refusal.name}" })
+// The log has no checkpoints, since the state keeps every ship's events and would be about as
+// large.
+pub unique type Desk { berths: List<Name>, log: wal.BlockingLog, state: Harbour, latest_time: Time }
+
+// Rebuilds the harbour from the log in `folder`.
+pub fn open(folder: Path, berths: [Name]) -> Desk {
+  var state = Harbour()
+  log = wal.open_blocking(folder, "harbour", record => {
+    entry = bytes.try_decode<Entry>(record) else return false
+    state.apply(entry) catch _ { return false }
+    true
+  })
+
+  Desk { berths, log, latest_time: state.changed_at, state }
 }
 
-fn Desk.answer(edit self, slip: Slip) -> Text {
+// Answers requests until it's canceled.
+pub fn Desk.run(edit self) {
+  while not tasks.is_canceled() {
+    received = tasks.limit_waits(1s, () => mailbox.receive(Inbox))
+
+    // After a disk failure, the log has to be repaired even if nobody is calling.
+    is_log_ok = @log.repair()
+    (ticket, slip) = received else continue
+    reply = @answer(slip, is_log_ok) catch e {
+      match e {
+        Refusal(refusal) => "ERR {refusal.name}"
+        Unconfirmed(_) => Text(down)
+      }
+    }
+
+    Inbox.reply(ticket, reply)
+  }
+
+  Inbox.close()
+}
+
+fn Desk.answer(edit self, slip: Slip, is_log_ok: Bool) -> Text {
+  // While the log is in doubt, a restart might bring back a different queue, so nothing is shown.
+  if not is_log_ok { fail Refusal.try_later }
+
   Slip { caller, request } = slip
   now = @read_clock()
   match request {
     :change(change) => {
       @admit(caller, change)
-      @state.apply(Entry { at: now, caller, change })
+      @commit(Entry { at: now, caller, change })
       match change {
         :report(name, _) => replies.status(@state, @state.ship(caller, name))
         :release(berth) | :close(berth) => "OK {replies.berth_use(@state, berth)}"
@@ -35,6 +75,18 @@ fn Desk.answer(edit self, slip: Slip) -> Text {
     :status(name) => replies.status(@state, @state.ship(caller, name))
     :statement(name) => replies.statement(@state.ship(caller, name), now)
   }
+}
+
+// A change is on disk before it's made, so nobody can hear of one that a crash would undo.
+fn Desk.commit(edit self, entry: Entry) {
+  @state.check(entry)
+  @log.append(bytes.encode(entry)) catch e {
+    Log.line("couldn't log a change: {e}")
+    if e.had_no_effect() { fail Refusal.try_later }
+    fail Unconfirmed {}
+  }
+
+  @state.apply(entry) catch _ { panic("an entry that passed its check can be applied") }
 }
 
 // If the machine's clock is set back, the desk's stands still until it has caught up. Otherwise a

@@ -1,5 +1,6 @@
 // The port's ships and berths, and the rules for changing them. Nothing here waits or reads the
 // clock.
+import bytes { Bytes }
 import ./access { Caller }
 import ./refusal { Refusal }
 import ./ships { Arrival, Name, Notice, NoticePeriod, Rank, Ship, Terms, Time, Turn }
@@ -7,8 +8,12 @@ import ./ships { Arrival, Name, Notice, NoticePeriod, Rank, Ship, Terms, Time, T
 pub type Report = notice(Terms, NoticePeriod) | arrival | mooring | sailing
 pub type Change = report(ship: Name, Report) | release(berth: Name) | close(berth: Name)
 
-// A change, with who asked for it and when.
+// A change, with who asked for it and when. The log is a list of these, and the harbour is rebuilt
+// by applying them again. So a later version's rules have to do the same with the entries of this
+// one.
 pub data Entry { at: Time, caller: Caller, change: Change }
+
+pub Entry is Bytes
 
 // A berth that's neither free nor held by a ship in port is closed, until the office releases it.
 pub type Harbour {
@@ -58,6 +63,15 @@ fn Harbour.first_in_queue(self) -> Name? {
 }
 
 // ## Changing
+
+// Fails as `apply` would, so that only an entry that will be applied is logged.
+pub fn Harbour.check(self, entry: Entry) fails Refusal {
+  match entry.change {
+    :report(name, report) => _ = @ship_after(entry.caller, name, report, max(entry.at, @changed_at))
+    :release(berth) => @check_release(entry.caller, berth)
+    :close(berth) => @check_close(entry.caller, berth)
+  }
+}
 
 // An entry that's dated before the last change is made at the time of that change.
 pub fn Harbour.apply(edit self, entry: Entry) fails Refusal {

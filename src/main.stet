@@ -1,4 +1,4 @@
-// anchorage --listen HOST:PORT --berths NAME,NAME
+// anchorage --listen HOST:PORT --berths NAME,NAME [--data DIR]
 //
 // A berth queue with a line protocol. README.md lists the commands. OFFICE_TOKENS and AGENT_TOKENS
 // say who may sign in.
@@ -10,7 +10,7 @@ import server/listener
 import server/mailbox
 import server/rate
 import ./access
-import ./desk { Desk, Inbox }
+import ./desk { Inbox }
 import ./protocol
 import ./ships { Name }
 import ./talk
@@ -18,6 +18,7 @@ import ./talk
 data Options is cli.Cli {
   listen: net.Address,  // where agents and the office connect
   berths: Text,         // the port's berths, separated by commas
+  data: cli.File?,      // the folder that holds the log (data by default)
 }
 
 fn parse_berths(list: Str) -> List<Name> {
@@ -49,7 +50,8 @@ fn main() {
   options = cli.read<Options>("anchorage")
   berths = parse_berths(options.berths)
   tokens = access.tokens_from_env()
-  var office_desk = Desk(berths)
+  folder: Path = options.data?.path() else "data"
+  var office_desk = desk.open(folder, berths)
   with Inbox = mailbox.new(), rate.Rates = rate.Meter.new() {
     tasks.cancel_when_with(
       edit office_desk,

@@ -1,6 +1,9 @@
 // These tests run the real main on a simulated network, clock and disk.
 import tasks
-import server/scenarios { checkpoint, move_clock, send_sigterm, start, wait, write_bytes }
+import server/scenarios {
+  checkpoint, close, kill, move_clock, power_loss, send_sigterm, set_disk_fault, start, wait,
+  write_bytes,
+}
 
 const settings: List<Text> = [
   "--listen",
@@ -21,6 +24,11 @@ fn with_server(scenario: fn()) {
 
 fn sign_all_in() {
   for who in ["office", "ann", "bob"] { sign_in(who, who) }
+}
+
+fn reconnect() {
+  for who in ["office", "ann", "bob"] { close(who) }
+  sign_all_in()
 }
 
 fn sign_in(connection: Str, who: Str) {
@@ -226,4 +234,76 @@ test "setting the clock back doesn't reorder the queue or take laytime back" wit
     expect ask("office", "RELEASE north") == "OK held aurora"
     expect laytime_of("aurora") == 100
   })
+}
+
+// ## Restarts
+
+test "the queue, the berths and the statements survive a restart" with scenarios {
+  with_server(() => {
+    expect ask_all("ann", ["NOTICE aurora port 0s", "ARRIVE aurora"])[1] == "OK waiting 1"
+    lines = ["NOTICE castor port 0s", "NOTICE boreas berth 0s", "ARRIVE boreas", "ARRIVE castor"]
+    expect ask_all("bob", lines)[3] == "OK waiting 3"
+    wait(100s)
+    expect ask("office", "RELEASE north") == "OK held aurora"
+
+    match each("stop", "kill", "power") {
+      "stop" => send_sigterm()
+      "kill" => kill()
+      else => power_loss()
+    }
+
+    wait(50s)
+    start([])
+    reconnect()
+    expect ask("ann", "STATUS aurora") == "OK shifting north"
+    expect ask("ann", "STATUS boreas") == "ERR not_yours"
+
+    // Laytime ran on while the server was down. Each exchange takes 100 ms, which adds a second.
+    expect ["aurora", "boreas", "castor"].map(ship => laytime_of(ship)) == [100, 0, 151]
+    expect ask_all("office", ["RELEASE north", "RELEASE south"])
+      == ["ERR occupied", "OK held boreas"]
+  })
+}
+
+test "a full disk refuses changes, and reads go on" with scenarios {
+  with_server(() => {
+    join_queue("ann", "aurora")
+    set_disk_fault(:full)
+    expect ask("office", "RELEASE north") == "ERR try_later"
+    expect ask("ann", "STATUS aurora") == "OK waiting 1"
+    set_disk_fault(:ok)
+    expect ask("office", "RELEASE north") == "OK held aurora"
+  })
+}
+
+test "whatever fails, what was confirmed is kept and what was refused isn't" with scenarios {
+  with_server(() => {
+    join_queue("ann", "aurora")
+    expect ask("bob", "NOTICE boreas port 6h") == "OK expected"
+    replies = simulate(() => {
+      tasks.map(
+        [("office", "RELEASE north"), ("bob", "ARRIVE boreas")],
+        ((who, line)) => ask(who, line),
+      )
+    })
+
+    // One more write, since a failed sync could have left the log unfit to add to.
+    wait(40s)
+    reconnect()
+    expect ask("ann", "ARRIVE castor") == "OK arrived"
+    statuses = ["STATUS aurora", "STATUS boreas", "STATUS castor"]
+    shown = ask_all("office", statuses)
+    expect_outcome(replies[0], was_made: shown[0] == "OK shifting north")
+    expect_outcome(replies[1], was_made: shown[1] != "OK expected")
+
+    power_loss()
+    start([])
+    reconnect()
+    expect ask_all("office", statuses) == shown
+  })
+}
+
+// A change that had no reply, or `ERR down`, may have gone either way.
+fn expect_outcome(reply: Str, was_made: Bool) {
+  if reply != "" and reply != "ERR down" { expect reply.starts_with("OK") == was_made }
 }

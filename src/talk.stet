@@ -26,7 +26,7 @@ pub fn handle_connection(edit connection: listener.Connection, tokens: Tokens) {
 
     // A bad line closes the connection, since the client may be speaking some other protocol.
     request = protocol.parse(line) else return connection.send("ERR bad_request\n")
-    reply = mailbox.call(Inbox, Slip { caller, request }) catch _ { "ERR down" }
+    reply = mailbox.call(Inbox, Slip { caller, request }) catch _ { Text(desk.down) }
     connection.send("{reply}\n")
   }
 }
