@@ -4,20 +4,19 @@ import tasks
 import server/mailbox
 import server/wal
 import ./access { Caller }
+import ./board { Board }
 import ./harbour { Change, Entry, Harbour }
 import ./protocol { Request }
 import ./refusal { Refusal }
-import ./replies
+import ./replies { Reply }
 import ./ships { Name, Time }
 
 // What a connection hands in at the desk.
 pub data Slip { caller: Caller, request: Request }
 
-pub shared port Inbox = mailbox.Mailbox<Slip, Text>
+pub shared port Inbox = mailbox.Mailbox<Slip, Reply>
 
-// The reply when a change may or may not have been saved.
-pub const down = "ERR down"
-
+// The disk failed, and the change may or may not be in the log.
 type Unconfirmed {}
 
 // The log has no checkpoints, since the state keeps every ship's events and would be about as
@@ -44,10 +43,10 @@ pub fn Desk.run(edit self) {
     // After a disk failure, the log has to be repaired even if nobody is calling.
     is_log_ok = @log.repair()
     (ticket, slip) = received else continue
-    reply = @answer(slip, is_log_ok) catch e {
+    reply = Reply.ok(@answer(slip, is_log_ok)) catch e {
       match e {
-        Refusal(refusal) => "ERR {refusal.name}"
-        Unconfirmed(_) => Text(down)
+        Refusal(refusal) => :refused(refusal)
+        Unconfirmed(_) => :down
       }
     }
 
@@ -67,13 +66,19 @@ fn Desk.answer(edit self, slip: Slip, is_log_ok: Bool) -> Text {
     :change(change) => {
       @admit(caller, change)
       @commit(Entry { at: now, caller, change })
+      @announce(change)
       match change {
         :report(name, _) => replies.status(@state, @state.ship(caller, name))
-        :release(berth) | :close(berth) => "OK {replies.berth_use(@state, berth)}"
+        :release(berth) | :close(berth) => replies.berth_use(@state, berth)
       }
     }
     :status(name) => replies.status(@state, @state.ship(caller, name))
     :statement(name) => replies.statement(@state.ship(caller, name), now)
+    :wait(name, _) => {
+      ship = @state.ship(caller, name)
+      if ship.needs_berth() { Board.watch(name) }
+      replies.status(@state, ship)
+    }
   }
 }
 
@@ -87,6 +92,18 @@ fn Desk.commit(edit self, entry: Entry) {
   }
 
   @state.apply(entry) catch _ { panic("an entry that passed its check can be applied") }
+}
+
+// Ends the waits for a ship that the change gave a berth to, or that has sailed without one.
+fn Desk.announce(self, change: Change) {
+  name = match change {
+    :report(ship, _) => ship
+    :release(berth) => @state.holder(berth) else return
+    :close(_) => return
+  }
+
+  if @state.in_port.get(name) is some(ship) and ship.needs_berth() { return }
+  Board.announce(name)
 }
 
 // If the machine's clock is set back, the desk's stands still until it has caught up. Otherwise a

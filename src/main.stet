@@ -10,6 +10,7 @@ import server/listener
 import server/mailbox
 import server/rate
 import ./access
+import ./board { Board }
 import ./desk { Inbox }
 import ./protocol
 import ./ships { Name }
@@ -52,7 +53,7 @@ fn main() {
   tokens = access.tokens_from_env()
   folder: Path = options.data?.path() else "data"
   var office_desk = desk.open(folder, berths)
-  with Inbox = mailbox.new(), rate.Rates = rate.Meter.new() {
+  with Inbox = mailbox.new(), Board = board.new(), rate.Rates = rate.Meter.new() {
     tasks.cancel_when_with(
       edit office_desk,
       () => serve(options.listen, tokens),

@@ -41,6 +41,10 @@ fn ask(connection: Str, line: Str) -> Text {
   write_bytes(connection, "{line}\n", 1s).bytes().utf8_lossy().trim_suffix("\n")
 }
 
+fn heard(connection: Str) -> Text {
+  write_bytes(connection, "", 200ms).bytes().utf8_lossy().trim_suffix("\n")
+}
+
 // Sends the lines together, so that they're handled in the same second.
 fn ask_all(connection: Str, lines: [Str]) -> List<Text> {
   ask(connection, lines.join("\n")).lines().map(line => Text(line))
@@ -111,7 +115,7 @@ test "a ship is its agent's, and the office can see it" with scenarios {
     expect ask("ann", "ARRIVE aurora") == "OK arrived"
     expect ask("office", "STATUS AURORA") == "OK arrived"
     expect ask("bob", "NOTICE aurora port 6h") == "ERR not_yours"
-    for command in ["ARRIVE", "MOOR", "SAIL", "STATUS", "STATEMENT"] {
+    for command in ["ARRIVE", "MOOR", "SAIL", "STATUS", "STATEMENT", "WAIT"] {
       expect ask("bob", "{command} aurora") == "ERR not_yours"
     }
   })
@@ -233,6 +237,87 @@ test "setting the clock back doesn't reorder the queue or take laytime back" wit
     expect ask_all("bob", ["NOTICE boreas port 0s", "ARRIVE boreas"])[1] == "OK waiting 2"
     expect ask("office", "RELEASE north") == "OK held aurora"
     expect laytime_of("aurora") == 100
+  })
+}
+
+// ## Waiting
+
+test "every connection that waits for a ship hears of its turn, and no other does" with scenarios {
+  with_server(() => {
+    join_queue("ann", "aurora")
+    join_queue("bob", "boreas")
+    sign_in("ann-2", "ann")
+    sign_in("clerk", "office")
+    expect ask("bob", "WAIT boreas") == ""
+    for line in ["ann", "ann-2", "clerk"] { expect ask(line, "WAIT aurora") == "" }
+
+    wait(3h, jumps: 10)
+    expect ask("ann-2", "STATUS boreas") == ""  // It's answered after the wait.
+    sign_in("clerk-2", "office")
+    expect ask("clerk-2", "RELEASE north") == "OK held aurora"
+    for line in ["ann", "clerk"] { expect heard(line) == "OK shifting north" }
+    expect heard("ann-2") == "OK shifting north\nERR not_yours"
+    expect heard("bob") == ""
+    expect ask("clerk-2", "RELEASE south") == "OK held boreas"
+    expect heard("bob") == "OK shifting south"
+  })
+}
+
+test "a wait that races with the release still hears" with scenarios {
+  with_server(() => {
+    join_queue("ann", "aurora")
+    sign_in("ann-2", "ann")
+    calls = [("ann", "WAIT aurora"), ("office", "RELEASE north"), ("ann-2", "WAIT aurora")]
+    replies = simulate(only: [], () => tasks.map(calls, ((who, line)) => ask(who, line)))
+    expect replies == ["OK shifting north", "OK held aurora", "OK shifting north"]
+  })
+}
+
+test "a wait ends when another connection's report settles it" with scenarios {
+  with_server(() => {
+    expect ask("office", "RELEASE north") == "OK free"
+    expect ask("ann", "ARRIVE aurora\nWAIT aurora") == "OK arrived"
+    sign_in("ann-2", "ann")
+    (line, news) =
+      each(("NOTICE aurora port 6h", "OK shifting north"), ("SAIL aurora", "OK sailed"))
+    expect ask("ann-2", line) == news
+    expect heard("ann") == news
+    expect ask("ann", "WAIT aurora") == news
+  })
+}
+
+test "a ship keeps its place when a wait times out or its connection drops" with scenarios {
+  with_server(() => {
+    join_queue("ann", "aurora")
+    join_queue("bob", "boreas")
+    expect ask("ann", "WAIT aurora 30s") == ""
+    wait(28s)
+    expect heard("ann") == ""
+    wait(1s)
+    expect heard("ann") == "OK waiting 1"
+
+    expect ask("ann", "WAIT aurora") == ""
+    close("ann")
+    expect ask("office", "RELEASE north") == "OK held aurora"
+    sign_in("ann", "ann")
+    expect ask("ann", "WAIT aurora") == "OK shifting north"
+  })
+}
+
+test "a shutdown answers a wait, which can be taken up after the restart" with scenarios {
+  with_server(() => {
+    join_queue("ann", "aurora")
+    expect ask("ann", "WAIT aurora") == ""
+    since = checkpoint()
+    send_sigterm()
+    expect since.exit_codes() == [0]
+    expect heard("ann") == "OK waiting 1"
+
+    start([])
+    reconnect()
+    expect ask("ann", "WAIT aurora") == ""
+    expect ask("office", "RELEASE north") == "OK held aurora"
+    expect heard("ann") == "OK shifting north"
   })
 }
 

@@ -2,7 +2,7 @@
 import ./harbour { Change, Report }
 import ./ships { Name, NoticePeriod, Terms }
 
-pub type Request = change(Change) | status(Name) | statement(Name)
+pub type Request = change(Change) | status(Name) | statement(Name) | wait(Name, timeout: Duration)
 
 // Returns the token in a connection's first line.
 pub fn parse_login(line: Str) -> Str? { line.strip_prefix("LOGIN ") }
@@ -20,6 +20,10 @@ pub fn parse(line: Str) -> Request? {
     ["CLOSE", berth] => :change(:close(try parse_name(berth)))
     ["STATUS", ship] => :status(try parse_name(ship))
     ["STATEMENT", ship] => :statement(try parse_name(ship))
+    ["WAIT", ship] => :wait(try parse_name(ship), forever)
+    ["WAIT", ship, timeout] => {
+      :wait(try parse_name(ship), Duration.from_seconds(try parse_period(timeout)))
+    }
     else => none
   }
 }

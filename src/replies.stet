@@ -1,21 +1,29 @@
-// The text of the replies, without their last newline.
+// The replies, and their text.
 import time
 import ./harbour { Harbour }
 import ./laytime
+import ./refusal { Refusal }
 import ./ships { Name, Ship, Time }
 
+// After `down`, a change may or may not have been made.
+pub type Reply = ok(Text) | refused(Refusal) | down
+
+pub fn Reply.to_lines(self) -> Text {
+  match self {
+    :ok(text) => "OK {text}\n"
+    :refused(refusal) => "ERR {refusal.name}\n"
+    :down => "ERR down\n"
+  }
+}
+
 pub fn status(state: Harbour, ship: Ship) -> Text {
-  if ship.sailed_at is not none { return "OK sailed" }
+  if ship.sailed_at is not none { return "sailed" }
   if ship.turn is some(turn) {
-    return if ship.moored_at is none {
-      "OK shifting {turn.berth}"
-    } else {
-      "OK moored {turn.berth}"
-    }
+    return if ship.moored_at is none { "shifting {turn.berth}" } else { "moored {turn.berth}" }
   }
 
-  if ship.rank() is some(rank) { return "OK waiting {state.position(rank)}" }
-  if ship.arrival is none { "OK expected" } else { "OK arrived" }
+  if ship.rank() is some(rank) { return "waiting {state.position(rank)}" }
+  if ship.arrival is none { "expected" } else { "arrived" }
 }
 
 pub fn berth_use(state: Harbour, berth: Name) -> Text {
@@ -42,7 +50,7 @@ pub fn statement(ship: Ship, now: Time) -> Text {
 }
 
 fn listing(lines: [Text]) -> Text {
-  var text = "OK {lines.size}"
+  var text = "{lines.size}"
   for line in lines { text.add("\n{line}") }
   text
 }

@@ -38,9 +38,11 @@ pub type Ship {
 
 pub fn Ship.new(agent: Str) -> Ship { Ship { agent } }
 
+pub fn Ship.needs_berth(self) -> Bool { @turn is none and @sailed_at is none }
+
 // Returns none unless the ship is waiting for a berth, which takes both a notice and an arrival.
 pub fn Ship.rank(self) -> Rank? {
-  if @turn is not none or @sailed_at is not none { return none }
+  if not @needs_berth() { return none }
   notice = try @notice
   arrival = try @arrival
   (notice.at, arrival.at, arrival.number)

@@ -4,8 +4,10 @@ import tasks
 import server/listener
 import server/mailbox
 import ./access { Caller, Tokens }
+import ./board
 import ./desk { Inbox, Slip }
-import ./protocol
+import ./protocol { Request }
+import ./replies { Reply }
 
 const max_line_size = 256
 const signed_in_idle_timeout = 1h
@@ -26,9 +28,18 @@ pub fn handle_connection(edit connection: listener.Connection, tokens: Tokens) {
 
     // A bad line closes the connection, since the client may be speaking some other protocol.
     request = protocol.parse(line) else return connection.send("ERR bad_request\n")
-    reply = mailbox.call(Inbox, Slip { caller, request }) catch _ { Text(desk.down) }
-    connection.send("{reply}\n")
+    var reply = ask_desk(caller, request)
+    if request is :wait(ship, timeout) and reply is :ok(_) {
+      board.wait_for_turn(edit connection, ship, timeout)
+      reply = ask_desk(caller, :status(ship))
+    }
+
+    connection.send(reply.to_lines())
   }
+}
+
+fn ask_desk(caller: Caller, request: Request) -> Reply {
+  mailbox.call(Inbox, Slip { caller, request }) catch _ { :down }
 }
 
 fn sign_in(edit connection: listener.Connection, tokens: Tokens) -> Caller? {
