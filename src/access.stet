@@ -2,8 +2,13 @@
 import net
 import server/auth_throttle
 import server/config
+import ./refusal { Refusal }
 
 pub type Caller = office(Text) | agent(Text)
+
+pub fn Caller.check_is_office(self) {
+  if self is not :office(_) { fail Refusal.office_only }
+}
 
 pub type Tokens { office: config.Tokens, agents: config.Tokens }
 

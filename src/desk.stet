@@ -79,6 +79,14 @@ fn Desk.answer(edit self, slip: Slip, is_log_ok: Bool) -> Text {
       if ship.needs_berth() { Board.watch(name) }
       replies.status(@state, ship)
     }
+    :queue => {
+      caller.check_is_office()
+      replies.queue(@state)
+    }
+    :berths => {
+      caller.check_is_office()
+      replies.berths(@state, @berths)
+    }
   }
 }
 

@@ -42,6 +42,12 @@ pub fn Harbour.position(self, rank: Rank) -> Int {
   1 + @in_port.count((_, ship) => ship.rank() is some(other) and other < rank)
 }
 
+// The waiting ships, in the order that they'll get berths.
+pub fn Harbour.queue(self) -> List<Name> {
+  ranked = @in_port.filter_map((name, ship) => ship.rank().map(rank => (rank, copy name)))
+  ranked.sorted().map(((_, name)) => name)
+}
+
 // Returns the ship that's at the berth or shifting to it.
 pub fn Harbour.holder(self, berth: Name) -> Name? {
   for name, ship in @in_port {
@@ -123,7 +129,7 @@ fn Harbour.record(edit self, caller: Caller, name: Name, report: Report, now: Ti
 
 // A held berth is refused, so a release that's sent twice can't put a second ship on it.
 fn Harbour.check_release(self, caller: Caller, berth: Name) {
-  if caller is not :office(_) { fail Refusal.office_only }
+  caller.check_is_office()
   if @free_berths.has(berth) { fail Refusal.already_free }
   if @holder(berth) is not none { fail Refusal.occupied }
 }
@@ -136,7 +142,7 @@ fn Harbour.release(edit self, caller: Caller, berth: Name, now: Time) {
 }
 
 fn Harbour.check_close(self, caller: Caller, berth: Name) {
-  if caller is not :office(_) { fail Refusal.office_only }
+  caller.check_is_office()
   if not @free_berths.has(berth) { fail Refusal.not_free }
 }
 

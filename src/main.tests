@@ -190,6 +190,25 @@ test "releases at the same time give each berth to one ship, in order" with scen
   })
 }
 
+test "the office alone can list the queue and the berths" with scenarios {
+  with_server(() => {
+    expect ask("office", "QUEUE") == "OK 0"
+    join_queue("ann", "aurora")
+    expect ask("bob", "NOTICE castor port 6h") == "OK expected"
+    wait(10s)
+    join_queue("ann", "boreas")
+    expect ask("bob", "ARRIVE castor") == "OK waiting 2"
+    expect ask("office", "RELEASE south") == "OK held aurora"
+    expect ask("office", "BERTHS") == "OK 2\nnorth closed\nsouth held aurora"
+    expect ask("office", "QUEUE") == """
+      OK 2
+      castor 2027-03-01T09:00:00Z 2027-03-01T09:00:11Z bob
+      boreas 2027-03-01T09:00:10Z 2027-03-01T09:00:10Z ann
+      """
+    expect ask_all("ann", ["QUEUE", "BERTHS"]) == ["ERR office_only", "ERR office_only"]
+  })
+}
+
 // ## Statements
 
 fn laytime_of(ship: Str) -> Int {

@@ -2,7 +2,13 @@
 import ./harbour { Change, Report }
 import ./ships { Name, NoticePeriod, Terms }
 
-pub type Request = change(Change) | status(Name) | statement(Name) | wait(Name, timeout: Duration)
+pub type Request =
+  | change(Change)
+  | status(Name)
+  | statement(Name)
+  | wait(Name, timeout: Duration)
+  | queue
+  | berths
 
 // Returns the token in a connection's first line.
 pub fn parse_login(line: Str) -> Str? { line.strip_prefix("LOGIN ") }
@@ -24,6 +30,8 @@ pub fn parse(line: Str) -> Request? {
     ["WAIT", ship, timeout] => {
       :wait(try parse_name(ship), Duration.from_seconds(try parse_period(timeout)))
     }
+    ["QUEUE"] => :queue
+    ["BERTHS"] => :berths
     else => none
   }
 }

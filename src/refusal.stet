@@ -1,6 +1,6 @@
 // Why a request was refused. The client is sent `ERR` and the case's name, and nothing has changed.
 pub type Refusal =
-  | office_only  // an agent can't release or close a berth
+  | office_only  // an agent can't manage the berths or list the queue
   | agents_only  // the office can't tender notice or report an arrival
   | not_yours    // the ship is another agent's
   | unknown_ship

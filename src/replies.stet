@@ -31,6 +31,18 @@ pub fn berth_use(state: Harbour, berth: Name) -> Text {
   if state.free_berths.has(berth) { "free" } else { "closed" }
 }
 
+pub fn berths(state: Harbour, names: [Name]) -> Text {
+  listing(names.map(berth => "{berth} {berth_use(state, berth)}"))
+}
+
+pub fn queue(state: Harbour) -> Text {
+  listing(state.queue().map(name => {
+    ship = state.in_port.get(name) else panic("a waiting ship is in port")
+    (accepted, arrived, _) = ship.rank() else panic("a waiting ship has a rank")
+    "{name} {timestamp(accepted)} {timestamp(arrived)} {ship.agent}"
+  }))
+}
+
 pub fn statement(ship: Ship, now: Time) -> Text {
   sheet = laytime.statement(ship, now)
   var lines: List<Text> = ["as_of {timestamp(now)}"]
