@@ -1,6 +1,7 @@
 // The one task that owns the harbour. Connections send it requests, and it answers them in turn.
 import bytes
 import tasks
+import server/config
 import server/mailbox
 import server/wal
 import ./access { Caller }
@@ -10,6 +11,10 @@ import ./protocol { Request }
 import ./refusal { Refusal }
 import ./replies { Reply }
 import ./ships { Name, Time }
+
+// These count the ships that haven't sailed.
+const max_ships_in_port = 10_000
+const max_ships_per_agent = 1000
 
 // What a connection hands in at the desk.
 pub data Slip { caller: Caller, request: Request }
@@ -122,9 +127,21 @@ fn Desk.read_clock(edit self) -> Time {
   @latest_time
 }
 
-// A mistyped berth would take a ship out of the queue, and send it nowhere.
+// The checks that depend on this run's settings and limits. They aren't among the harbour's rules,
+// so that changing one can't stop an old log from being replayed.
 fn Desk.admit(self, caller: Caller, change: Change) {
-  if caller is :office(_) and change is :release(berth) and not @berths.has(berth) {
-    fail Refusal.unknown_berth
+  match (caller, change) {
+    // A mistyped berth would take a ship out of the queue, and send it nowhere.
+    (:office(_), :release(berth)) if not @berths.has(berth) => fail Refusal.unknown_berth
+    (:agent(agent), :report(name, :notice(_, _) | :arrival)) if @state.find(name) is none => {
+      if not @has_room_for_ship(agent) { fail Refusal.too_many_ships }
+    }
+    else => {}
   }
+}
+
+fn Desk.has_room_for_ship(self, agent: Str) -> Bool {
+  @state.in_port.size < max_ships_in_port
+    and @state.in_port.count((_, ship) => ship.agent == agent) < max_ships_per_agent
+    and config.has_memory_for_growth()
 }

@@ -28,7 +28,7 @@ pub fn Harbour.new() -> Harbour { Harbour {} }
 
 // ## Looking
 
-fn Harbour.find(self, name: Name) -> read Ship? { @in_port.get(name) else @sailed.get(name) }
+pub fn Harbour.find(self, name: Name) -> read Ship? { @in_port.get(name) else @sailed.get(name) }
 
 // The office may see any ship, and an agent only its own.
 pub fn Harbour.ship(self, caller: Caller, name: Name) -> Ship fails Refusal {

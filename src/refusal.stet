@@ -10,7 +10,8 @@ pub type Refusal =
   | already_moored
   | already_sailed
   | already_free
-  | no_berth   // the ship hasn't been given a berth to moor at
-  | occupied   // a ship is at the berth, or is shifting to it
-  | not_free   // only a free berth can be closed
-  | try_later  // the disk won't take the log just now
+  | no_berth        // the ship hasn't been given a berth to moor at
+  | occupied        // a ship is at the berth, or is shifting to it
+  | not_free        // only a free berth can be closed
+  | too_many_ships  // a quota is used up, or the server has no memory for another ship
+  | try_later       // the disk won't take the log just now

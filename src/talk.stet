@@ -16,7 +16,7 @@ pub const options: listener.Options = listener.Options {
   read_timeout: 60s,
   shutdown_timeout: 4s,
   files_per_connection: 0,
-  limits: tasks.Limits { cpu: :per_slice(10s), memory: 1 << 20 },
+  limits: tasks.Limits { cpu: :per_slice(10s), memory: 16 << 20 },  // room to list a full queue
 }
 
 pub fn handle_connection(edit connection: listener.Connection, tokens: Tokens) {

@@ -1,26 +1,103 @@
-// Runs the built server with real sockets.
+// Runs the built server on real sockets and a real disk, with as many ships as it allows and the
+// longest names. It's killed with the queue full, and has to come back with the same queue.
 import exec
 import net
 import settings
 import unix
 
-fn main() {
+const agent_count = 11  // Ten fill the port.
+const ships_per_agent = 1000
+const listener_count = 200
+
+fn start_server(port: net.Port) -> exec.Child {
   program = Env.get("PROGRAM") else panic("PROGRAM isn't set")
-  port = settings.port("PORT") else panic("PORT isn't set")
   command = exec.any_program(program, ["--listen", "127.0.0.1:{port}", "--berths", "north"])
+  agents = List.filled_by(agent_count, i => "agent-{i}:token-for-tests-{i}").join(",")
   tokens = [
-    exec.EnvVar { name: "OFFICE_TOKENS", value: "olga:token-for-tests-office" },
-    exec.EnvVar { name: "AGENT_TOKENS", value: "ann:token-for-tests-ann" },
+    exec.Variable { name: "OFFICE_TOKENS", value: "olga:token-for-tests-office" },
+    exec.Variable { name: "AGENT_TOKENS", value: agents },
   ]
-  start = exec.Start { output: :pipe, error: :inherit, settings: tokens }
+  start = exec.Start { output: :pipe, error: :inherit, env: tokens }
   :started(server) = exec.start(command, start) else panic("the server didn't start")
   if Exec.stream(server, :output)?.next() is none { panic("the server didn't start") }
+  server
+}
 
+fn read_lines(client: net.Conn, count: Int) -> List<Text> {
+  var received = List<u8>(), line_count = 0
+  while line_count < count {
+    more = client.next() else panic("the server closed the connection")
+    line_count += more.count(byte => byte == '\n')
+    received.extend(more)
+  }
+
+  received.utf8_lossy().lines().map(line => Text(line))
+}
+
+fn expect_reply(client: net.Conn, request: Str, expected: Str) {
+  client.add("{request}\n".bytes)
+  reply = read_lines(client, 1).join("\n")
+  if reply != expected { panic("{request} got {reply}, and not {expected}") }
+}
+
+fn sign_in(port: net.Port, who: Str) -> net.Conn {
   client = net.connect("127.0.0.1", port)
-  client.add("LOGIN token-for-tests-ann\n".bytes)
-  if (client.next() else []) != "OK agent\n".bytes { panic("the token was refused") }
-  client.add("ARRIVE aurora\n".bytes)
-  if (client.next() else []) != "OK arrived\n".bytes { panic("the arrival was refused") }
+  expect_reply(
+    client,
+    "LOGIN token-for-tests-{who}",
+    if who == "office" { "OK office" } else { "OK agent" },
+  )
+  client
+}
+
+fn ship_name(number: Int) -> Text { "{number}".pad_start(64, 's') }
+
+fn fill_port(port: net.Port) {
+  for agent in 0..agent_count - 1 {
+    client = sign_in(port, "{agent}")
+    for number in agent * ships_per_agent..(agent + 1) * ships_per_agent {
+      expect_reply(client, "NOTICE {ship_name(number)} wibon 6h", "OK expected")
+      expect_reply(client, "ARRIVE {ship_name(number)}", "OK waiting {number + 1}")
+    }
+
+    expect_reply(client, "ARRIVE extra", "ERR too_many_ships")
+  }
+
+  expect_reply(sign_in(port, "{agent_count - 1}"), "ARRIVE extra", "ERR too_many_ships")
+}
+
+fn list_queue(port: net.Port) -> List<Text> {
+  office = sign_in(port, "office")
+  office.add("QUEUE\n".bytes)
+  read_lines(office, 1 + (agent_count - 1) * ships_per_agent)
+}
+
+fn serve_first_ship(port: net.Port) {
+  first = ship_name(0)
+  listeners = List.filled_by(listener_count, _ => sign_in(port, "0"))
+  for listener in listeners { listener.add("WAIT {first}\n".bytes) }
+
+  office = sign_in(port, "office")
+  expect_reply(office, "RELEASE north", "OK held {first}")
+  for listener in listeners {
+    if read_lines(listener, 1) != ["OK shifting north"] { panic("a connection didn't hear") }
+  }
+
+  // A ship that sails makes room for another.
+  expect_reply(office, "SAIL {first}", "OK sailed")
+  expect_reply(listeners[0], "ARRIVE extra", "OK arrived")
+}
+
+fn main() {
+  port = settings.port("PORT") else panic("PORT isn't set")
+  killed = start_server(port)
+  fill_port(port)
+  queue = list_queue(port)
+  _ = exec.stop(killed, :kill, 10s)
+
+  server = start_server(port)
+  if list_queue(port) != queue { panic("the queue changed over a restart") }
+  serve_first_ship(port)
 
   // On Windows, :term is a kill.
   stopped = exec.stop(server, :term, 10s)
