@@ -23,6 +23,11 @@ pub type Harbour {
   pub readonly changed_at: Time = 0,
   arrivals: Int = 0,
 }
+  claim every _, ship in @in_port {
+    ship.sailed_at is none and ship.has_nothing_after(@changed_at)
+  }
+  claim every _, ship in @sailed { ship.has_nothing_after(@changed_at) }
+  claim every name, ship in @sailed { ship.sailed_at is not none and not @in_port.has(name) }
 
 pub fn Harbour.new() -> Harbour { Harbour {} }
 
@@ -58,6 +63,8 @@ pub fn Harbour.holder(self, berth: Name) -> Name? {
 }
 
 fn Harbour.first_in_queue(self) -> Name? {
+  claim if result is some(name) { @in_port.get(name) is some(ship) and ship.rank() is not none }
+
   var first: (Name, Rank)? = none
   for name, ship in @in_port {
     rank = ship.rank() else continue
@@ -85,15 +92,15 @@ pub fn Harbour.apply(edit self, entry: Entry) fails Refusal {
   match entry.change {
     :report(name, report) => @record(entry.caller, name, report, now)
     :release(berth) => @release(entry.caller, berth, now)
-    :close(berth) => @close(entry.caller, berth)
+    :close(berth) => @close(entry.caller, berth, now)
   }
-
-  @changed_at = now
 }
 
 // Returns the ship as the report would leave it. An agent's first notice or arrival makes a ship
 // its own.
 fn Harbour.ship_after(self, caller: Caller, name: Name, report: Report, now: Time) -> Ship {
+  proved require now >= @changed_at
+
   var ship = match (caller, report) {
     (:office(_), :notice(_, _) | :arrival) => fail Refusal.agents_only
     (:agent(agent), :notice(_, _) | :arrival) if @find(name) is none => Ship(agent)
@@ -111,7 +118,10 @@ fn Harbour.ship_after(self, caller: Caller, name: Name, report: Report, now: Tim
 }
 
 fn Harbour.record(edit self, caller: Caller, name: Name, report: Report, now: Time) {
+  proved require now >= @changed_at
+
   var ship = @ship_after(caller, name, report, now)
+  @changed_at = now
   if report is :arrival { @arrivals += 1 }
 
   // While a berth is free nobody else is waiting, so this ship is first in the queue.
@@ -135,7 +145,10 @@ fn Harbour.check_release(self, caller: Caller, berth: Name) {
 }
 
 fn Harbour.release(edit self, caller: Caller, berth: Name, now: Time) {
+  proved require now >= @changed_at
+
   @check_release(caller, berth)
+  @changed_at = now
   name = @first_in_queue() else return @free_berths.push(berth)
   edit ship = @in_port.get(name) else panic("a waiting ship is in port")
   ship.give_berth(Turn { at: now, berth })
@@ -146,7 +159,10 @@ fn Harbour.check_close(self, caller: Caller, berth: Name) {
   if not @free_berths.has(berth) { fail Refusal.not_free }
 }
 
-fn Harbour.close(edit self, caller: Caller, berth: Name) {
+fn Harbour.close(edit self, caller: Caller, berth: Name, now: Time) {
+  proved require now >= @changed_at
+
   @check_close(caller, berth)
+  @changed_at = now
   @free_berths.retain(other => other != berth)
 }

@@ -21,6 +21,20 @@ pub data Period { stage: Stage, from: Time, to: Time, counted: Size }
 pub data Statement { periods: List<Period>, laytime: Size }
 
 pub fn statement(ship: Ship, now: Time) -> Statement {
+  // **Bound.** Laytime never exceeds the time since notice was tendered.
+  claim result.laytime <= if ship.notice is some(notice) { max(0, now - notice.at) } else { 0 }
+
+  // The lines add up to the total, and none counts more time than it covers.
+  claim result.laytime == result.periods.sum(each => each.counted)
+  claim every each in result.periods { each.counted <= each.to - each.from }
+
+  // Shifting never counts, and under berth terms nor does waiting.
+  claim every each in result.periods {
+    if each.stage is :shifting or (ship.notice?.terms == :berth and each.stage is not :alongside) {
+      each.counted == 0
+    }
+  }
+
   notice = ship.notice else return Statement { periods: [], laytime: 0 }
   end = max(notice.at, min(ship.sailed_at else now, now))
   arrived = time_within(ship.arrival?.at, notice.at, end)
@@ -50,4 +64,31 @@ fn period(notice: Notice, stage: Stage, from: Time, to: Time) -> Period {
     to,
     counted: if counts(notice.terms, stage) { after_notice_period } else { 0 },
   }
+}
+
+// ## What's proved
+
+// Whether the second that begins at `second` is laytime, in the words of the spec.
+spec fn is_laytime(ship: Ship, second: Int) -> Bool {
+  notice = ship.notice else return false
+  if second < notice.at + notice.period or has_happened(ship.sailed_at, second) { return false }
+
+  is_in_berth = has_happened(ship.moored_at, second)
+  is_shifting = has_happened(ship.turn?.at, second) and not is_in_berth
+  match notice.terms {
+    :berth => is_in_berth
+    :port => has_happened(ship.arrival?.at, second) and not is_shifting
+    :wibon => not is_shifting
+  }
+}
+
+spec fn has_happened(event: Time?, second: Int) -> Bool { event is some(at) and at <= second }
+
+// **Terms.** Laytime starts at nothing, and grows by exactly the seconds that the terms count.
+pub proof fn counts_each_second(ship: Ship, now: Time, next: Time) {
+  require next == now + 1
+
+  claim statement(ship, 0).laytime == 0
+  claim statement(ship, next).laytime
+    == statement(ship, now).laytime + (if is_laytime(ship, now) { 1 } else { 0 })
 }

@@ -35,6 +35,27 @@ pub type Ship {
   pub readonly moored_at: Time? = none,
   pub readonly sailed_at: Time? = none,
 }
+  // A ship's events are in an order that could have happened.
+  claim if @turn is some(turn) {
+    @notice is some(notice)
+      and notice.at <= turn.at
+      and @arrival is some(arrival)
+      and arrival.at <= turn.at
+  }
+  claim if @moored_at is some(moored) { @turn is some(turn) and turn.at <= moored }
+  claim if @sailed_at is some(sailed) { @has_nothing_after(sailed) }
+
+pub spec fn Ship.has_nothing_after(self, time: Int) -> Bool {
+  is_not_after(@notice?.at, time)
+    and is_not_after(@arrival?.at, time)
+    and is_not_after(@turn?.at, time)
+    and is_not_after(@moored_at, time)
+    and is_not_after(@sailed_at, time)
+}
+
+spec fn is_not_after(event: Time?, time: Int) -> Bool {
+  if event is some(at) { at <= time } else { true }
+}
 
 pub fn Ship.new(agent: Str) -> Ship { Ship { agent } }
 
@@ -49,24 +70,30 @@ pub fn Ship.rank(self) -> Rank? {
 }
 
 pub fn Ship.tender(edit self, notice: Notice) {
+  proved require @has_nothing_after(notice.at)
+
   @check_not_sailed()
   if @notice is not none { fail Refusal.already_tendered }
   @notice = notice
 }
 
 pub fn Ship.arrive(edit self, arrival: Arrival) {
+  proved require @has_nothing_after(arrival.at)
+
   @check_not_sailed()
   if @arrival is not none { fail Refusal.already_arrived }
   @arrival = arrival
 }
 
 pub fn Ship.give_berth(edit self, turn: Turn) {
-  proved require @rank() is not none
+  proved require @rank() is not none and @has_nothing_after(turn.at)
 
   @turn = turn
 }
 
 pub fn Ship.moor(edit self, now: Time) {
+  proved require @has_nothing_after(now)
+
   @check_not_sailed()
   if @turn is none { fail Refusal.no_berth }
   if @moored_at is not none { fail Refusal.already_moored }
@@ -75,6 +102,8 @@ pub fn Ship.moor(edit self, now: Time) {
 
 // A ship may leave at any stage, which is also how it withdraws from the queue.
 pub fn Ship.sail(edit self, now: Time) {
+  proved require @has_nothing_after(now)
+
   @check_not_sailed()
   @sailed_at = now
 }
