@@ -28,6 +28,23 @@ pub type Harbour {
   }
   claim every _, ship in @sailed { ship.has_nothing_after(@changed_at) }
   claim every name, ship in @sailed { ship.sailed_at is not none and not @in_port.has(name) }
+  claim every _, ship in @in_port {
+    if ship.arrival is some(arrival) { arrival.number < @arrivals }
+  }
+
+  // **One ship to a berth.** No berth is held by two ships, or is both held and free.
+  claim every name, ship in @in_port {
+    every other_name, other in @in_port {
+      if ship.turn is some(turn) and holds(other, turn.berth) { name == other_name }
+    }
+  }
+  claim every _, ship in @in_port {
+    if ship.turn is some(turn) { not @free_berths.has(turn.berth) }
+  }
+  claim every berth in @free_berths { @free_berths.count(other => other == berth) == 1 }
+
+  // **No idle berth.** While a berth is free, no ship is waiting.
+  claim @free_berths.is_empty() or every _, ship in @in_port { not is_waiting(ship) }
 
 pub fn Harbour.new() -> Harbour { Harbour {} }
 
@@ -55,6 +72,9 @@ pub fn Harbour.queue(self) -> List<Name> {
 
 // Returns the ship that's at the berth or shifting to it.
 pub fn Harbour.holder(self, berth: Name) -> Name? {
+  claim (result is none) == every _, ship in @in_port { not holds(ship, berth) }
+  claim if result is some(name) { @in_port.get(name) is some(ship) and holds(ship, berth) }
+
   for name, ship in @in_port {
     if ship.turn is some(turn) and turn.berth == berth { return name }
   }
@@ -63,10 +83,25 @@ pub fn Harbour.holder(self, berth: Name) -> Name? {
 }
 
 fn Harbour.first_in_queue(self) -> Name? {
-  claim if result is some(name) { @in_port.get(name) is some(ship) and ship.rank() is not none }
+  claim (result is none) == every _, ship in @in_port { not is_waiting(ship) }
+  claim if result is some(name) {
+    @in_port.get(name) is some(ship)
+      and is_waiting(ship)
+      and every _, other in @in_port { not (is_waiting(other) and is_ahead(other, ship)) }
+  }
 
   var first: (Name, Rank)? = none
   for name, ship in @in_port {
+    invariant if first is some((chosen, best)) {
+      @in_port.get(chosen) is some(leader) and leader.rank() == best
+    }
+
+    invariant every seen, other in @in_port {
+      if not _rest.has(seen) and other.rank() is some(place) {
+        first is some((_, best)) and best <= place
+      }
+    }
+
     rank = ship.rank() else continue
     if first is some((_, best)) and best <= rank { continue }
     first = (name, rank)
@@ -88,6 +123,21 @@ pub fn Harbour.check(self, entry: Entry) fails Refusal {
 
 // An entry that's dated before the last change is made at the time of that change.
 pub fn Harbour.apply(edit self, entry: Entry) fails Refusal {
+  claim if fails { identical(self, old self) }
+
+  // **Order.** When a ship is given a berth, none that's left waiting was ahead of it.
+  claim every name, ship in @in_port {
+    if ship.turn is not none and (old @in_port).get(name)?.turn is none {
+      every _, other in @in_port { not (is_waiting(other) and is_ahead(other, ship)) }
+    }
+  }
+
+  // The office can release any berth that's neither free nor held, and then it's one or the other.
+  claim if entry.change is :release(berth) {
+    succeeds == (entry.caller is :office(_) and not (old self).is_open(berth))
+      and (fails or @is_open(berth))
+  }
+
   now = max(entry.at, @changed_at)
   match entry.change {
     :report(name, report) => @record(entry.caller, name, report, now)
@@ -165,4 +215,28 @@ fn Harbour.close(edit self, caller: Caller, berth: Name, now: Time) {
   @check_close(caller, berth)
   @changed_at = now
   @free_berths.retain(other => other != berth)
+}
+
+// ## The terms that the claims use
+
+spec fn is_waiting(ship: Ship) -> Bool {
+  ship.notice is not none
+    and ship.arrival is not none
+    and ship.turn is none
+    and ship.sailed_at is none
+}
+
+// In order of accepted notice, with ties broken by arrival.
+spec fn is_ahead(ship: Ship, other: Ship) -> Bool {
+  (some(notice), some(arrival)) = (ship.notice, ship.arrival) else return false
+  (some(other_notice), some(other_arrival)) = (other.notice, other.arrival) else return false
+  if notice.at != other_notice.at { return notice.at < other_notice.at }
+  if arrival.at != other_arrival.at { return arrival.at < other_arrival.at }
+  arrival.number < other_arrival.number
+}
+
+spec fn holds(ship: Ship, berth: Name) -> Bool { ship.turn is some(turn) and turn.berth == berth }
+
+spec fn Harbour.is_open(self, berth: Name) -> Bool {
+  @free_berths.has(berth) or any _, ship in @in_port { holds(ship, berth) }
 }
