@@ -54,6 +54,10 @@ pub fn Harbour.find(self, name: Name) -> read Ship? { @in_port.get(name) else @s
 
 // The office may see any ship, and an agent only its own.
 pub fn Harbour.ship(self, caller: Caller, name: Name) -> Ship fails Refusal {
+  claim succeeds
+    == (@find(name) is some(found) and (caller is :office(_) or caller == :agent(found.agent)))
+  claim if succeeds { @find(name) == result }
+
   ship = @find(name) else fail Refusal.unknown_ship
   if caller is :agent(agent) and agent != ship.agent { fail Refusal.not_yours }
   ship
@@ -130,6 +134,20 @@ pub fn Harbour.apply(edit self, entry: Entry) fails Refusal {
     if ship.turn is not none and (old @in_port).get(name)?.turn is none {
       every _, other in @in_port { not (is_waiting(other) and is_ahead(other, ship)) }
     }
+  }
+
+  // **History.** No ship is lost, no event is rewritten, and none is dated before an earlier one.
+  claim if succeeds { @changed_at == max(entry.at, old @changed_at) }
+  claim every name, was in old @in_port {
+    @find(name) is some(ship) and ship.follows(was, @changed_at)
+  }
+
+  claim every name, was in old @sailed { @sailed.get(name) == was }
+
+  // **Access.** An agent can't release or close a berth, or change another agent's ship.
+  claim if entry.caller is :agent(agent) {
+    (fails or entry.change is :report(_, _))
+      and every name, was in old @in_port { was.agent == agent or @in_port.get(name) == was }
   }
 
   // The office can release any berth that's neither free nor held, and then it's one or the other.
@@ -215,6 +233,16 @@ fn Harbour.close(edit self, caller: Caller, berth: Name, now: Time) {
   @check_close(caller, berth)
   @changed_at = now
   @free_berths.retain(other => other != berth)
+}
+
+// **Replay.** An entry passes `check` exactly when it can be applied.
+pub fn check_agrees_with_apply(take state: Harbour, entry: Entry) -> Bool {
+  claim result
+
+  var has_passed = true, was_applied = true
+  state.check(entry) catch _ { has_passed = false }
+  state.apply(entry) catch _ { was_applied = false }
+  has_passed == was_applied
 }
 
 // ## The terms that the claims use

@@ -92,3 +92,17 @@ pub proof fn counts_each_second(ship: Ship, now: Time, next: Time) {
   claim statement(ship, next).laytime
     == statement(ship, now).laytime + (if is_laytime(ship, now) { 1 } else { 0 })
 }
+
+// **Never taken back.** No later event changes what a statement has already shown.
+pub proof fn keeps_the_past(
+  before: Ship,
+  after: Ship,
+  shown_at: Time,
+  changed_at: Time,
+  now: Time,
+) {
+  require after.follows(before, changed_at), shown_at <= changed_at, shown_at <= now
+
+  claim statement(after, shown_at).laytime == statement(before, shown_at).laytime
+  claim statement(after, now).laytime >= statement(before, shown_at).laytime
+}

@@ -2,6 +2,8 @@
 //
 // A berth queue with a line protocol. README.md lists the commands. OFFICE_TOKENS and AGENT_TOKENS
 // say who may sign in.
+must only panic explicitly
+
 import cli
 import net
 import system

@@ -47,8 +47,8 @@ pub fn statement(ship: Ship, now: Time) -> Text {
   sheet = laytime.statement(ship, now)
   var lines: List<Text> = ["as_of {timestamp(now)}"]
   if ship.notice is some(notice) {
-    ends = notice.at + notice.period
-    lines.push("notice {notice.terms.name} {timestamp(notice.at)} {timestamp(ends)}")
+    ends = Moment.from_seconds(notice.at + notice.period)
+    lines.push("notice {notice.terms.name} {timestamp(notice.at)} {moment_text(ends)}")
   }
 
   for period in sheet.periods {
@@ -67,4 +67,6 @@ fn listing(lines: [Text]) -> Text {
   text
 }
 
-fn timestamp(seconds: Int) -> Text { "{time.Timestamp.of(Moment.from_seconds(seconds))}" }
+fn timestamp(at: Time) -> Text { moment_text(Moment.from_seconds(at)) }
+
+fn moment_text(at: Moment) -> Text { "{time.Timestamp.of(at)}" }

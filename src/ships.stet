@@ -53,6 +53,18 @@ pub spec fn Ship.has_nothing_after(self, time: Int) -> Bool {
     and is_not_after(@sailed_at, time)
 }
 
+// Whether this is `earlier` with all of its events unchanged, and any new ones dated `time`.
+pub spec fn Ship.follows(self, earlier: Ship, time: Int) -> Bool {
+  @agent == earlier.agent
+    and (@notice == earlier.notice or (earlier.notice is none and is_at(@notice?.at, time)))
+    and (@arrival == earlier.arrival or (earlier.arrival is none and is_at(@arrival?.at, time)))
+    and (@turn == earlier.turn or (earlier.turn is none and is_at(@turn?.at, time)))
+    and (@moored_at == earlier.moored_at or (earlier.moored_at is none and is_at(@moored_at, time)))
+    and (@sailed_at == earlier.sailed_at or (earlier.sailed_at is none and is_at(@sailed_at, time)))
+}
+
+spec fn is_at(event: Time?, time: Int) -> Bool { event is some(at) and at == time }
+
 spec fn is_not_after(event: Time?, time: Int) -> Bool {
   if event is some(at) { at <= time } else { true }
 }
