@@ -37,6 +37,11 @@ pub fn open(folder: Path, berths: [Name]) -> Desk {
     true
   })
 
+  // Otherwise the next ship would be sent to a berth that the port no longer has.
+  if state.free_berths.first_where(berth => not berths.has(berth)) is some(berth) {
+    fail config.invalid("--berths", "leaves out {berth}, which is free, so CLOSE it first")
+  }
+
   Desk { berths, log, latest_time: state.changed_at, state }
 }
 

@@ -369,6 +369,16 @@ test "the queue, the berths and the statements survive a restart" with scenarios
   })
 }
 
+test "the server won't start without a berth that's still free" with scenarios {
+  with_server(() => {
+    expect ask("office", "RELEASE south") == "OK free"
+    send_sigterm()
+    result = scenarios.run_command("--listen 127.0.0.1:8090 --berths north")
+    expect result.exit_code == 2
+    expect result.stderr.contains("CLOSE it first")
+  })
+}
+
 test "a full disk refuses changes, and reads go on" with scenarios {
   with_server(() => {
     join_queue("ann", "aurora")
