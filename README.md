@@ -1,2 +1,83 @@
 # Anchorage berth queue
-A line-protocol server that keeps a port's berth queue and each ship's laytime statement.
+A TCP server that keeps a port's berth queue, and a laytime statement for each ship. Agents tender notice of readiness, report arrival and wait for a berth. The harbour office releases berths as they free up. Each change is on disk before it's confirmed, so the queue survives a restart.
+
+## Running it
+    stet build
+    export OFFICE_TOKENS=olga:office-demo-token-0001
+    export AGENT_TOKENS=ann:agent-demo-token-0001,bob:agent-demo-token-0002
+    tmp/main --listen 127.0.0.1:7400 --berths north,south --data data
+
+Make each real token from 16 random bytes. There's no TLS, so keep the server on a trusted network or behind a tunnel.
+
+Connect twice, with `nc 127.0.0.1 7400` or the like. Here the agent's WAIT is answered when the office releases a berth:
+
+    Agent                             Office
+    > LOGIN agent-demo-token-0001     > LOGIN office-demo-token-0001
+    OK agent                          OK office
+    > NOTICE aurora/12 wibon 6h
+    OK expected
+    > ARRIVE aurora/12
+    OK waiting 1
+    > WAIT aurora/12                  > RELEASE north
+    OK shifting north                 OK held aurora/12
+    > MOOR aurora/12
+    OK moored north
+
+## The protocol
+A request is one line, and the first is `LOGIN token`. The reply is `OK …` or `ERR reason`, and a listing is `OK n` followed by n lines.
+
+| Request | Who | What it does |
+|-|-|-|
+| `NOTICE ship terms period` | agent | Tenders notice. The terms are `berth`, `port` or `wibon` (whether in berth or not), and the notice period is like `6h`, `90m` or `30s` |
+| `ARRIVE ship` | agent | Reports arrival in port limits, before or after the notice |
+| `WAIT ship [timeout]` | either | Replies once the ship has been given a berth or has sailed, or at the timeout or a shutdown |
+| `MOOR ship` | either | Reports that the ship is at its berth |
+| `SAIL ship` | either | Reports that it has left, or withdraws it from the queue |
+| `STATUS ship` | either | Says where the ship stands |
+| `STATEMENT ship` | either | Lists its laytime statement, even after it has sailed |
+| `RELEASE berth` | office | Gives a berth to the first waiting ship, or leaves it free for the next |
+| `CLOSE berth` | office | Takes back a free berth |
+| `QUEUE` | office | Lists the waiting ships in order, as `ship accepted arrived agent` |
+| `BERTHS` | office | Lists the berths, each as `free`, `held ship` or `closed` |
+
+A ship belongs to the agent who first reports it, and "either" means that agent or the office. Its status is `expected` (tendered, but not arrived), `arrived` (but not tendered), `waiting position`, `shifting berth`, `moored berth` or `sailed`.
+
+A name has up to 64 letters, digits and `-_./`, in either case. A ship's name stands for one call at the port and can't be used again, so put the voyage in it.
+
+A statement gives the notice period, and then each stage with its start, its end, its seconds and the seconds that count:
+
+    OK 7
+    as_of 2027-03-01T09:13:00Z
+    notice wibon 2027-03-01T09:00:00Z 2027-03-01T09:01:00Z
+    outside 2027-03-01T09:00:00Z 2027-03-01T09:01:40Z 100 40
+    anchorage 2027-03-01T09:01:40Z 2027-03-01T09:05:00Z 200 200
+    shifting 2027-03-01T09:05:00Z 2027-03-01T09:05:30Z 30 0
+    alongside 2027-03-01T09:05:30Z 2027-03-01T09:12:10Z 400 400
+    laytime 640
+
+src/refusal.stet lists the reasons for a refusal, which changes nothing. After `ERR down` or no reply, a change may or may not have been made. Sending it again never makes it twice: it's refused if it already holds. The server closes the connection after `login_first`, `bad_token`, `bad_request` and `busy`.
+
+## What's proved
+About the queue (src/harbour.stet):
+- When a ship is given a berth, no ship that's left waiting had an earlier notice, or a notice of the same second and an earlier arrival.
+- No berth is held by two ships, and none is free while a ship is waiting.
+- No change loses a ship or rewrites one of its recorded events, and a refused change leaves everything as it was.
+- An agent can't release or close a berth, or change another agent's ship. The lookup behind STATUS and STATEMENT refuses another agent's ship.
+
+About a statement, given a ship's recorded events (src/laytime.stet):
+- Laytime grows by exactly the seconds that the terms count. Shifting never counts, and under berth terms nor does waiting.
+- It never exceeds the time since notice was tendered.
+- As long as the clock doesn't go back, no later event takes back time that has been counted.
+
+No index or arithmetic in the server's own code can fail, short of a counter passing 2^63.
+
+## What's only tested
+- That each request is recorded as the right event at the right time, including the order of arrivals within one second. A second-by-second model checks that, and the positions that STATUS and QUEUE show.
+- That confirmed changes survive a kill, a power failure and a bad disk.
+- That every waiting connection hears of its ship's turn.
+- Signing in, parsing, the text of the replies, the limits, and a clock that's set back.
+
+test/run.stet runs the built server with a full port of 10,000 ships, and kills and restarts it.
+
+## The files
+talk.stet handles a connection, and hands each request to the one task in desk.stet, which logs and makes the changes. board.stet is where connections wait. The rules are in harbour.stet, ships.stet and laytime.stet, which do no input or output. NOTES.md has the open questions and the smaller rules.
