@@ -55,7 +55,7 @@ A statement gives the notice period, and then each stage with its start, its end
     alongside 2027-03-01T09:05:30Z 2027-03-01T09:12:10Z 400 400
     laytime 640
 
-src/refusal.stet lists the reasons for a refusal, which changes nothing. After `ERR down` or no reply, a change may or may not have been made. Sending it again never makes it twice: it's refused if it already holds. The server closes the connection after `login_first`, `bad_token`, `bad_request` and `busy`.
+src/refusal.stet lists the reasons for a refusal, which changes nothing. After `ERR down` or no reply, a change may or may not have been made. Send it again, since a change that already holds is refused. The server closes the connection after `login_first`, `bad_token`, `bad_request` and `busy`.
 
 ## What's proved
 About the queue (src/harbour.stet):
@@ -69,7 +69,7 @@ About a statement, given a ship's recorded events (src/laytime.stet):
 - It never exceeds the time since notice was tendered.
 - As long as the clock doesn't go back, no later event takes back time that has been counted.
 
-No index or arithmetic in the server's own code can fail, short of a counter passing 2^63.
+No index or arithmetic in the server's own code can fail, short of a counter passing 2^63. A few assumptions, such as that the clock is before the year 10000, are checked at run time.
 
 ## What's only tested
 - That each request is recorded as the right event at the right time, including the order of arrivals within one second. A second-by-second model checks that, and the positions that STATUS and QUEUE show.
