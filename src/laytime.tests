@@ -2,6 +2,8 @@ import ./ships { Arrival, NoticePeriod, Turn }
 
 // Tenders at 100, arrives at `arrival`, is given a berth at 400, moors at 450 and sails at 1000.
 fn sailed_ship(terms: Terms, notice_period: NoticePeriod, arrival: Time) -> Ship {
+  require arrival <= 400
+
   var ship = Ship("ann")
   arrive = Arrival { at: arrival, number: 0 }
   if arrival < 100 { ship.arrive(arrive) }
