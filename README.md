@@ -74,10 +74,11 @@ No index or arithmetic in the server's own code can fail, short of a counter pas
 ## What's only tested
 - That each request is recorded as the right event at the right time, including the order of arrivals within one second. A second-by-second model checks that, and the positions that STATUS and QUEUE show.
 - That confirmed changes survive a kill, a power failure and a bad disk.
+- That a restart takes back no laytime that a statement has shown, even with the clock set back.
 - That every waiting connection hears of its ship's turn.
-- Signing in, parsing, the text of the replies, the limits, and a clock that's set back.
+- Signing in, parsing, the text of the replies and the limits.
 
 test/run.stet runs the built server with a full port of 10,000 ships, and kills and restarts it.
 
 ## The files
-talk.stet handles a connection, and hands each request to the one task in desk.stet, which logs and makes the changes. board.stet is where connections wait. The rules are in harbour.stet, ships.stet and laytime.stet, which do no input or output. NOTES.md has the open questions and the smaller rules.
+talk.stet handles a connection, and hands each request to the one task in desk.stet, which logs and makes the changes. timekeeper.stet is its clock, and board.stet is where connections wait. The rules are in harbour.stet, ships.stet and laytime.stet, which do no input or output. NOTES.md has the open questions and the smaller rules.

@@ -11,6 +11,7 @@ import ./protocol { Request }
 import ./refusal { Refusal }
 import ./replies { Reply }
 import ./ships { Name, Time }
+import ./timekeeper { Timekeeper }
 
 // These count the ships that haven't sailed.
 const max_ships_in_port = 10_000
@@ -26,7 +27,7 @@ type Unconfirmed {}
 
 // The log has no checkpoints, since the state keeps every ship's events and would be about as
 // large.
-pub unique type Desk { berths: List<Name>, log: wal.BlockingLog, state: Harbour, latest_time: Time }
+pub unique type Desk { berths: List<Name>, log: wal.BlockingLog, state: Harbour, clock: Timekeeper }
 
 // Rebuilds the harbour from the log in `folder`.
 pub fn open(folder: Path, berths: [Name]) -> Desk {
@@ -42,7 +43,7 @@ pub fn open(folder: Path, berths: [Name]) -> Desk {
     fail config.invalid("--berths", "leaves out {berth}, which is free, so CLOSE it first")
   }
 
-  Desk { berths, log, latest_time: state.changed_at, state }
+  Desk { berths, log, clock: timekeeper.open(folder, state.changed_at), state }
 }
 
 // Answers requests until it's canceled.
@@ -50,8 +51,8 @@ pub fn Desk.run(edit self) {
   while not tasks.is_canceled() {
     received = tasks.limit_waits(1s, () => mailbox.receive(Inbox))
 
-    // After a disk failure, the log has to be repaired even if nobody is calling.
-    is_log_ok = @log.repair()
+    // After a disk failure, the logs have to be repaired even if nobody is calling.
+    is_log_ok = @log.repair() and @clock.repair()
     (ticket, slip) = received else continue
     reply = Reply.ok(@answer(slip, is_log_ok)) catch e {
       match e {
@@ -71,7 +72,7 @@ fn Desk.answer(edit self, slip: Slip, is_log_ok: Bool) -> Text {
   if not is_log_ok { fail Refusal.try_later }
 
   Slip { caller, request } = slip
-  now = @read_clock()
+  now = @clock.read()
   match request {
     :change(change) => {
       @admit(caller, change)
@@ -83,7 +84,11 @@ fn Desk.answer(edit self, slip: Slip, is_log_ok: Bool) -> Text {
       }
     }
     :status(name) => replies.status(@state, @state.ship(caller, name))
-    :statement(name) => replies.statement(@state.ship(caller, name), now)
+    :statement(name) => {
+      ship = @state.ship(caller, name)
+      if now > @state.changed_at { @clock.save() }
+      replies.statement(ship, @time_on_disk())
+    }
     :wait(name, _) => {
       ship = @state.ship(caller, name)
       if ship.needs_berth() { Board.watch(name) }
@@ -124,13 +129,9 @@ fn Desk.announce(self, change: Change) {
   Board.announce(name)
 }
 
-// If the machine's clock is set back, the desk's stands still until it has caught up. Otherwise a
-// new notice could go ahead of an older one, and a statement could shrink.
-fn Desk.read_clock(edit self) -> Time {
-  seconds = max(Clock.now().seconds(), @latest_time)
-  @latest_time = Time.of(seconds) else panic("the clock is before the year 10000")
-  @latest_time
-}
+// A statement only runs up to a time that's on disk, so that no restart can take back what it
+// shows.
+fn Desk.time_on_disk(self) -> Time { max(@state.changed_at, @clock.saved) }
 
 // The checks that depend on this run's settings and limits. They aren't among the harbour's rules,
 // so that changing one can't stop an old log from being replayed.

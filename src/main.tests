@@ -211,8 +211,10 @@ test "the office alone can list the queue and the berths" with scenarios {
 
 // ## Statements
 
-fn laytime_of(ship: Str) -> Int {
-  ask("office", "STATEMENT {ship}").cut_last(' ').1?.to_int() else panic("there's no total")
+fn laytime_of(ship: Str) -> Int { total_in(ask("office", "STATEMENT {ship}")) }
+
+fn total_in(statement: Str) -> Int {
+  statement.cut_last(' ').1?.to_int() else panic("there's no total")
 }
 
 test "a statement lists each stage, and what counted in it" with scenarios {
@@ -342,6 +344,16 @@ test "a shutdown answers a wait, which can be taken up after the restart" with s
 
 // ## Restarts
 
+type Stop = shutdown | crash | power_failure
+
+fn stop(how: Stop) {
+  match how {
+    :shutdown => send_sigterm()
+    :crash => kill()
+    :power_failure => power_loss()
+  }
+}
+
 test "the queue, the berths and the statements survive a restart" with scenarios {
   with_server(() => {
     expect ask_all("ann", ["NOTICE aurora port 0s", "ARRIVE aurora"])[1] == "OK waiting 1"
@@ -350,12 +362,7 @@ test "the queue, the berths and the statements survive a restart" with scenarios
     wait(100s)
     expect ask("office", "RELEASE north") == "OK held aurora"
 
-    match each("stop", "kill", "power") {
-      "stop" => send_sigterm()
-      "kill" => kill()
-      else => power_loss()
-    }
-
+    stop(each(Stop.all))
     wait(50s)
     start([])
     reconnect()
@@ -366,6 +373,65 @@ test "the queue, the berths and the statements survive a restart" with scenarios
     expect ["aurora", "boreas", "castor"].map(ship => laytime_of(ship)) == [100, 0, 151]
     expect ask_all("office", ["RELEASE north", "RELEASE south"])
       == ["ERR occupied", "OK held boreas"]
+  })
+}
+
+test "a restart with the clock set back doesn't take laytime back" with scenarios {
+  with_server(() => {
+    expect ask_all("ann", ["NOTICE aurora port 0s", "ARRIVE aurora"])[1] == "OK waiting 1"
+    wait(100s)
+    expect laytime_of("aurora") == 100
+
+    stop(each(Stop.all))
+    move_clock(-1h)
+    start([])
+    reconnect()
+
+    // The release comes first, so that it would end the wait too early if it were backdated.
+    expect ask("office", "RELEASE north") == "OK held aurora"
+    expect laytime_of("aurora") == 100
+    expect ask("ann", "MOOR aurora") == "OK moored north"
+
+    // Once the machine's clock has caught up, laytime runs again.
+    move_clock(1h + 50s)
+    expect laytime_of("aurora") == 151
+  })
+}
+
+test "a full disk holds a statement at the last time that was saved" with scenarios {
+  with_server(() => {
+    expect ask("ann", "NOTICE aurora wibon 0s") == "OK expected"
+    wait(100s)
+    expect laytime_of("aurora") == 100
+    wait(20s)
+    is_changed = each(false, true)
+    if is_changed { expect ask("ann", "ARRIVE aurora") == "OK waiting 1" }
+
+    wait(30s)
+    set_disk_fault(:full)
+    as_of = ask("ann", "STATEMENT aurora").lines()[1]
+    expect as_of == "as_of 2027-03-01T09:{if is_changed { "02:00" } else { "01:40" }}Z"
+    expect laytime_of("aurora") == if is_changed { 120 } else { 100 }
+    set_disk_fault(:ok)
+    expect laytime_of("aurora") == 150
+  })
+}
+
+test "whatever fails, a later statement shows no less laytime" with scenarios {
+  with_server(() => {
+    expect ask("ann", "NOTICE aurora wibon 0s") == "OK expected"
+    wait(100s)
+    expect laytime_of("aurora") == 100
+    wait(10s)
+    reply = simulate(() => ask("ann", "STATEMENT aurora"))
+    shown = if reply.starts_with("OK") { total_in(reply) } else { 100 }
+    expect shown >= 100
+
+    power_loss()
+    move_clock(-1h)
+    start([])
+    reconnect()
+    expect laytime_of("aurora") >= shown
   })
 }
 

@@ -1,0 +1,53 @@
+// The desk's clock. If the machine's is set back, this one stands still until that has caught up,
+// even over a restart. Otherwise a new notice could go ahead of an older one, and a statement could
+// shrink.
+import bytes { Bytes }
+import server/wal
+import ./ships { Time }
+
+data Reading { at: Time }
+
+Reading is Bytes
+
+// Only the last reading matters. They have a log of their own so that it can be kept this short,
+// however often statements are asked for.
+const checkpoint_size = 64 << 10
+
+// A restart begins no earlier than `saved`.
+pub unique type Timekeeper { log: wal.BlockingLog, latest: Time, pub readonly saved: Time }
+
+pub fn open(folder: Path, last_change: Time) -> Timekeeper {
+  var saved: Time = 0
+  var log = wal.open_blocking(folder, "clock", record => {
+    reading = bytes.try_decode<Reading>(record) else return false
+    saved = reading.at
+    true
+  })
+
+  log.set_checkpoint_size(checkpoint_size)
+  Timekeeper { log, latest: max(saved, last_change), saved }
+}
+
+pub fn Timekeeper.read(edit self) -> Time {
+  seconds = max(Clock.now().seconds(), @latest)
+  @latest = Time.of(seconds) else panic("the clock is before the year 10000")
+  @latest
+}
+
+// Puts the last reading on disk, so it writes once a second at most. If the disk won't take it,
+// `saved` stays as it was.
+pub fn Timekeeper.save(edit self) {
+  if @latest <= @saved { return }
+
+  record = bytes.encode(Reading { at: @latest })
+  @log.append(record) catch e {
+    Log.line("couldn't save the time: {e}")
+    return
+  }
+
+  @saved = @latest
+  @log.checkpoint_if_due(put => put(record))
+}
+
+// Returns false while it isn't known what time a restart would begin at.
+pub fn Timekeeper.repair(edit self) -> Bool { @log.repair() }
