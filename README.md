@@ -62,7 +62,9 @@ About the queue (src/harbour.stet):
 - When a ship is given a berth, no ship that's left waiting had an earlier notice, or a notice of the same second and an earlier arrival.
 - No berth is held by two ships, and none is free while a ship is waiting.
 - No change loses a ship or rewrites one of its recorded events, and a refused change leaves everything as it was.
-- An agent can't release or close a berth, or change another agent's ship. The lookup behind STATUS and STATEMENT refuses another agent's ship.
+- A berth opens only when the office releases it, and closes only when the office closes it or its own ship sails. A ship is only given the berth that's being released, or else the one that has been free longest.
+- The office can release any berth that's neither free nor held, and close any that's free.
+- An agent's request never frees a berth, and only takes a free one for that agent's own ship. It can't change another agent's ship. The lookup behind STATUS and STATEMENT refuses another agent's ship.
 
 About a statement, given a ship's recorded events (src/laytime.stet):
 - Laytime grows by exactly the seconds that the terms count. Shifting never counts, and under berth terms nor does waiting.

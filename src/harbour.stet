@@ -144,16 +144,60 @@ pub fn Harbour.apply(edit self, entry: Entry) fails Refusal {
 
   claim every name, was in old @sailed { @sailed.get(name) == was }
 
+  // **Berths.** A berth only opens when it's released, and only closes when it's closed or its ship
+  // sails. A ship is only given the berth that's being released, or the one that's been free
+  // longest.
+  claim if succeeds {
+    every berth: Name {
+      @is_open(berth) == (old self).is_open_after(entry.change, berth)
+    }
+  }
+
+  claim every name, ship in @in_port {
+    if ship.turn is some(turn) and (old @in_port).get(name)?.turn is none {
+      entry.change == :release(turn.berth) or (old @free_berths).first() == turn.berth
+    }
+  }
+
+  // The free berths stay in the order of their release.
+  claim if succeeds {
+    match entry.change {
+      :release(berth) => {
+        @free_berths == old @free_berths or @free_berths == old @free_berths + [berth]
+      }
+      :close(berth) => @free_berths == (old @free_berths).filter(other => other != berth)
+      :report(_, _) => {
+        @free_berths == old @free_berths
+          or (not (old @free_berths).is_empty() and @free_berths == (old @free_berths)[1..])
+      }
+    }
+  }
+
   // **Access.** An agent can't release or close a berth, or change another agent's ship.
   claim if entry.caller is :agent(agent) {
     (fails or entry.change is :report(_, _))
       and every name, was in old @in_port { was.agent == agent or @in_port.get(name) == was }
   }
 
+  // Nor can it do so by a report: it frees no berth, and a free one can only go to its own ship.
+  claim if entry.caller is :agent(agent) {
+    (every berth in @free_berths { (old @free_berths).has(berth) })
+      and every berth in old @free_berths {
+        @free_berths.has(berth)
+          or any _, ship in @in_port { ship.agent == agent and holds(ship, berth) }
+      }
+  }
+
   // The office can release any berth that's neither free nor held, and then it's one or the other.
   claim if entry.change is :release(berth) {
     succeeds == (entry.caller is :office(_) and not (old self).is_open(berth))
       and (fails or @is_open(berth))
+  }
+
+  // It can close any berth that's free, which changes no ship.
+  claim if entry.change is :close(berth) {
+    succeeds == (entry.caller is :office(_) and (old @free_berths).has(berth))
+      and identical(@in_port, old @in_port)
   }
 
   now = max(entry.at, @changed_at)
@@ -267,4 +311,16 @@ spec fn holds(ship: Ship, berth: Name) -> Bool { ship.turn is some(turn) and tur
 
 spec fn Harbour.is_open(self, berth: Name) -> Bool {
   @free_berths.has(berth) or any _, ship in @in_port { holds(ship, berth) }
+}
+
+// Whether the berth should be free or held once the change has been made.
+spec fn Harbour.is_open_after(self, change: Change, berth: Name) -> Bool {
+  match change {
+    :release(released) => @is_open(berth) or berth == released
+    :close(closed) => @is_open(berth) and berth != closed
+    :report(name, report) => {
+      is_left = report is :sailing and @in_port.get(name) is some(ship) and holds(ship, berth)
+      @is_open(berth) and not is_left
+    }
+  }
 }
