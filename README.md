@@ -61,6 +61,7 @@ src/refusal.stet lists the reasons for a refusal, which changes nothing. After `
 About the queue (src/harbour.stet):
 - When a ship is given a berth, no ship that's left waiting had an earlier notice, or a notice of the same second and an earlier arrival.
 - No berth is held by two ships, and none is free while a ship is waiting.
+- A notice, an arrival, a mooring or a sailing is accepted exactly when it's valid. It's recorded for the ship that it names, with the terms and period that were tendered, at the time that the desk gave it or of the last change if that's later. No ship appears or gains an event in any other way, apart from being given a berth.
 - No change loses a ship or rewrites one of its recorded events, and a refused change leaves everything as it was.
 - A berth opens only when the office releases it, and closes only when the office closes it or its own ship sails. A ship is only given the berth that's being released, or else the one that has been free longest.
 - The office can release any berth that's neither free nor held, and close any that's free.

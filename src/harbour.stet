@@ -50,7 +50,11 @@ pub fn Harbour.new() -> Harbour { Harbour {} }
 
 // ## Looking
 
-pub fn Harbour.find(self, name: Name) -> read Ship? { @in_port.get(name) else @sailed.get(name) }
+pub fn Harbour.find(self, name: Name) -> read Ship? {
+  claim result == if @in_port.has(name) { @in_port.get(name) } else { @sailed.get(name) }
+
+  @in_port.get(name) else @sailed.get(name)
+}
 
 // The office may see any ship, and an agent only its own.
 pub fn Harbour.ship(self, caller: Caller, name: Name) -> Ship fails Refusal {
@@ -133,6 +137,25 @@ pub fn Harbour.apply(edit self, entry: Entry) fails Refusal {
   claim every name, ship in @in_port {
     if ship.turn is not none and (old @in_port).get(name)?.turn is none {
       every _, other in @in_port { not (is_waiting(other) and is_ahead(other, ship)) }
+    }
+  }
+
+  // **Reports.** A report is accepted exactly when it's valid, and is recorded as it was made. That
+  // includes a ship's first, and it's the only way for a ship to appear.
+  claim if entry.change is :report(name, report) {
+    succeeds == is_valid_report(entry.caller, (old self).find(name), report)
+  }
+
+  claim if succeeds and entry.change is :report(name, report) {
+    @find(name) is some(ship)
+      and is_recorded(entry.caller, report, @changed_at, (old self).find(name), ship)
+  }
+
+  // To any ship that it doesn't name, a change can do nothing but give a released berth.
+  claim every name: Name {
+    match entry.change {
+      :report(named, _) => name == named or @find(name) == (old self).find(name)
+      :release(_) | :close(_) => is_same_but_for_turn((old self).find(name), @find(name))
     }
   }
 
@@ -323,4 +346,48 @@ spec fn Harbour.is_open_after(self, change: Change, berth: Name) -> Bool {
       @is_open(berth) and not is_left
     }
   }
+}
+
+// Whether the caller may make the report of a ship, which is none if it has never been reported.
+spec fn is_valid_report(caller: Caller, known: Ship?, report: Report) -> Bool {
+  ship = known else return caller is :agent(_) and report is :notice(_, _) | :arrival
+  is_its_agent = caller is :agent(agent) and agent == ship.agent
+  is_office = caller is :office(_)
+  ship.sailed_at is none and match report {
+    :notice(_, _) => is_its_agent and ship.notice is none
+    :arrival => is_its_agent and ship.arrival is none
+    :mooring => (is_its_agent or is_office) and ship.turn is not none and ship.moored_at is none
+    :sailing => is_its_agent or is_office
+  }
+}
+
+// Whether `ship` is `was` with the reported event added at `now`. It has no other new event, except
+// that a notice or an arrival may have earned it a berth.
+spec fn is_recorded(caller: Caller, report: Report, now: Time, was: Ship?, ship: Ship) -> Bool {
+  has_agent = if was is some(known) {
+    ship.agent == known.agent
+  } else {
+    caller == :agent(ship.agent)
+  }
+
+  has_notice = if report is :notice(terms, period) {
+    ship.notice == Notice { at: now, terms, period }
+  } else {
+    ship.notice == was?.notice
+  }
+
+  has_agent
+    and has_notice
+    and (if report is :arrival { ship.arrival?.at == now } else { ship.arrival == was?.arrival })
+    and (if report is :mooring { ship.moored_at == now } else { ship.moored_at == was?.moored_at })
+    and (if report is :sailing { ship.sailed_at == now } else { ship.sailed_at == was?.sailed_at })
+    and (ship.turn == was?.turn or (report is :notice(_, _) | :arrival and ship.turn?.at == now))
+}
+
+spec fn is_same_but_for_turn(was: Ship?, ship: Ship?) -> Bool {
+  ship?.agent == was?.agent
+    and ship?.notice == was?.notice
+    and ship?.arrival == was?.arrival
+    and ship?.moored_at == was?.moored_at
+    and ship?.sailed_at == was?.sailed_at
 }
