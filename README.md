@@ -59,7 +59,8 @@ src/refusal.stet lists the reasons for a refusal, which changes nothing. After `
 
 ## What's proved
 About the queue (src/harbour.stet):
-- When a ship is given a berth, no ship that's left waiting had an earlier notice, or a notice of the same second and an earlier arrival.
+- When a ship is given a berth, every ship that's left waiting had a later notice, or a notice of the same second and a later arrival. Arrivals of the same second count in the order that they were reported, so there's never a tie.
+- A waiting ship's position is one more than the number of waiting ships that are ahead of it by that rule.
 - No berth is held by two ships, and none is free while a ship is waiting.
 - A notice, an arrival, a mooring or a sailing is accepted exactly when it's valid. It's recorded for the ship that it names, with the terms and period that were tendered, at the time that the desk gave it or of the last change if that's later. No ship appears or gains an event in any other way, apart from being given a berth.
 - No change loses a ship or rewrites one of its recorded events, and a refused change leaves everything as it was.
@@ -75,7 +76,7 @@ About a statement, given a ship's recorded events (src/laytime.stet):
 No index or arithmetic in the server's own code can fail, short of a counter passing 2^63. A few assumptions, such as that the clock is before the year 10000, are checked at run time.
 
 ## What's only tested
-- That each request is recorded as the right event at the right time, including the order of arrivals within one second. A second-by-second model checks that, and the positions that STATUS and QUEUE show.
+- That each request is recorded as the right event at the right time. A second-by-second model checks that, and the order that QUEUE shows.
 - That confirmed changes survive a kill, a power failure and a bad disk.
 - That a restart takes back no laytime that a statement has shown, even with the clock set back.
 - That every waiting connection hears of its ship's turn.

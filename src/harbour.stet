@@ -32,6 +32,16 @@ pub type Harbour {
     if ship.arrival is some(arrival) { arrival.number < @arrivals }
   }
 
+  // **Arrivals.** No two ships in port share an arrival number, and the numbers agree with the
+  // times.
+  claim every name, ship in @in_port {
+    every other_name, other in @in_port {
+      if name != other_name and ship.arrival is some(first) and other.arrival is some(second) {
+        first.number != second.number and (first.number > second.number or first.at <= second.at)
+      }
+    }
+  }
+
   // **One ship to a berth.** No berth is held by two ships, or is both held and free.
   claim every name, ship in @in_port {
     every other_name, other in @in_port {
@@ -70,6 +80,15 @@ pub fn Harbour.ship(self, caller: Caller, name: Name) -> Ship fails Refusal {
 // Counts from 1 for the ship that gets the next berth.
 pub fn Harbour.position(self, rank: Rank) -> Int {
   1 + @in_port.count((_, ship) => ship.rank() is some(other) and other < rank)
+}
+
+// The position that STATUS shows is one more than the number of waiting ships that are ahead.
+pub proof fn position_counts_those_ahead(state: Harbour, ship: Ship) {
+  claim (ship.rank() is not none) == is_waiting(ship)
+  claim if ship.rank() is some(rank) {
+    state.position(rank)
+      == 1 + state.in_port.count((_, other) => is_waiting(other) and is_ahead(other, ship))
+  }
 }
 
 // The waiting ships, in the order that they'll get berths.
@@ -133,10 +152,19 @@ pub fn Harbour.check(self, entry: Entry) fails Refusal {
 pub fn Harbour.apply(edit self, entry: Entry) fails Refusal {
   claim if fails { identical(self, old self) }
 
-  // **Order.** When a ship is given a berth, none that's left waiting was ahead of it.
+  // **Order.** When a ship is given a berth, it was ahead of every one that's left waiting.
   claim every name, ship in @in_port {
     if ship.turn is not none and (old @in_port).get(name)?.turn is none {
-      every _, other in @in_port { not (is_waiting(other) and is_ahead(other, ship)) }
+      every _, other in @in_port {
+        if is_waiting(other) { is_ahead(ship, other) and not is_ahead(other, ship) }
+      }
+    }
+  }
+
+  // An arrival is numbered after every earlier one, even of the same second.
+  claim if succeeds and entry.change is :report(name, :arrival) {
+    @in_port.get(name)?.arrival is some(arrival) and every _, other in old @in_port {
+      if other.arrival is some(earlier) { earlier.number < arrival.number }
     }
   }
 
