@@ -70,8 +70,9 @@ About the queue (src/harbour.stet):
 
 About a statement, given a ship's recorded events (src/laytime.stet):
 - Laytime grows by exactly the seconds that the terms count. Shifting never counts, and under berth terms nor does waiting.
-- It never exceeds the time since notice was tendered.
-- As long as the clock doesn't go back, no later event takes back time that has been counted.
+- The lines run from the tender until the sailing, or the statement's time, with no gap or overlap. The ship was at a line's stage from its start to its end, and each second of laytime is counted on the line that covers it.
+- Laytime never exceeds the time since notice was tendered.
+- As long as the clock doesn't go back, no later event takes back time that has been counted, or changes the lines up to then.
 
 No index or arithmetic in the server's own code can fail, short of a counter passing 2^63. A few assumptions, such as that the clock is before the year 10000, are checked at run time.
 

@@ -1,6 +1,6 @@
 // Compares the harbour and its statements with a slow model that's written from the spec. The model
 // keeps a stopwatch for each ship, and moves it on a second at a time.
-import ./laytime
+import ./laytime { Stage }
 
 type Vessel = aurora | boreas | castor | dorado
 type Quay = north | south
@@ -17,6 +17,9 @@ type Step =
   | close(Quay)
   | tick
 
+// A line of a statement.
+data Stretch { stage: Stage, from: Int, to: Int, counted: Int = 0 }
+
 data ModelShip {
   terms: Terms? = none,
   notice_age: Int = 0,
@@ -25,9 +28,11 @@ data ModelShip {
   is_moored: Bool = false,
   has_sailed: Bool = false,
   laytime: Int = 0,
+  stretches: List<Stretch> = [],
 }
 
 type Model {
+  now: Time = 1000,
   ships: Map<Vessel, ModelShip> = Map(),
   arrived: List<Vessel> = [],
   free: List<Quay> = [],
@@ -56,9 +61,31 @@ fn Model.tick(edit self) {
     }
 
     is_running = ship.notice_age >= ship.notice_period and not ship.has_sailed
-    if is_running and is_in_place and not is_shifting { ship.laytime += 1 }
+    counted = if is_running and is_in_place and not is_shifting { 1 } else { 0 }
+    ship.laytime += counted
     ship.notice_age += 1
+    if not ship.has_sailed {
+      ship.add_second(ship.stage(@arrived.has(vessel)), @now, counted)
+    }
   }
+
+  @now += 1
+}
+
+fn ModelShip.stage(self, has_arrived: Bool) -> Stage {
+  if @is_moored { return :alongside }
+  if @berth is not none { return :shifting }
+  if has_arrived { :anchorage } else { :outside }
+}
+
+fn ModelShip.add_second(edit self, stage: Stage, second: Int, counted: Int) {
+  if @stretches.last()?.stage != stage {
+    @stretches.push(Stretch { stage, from: second, to: second })
+  }
+
+  edit stretch = @stretches[@stretches.size - 1]
+  stretch.to += 1
+  stretch.counted += counted
 }
 
 // Returns whether the step is allowed.
@@ -118,13 +145,22 @@ fn change_for(step: Step) -> Change? {
   }
 }
 
-fn expect_same(state: Harbour, model: Model, now: Time) {
+fn expect_same(state: Harbour, model: Model) {
   queue = model.queue()
   expect state.queue().join(" ") == queue.map(vessel => vessel.name).join(" ")
   expect state.free_berths.join(" ") == model.free.map(quay => quay.name).join(" ")
   for vessel, expected in model.ships {
     ship = state.ship(:agent("ann"), vessel.name)
-    expect laytime.statement(ship, now).laytime == expected.laytime
+    sheet = laytime.statement(ship, model.now)
+    expect sheet.laytime == expected.laytime
+    lines = sheet.periods.filter(period => period.from != period.to)
+    expect lines.map(line => Stretch {
+      stage: line.stage,
+      from: line.from,
+      to: line.to,
+      counted: line.counted,
+    }) == expected.stretches
+
     expect ship.turn.map(turn => Quay.from_name(turn.berth) else panic("no such berth"))
       == expected.berth
     expect ship.rank().map(rank => state.position(rank)) == queue.find(vessel).map(at => at + 1)
@@ -132,7 +168,7 @@ fn expect_same(state: Harbour, model: Model, now: Time) {
 }
 
 test "the harbour agrees with a model, and its log rebuilds it" (steps: List<Step>) {
-  var state = Harbour(), model = Model {}, now: Time = 1000, log = List<List<u8>>()
+  var state = Harbour(), model = Model {}, log = List<List<u8>>()
   plain_steps = steps.flat_map(step => {
     :join(vessel, terms, period) = step else return List.filled(1, step)
     [Step.tender(vessel, terms, period), Step.arrive(vessel)]
@@ -142,16 +178,14 @@ test "the harbour agrees with a model, and its log rebuilds it" (steps: List<Ste
     is_allowed = model.try_step(step)
     if change_for(step) is some(change) {
       caller: Caller = if change is :report(_, _) { :agent("ann") } else { :office("olga") }
-      entry = Entry { at: now, caller, change }
+      entry = Entry { at: model.now, caller, change }
       var was_applied = true
       state.apply(entry) catch _ { was_applied = false }
       expect was_applied == is_allowed
       if was_applied { log.push(bytes.encode(entry)) }
-    } else {
-      now += 1
     }
 
-    expect_same(state, model, now)
+    expect_same(state, model)
   }
 
   var replayed = Harbour()

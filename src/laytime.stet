@@ -24,6 +24,24 @@ pub fn statement(ship: Ship, now: Time) -> Statement {
   // **Bound.** Laytime never exceeds the time since notice was tendered.
   claim result.laytime <= if ship.notice is some(notice) { max(0, now - notice.at) } else { 0 }
 
+  // **Lines.** There's one for each stage, in order. They run from the tender until the ship sails,
+  // or until now, with no gap or overlap, and the ship was at a line's stage for all of it.
+  claim if ship.notice is some(notice) {
+    result.periods is [outside, anchorage, shifting, alongside]
+      and (outside.stage, anchorage.stage) == (:outside, :anchorage)
+      and (shifting.stage, alongside.stage) == (:shifting, :alongside)
+      and outside.from == notice.at
+      and (anchorage.from, shifting.from, alongside.from) == (outside.to, anchorage.to, shifting.to)
+      and (now < notice.at or alongside.to == min(ship.sailed_at else now, now))
+  } else {
+    result.periods.is_empty()
+  }
+
+  claim every each in result.periods {
+    each.from <= each.to
+      and every second in each.from..each.to { stage_at(ship, second) == each.stage }
+  }
+
   // The lines add up to the total, and none counts more time than it covers.
   claim result.laytime == result.periods.sum(each => each.counted)
   claim every each in result.periods { each.counted <= each.to - each.from }
@@ -82,6 +100,13 @@ spec fn is_laytime(ship: Ship, second: Int) -> Bool {
   }
 }
 
+// Where the ship lay during the second that begins at `second`.
+spec fn stage_at(ship: Ship, second: Int) -> Stage {
+  if has_happened(ship.moored_at, second) { return :alongside }
+  if has_happened(ship.turn?.at, second) { return :shifting }
+  if has_happened(ship.arrival?.at, second) { :anchorage } else { :outside }
+}
+
 spec fn has_happened(event: Time?, second: Int) -> Bool { event is some(at) and at <= second }
 
 // **Terms.** Laytime starts at nothing, and grows by exactly the seconds that the terms count.
@@ -91,6 +116,16 @@ pub proof fn counts_each_second(ship: Ship, now: Time, next: Time) {
   claim statement(ship, 0).laytime == 0
   claim statement(ship, next).laytime
     == statement(ship, now).laytime + (if is_laytime(ship, now) { 1 } else { 0 })
+}
+
+// Each of those seconds is counted on the line for the stage that the ship was at, and on no other.
+pub proof fn counts_on_the_right_line(ship: Ship, now: Time, next: Time) {
+  require next == now + 1
+
+  claim every line, each in statement(ship, next).periods {
+    is_counted = is_laytime(ship, now) and stage_at(ship, now) == each.stage
+    each.counted == statement(ship, now).periods[line].counted + (if is_counted { 1 } else { 0 })
+  }
 }
 
 // **Never taken back.** No later event changes what a statement has already shown.
@@ -105,4 +140,5 @@ pub proof fn keeps_the_past(
 
   claim statement(after, shown_at).laytime == statement(before, shown_at).laytime
   claim statement(after, now).laytime >= statement(before, shown_at).laytime
+  claim if before.notice is not none { statement(after, shown_at) == statement(before, shown_at) }
 }
