@@ -68,6 +68,9 @@ About the queue (src/harbour.stet):
 - The office can release any berth that's neither free nor held, and close any that's free.
 - An agent's request never frees a berth, and only takes a free one for that agent's own ship. It can't change another agent's ship. The lookup behind STATUS and STATEMENT refuses another agent's ship.
 
+About the desk, which makes the changes (src/desk.stet):
+- A ship without a berth is announced to the connections that wait for it when a change gives it one or it sails, and not before.
+
 About a statement, given a ship's recorded events (src/laytime.stet):
 - Laytime grows by exactly the seconds that the terms count. Shifting never counts, and under berth terms nor does waiting.
 - The lines run from the tender until the sailing, or the statement's time, with no gap or overlap. The ship was at a line's stage from its start to its end, and each second of laytime is counted on the line that covers it.
@@ -80,7 +83,7 @@ No index or arithmetic in the server's own code can fail, short of a counter pas
 - That each request is recorded as the right event at the right time. A second-by-second model checks that, and the order that QUEUE shows.
 - That confirmed changes survive a kill, a power failure and a bad disk.
 - That a restart takes back no laytime that a statement has shown, even with the clock set back.
-- That every waiting connection hears of its ship's turn.
+- That every waiting connection hears the announcement of its ship's turn.
 - Signing in, parsing, the text of the replies and the limits.
 
 test/run.stet runs the built server with a full port of 10,000 ships, and kills and restarts it.

@@ -77,7 +77,6 @@ fn Desk.answer(edit self, slip: Slip, is_log_ok: Bool) -> Text {
     :change(change) => {
       @admit(caller, change)
       @commit(Entry { at: now, caller, change })
-      @announce(change)
       match change {
         :report(name, _) => replies.status(@state, @state.ship(caller, name))
         :release(berth) | :close(berth) => replies.berth_use(@state, berth)
@@ -107,6 +106,12 @@ fn Desk.answer(edit self, slip: Slip, is_log_ok: Bool) -> Text {
 
 // A change is on disk before it's made, so nobody can hear of one that a crash would undo.
 fn Desk.commit(edit self, entry: Entry) {
+  claim if succeeds and @state.ship_with_news(entry.change) is some(name) {
+    Board.announce(name) called
+  }
+
+  claim before Board.announce(name) { last Harbour.ship_with_news returned news and news == name }
+
   @state.check(entry)
   @log.append(bytes.encode(entry)) catch e {
     Log.line("couldn't log a change: {e}")
@@ -115,18 +120,7 @@ fn Desk.commit(edit self, entry: Entry) {
   }
 
   @state.apply(entry) catch _ { panic("an entry that passed its check can be applied") }
-}
-
-// Ends the waits for a ship that the change gave a berth to, or that has sailed without one.
-fn Desk.announce(self, change: Change) {
-  name = match change {
-    :report(ship, _) => ship
-    :release(berth) => @state.holder(berth) else return
-    :close(_) => return
-  }
-
-  if @state.in_port.get(name) is some(ship) and ship.needs_berth() { return }
-  Board.announce(name)
+  if @state.ship_with_news(entry.change) is some(name) { Board.announce(name) }
 }
 
 // A statement only runs up to a time that's on disk, so that no restart can take back what it

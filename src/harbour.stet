@@ -109,6 +109,18 @@ pub fn Harbour.holder(self, berth: Name) -> Name? {
   none
 }
 
+// Once a change has been made, returns the ship that it gave a berth to, or that has sailed.
+pub fn Harbour.ship_with_news(self, change: Change) -> Name? {
+  name = match change {
+    :report(ship, _) => ship
+    :release(berth) => try @holder(berth)
+    :close(_) => return none
+  }
+
+  if @in_port.get(name) is some(ship) and ship.needs_berth() { return none }
+  name
+}
+
 fn Harbour.first_in_queue(self) -> Name? {
   claim (result is none) == every _, ship in @in_port { not is_waiting(ship) }
   claim if result is some(name) {
@@ -338,6 +350,18 @@ pub fn check_agrees_with_apply(take state: Harbour, entry: Entry) -> Bool {
   state.check(entry) catch _ { has_passed = false }
   state.apply(entry) catch _ { was_applied = false }
   has_passed == was_applied
+}
+
+// **Turns.** A ship that was without a berth is in the news exactly when a change gives it one, or
+// it sails. So no wait is left hanging, and none ends early.
+pub fn news_names_each_turn(take state: Harbour, entry: Entry, name: Name) -> Bool {
+  claim result
+
+  if not (state.in_port.get(name) is some(was) and was.turn is none) { return true }
+  state.apply(entry) catch _ { return true }
+  ship = state.find(name) else return false
+  (state.ship_with_news(entry.change) == name)
+    == (ship.turn is not none or ship.sailed_at is not none)
 }
 
 // ## The terms that the claims use
