@@ -68,7 +68,9 @@ About the queue (src/harbour.stet):
 - The office can release any berth that's neither free nor held, and close any that's free.
 - An agent's request never frees a berth, and only takes a free one for that agent's own ship. It can't change another agent's ship. The lookup behind STATUS and STATEMENT refuses another agent's ship.
 
-About the desk, which makes the changes (src/desk.stet):
+About the desk, which makes the changes (src/desk.stet and src/timekeeper.stet):
+- A change is made only after the log has accepted it, and is logged only if it can be made. It's the change that was handed in, in that caller's name and at the time on the desk's clock, and an OK means that it was made.
+- The desk's clock never goes back while the server runs, and a time only counts as saved once its log has accepted it.
 - A ship without a berth is announced to the connections that wait for it when a change gives it one or it sails, and not before.
 
 About a statement, given a ship's recorded events (src/laytime.stet):

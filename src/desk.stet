@@ -48,6 +48,8 @@ pub fn open(folder: Path, berths: [Name]) -> Desk {
 
 // Answers requests until it's canceled.
 pub fn Desk.run(edit self) {
+  claim never uses Harbour.apply except [Desk.commit]
+
   while not tasks.is_canceled() {
     received = tasks.limit_waits(1s, () => mailbox.receive(Inbox))
 
@@ -68,6 +70,17 @@ pub fn Desk.run(edit self) {
 }
 
 fn Desk.answer(edit self, slip: Slip, is_log_ok: Bool) -> Text {
+  // The only change that's made is the one that was asked for, in the caller's name, and dated by
+  // the desk's clock. It's made if the reply is OK.
+  claim before Desk.commit(_, entry) {
+    slip.request == :change(entry.change)
+      and entry.caller == slip.caller
+      and last Timekeeper.read returned now
+      and entry.at == now
+  }
+
+  claim if succeeds and slip.request is :change(_) { Desk.commit returned _ }
+
   // While the log is in doubt, a restart might bring back a different queue, so nothing is shown.
   if not is_log_ok { fail Refusal.try_later }
 
@@ -106,6 +119,15 @@ fn Desk.answer(edit self, slip: Slip, is_log_ok: Bool) -> Text {
 
 // A change is on disk before it's made, so nobody can hear of one that a crash would undo.
 fn Desk.commit(edit self, entry: Entry) {
+  claim before Harbour.apply(_, applied) {
+    applied == entry
+      and last wal.BlockingLog.append(_, record) returned _
+      and record == bytes.encode(entry)
+  }
+
+  claim before wal.BlockingLog.append(_, _) { Harbour.check(_, entry) returned _ }
+  claim if succeeds { Harbour.apply(_, entry) returned _ }
+  claim if fails { identical(@state, old @state) }
   claim if succeeds and @state.ship_with_news(entry.change) is some(name) {
     Board.announce(name) called
   }

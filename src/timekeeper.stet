@@ -15,6 +15,8 @@ const checkpoint_size = 64 << 10
 
 // A restart begins no earlier than `saved`.
 pub unique type Timekeeper { log: wal.BlockingLog, latest: Time, pub readonly saved: Time }
+  claim @saved <= @latest
+  claim every method { @saved >= old @saved and @latest >= old @latest }
 
 pub fn open(folder: Path, last_change: Time) -> Timekeeper {
   var saved: Time = 0
@@ -29,6 +31,8 @@ pub fn open(folder: Path, last_change: Time) -> Timekeeper {
 }
 
 pub fn Timekeeper.read(edit self) -> Time {
+  claim result >= old @latest and result >= @saved and result == @latest
+
   seconds = max(Clock.now().seconds(), @latest)
   @latest = Time.of(seconds) else panic("the clock is before the year 10000")
   @latest
@@ -37,6 +41,9 @@ pub fn Timekeeper.read(edit self) -> Time {
 // Puts the last reading on disk, so it writes once a second at most. If the disk won't take it,
 // `saved` stays as it was.
 pub fn Timekeeper.save(edit self) {
+  claim @saved == old @saved
+    or wal.BlockingLog.append(_, bytes.encode(Reading { at: @saved })) returned _
+
   if @latest <= @saved { return }
 
   record = bytes.encode(Reading { at: @latest })
