@@ -66,12 +66,15 @@ About the queue (src/harbour.stet):
 - No change loses a ship or rewrites one of its recorded events, and a refused change leaves everything as it was.
 - A berth opens only when the office releases it, and closes only when the office closes it or its own ship sails. A ship is only given the berth that's being released, or else the one that has been free longest.
 - The office can release any berth that's neither free nor held, and close any that's free.
-- An agent's request never frees a berth, and only takes a free one for that agent's own ship. It can't change another agent's ship. The lookup behind STATUS and STATEMENT refuses another agent's ship.
+- An agent's request never frees a berth, and only takes a free one for that agent's own ship. It can't change another agent's ship.
 
 About the desk, which makes the changes (src/desk.stet and src/timekeeper.stet):
-- A change is made only after the log has accepted it, and is logged only if it can be made. It's the change that was handed in, in that caller's name and at the time on the desk's clock, and an OK means that it was made.
-- The desk's clock never goes back while the server runs, and a time only counts as saved once its log has accepted it.
+- A change is made only after the log has accepted it, and is logged only if it can be made. It's the change that was handed in, in that caller's name and at the time on the desk's clock, and it's made exactly when the desk answers OK.
+- The desk's clock never goes back while the server runs, and a time only counts as saved once its log has accepted it. A statement runs up to the last saved time or the last change, whichever is later.
 - A ship without a berth is announced to the connections that wait for it when a change gives it one or it sails, and not before.
+
+About privacy (src/privacy.stet):
+- What the harbour tells an agent, in a reply or a refusal, depends only on that agent's own ships, their positions in the queue and which names are taken. So it can't read another agent's statement. This leaves out how long a reply takes, and `too_many_ships`, which shows that the port is full.
 
 About a statement, given a ship's recorded events (src/laytime.stet):
 - Laytime grows by exactly the seconds that the terms count. Shifting never counts, and under berth terms nor does waiting.

@@ -71,7 +71,7 @@ pub fn Desk.run(edit self) {
 
 fn Desk.answer(edit self, slip: Slip, is_log_ok: Bool) -> Text {
   // The only change that's made is the one that was asked for, in the caller's name, and dated by
-  // the desk's clock. It's made if the reply is OK.
+  // the desk's clock. It's made exactly when the reply is OK.
   claim before Desk.commit(_, entry) {
     slip.request == :change(entry.change)
       and entry.caller == slip.caller
@@ -80,6 +80,14 @@ fn Desk.answer(edit self, slip: Slip, is_log_ok: Bool) -> Text {
   }
 
   claim if succeeds and slip.request is :change(_) { Desk.commit returned _ }
+  claim if fails { identical(@state, old @state) }
+
+  // The reply is the one that privacy.stet is about, and shows no time that a restart could undo.
+  claim if succeeds {
+    last replies.answer(_, _, asker, asked, as_of) returned text
+      and (asker, asked, text) == (slip.caller, slip.request, result)
+      and as_of == max(@state.changed_at, @clock.saved)
+  }
 
   // While the log is in doubt, a restart might bring back a different queue, so nothing is shown.
   if not is_log_ok { fail Refusal.try_later }
@@ -90,31 +98,16 @@ fn Desk.answer(edit self, slip: Slip, is_log_ok: Bool) -> Text {
     :change(change) => {
       @admit(caller, change)
       @commit(Entry { at: now, caller, change })
-      match change {
-        :report(name, _) => replies.status(@state, @state.ship(caller, name))
-        :release(berth) | :close(berth) => replies.berth_use(@state, berth)
-      }
     }
-    :status(name) => replies.status(@state, @state.ship(caller, name))
     :statement(name) => {
-      ship = @state.ship(caller, name)
+      _ = @state.ship(caller, name)  // A request that's refused writes nothing.
       if now > @state.changed_at { @clock.save() }
-      replies.statement(ship, @time_on_disk())
     }
-    :wait(name, _) => {
-      ship = @state.ship(caller, name)
-      if ship.needs_berth() { Board.watch(name) }
-      replies.status(@state, ship)
-    }
-    :queue => {
-      caller.check_is_office()
-      replies.queue(@state)
-    }
-    :berths => {
-      caller.check_is_office()
-      replies.berths(@state, @berths)
-    }
+    :wait(name, _) => if @state.ship(caller, name).needs_berth() { Board.watch(name) }
+    :status(_) | :queue | :berths => {}
   }
+
+  replies.answer(@state, @berths, caller, request, @time_on_disk())
 }
 
 // A change is on disk before it's made, so nobody can hear of one that a crash would undo.

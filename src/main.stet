@@ -14,6 +14,7 @@ import server/rate
 import ./access
 import ./board { Board }
 import ./desk { Inbox }
+import ./privacy
 import ./protocol
 import ./ships { Name }
 import ./talk

@@ -121,6 +121,23 @@ test "a ship is its agent's, and the office can see it" with scenarios {
   })
 }
 
+test "no reply to an agent depends on another's charter, or on how its ship stands" with scenarios {
+  with_server(() => {
+    secret = each("berth 0s", "port 1m", "wibon 6h")
+    expect ask("ann", "NOTICE aurora {secret}") == "OK expected"
+    wait(100s)
+    expect ask("office", "RELEASE north") == "OK free"
+    reports = ["ARRIVE aurora", "MOOR aurora", "SAIL aurora"]
+    for line in reports[..each(0..=3)] { expect ask("ann", line).starts_with("OK") }
+
+    about_aurora =
+      reports[..] + ["NOTICE aurora port 0s", "STATUS aurora", "STATEMENT aurora", "WAIT aurora"]
+    expect ask_all("bob", about_aurora) == List.filled(7, Text("ERR not_yours"))
+    about_berths = ["QUEUE", "BERTHS", "RELEASE north", "RELEASE east", "CLOSE north"]
+    expect ask_all("bob", about_berths) == List.filled(5, Text("ERR office_only"))
+  })
+}
+
 // ## The queue
 
 test "a ship waits once it has tendered and arrived, and its notice sets its place" with scenarios {

@@ -1,7 +1,9 @@
 // The replies, and their text.
 import time
+import ./access { Caller }
 import ./harbour { Harbour }
 import ./laytime
+import ./protocol { Request }
 import ./refusal { Refusal }
 import ./ships { Name, Ship, Time }
 
@@ -16,7 +18,29 @@ pub fn Reply.to_lines(self) -> Text {
   }
 }
 
-pub fn status(state: Harbour, ship: Ship) -> Text {
+// The text of every OK reply. For a change, `state` is the harbour once it has been made.
+pub fn answer(state: Harbour, names: [Name], caller: Caller, request: Request, as_of: Time) -> Text
+    fails Refusal {
+  match request {
+    :change(:report(name, _)) | :status(name) | :wait(name, _) =>
+      status(state, state.ship(caller, name))
+    :statement(name) => statement(state.ship(caller, name), as_of)
+    :change(:release(berth) | :close(berth)) => {
+      caller.check_is_office()
+      berth_use(state, berth)
+    }
+    :queue => {
+      caller.check_is_office()
+      queue(state)
+    }
+    :berths => {
+      caller.check_is_office()
+      berths(state, names)
+    }
+  }
+}
+
+fn status(state: Harbour, ship: Ship) -> Text {
   if ship.sailed_at is not none { return "sailed" }
   if ship.turn is some(turn) {
     return if ship.moored_at is none { "shifting {turn.berth}" } else { "moored {turn.berth}" }
@@ -26,16 +50,16 @@ pub fn status(state: Harbour, ship: Ship) -> Text {
   if ship.arrival is none { "expected" } else { "arrived" }
 }
 
-pub fn berth_use(state: Harbour, berth: Name) -> Text {
+fn berth_use(state: Harbour, berth: Name) -> Text {
   if state.holder(berth) is some(ship) { return "held {ship}" }
   if state.free_berths.has(berth) { "free" } else { "closed" }
 }
 
-pub fn berths(state: Harbour, names: [Name]) -> Text {
+fn berths(state: Harbour, names: [Name]) -> Text {
   listing(names.map(berth => "{berth} {berth_use(state, berth)}"))
 }
 
-pub fn queue(state: Harbour) -> Text {
+fn queue(state: Harbour) -> Text {
   listing(state.queue().map(name => {
     ship = state.in_port.get(name) else panic("a waiting ship is in port")
     (accepted, arrived, _) = ship.rank() else panic("a waiting ship has a rank")
@@ -43,7 +67,7 @@ pub fn queue(state: Harbour) -> Text {
   }))
 }
 
-pub fn statement(ship: Ship, now: Time) -> Text {
+fn statement(ship: Ship, now: Time) -> Text {
   sheet = laytime.statement(ship, now)
   var lines: List<Text> = ["as_of {timestamp(now)}"]
   if ship.notice is some(notice) {
