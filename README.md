@@ -85,11 +85,11 @@ About a statement, given a ship's recorded events (src/laytime.stet):
 No index or arithmetic in the server's own code can fail, short of a counter passing 2^63. A few assumptions, such as that the clock is before the year 10000, are checked at run time.
 
 ## What's only tested
-- That each request is recorded as the right event at the right time. A second-by-second model checks that, and the order that QUEUE shows.
+- That each line reaches the desk as the right request, and that the replies' text and QUEUE's order are right. The whole server is compared with a second-by-second model (src/model.tests), through restarts and a clock that's set back.
 - That confirmed changes survive a kill, a power failure and a bad disk.
 - That a restart takes back no laytime that a statement has shown, even with the clock set back.
 - That every waiting connection hears the announcement of its ship's turn.
-- Signing in, parsing, the text of the replies and the limits.
+- Signing in, and the limits.
 
 test/run.stet runs the built server with a full port of 10,000 ships, and kills and restarts it.
 

@@ -1,9 +1,11 @@
 // These tests run the real main on a simulated network, clock and disk.
 import tasks
+import time
 import server/scenarios {
   checkpoint, close, kill, move_clock, power_loss, send_sigterm, set_disk_fault, start, wait,
   write_bytes,
 }
+import ./model { Model, Quay, Step, Vessel, without_joins }
 
 const settings: List<Text> = [
   "--listen",
@@ -503,4 +505,123 @@ test "whatever fails, what was confirmed is kept and what was refused isn't" wit
 // A change that had no reply, or `ERR down`, may have gone either way.
 fn expect_outcome(reply: Str, was_made: Bool) {
   if reply != "" and reply != "ERR down" { expect reply.starts_with("OK") == was_made }
+}
+
+// ## The whole server against the model
+
+type Setback = Int where 0 <= it <= 5
+type Event = step(Step) | set_clock_back(Setback) | restart(Stop, Setback)
+type Events = List<Event> where it.size <= 12
+
+// The model's time stands still while the machine's is behind it.
+fn catch_up(edit port: Model) {
+  // A request that's sent at the very end of a second could be handled in the next.
+  if Clock.now().ms() % 1000 >= 950 { wait(50ms) }
+  while port.now < Clock.now().seconds() { port.tick() }
+}
+
+fn take_step(edit port: Model, step: Step) {
+  (who, line) = match step {
+    :tender(vessel, terms, period) => ("ann", "NOTICE {vessel.name} {terms.name} {period}s")
+    :arrive(vessel) => ("ann", "ARRIVE {vessel.name}")
+    :moor(vessel) => ("ann", "MOOR {vessel.name}")
+    :sail(vessel) => ("ann", "SAIL {vessel.name}")
+    :release(quay) => ("office", "RELEASE {quay.name}")
+    :close(quay) => ("office", "CLOSE {quay.name}")
+    :tick => return wait(1s)
+    :join(_, _, _) => panic("a join is taken as two steps")
+  }
+
+  catch_up(edit port)
+  expect ask(who, line).starts_with(if port.try_step(step) { "OK " } else { "ERR " })
+}
+
+fn timestamp(second: Int) -> Text { "{time.Timestamp.of(Moment.from_seconds(second))}" }
+
+fn expected_status(port: Model, vessel: Vessel) -> Text {
+  ship = port.ships[vessel]
+  if ship.has_sailed { return "sailed" }
+  if ship.berth is some(quay) {
+    return "{if ship.is_moored { "moored" } else { "shifting" }} {quay.name}"
+  }
+
+  if port.queue().find(vessel) is some(ahead) { return "waiting {ahead + 1}" }
+  if port.arrived.has(vessel) { "arrived" } else { "expected" }
+}
+
+fn expected_statement(port: Model, vessel: Vessel) -> List<Text> {
+  ship = port.ships[vessel]
+  var lines: List<Text> = ["as_of {timestamp(port.now)}"]
+  if ship.terms is some(terms) {
+    tendered = port.now - ship.notice_age
+    lines.push(
+      "notice {terms.name} {timestamp(tendered)} {timestamp(tendered + ship.notice_period)}"
+    )
+  }
+
+  for line in ship.stretches {
+    span = "{timestamp(line.from)} {timestamp(line.to)} {line.to - line.from}"
+    lines.push("{line.stage.name} {span} {line.counted}")
+  }
+
+  lines.push("laytime {ship.laytime}")
+  lines
+}
+
+fn expected_use(port: Model, quay: Quay) -> Text {
+  for vessel, ship in port.ships {
+    if ship.berth == quay and not ship.has_sailed { return "held {vessel.name}" }
+  }
+
+  if port.free.has(quay) { "free" } else { "closed" }
+}
+
+fn expect_same_replies(edit port: Model) {
+  listed = ask("office", "QUEUE").lines()[1..].map(line => Text(line.cut(' ').0))
+  expect listed == port.queue().map(vessel => Text(vessel.name))
+
+  // The statements come last, so that a restart begins at the model's time.
+  catch_up(edit port)
+  var requests: List<Text> = ["BERTHS"], expected: List<Text> = ["OK 2"]
+  for quay in Quay.all { expected.push("{quay.name} {expected_use(port, quay)}") }
+  for vessel in port.ships.keys() {
+    requests.push("STATUS {vessel.name}\nSTATEMENT {vessel.name}")
+    lines = expected_statement(port, vessel)
+    expected.push("OK {expected_status(port, vessel)}\nOK {lines.size}\n{lines.join("\n")}")
+  }
+
+  expect ask("office", requests.join("\n")) == expected.join("\n")
+}
+
+test "the server agrees with the model, through restarts and a clock that's set back" (
+  events: Events,
+) with scenarios {
+  with_server(() => {
+    var port = Model { now: Clock.now().seconds() }
+
+    // It starts with a ship shifting and one waiting, so that a few events can reach every stage.
+    for step in without_joins([
+      :join(:aurora, :berth, 1),
+      :join(:boreas, :port, 1),
+      :release(:north),
+    ]) {
+      take_step(edit port, step)
+    }
+
+    expect_same_replies(edit port)
+    for event in events {
+      match event {
+        :step(chosen) => for step in without_joins([chosen]) { take_step(edit port, step) }
+        :set_clock_back(seconds) => move_clock(-1s * seconds)
+        :restart(how, seconds) => {
+          stop(how)
+          move_clock(-1s * seconds)
+          start([])
+          reconnect()
+        }
+      }
+
+      expect_same_replies(edit port)
+    }
+  })
 }

@@ -1,0 +1,142 @@
+// A slow model of the port that's written from the spec. It keeps a stopwatch for each ship, and
+// moves it on a second at a time.
+import ./laytime { Stage }
+import ./ships { Terms, Time }
+
+pub type Vessel = aurora | boreas | castor | dorado
+pub type Quay = north | south
+pub type ShortPeriod = Int where 0 <= it <= 3
+
+// `join` is a notice and an arrival together, so that random steps often make a queue.
+pub type Step =
+  | tender(Vessel, Terms, ShortPeriod)
+  | arrive(Vessel)
+  | join(Vessel, Terms, ShortPeriod)
+  | moor(Vessel)
+  | sail(Vessel)
+  | release(Quay)
+  | close(Quay)
+  | tick
+
+pub fn without_joins(steps: [Step]) -> List<Step> {
+  steps.flat_map(step => {
+    :join(vessel, terms, period) = step else return List.filled(1, step)
+    [Step.tender(vessel, terms, period), Step.arrive(vessel)]
+  })
+}
+
+// A line of a statement.
+pub data Stretch { stage: Stage, from: Int, to: Int, counted: Int = 0 }
+
+pub data ModelShip {
+  terms: Terms? = none,
+  notice_age: Int = 0,
+  notice_period: Int = 0,
+  berth: Quay? = none,
+  is_moored: Bool = false,
+  has_sailed: Bool = false,
+  laytime: Int = 0,
+  stretches: List<Stretch> = [],
+}
+
+pub data Model {
+  now: Time,
+  ships: Map<Vessel, ModelShip> = Map(),
+  arrived: List<Vessel> = [],
+  free: List<Quay> = [],
+}
+
+// The sort is stable, so notices of the same age stay in order of arrival.
+pub fn Model.queue(self) -> List<Vessel> {
+  waiting = @arrived.filter(vessel => {
+    @ships[vessel].terms is not none
+      and @ships[vessel].berth is none
+      and not @ships[vessel].has_sailed
+  })
+
+  waiting.sorted_by(vessel => -@ships[vessel].notice_age)
+}
+
+pub fn Model.tick(edit self) {
+  for vessel in @ships.keys() {
+    edit ship = @ships[vessel]
+    terms = ship.terms else continue
+    is_shifting = ship.berth is not none and not ship.is_moored
+    is_in_place = match terms {
+      :berth => ship.is_moored
+      :port => @arrived.has(vessel)
+      :wibon => true
+    }
+
+    is_running = ship.notice_age >= ship.notice_period and not ship.has_sailed
+    counted = if is_running and is_in_place and not is_shifting { 1 } else { 0 }
+    ship.laytime += counted
+    ship.notice_age += 1
+    if not ship.has_sailed {
+      ship.add_second(ship.stage(@arrived.has(vessel)), @now, counted)
+    }
+  }
+
+  @now += 1
+}
+
+fn ModelShip.stage(self, has_arrived: Bool) -> Stage {
+  if @is_moored { return :alongside }
+  if @berth is not none { return :shifting }
+  if has_arrived { :anchorage } else { :outside }
+}
+
+fn ModelShip.add_second(edit self, stage: Stage, second: Int, counted: Int) {
+  if @stretches.last()?.stage != stage {
+    @stretches.push(Stretch { stage, from: second, to: second })
+  }
+
+  edit stretch = @stretches[@stretches.size - 1]
+  stretch.to += 1
+  stretch.counted += counted
+}
+
+// Returns whether the step is allowed.
+pub fn Model.try_step(edit self, step: Step) -> Bool {
+  match step {
+    :tender(vessel, terms, period) => {
+      edit ship = @ships.get_or_insert(vessel, ModelShip {})
+      if ship.has_sailed or ship.terms is not none { return false }
+      ship.terms = terms
+      ship.notice_period = period
+    }
+    :arrive(vessel) => {
+      if @ships.get_or_insert(vessel, ModelShip {}).has_sailed or @arrived.has(vessel) {
+        return false
+      }
+
+      @arrived.push(vessel)
+    }
+    :moor(vessel) => {
+      edit ship = @ships.get(vessel) else return false
+      if ship.has_sailed or ship.berth is none or ship.is_moored { return false }
+      ship.is_moored = true
+    }
+    :sail(vessel) => {
+      edit ship = @ships.get(vessel) else return false
+      if ship.has_sailed { return false }
+      ship.has_sailed = true
+    }
+    :release(quay) => {
+      if @free.has(quay) or @ships.any((_, ship) => ship.berth == quay and not ship.has_sailed) {
+        return false
+      }
+
+      @free.push(quay)
+    }
+    :close(quay) => _ = @free.remove(@free.find(quay) else return false)
+    :tick => @tick()
+    :join(_, _, _) => panic("a join is taken as two steps")
+  }
+
+  while not @free.is_empty() and @queue().first() is some(vessel) {
+    @ships[vessel].berth = @free.remove(0)
+  }
+
+  true
+}
