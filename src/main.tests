@@ -100,6 +100,23 @@ test "a shutdown doesn't wait for an idle client" with scenarios {
   })
 }
 
+fn is_closed(connection: Str) -> Bool { write_bytes(connection, "", 200ms).is_closed() }
+
+test "a silent connection is closed after a minute, or an hour once it has signed in"
+    with scenarios {
+  with_server(() => {
+    expect not is_closed("eve")
+    wait(58s)
+    expect not is_closed("eve")
+    wait(3s)
+    expect is_closed("eve")
+    wait(58m, jumps: 10)
+    expect not is_closed("ann")
+    wait(2m)
+    expect is_closed("ann")
+  })
+}
+
 // ## Ships
 
 test "a ship arrives once, even if several connections report it together" with scenarios {
@@ -472,6 +489,26 @@ test "a full disk refuses changes, and reads go on" with scenarios {
     expect ask("ann", "STATUS aurora") == "OK waiting 1"
     set_disk_fault(:ok)
     expect ask("office", "RELEASE north") == "OK held aurora"
+  })
+}
+
+test "while a log is in doubt nothing is shown, and a wait goes on" with scenarios {
+  with_server(() => {
+    join_queue("ann", "aurora")
+    expect ask("ann", "WAIT aurora") == ""
+    wait(10s)
+    set_disk_fault(:error)
+    (line, reply) =
+      each(("RELEASE north", "ERR down"), ("STATEMENT aurora", "OK 3\nas_of 2027-03-01T09:00:00Z"))
+    expect ask("office", line).starts_with(reply)
+    expect ask_all("office", ["STATUS aurora", "STATEMENT aurora", "QUEUE", "RELEASE south"])
+      == List.filled(4, Text("ERR try_later"))
+    expect heard("ann") == ""
+
+    set_disk_fault(:ok)
+    wait(40s)
+    expect ask("office", "RELEASE north") == "OK held aurora"
+    expect heard("ann") == "OK shifting north"
   })
 }
 
