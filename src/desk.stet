@@ -82,6 +82,11 @@ fn Desk.answer(edit self, slip: Slip, is_log_ok: Bool) -> Text {
   claim if succeeds and slip.request is :change(_) { Desk.commit returned _ }
   claim if fails { identical(@state, old @state) }
 
+  // Only a log in doubt, or `admit`, keeps a change from being tried.
+  claim if is_log_ok and slip.request is :change(_) {
+    Desk.admit failed _ or Desk.commit returned _ or Desk.commit failed _
+  }
+
   // The reply is the one that privacy.stet is about, and shows no time that a restart could undo.
   claim if succeeds {
     last replies.answer(_, _, asker, asked, as_of) returned text
@@ -121,6 +126,11 @@ fn Desk.commit(edit self, entry: Entry) {
   claim before wal.BlockingLog.append(_, _) { Harbour.check(_, entry) returned _ }
   claim if succeeds { Harbour.apply(_, entry) returned _ }
   claim if fails { identical(@state, old @state) }
+  claim if fails {
+    Harbour.check(_, entry) failed _ or wal.BlockingLog.append failed _
+  }
+
+  // The ship whose turn has come is announced, and no other.
   claim if succeeds and @state.ship_with_news(entry.change) is some(name) {
     Board.announce(name) called
   }

@@ -43,6 +43,7 @@ pub fn Timekeeper.read(edit self) -> Time {
 pub fn Timekeeper.save(edit self) {
   claim @saved == old @saved
     or wal.BlockingLog.append(_, bytes.encode(Reading { at: @saved })) returned _
+  claim @saved == @latest or wal.BlockingLog.append failed _
 
   if @latest <= @saved { return }
 
