@@ -6,6 +6,7 @@
 3. **When does shifting begin?** Here, at the moment the ship is given a berth. It ends when the ship is reported moored.
 4. **Does the notice period run before the ship arrives?** Here it runs from the tender under all three terms. So port terms count from the later of its end and the arrival, and berth terms from the later of its end and the mooring.
 5. **When does laytime stop?** Here, when the ship is reported to have sailed. There are no excepted days, no allowed laytime and no demurrage.
+6. **What should a statement show while the disk is full?** The spec wants one at any time, and rule 4 forbids showing time that a restart could take back. Here it's given as of the last change or statement that was saved, which its `as_of` line shows, and isn't refused.
 
 ## Rules that must always hold
 1. **Nobody jumps the queue.** A berth goes to the waiting ship whose notice was accepted first, and in a tie to the one that arrived first.
@@ -23,7 +24,6 @@
 - A connection's requests are answered in order, so those after a WAIT are held until it ends. Closing the sending side ends the wait.
 - Reports are dated when the server takes them, and can't be backdated, amended or undone. Laytime runs on while the server is down.
 - If the machine's clock is set back, the server's stands still until it has caught up, even over a restart. So a clock that was wrongly set ahead holds the server at the last change or statement that it dated.
-- A statement runs up to a time that has been saved. While the disk won't take a write, that's the time of the last change or statement, as its `as_of` line shows.
 - The server won't start if `--berths` leaves out a berth that's free.
 - There may be 10,000 ships that haven't sailed, and 1,000 for one agent. Ships that have sailed are kept for good, and new ones are refused once memory is short.
 - A notice period or a WAIT's timeout is at most a year, and a line at most 256 bytes.

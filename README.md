@@ -7,6 +7,8 @@ A TCP server that keeps a port's berth queue, and a laytime statement for each s
     export AGENT_TOKENS=ann:agent-demo-token-0001,bob:agent-demo-token-0002
     tmp/main --listen 127.0.0.1:7400 --berths north,south --data data
 
+The data folder holds two logs: harbour.* has the changes, and clock.* has the time of the last statement.
+
 Make each real token from 16 random bytes. There's no TLS, so keep the server on a trusted network or behind a tunnel.
 
 Connect twice, with `nc 127.0.0.1 7400` or the like. Here the agent's WAIT is answered when the office releases a berth:
@@ -62,20 +64,20 @@ About the queue (src/harbour.stet):
 - When a ship is given a berth, every ship that's left waiting had a later notice, or a notice of the same second and a later arrival. Arrivals of the same second count in the order that they were reported, so there's never a tie.
 - A waiting ship's position is one more than the number of waiting ships that are ahead of it by that rule.
 - No berth is held by two ships, and none is free while a ship is waiting.
-- A notice, an arrival, a mooring or a sailing is accepted exactly when it's valid. It's recorded for the ship that it names, with the terms and period that were tendered, at the time that the desk gave it or of the last change if that's later. No ship appears or gains an event in any other way, apart from being given a berth.
+- A notice, an arrival, a mooring or a sailing is accepted exactly when it's valid: the caller may make it, it's new, the ship hasn't sailed, and a ship that moors has a berth. It's recorded for the ship that it names, with the terms and period that were tendered, at the time that the desk gave it or of the last change if that's later. No ship appears or gains an event in any other way, apart from being given a berth.
 - No change loses a ship or rewrites one of its recorded events, and a refused change leaves everything as it was.
 - A berth opens only when the office releases it, and closes only when the office closes it or its own ship sails. A ship is only given the berth that's being released, or else the one that has been free longest.
 - The office can release any berth that's neither free nor held, and close any that's free.
-- An agent's request never frees a berth, and only takes a free one for that agent's own ship. It can't change another agent's ship.
+- An agent's request never frees a berth, and only takes a free one for that agent's own ship. It can't change another agent's ship, so the only berth that it can close is the one that its own ship sails from.
 
 About the desk, which makes the changes (src/desk.stet and src/timekeeper.stet):
 - A change is made only after the log has accepted it, and is logged only if it can be made. It's the change that was handed in, in that caller's name and at the time on the desk's clock, and it's made exactly when the desk answers OK.
 - A valid change is refused only by the disk, or by `Desk.admit`, which has the limits and the list of berths.
-- The desk's clock never goes back while the server runs, and a time only counts as saved once its log has accepted it. A statement runs up to the last saved time or the last change, whichever is later.
-- A ship without a berth is announced to the connections that wait for it when a change gives it one or it sails, and not before.
+- The desk's clock never goes back while the server runs, and a time only counts as saved once its log has accepted it. The time that it hands on for a statement is the last saved time or the last change, whichever is later.
+- It announces the turn of a ship without a berth when a change gives it one or it sails, and not before.
 
 About privacy (src/privacy.stet):
-- What the harbour tells an agent, in a reply or a refusal, depends only on that agent's own ships, their positions in the queue and which names are taken. So it can't read another agent's statement. This leaves out how long a reply takes, and `too_many_ships`, which shows that the port is full.
+- What the harbour tells an agent, in a reply or a refusal, depends on no ship but that agent's own, apart from their positions in the queue and which names are taken. So it can't read another agent's statement. This leaves out how long a reply takes, `too_many_ships`, which shows that the port is full, and a statement's `as_of` while the clock stands still or the disk is failing, which shows when the server last saved something.
 
 About a statement, given a ship's recorded events (src/laytime.stet):
 - Laytime grows by exactly the seconds that the terms count. Shifting never counts, and under berth terms nor does waiting.
@@ -83,16 +85,18 @@ About a statement, given a ship's recorded events (src/laytime.stet):
 - Laytime never exceeds the time since notice was tendered.
 - As long as the clock doesn't go back, no later event takes back time that has been counted, or changes the lines up to then.
 
+The proofs begin at a request that has been parsed, from a caller who has signed in. They stop at the calls to the logs and to the waiting connections, and don't cover how a reply is worded.
+
 No index or arithmetic in the server's own code can fail, short of a counter passing 2^63. A few assumptions, such as that the clock is before the year 10000, are checked at run time.
 
 ## What's only tested
 - That each line reaches the desk as the right request, and that the replies' text and QUEUE's order are right. The whole server is compared with a second-by-second model (src/model.tests), through restarts and a clock that's set back.
-- That confirmed changes survive a kill, a power failure and a bad disk.
+- That confirmed changes survive a kill, a power failure and a bad disk, and that replaying the log rebuilds the same harbour.
 - That a restart takes back no laytime that a statement has shown, even with the clock set back.
 - That every waiting connection hears the announcement of its ship's turn.
-- Signing in, and the limits.
+- Signing in, the list of berths, the limits on ships and the closing of silent connections. No test runs the server short of memory.
 
 test/run.stet runs the built server with a full port of 10,000 ships, and kills and restarts it.
 
 ## The files
-talk.stet handles a connection, and hands each request to the one task in desk.stet, which logs and makes the changes. timekeeper.stet is its clock, and board.stet is where connections wait. The rules are in harbour.stet, ships.stet and laytime.stet, which do no input or output. NOTES.md has the open questions and the smaller rules.
+talk.stet handles a connection, and hands each request to the one task in desk.stet, which logs and makes the changes. timekeeper.stet is its clock, and board.stet is where connections wait. The rules are in harbour.stet, ships.stet and laytime.stet, which do no input or output, and replies.stet words the replies. NOTES.md has the open questions and the smaller rules.
