@@ -297,6 +297,40 @@ test "setting the clock back doesn't reorder the queue or take laytime back" wit
   })
 }
 
+test "a clock that's ahead for a while leaves no trace unless it dates something" with scenarios {
+  with_server(() => {
+    expect ask("ann", "NOTICE aurora wibon 0s") == "OK expected"
+    wait(100s)
+    move_clock(24h)
+    (who, line, reply) = each(
+      ("ann", "STATUS aurora", "OK expected"),
+      ("ann", "WAIT aurora 0s", "OK expected"),
+      ("ann", "MOOR aurora", "ERR no_berth"),
+      ("bob", "STATEMENT aurora", "ERR not_yours"),
+      ("office", "QUEUE", "OK 0"),
+    )
+    expect ask(who, line) == reply
+    move_clock(-24h)
+    wait(10s)
+    expect laytime_of("aurora") == 110
+  })
+}
+
+test "a time that the disk refused doesn't date anything later" with scenarios {
+  with_server(() => {
+    expect ask("ann", "NOTICE aurora wibon 0s") == "OK expected"
+    wait(100s)
+    move_clock(24h)
+    set_disk_fault(:full)
+    (line, ending) = each(("ARRIVE aurora", "ERR try_later"), ("STATEMENT aurora", "\nlaytime 0"))
+    expect ask("ann", line).ends_with(ending)
+    set_disk_fault(:ok)
+    move_clock(-24h)
+    wait(10s)
+    expect laytime_of("aurora") == 110
+  })
+}
+
 // ## Waiting
 
 test "every connection that waits for a ship hears of its turn, and no other does" with scenarios {
