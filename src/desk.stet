@@ -94,6 +94,11 @@ fn Desk.answer(edit self, slip: Slip, is_log_ok: Bool) -> Text {
       and as_of == max(@state.changed_at, @clock.saved)
   }
 
+  // **Time.** The time on disk only moves to what the machine's clock shows during this request. So
+  // a wrong time that dated nothing is forgotten.
+  claim @time_on_disk() == (old self).time_on_disk()
+    or (last Clock.now returned machine and @time_on_disk() == machine.seconds())
+
   // While the log is in doubt, a restart might bring back a different queue, so nothing is shown.
   if not is_log_ok { fail Refusal.try_later }
 
