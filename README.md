@@ -73,7 +73,7 @@ About the queue (src/harbour.stet):
 About the desk, which makes the changes (src/desk.stet and src/timekeeper.stet):
 - A change is made only after the log has accepted it, and is logged only if it can be made. It's the change that was handed in, in that caller's name and at the time on the desk's clock, and it's made exactly when the desk answers OK.
 - A valid change is refused only by the disk, or by `Desk.admit`, which has the limits and the list of berths.
-- The desk's clock never goes back while the server runs, and a time only counts as saved once its log has accepted it. The time that it hands on for a statement is the last saved time or the last change, whichever is later.
+- The time that it hands on for a statement is that of the last change or statement that a log accepted. While the server runs, that time never goes back, and it only moves to what the machine's clock shows just then.
 - It announces the turn of a ship without a berth when a change gives it one or it sails, and not before.
 
 About privacy (src/privacy.stet):

@@ -43,7 +43,7 @@ pub fn open(folder: Path, berths: [Name]) -> Desk {
     fail config.invalid("--berths", "leaves out {berth}, which is free, so CLOSE it first")
   }
 
-  Desk { berths, log, clock: timekeeper.open(folder, state.changed_at), state }
+  Desk { berths, log, clock: timekeeper.open(folder), state }
 }
 
 // Answers requests until it's canceled.
@@ -75,8 +75,8 @@ fn Desk.answer(edit self, slip: Slip, is_log_ok: Bool) -> Text {
   claim before Desk.commit(_, entry) {
     slip.request == :change(entry.change)
       and entry.caller == slip.caller
-      and last Timekeeper.read returned now
-      and entry.at == now
+      and last Clock.now returned machine
+      and entry.at == max(machine.seconds(), (old self).time_on_disk())
   }
 
   claim if succeeds and slip.request is :change(_) { Desk.commit returned _ }
@@ -94,8 +94,9 @@ fn Desk.answer(edit self, slip: Slip, is_log_ok: Bool) -> Text {
       and as_of == max(@state.changed_at, @clock.saved)
   }
 
-  // **Time.** The time on disk only moves to what the machine's clock shows during this request. So
-  // a wrong time that dated nothing is forgotten.
+  // **Time.** The time on disk only moves forward, and only to what the machine's clock shows
+  // during this request. So a wrong time that dated nothing is forgotten.
+  claim @time_on_disk() >= (old self).time_on_disk()
   claim @time_on_disk() == (old self).time_on_disk()
     or (last Clock.now returned machine and @time_on_disk() == machine.seconds())
 
@@ -103,7 +104,7 @@ fn Desk.answer(edit self, slip: Slip, is_log_ok: Bool) -> Text {
   if not is_log_ok { fail Refusal.try_later }
 
   Slip { caller, request } = slip
-  now = @clock.read()
+  now = timekeeper.read(@time_on_disk())
   match request {
     :change(change) => {
       @admit(caller, change)
@@ -111,7 +112,7 @@ fn Desk.answer(edit self, slip: Slip, is_log_ok: Bool) -> Text {
     }
     :statement(name) => {
       _ = @state.ship(caller, name)  // A request that's refused writes nothing.
-      if now > @state.changed_at { @clock.save() }
+      if now > @state.changed_at { @clock.save(now) }
     }
     :wait(name, _) => if @state.ship(caller, name).needs_berth() { Board.watch(name) }
     :status(_) | :queue | :berths => {}

@@ -14,11 +14,10 @@ Reading is Bytes
 const checkpoint_size = 64 << 10
 
 // A restart begins no earlier than `saved`.
-pub unique type Timekeeper { log: wal.BlockingLog, latest: Time, pub readonly saved: Time }
-  claim @saved <= @latest
-  claim every method { @saved >= old @saved and @latest >= old @latest }
+pub unique type Timekeeper { log: wal.BlockingLog, pub readonly saved: Time }
+  claim every method { @saved >= old @saved }
 
-pub fn open(folder: Path, last_change: Time) -> Timekeeper {
+pub fn open(folder: Path) -> Timekeeper {
   var saved: Time = 0
   var log = wal.open_blocking(folder, "clock", record => {
     reading = bytes.try_decode<Reading>(record) else return false
@@ -27,33 +26,32 @@ pub fn open(folder: Path, last_change: Time) -> Timekeeper {
   })
 
   log.set_checkpoint_size(checkpoint_size)
-  Timekeeper { log, latest: max(saved, last_change), saved }
+  Timekeeper { log, saved }
 }
 
-pub fn Timekeeper.read(edit self) -> Time {
-  claim result >= old @latest and result >= @saved and result == @latest
+// Only the time that's on disk holds the clock, since nobody has been shown a later one.
+pub fn read(on_disk: Time) -> Time {
+  claim last Clock.now returned machine and result == max(machine.seconds(), on_disk)
 
-  seconds = max(Clock.now().seconds(), @latest)
-  @latest = Time.of(seconds) else panic("the clock is before the year 10000")
-  @latest
+  Time.of(max(Clock.now().seconds(), on_disk)) else panic("the clock is before the year 10000")
 }
 
-// Puts the last reading on disk, so it writes once a second at most. If the disk won't take it,
-// `saved` stays as it was.
-pub fn Timekeeper.save(edit self) {
+// Puts a reading on disk, so it writes once a second at most. If the disk won't take it, `saved`
+// stays as it was.
+pub fn Timekeeper.save(edit self, now: Time) {
   claim @saved == old @saved
-    or wal.BlockingLog.append(_, bytes.encode(Reading { at: @saved })) returned _
-  claim @saved == @latest or wal.BlockingLog.append failed _
+    or (@saved == now and wal.BlockingLog.append(_, bytes.encode(Reading { at: now })) returned _)
+  claim @saved >= now or wal.BlockingLog.append failed _
 
-  if @latest <= @saved { return }
+  if now <= @saved { return }
 
-  record = bytes.encode(Reading { at: @latest })
+  record = bytes.encode(Reading { at: now })
   @log.append(record) catch e {
     Log.line("couldn't save the time: {e}")
     return
   }
 
-  @saved = @latest
+  @saved = now
   @log.checkpoint_if_due(put => put(record))
 }
 
