@@ -297,6 +297,18 @@ test "setting the clock back doesn't reorder the queue or take laytime back" wit
   })
 }
 
+test "while the clock is behind, an earlier notice still goes first" with scenarios {
+  with_server(() => {
+    expect ask("ann", "ARRIVE castor") == "OK arrived"
+    move_clock(-1h)
+    expect ask("ann", "NOTICE aurora port 6h") == "OK expected"
+    wait(30m, jumps: 2)
+    join_queue("bob", "boreas")
+    expect ask("ann", "ARRIVE aurora") == "OK waiting 1"
+    expect ask("office", "RELEASE north") == "OK held aurora"
+  })
+}
+
 test "a clock that's ahead for a while leaves no trace unless it dates something" with scenarios {
   with_server(() => {
     expect ask("ann", "NOTICE aurora wibon 0s") == "OK expected"
