@@ -23,7 +23,8 @@
 - A ship keeps its place, and is given its berth, whether or not a connection is waiting for it.
 - A connection's requests are answered in order, so those after a WAIT are held until it ends. Closing the sending side ends the wait.
 - Reports are dated when the server takes them, and can't be backdated, amended or undone. Laytime runs on while the server is down.
-- If the machine's clock is set back, the server's stands still until it has caught up, even over a restart. So a clock that was wrongly set ahead holds the server at the last change or statement that it dated.
+- If the machine's clock is set back, the server's stands still until it has caught up, even over a restart. Meanwhile a notice moves it on by a second, if it has stood for that long or the server has restarted, so that only notices less than a second apart are tied.
+- A clock that was wrongly set ahead holds the server at the last change or statement that it dated.
 - The server won't start if `--berths` leaves out a berth that's free.
 - There may be 10,000 ships that haven't sailed, and 1,000 for one agent. Ships that have sailed are kept for good, and new ones are refused once memory is short.
 - A notice period or a WAIT's timeout is at most a year, and a line at most 256 bytes.

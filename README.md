@@ -73,7 +73,7 @@ About the queue (src/harbour.stet):
 About the desk, which makes the changes (src/desk.stet and src/timekeeper.stet):
 - A change is made only after the log has accepted it, and is logged only if it can be made. It's the change that was handed in, in that caller's name and at the time on the desk's clock, and it's made exactly when the desk answers OK.
 - A valid change is refused only by the disk, or by `Desk.admit`, which has the limits and the list of berths.
-- The time that it hands on for a statement is that of the last change or statement that a log accepted. While the server runs, that time never goes back, and it only moves to what the machine's clock shows just then.
+- The time that it hands on for a statement is that of the last change or statement that a log accepted. While the server runs, that time never goes back, and it only moves to what the machine's clock shows just then, or by one second for a notice.
 - It announces the turn of a ship without a berth when a change gives it one or it sails, and not before.
 
 About privacy (src/privacy.stet):
@@ -93,6 +93,7 @@ No index or arithmetic in the server's own code can fail, short of a counter pas
 - That each line reaches the desk as the right request, and that the replies' text and QUEUE's order are right. The whole server is compared with a second-by-second model (src/model.tests), through restarts and a clock that's set back.
 - That confirmed changes survive a kill, a power failure and a bad disk, and that replaying the log rebuilds the same harbour.
 - That a restart takes back no laytime that a statement has shown, even with the clock set back.
+- That notices which are a second or more apart get different dates, even with the clock set back.
 - That every waiting connection hears the announcement of its ship's turn.
 - Signing in, the list of berths, the limits on ships and the closing of silent connections. No test runs the server short of memory.
 

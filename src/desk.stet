@@ -27,7 +27,15 @@ type Unconfirmed {}
 
 // The log has no checkpoints, since the state keeps every ship's events and would be about as
 // large.
-pub unique type Desk { berths: List<Name>, log: wal.BlockingLog, state: Harbour, clock: Timekeeper }
+pub unique type Desk {
+  berths: List<Name>,
+  log: wal.BlockingLog,
+  state: Harbour,
+  clock: Timekeeper,
+
+  // When the time on disk last moved, by the steady clock. After a restart, that isn't known.
+  time_moved_at: MonotonicTime = MonotonicTime.distant_past(),
+}
 
 // Rebuilds the harbour from the log in `folder`.
 pub fn open(folder: Path, berths: [Name]) -> Desk {
@@ -76,7 +84,8 @@ fn Desk.answer(edit self, slip: Slip, is_log_ok: Bool) -> Text {
     slip.request == :change(entry.change)
       and entry.caller == slip.caller
       and last Clock.now returned machine
-      and entry.at == max(machine.seconds(), (old self).time_on_disk())
+      and last Clock.monotonic returned steady
+      and entry.at == max(machine.seconds(), (old self).earliest_time(slip.request, steady))
   }
 
   claim if succeeds and slip.request is :change(_) { Desk.commit returned _ }
@@ -95,16 +104,20 @@ fn Desk.answer(edit self, slip: Slip, is_log_ok: Bool) -> Text {
   }
 
   // **Time.** The time on disk only moves forward, and only to what the machine's clock shows
-  // during this request. So a wrong time that dated nothing is forgotten.
+  // during this request, or by a second for a notice. So a wrong time that dated nothing is
+  // forgotten.
   claim @time_on_disk() >= (old self).time_on_disk()
   claim @time_on_disk() == (old self).time_on_disk()
     or (last Clock.now returned machine and @time_on_disk() == machine.seconds())
+    or (slip.request.is_notice() and @time_on_disk() == (old self).time_on_disk() + 1)
 
   // While the log is in doubt, a restart might bring back a different queue, so nothing is shown.
   if not is_log_ok { fail Refusal.try_later }
 
   Slip { caller, request } = slip
-  now = timekeeper.read(@time_on_disk())
+  time_before = @time_on_disk()
+  asked_at = Clock.monotonic()
+  now = timekeeper.read(@earliest_time(request, asked_at))
   match request {
     :change(change) => {
       @admit(caller, change)
@@ -118,6 +131,7 @@ fn Desk.answer(edit self, slip: Slip, is_log_ok: Bool) -> Text {
     :status(_) | :queue | :berths => {}
   }
 
+  if @time_on_disk() > time_before { @time_moved_at = asked_at }
   replies.answer(@state, @berths, caller, request, @time_on_disk())
 }
 
@@ -157,6 +171,13 @@ fn Desk.commit(edit self, entry: Entry) {
 // A statement only runs up to a time that's on disk, so that no restart can take back what it
 // shows.
 fn Desk.time_on_disk(self) -> Time { max(@state.changed_at, @clock.saved) }
+
+// Only the time on disk holds the clock, since nobody has been shown a later one. Once that has
+// stood still for a second, a notice moves it on, or it would tie with notices from long before.
+fn Desk.earliest_time(self, request: Request, asked_at: MonotonicTime) -> Int {
+  has_stood_still = asked_at - @time_moved_at >= 1s
+  if request.is_notice() and has_stood_still { @time_on_disk() + 1 } else { @time_on_disk() }
+}
 
 // The checks that depend on this run's settings and limits. They aren't among the harbour's rules,
 // so that changing one can't stop an old log from being replayed.

@@ -603,7 +603,14 @@ fn catch_up(edit port: Model) {
   while port.now < Clock.now().seconds() { port.tick() }
 }
 
-fn take_step(edit port: Model, step: Step) {
+// The last time that the server should have saved, and when it did by the steady clock.
+data Saved { time: Int = 0, at: MonotonicTime = MonotonicTime.distant_past() }
+
+fn Saved.note(edit self, time: Int) {
+  if time > @time { self = Saved { time, at: Clock.monotonic() } }
+}
+
+fn take_step(edit port: Model, edit saved: Saved, step: Step) {
   (who, line) = match step {
     :tender(vessel, terms, period) => ("ann", "NOTICE {vessel.name} {terms.name} {period}s")
     :arrive(vessel) => ("ann", "ARRIVE {vessel.name}")
@@ -615,8 +622,16 @@ fn take_step(edit port: Model, step: Step) {
     :join(_, _, _) => panic("a join is taken as two steps")
   }
 
+  // The server reads the steady clock a little later, so stay clear of the end of that second too.
+  if 900ms < Clock.monotonic() - saved.at < 1050ms { wait(150ms) }
   catch_up(edit port)
-  expect ask(who, line).starts_with(if port.try_step(step) { "OK " } else { "ERR " })
+
+  var trial = copy port
+  is_allowed = trial.try_step(step)
+  has_stood_still = port.now == saved.time and Clock.monotonic() - saved.at >= 1s
+  if is_allowed and step is :tender(_, _, _) and has_stood_still { port.tick() }
+  if port.try_step(step) { saved.note(port.now) }
+  expect ask(who, line).starts_with(if is_allowed { "OK " } else { "ERR " })
 }
 
 fn timestamp(second: Int) -> Text { "{time.Timestamp.of(Moment.from_seconds(second))}" }
@@ -659,12 +674,13 @@ fn expected_use(port: Model, quay: Quay) -> Text {
   if port.free.has(quay) { "free" } else { "closed" }
 }
 
-fn expect_same_replies(edit port: Model) {
+fn expect_same_replies(edit port: Model, edit saved: Saved) {
   listed = ask("office", "QUEUE").lines()[1..].map(line => Text(line.cut(' ').0))
   expect listed == port.queue().map(vessel => Text(vessel.name))
 
   // The statements come last, so that a restart begins at the model's time.
   catch_up(edit port)
+  saved.note(port.now)
   var requests: List<Text> = ["BERTHS"], expected: List<Text> = ["OK 2"]
   for quay in Quay.all { expected.push("{quay.name} {expected_use(port, quay)}") }
   for vessel in port.ships.keys() {
@@ -676,11 +692,9 @@ fn expect_same_replies(edit port: Model) {
   expect ask("office", requests.join("\n")) == expected.join("\n")
 }
 
-test "the server agrees with the model, through restarts and a clock that's set back" (
-  events: Events,
-) with scenarios {
+fn expect_agreement(events: [Event]) {
   with_server(() => {
-    var port = Model { now: Clock.now().seconds() }
+    var port = Model { now: Clock.now().seconds() }, saved = Saved {}
 
     // It starts with a ship shifting and one waiting, so that a few events can reach every stage.
     for step in without_joins([
@@ -688,25 +702,44 @@ test "the server agrees with the model, through restarts and a clock that's set 
       :join(:boreas, :port, 1),
       :release(:north),
     ]) {
-      take_step(edit port, step)
+      take_step(edit port, edit saved, step)
     }
 
-    expect_same_replies(edit port)
+    expect_same_replies(edit port, edit saved)
     for event in events {
       match event {
-        :step(chosen) => for step in without_joins([chosen]) { take_step(edit port, step) }
+        :step(chosen) => for step in without_joins([chosen]) {
+          take_step(edit port, edit saved, step)
+        }
         :set_clock_back(seconds) => move_clock(-1s * seconds)
         :restart(how, seconds) => {
           stop(how)
           move_clock(-1s * seconds)
           start([])
           reconnect()
+          saved.at = MonotonicTime.distant_past()
         }
       }
 
-      expect_same_replies(edit port)
+      expect_same_replies(edit port, edit saved)
     }
   })
+}
+
+test "the server agrees with the model, through restarts and a clock that's set back" (
+  events: Events,
+) with scenarios {
+  expect_agreement(events)
+}
+
+test "a notice moves a clock that has stood still by one second, as in the model" with scenarios {
+  pause = each(Event.step(:tick), Event.restart(:crash, 0), Event.set_clock_back(0))
+  expect_agreement([
+    :set_clock_back(5),
+    pause,
+    :step(:join(:castor, :wibon, 0)),
+    :step(:join(:dorado, :wibon, 0)),
+  ])
 }
 
 // ## The queue against the time that really passed

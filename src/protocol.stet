@@ -10,6 +10,8 @@ pub type Request =
   | queue
   | berths
 
+pub fn Request.is_notice(self) -> Bool { self is :change(:report(_, :notice(_, _))) }
+
 // Returns the token in a connection's first line.
 pub fn parse_login(line: Str) -> Str? { line.strip_prefix("LOGIN ") }
 

@@ -29,11 +29,10 @@ pub fn open(folder: Path) -> Timekeeper {
   Timekeeper { log, saved }
 }
 
-// Only the time that's on disk holds the clock, since nobody has been shown a later one.
-pub fn read(on_disk: Time) -> Time {
-  claim last Clock.now returned machine and result == max(machine.seconds(), on_disk)
+pub fn read(earliest: Int) -> Time {
+  claim last Clock.now returned machine and result == max(machine.seconds(), earliest)
 
-  Time.of(max(Clock.now().seconds(), on_disk)) else panic("the clock is before the year 10000")
+  Time.of(max(Clock.now().seconds(), earliest)) else panic("the clock is before the year 10000")
 }
 
 // Puts a reading on disk, so it writes once a second at most. If the disk won't take it, `saved`
