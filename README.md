@@ -74,6 +74,7 @@ About the desk, which makes the changes (src/desk.stet and src/timekeeper.stet):
 - A change is made only after the log has accepted it, and is logged only if it can be made. It's the change that was handed in, in that caller's name and at the time on the desk's clock, and it's made exactly when the desk answers OK.
 - A valid change is refused only by the disk, or by `Desk.admit`, which has the limits and the list of berths.
 - The time that it hands on for a statement is that of the last change or statement that a log accepted. While the server runs, that time never goes back, and it only moves to what the machine's clock shows just then, or by one second for a notice.
+- A statement is up to date unless the disk refuses to save its time.
 - It announces the turn of a ship without a berth when a change gives it one or it sails, and not before.
 
 About privacy (src/privacy.stet):

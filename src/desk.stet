@@ -111,6 +111,12 @@ fn Desk.answer(edit self, slip: Slip, is_log_ok: Bool) -> Text {
     or (last Clock.now returned machine and @time_on_disk() == machine.seconds())
     or (slip.request.is_notice() and @time_on_disk() == (old self).time_on_disk() + 1)
 
+  // A statement is up to date, unless the disk wouldn't take the time.
+  claim if succeeds and slip.request is :statement(_) {
+    wal.BlockingLog.append failed _
+      or (last Clock.now returned machine and @time_on_disk() >= machine.seconds())
+  }
+
   // While the log is in doubt, a restart might bring back a different queue, so nothing is shown.
   if not is_log_ok { fail Refusal.try_later }
 
