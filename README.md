@@ -78,7 +78,7 @@ About the desk, which makes the changes (src/desk.stet and src/timekeeper.stet):
 - It announces the turn of a ship without a berth when a change gives it one or it sails, and not before.
 
 About privacy (src/privacy.stet):
-- What the harbour tells an agent, in a reply or a refusal, depends on no ship but that agent's own, apart from their positions in the queue and which names are taken. So it can't read another agent's statement. This leaves out how long a reply takes, `too_many_ships`, which shows that the port is full, and a statement's `as_of` while the clock stands still or the disk is failing, which shows when the server last saved something.
+- What the harbour tells an agent, in a reply or a refusal, depends on no ship but that agent's own, apart from their positions in the queue and which names are taken. So it can't read another agent's statement. This leaves out how long a reply takes, `too_many_ships`, which shows that the port is full, and a statement's times while the clock stands still or the disk is failing, which show when the server last saved something.
 
 About a statement, given a ship's recorded events (src/laytime.stet):
 - Laytime grows by exactly the seconds that the terms count. Shifting never counts, and under berth terms nor does waiting.
@@ -86,7 +86,7 @@ About a statement, given a ship's recorded events (src/laytime.stet):
 - Laytime never exceeds the time since notice was tendered.
 - As long as the clock doesn't go back, no later event takes back time that has been counted, or changes the lines up to then.
 
-The proofs begin at a request that has been parsed, from a caller who has signed in. They stop at the calls to the logs and to the waiting connections, and don't cover how a reply is worded.
+The proofs begin at a request that has been parsed, from a caller who has signed in. They stop at the calls to the logs and to the waiting connections, and don't cover how a reply is worded. Their times are whole seconds on the server's clock, so laytime is only as right as the machine's clock is (NOTES.md, question 7).
 
 No index or arithmetic in the server's own code can fail, short of a counter passing 2^63. A few assumptions, such as that the clock is before the year 10000, are checked at run time.
 
