@@ -2,7 +2,7 @@
 import tasks
 import time
 import server/scenarios {
-  checkpoint, close, kill, move_clock, power_loss, send_sigterm, set_disk_fault, start, wait,
+  checkpoint, close, day, kill, move_clock, power_loss, send_sigterm, set_disk_fault, start, wait,
   write_bytes,
 }
 import ./model { Model, Quay, Step, Vessel, without_joins }
@@ -793,5 +793,44 @@ test "however the clock is set back, notices that are a second apart keep their 
         if later.sent - earlier.confirmed >= 1s { expect not ahead.has(later.ship) }
       }
     }
+  })
+}
+
+// ## A clock that leaps ahead
+
+// Each exchange takes 100 ms. This takes that off the machine's clock, so that a long scene can
+// expect exact times.
+fn at_once<T: Owned>(steps: fn() -> T) -> T {
+  began = Clock.now()
+  outcome = steps()
+  move_clock(began - Clock.now())
+  outcome
+}
+
+fn ask_now(connection: Str, line: Str) -> Text { at_once(() => ask(connection, line)) }
+
+fn expect_statement(as_of: Str, laytime: Int) {
+  statement = ask_now("ann", "STATEMENT aurora")
+  expect statement.lines()[1] == "as_of {as_of}"
+  expect total_in(statement) == laytime
+}
+
+test "a clock that leaps ahead dates and charges nothing while it's in doubt" with scenarios {
+  with_server(() => {
+    expect ask_now("ann", "NOTICE aurora wibon 0s") == "OK expected"
+    expect ask_now("ann", "ARRIVE aurora") == "OK waiting 1"
+    wait(100s)
+    expect_statement("2027-03-01T09:01:40Z", 100)
+    move_clock(day * 365)
+    expect ask_now("bob", "ARRIVE boreas") == "ERR clock_in_doubt"
+    expect ask_now("ann", "STATUS aurora") == "OK waiting 1"
+    expect ask_now("ann", "MOOR aurora") == "ERR no_berth"
+    expect_statement("2027-03-01T09:01:40Z", 100)
+
+    // The doubt ends once the clock is put right.
+    move_clock(day * -365)
+    wait(10s)
+    expect_statement("2027-03-01T09:01:50Z", 110)
+    expect ask_now("bob", "ARRIVE boreas") == "OK arrived"
   })
 }
