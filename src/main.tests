@@ -593,7 +593,7 @@ fn expect_outcome(reply: Str, was_made: Bool) {
 // ## The whole server against the model
 
 type Setback = Int where 0 <= it <= 5
-type Event = step(Step) | set_clock_back(Setback) | restart(Stop, Setback)
+type Event = step(Step) | step_in_doubt(Step) | set_clock_back(Setback) | restart(Stop, Setback)
 type Events = List<Event> where it.size <= 12
 
 // The model's time stands still while the machine's is behind it.
@@ -610,17 +610,22 @@ fn Saved.note(edit self, time: Int) {
   if time > @time { self = Saved { time, at: Clock.monotonic() } }
 }
 
-fn take_step(edit port: Model, edit saved: Saved, step: Step) {
-  (who, line) = match step {
+// Returns who sends the step, and its line, or none if it's only time passing.
+fn request_for(step: Step) -> (Text, Text)? {
+  match step {
     :tender(vessel, terms, period) => ("ann", "NOTICE {vessel.name} {terms.name} {period}s")
     :arrive(vessel) => ("ann", "ARRIVE {vessel.name}")
     :moor(vessel) => ("ann", "MOOR {vessel.name}")
     :sail(vessel) => ("ann", "SAIL {vessel.name}")
     :release(quay) => ("office", "RELEASE {quay.name}")
     :close(quay) => ("office", "CLOSE {quay.name}")
-    :tick => return wait(1s)
+    :tick => none
     :join(_, _, _) => panic("a join is taken as two steps")
   }
+}
+
+fn take_step(edit port: Model, edit saved: Saved, step: Step) {
+  (who, line) = request_for(step) else return wait(1s)
 
   // The server reads the steady clock a little later, so stay clear of the end of that second too.
   if 900ms < Clock.monotonic() - saved.at < 1050ms { wait(150ms) }
@@ -632,6 +637,16 @@ fn take_step(edit port: Model, edit saved: Saved, step: Step) {
   if is_allowed and step is :tender(_, _, _) and has_stood_still { port.tick() }
   if port.try_step(step) { saved.note(port.now) }
   expect ask(who, line).starts_with(if is_allowed { "OK " } else { "ERR " })
+}
+
+// The step is sent while the clock is a year ahead, so it mustn't be taken.
+fn take_step_in_doubt(take port: Model, step: Step) {
+  (who, line) = request_for(step) else return
+  move_clock(day * 365)
+  reply = ask(who, line)
+  move_clock(day * -365)
+  expect reply.starts_with("ERR ")
+  expect (reply == "ERR clock_in_doubt") == port.try_step(step)
 }
 
 fn timestamp(second: Int) -> Text { "{time.Timestamp.of(Moment.from_seconds(second))}" }
@@ -711,6 +726,9 @@ fn expect_agreement(events: [Event]) {
         :step(chosen) => for step in without_joins([chosen]) {
           take_step(edit port, edit saved, step)
         }
+        :step_in_doubt(chosen) => for step in without_joins([chosen]) {
+          take_step_in_doubt(port, step)
+        }
         :set_clock_back(seconds) => move_clock(-1s * seconds)
         :restart(how, seconds) => {
           stop(how)
@@ -726,9 +744,8 @@ fn expect_agreement(events: [Event]) {
   })
 }
 
-test "the server agrees with the model, through restarts and a clock that's set back" (
-  events: Events,
-) with scenarios {
+test "the server agrees with the model, through restarts and a clock that's wrong" (events: Events)
+    with scenarios {
   expect_agreement(events)
 }
 
@@ -832,5 +849,106 @@ test "a clock that leaps ahead dates and charges nothing while it's in doubt" wi
     wait(10s)
     expect_statement("2027-03-01T09:01:50Z", 110)
     expect ask_now("bob", "ARRIVE boreas") == "OK arrived"
+  })
+}
+
+// ## The server's time against a model of the doubt
+
+table Leap          | seconds: Int {
+  one_second        | 1
+  four_minutes      | 240
+  five_minutes      | 300
+  over_five_minutes | 301
+  one_hour          | 3600
+  six_days          | 6 * 86_400
+  eight_days        | 8 * 86_400
+  one_year          | 365 * 86_400
+}
+
+type Seconds = Int where 0 <= it <= 20
+type Use = statement | arrival | notice
+type Mishap = ahead(Leap) | back(Leap) | put_right | pause(Seconds) | restart(Stop)
+type Trials = List<(List<Mishap>, Use)> where it.size <= 6 and it.all(trial => trial.0.size <= 3)
+
+// It counts whole seconds, and `error` is how far the machine's clock is from the true time.
+data ClockModel { machine: Int, saved: Int, expected: Int, error: Int = 0 }
+
+fn ClockModel.is_in_doubt(self) -> Bool { @machine > @expected + 5 * 60 }
+
+fn ClockModel.save(edit self, time: Int) {
+  if time > @saved {
+    @saved = time
+    @expected = time
+  }
+}
+
+fn ClockModel.jump(edit self, seconds: Int) {
+  move_clock(1s * seconds)
+  @machine += seconds
+  @error += seconds
+}
+
+// Waits for the start of a second, so that whatever follows is over within it.
+fn ClockModel.next_second(edit self) {
+  wait(1ms * (1000 - Clock.now().ms() % 1000))
+  @expected += Clock.now().seconds() - @machine
+  @machine = Clock.now().seconds()
+}
+
+fn ClockModel.suffer(edit self, mishap: Mishap) {
+  match mishap {
+    :ahead(leap) => @jump(leap.seconds)
+    :back(leap) => @jump(-leap.seconds)
+    :put_right => @jump(-@error)
+    :pause(seconds) => wait(1s * seconds)
+    :restart(how) => {
+      stop(how)
+      @next_second()
+      start([])
+      @expected = if @saved <= @machine <= @saved + 7 * 86_400 { @machine } else { @saved }
+      reconnect()
+    }
+  }
+
+  @next_second()
+}
+
+fn ClockModel.try_use(edit self, use: Use, ship: Str) {
+  is_in_doubt = @is_in_doubt()
+  match use {
+    :statement => {
+      if not is_in_doubt { @save(@machine) }
+      expect ask("ann", "STATEMENT aurora").lines()[1] == "as_of {timestamp(@saved)}"
+    }
+    :arrival => {
+      if not is_in_doubt { @save(@machine) }
+      expect ask("ann", "ARRIVE {ship}")
+        == if is_in_doubt { "ERR clock_in_doubt" } else { "OK arrived" }
+    }
+    :notice => {
+      if not is_in_doubt { @save(max(@machine, @saved + 1)) }
+      expect ask("ann", "NOTICE {ship} port 0s")
+        == if is_in_doubt { "ERR clock_in_doubt" } else { "OK expected" }
+    }
+  }
+
+  // Two seconds, so that a clock which stands still has plainly done so for one.
+  wait(1s)
+  @next_second()
+}
+
+test "whatever the machine's clock does, it's used exactly when it isn't in doubt" (trials: Trials)
+    with scenarios {
+  with_server(() => {
+    began = Clock.now().seconds()
+    var clock = ClockModel { machine: began, saved: 0, expected: began }
+    clock.next_second()
+    clock.try_use(:arrival, "aurora")
+    for number, (mishaps, use) in trials {
+      for mishap in mishaps { clock.suffer(mishap) }
+      clock.try_use(use, "ship-{number}")
+    }
+
+    clock.try_use(:statement, "aurora")
   })
 }
