@@ -7,7 +7,6 @@
 4. **Does the notice period run before the ship arrives?** Here it runs from the tender under all three terms. So port terms count from the later of its end and the arrival, and berth terms from the later of its end and the mooring.
 5. **When does laytime stop?** Here, when the ship is reported to have sailed. There are no excepted days, no allowed laytime and no demurrage.
 6. **What should a statement show while the disk is full?** The spec wants one at any time, and rule 4 forbids showing time that a restart could take back. Here it's given as of the last change or statement that was saved, which its `as_of` line shows, and isn't refused. After a crash or a power failure on a full disk, every request is refused until there's room.
-7. **Should the server trust a machine clock that jumps?** Here it does, since it can't tell a mistake from a correction. One statement or change while the clock is a year ahead charges every running statement a year, and then laytime stands still until that date. If only statements were given, stopping the server and removing clock.* undoes it, but nothing undoes a change. A clock that's set back an hour leaves an hour uncharged. The alternative is to refuse requests after a large jump until the office confirms the time.
 8. **Should an agent have a quota of ships that have sailed?** Here it has none, and they're kept for good. So one agent's runaway script can fill the memory, and then nobody can report a new ship until the server is given more. That takes about 750,000 ships for 256 MB. An agent can also use up any name by reporting it first.
 9. **Should a berth go to the next ship if its own withdraws before mooring?** Here it's closed, as after any sailing, and the office only finds out from BERTHS. So ships can be left waiting beside an empty berth until the office releases it again.
 10. **Is a connection that has closed its sending side still waiting?** Here it isn't, since it looks like one that has gone. So `nc -N` or the like is disconnected with no reply to its WAIT, unless the ship's turn has already come. Serving it would keep every abandoned WAIT open until its ship's turn.
@@ -21,6 +20,8 @@
 5. **Whatever the server has confirmed is still there after a restart,** a crash or a power failure.
 6. **Every connection that waits for a ship hears when its turn comes.**
 7. **Only the office releases berths, and an agent can't change another agent's ship or read its statement.**
+8. **Nothing is dated or charged by a clock that's in doubt,** and only the office can have it trusted.
+9. **A clock that's right is never doubted,** except after more than seven days between the last saved time and a start, or after it has jumped.
 
 ## Other rules
 - A berth starts closed, and is closed again when its ship sails, until the office releases it. A held berth can't be released.
@@ -29,7 +30,9 @@
 - A connection's requests are answered in order, so those after a WAIT are held until it ends. Closing the sending side during a wait closes the connection, and the held requests are dropped.
 - Reports are dated when the server takes them, and can't be backdated, amended or undone. Laytime runs on while the server is down.
 - If the machine's clock is set back, the server's stands still until it has caught up, even over a restart. Meanwhile a notice moves it on by a second, if it has stood for that long or the server has restarted, so that only notices less than a second apart are tied.
-- A clock that was wrongly set ahead holds the server at the last change or statement that it dated.
+- A start with a clock that's behind the last saved time expects time to go on from the saved one. A start saves no time itself.
+- A change gets `ERR clock_in_doubt` only if the harbour and the limits would have let it through. That comes ahead of a full disk's `ERR try_later`.
+- A clock that was wrongly set ahead, and wasn't doubted, holds the server at the last time that it saved.
 - The server won't start if `--berths` leaves out a berth that's free. If it leaves out one that's held, the ship keeps it, and BERTHS doesn't list it.
 - There may be 10,000 ships that haven't sailed, and 1,000 for one agent. Ships that have sailed are kept for good, and new ones are refused once memory is short.
 - A notice period or a WAIT's timeout is at most a year, and a line at most 256 bytes.

@@ -59,6 +59,11 @@ A statement gives the notice period, and then each stage with its start, its end
 
 src/refusal.stet lists the reasons for a refusal, which changes nothing. After `ERR down` or no reply, a change may or may not have been made. Send it again, since a change that already holds is refused. The server closes the connection after `login_first`, `bad_token`, `bad_request` and `busy`.
 
+## When the clock is wrong
+The server expects the time to be the last one that it saved, plus the time that has really passed since. While the machine's clock is more than five minutes ahead of that, it's in doubt. A change then gets `ERR clock_in_doubt`, and a statement is given as of the last saved time, which its `as_of` line shows. Other reads and waits go on.
+
+A start can't tell a wrong clock from downtime. It trusts a clock that's up to seven days past the last saved time, or any clock if nothing is saved, and expects time to go on from there. Otherwise it goes on from the last saved time.
+
 ## What's proved
 About the queue (src/harbour.stet):
 - When a ship is given a berth, every ship that's left waiting had a later notice, or a notice of the same second and a later arrival. Arrivals of the same second count in the order that they were reported, so there's never a tie.
@@ -72,9 +77,9 @@ About the queue (src/harbour.stet):
 
 About the desk, which makes the changes (src/desk.stet and src/timekeeper.stet):
 - A change is made only after the log has accepted it, and is logged only if it can be made. It's the change that was handed in, in that caller's name and at the time on the desk's clock, and it's made exactly when the desk answers OK.
-- A valid change is refused only by the disk, or by `Desk.admit`, which has the limits and the list of berths.
+- A valid change is refused only by the disk, by a clock in doubt, or by `Desk.admit`, which has the limits and the list of berths.
 - The time that it hands on for a statement is that of the last change or statement that a log accepted. While the server runs, that time never goes back, and it only moves to what the machine's clock shows just then, or by one second for a notice.
-- A statement is up to date unless the disk refuses to save its time.
+- A statement is up to date unless the clock is in doubt or the disk refuses to save its time.
 - It announces the turn of a ship without a berth when a change gives it one or it sails, and not before.
 
 About privacy (src/privacy.stet):
@@ -86,7 +91,7 @@ About a statement, given a ship's recorded events (src/laytime.stet):
 - Laytime never exceeds the time since notice was tendered.
 - As long as the clock doesn't go back, no later event takes back time that has been counted, or changes the lines up to then.
 
-The proofs begin at a request that has been parsed, from a caller who has signed in. They stop at the calls to the logs and to the waiting connections, and don't cover how a reply is worded. Their times are whole seconds on the server's clock, so laytime is only as right as the machine's clock is (NOTES.md, question 7).
+The proofs begin at a request that has been parsed, from a caller who has signed in. They stop at the calls to the logs and to the waiting connections, and don't cover how a reply is worded. Their times are whole seconds on the server's clock, so laytime is only as right as the machine's clock is.
 
 No index or arithmetic in the server's own code can fail, short of a counter passing 2^63. A few assumptions, such as that the clock is before the year 10000, are checked at run time.
 
@@ -101,4 +106,4 @@ No index or arithmetic in the server's own code can fail, short of a counter pas
 test/run.stet runs the built server with a full port of 10,000 ships, and kills and restarts it.
 
 ## The files
-talk.stet handles a connection, and hands each request to the one task in desk.stet, which logs and makes the changes. timekeeper.stet is its clock, and board.stet is where connections wait. The rules are in harbour.stet, ships.stet and laytime.stet, which do no input or output, and replies.stet words the replies. NOTES.md has the open questions and the smaller rules.
+talk.stet handles a connection, and hands each request to the one task in desk.stet, which logs and makes the changes. timekeeper.stet is its clock, doubt.stet says when the machine's is in doubt, and board.stet is where connections wait. The rules are in harbour.stet, ships.stet and laytime.stet, which do no input or output, and replies.stet words the replies. NOTES.md has the open questions and the smaller rules.

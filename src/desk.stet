@@ -6,6 +6,7 @@ import server/mailbox
 import server/wal
 import ./access { Caller }
 import ./board { Board }
+import ./doubt { Baseline }
 import ./harbour { Change, Entry, Harbour }
 import ./protocol { Request }
 import ./refusal { Refusal }
@@ -32,6 +33,7 @@ pub unique type Desk {
   log: wal.BlockingLog,
   state: Harbour,
   clock: Timekeeper,
+  baseline: Baseline,
 
   // When the time on disk last moved, by the steady clock. After a restart, that isn't known.
   time_moved_at: MonotonicTime = MonotonicTime.distant_past(),
@@ -51,7 +53,10 @@ pub fn open(folder: Path, berths: [Name]) -> Desk {
     fail config.invalid("--berths", "leaves out {berth}, which is free, so CLOSE it first")
   }
 
-  Desk { berths, log, clock: timekeeper.open(folder), state }
+  clock = timekeeper.open(folder)
+  steady = Clock.monotonic()
+  baseline = doubt.at_start(max(state.changed_at, clock.saved), Clock.now(), steady)
+  Desk { berths, log, state, clock, baseline }
 }
 
 // Answers requests until it's canceled.
@@ -91,8 +96,8 @@ fn Desk.answer(edit self, slip: Slip, is_log_ok: Bool) -> Text {
   claim if succeeds and slip.request is :change(_) { Desk.commit returned _ }
   claim if fails { identical(@state, old @state) }
 
-  // Only a log in doubt, or `admit`, keeps a change from being tried.
-  claim if is_log_ok and slip.request is :change(_) {
+  // Only a log or a clock in doubt, or `admit`, keeps a change from being tried.
+  claim if is_log_ok and slip.request is :change(_) and not was_doubted(old @baseline) {
     Desk.admit failed _ or Desk.commit returned _ or Desk.commit failed _
   }
 
@@ -111,8 +116,8 @@ fn Desk.answer(edit self, slip: Slip, is_log_ok: Bool) -> Text {
     or (last Clock.now returned machine and @time_on_disk() == machine.seconds())
     or (slip.request.is_notice() and @time_on_disk() == (old self).time_on_disk() + 1)
 
-  // A statement is up to date, unless the disk wouldn't take the time.
-  claim if succeeds and slip.request is :statement(_) {
+  // A statement is up to date, unless the clock is in doubt or the disk wouldn't take the time.
+  claim if succeeds and slip.request is :statement(_) and not was_doubted(old @baseline) {
     wal.BlockingLog.append failed _
       or (last Clock.now returned machine and @time_on_disk() >= machine.seconds())
   }
@@ -123,22 +128,41 @@ fn Desk.answer(edit self, slip: Slip, is_log_ok: Bool) -> Text {
   Slip { caller, request } = slip
   time_before = @time_on_disk()
   asked_at = Clock.monotonic()
-  now = timekeeper.read(@earliest_time(request, asked_at))
+  machine = Clock.now()
+  is_clock_in_doubt = @baseline.doubts(machine, asked_at)
   match request {
     :change(change) => {
       @admit(caller, change)
+      if is_clock_in_doubt {
+        @state.check(Entry { at: time_before, caller, change })  // Any other reason comes first.
+        fail Refusal.clock_in_doubt
+      }
+
+      now = timekeeper.read(machine, @earliest_time(request, asked_at))
       @commit(Entry { at: now, caller, change })
     }
     :statement(name) => {
       _ = @state.ship(caller, name)  // A request that's refused writes nothing.
-      if now > @state.changed_at { @clock.save(now) }
+      if not is_clock_in_doubt { @save_time(machine) }
     }
     :wait(name, _) => if @state.ship(caller, name).needs_berth() { Board.watch(name) }
     :status(_) | :queue | :berths => {}
   }
 
-  if @time_on_disk() > time_before { @time_moved_at = asked_at }
+  if @time_on_disk() > time_before {
+    @time_moved_at = asked_at
+    @baseline = doubt.trusting(@time_on_disk(), machine, asked_at)
+  }
+
   replies.answer(@state, @berths, caller, request, @time_on_disk())
+}
+
+// Whether the machine's clock, as it was last read, was over five minutes ahead of the baseline's
+// time plus the time that had passed since.
+spec fn was_doubted(baseline: Baseline) -> Bool {
+  last Clock.now returned machine
+    and last Clock.monotonic returned steady
+    and machine.seconds() > (baseline.time + (steady - baseline.at)).seconds() + 300
 }
 
 // A change is on disk before it's made, so nobody can hear of one that a crash would undo.
@@ -172,6 +196,11 @@ fn Desk.commit(edit self, entry: Entry) {
 
   @state.apply(entry) catch _ { panic("an entry that passed its check can be applied") }
   if @state.ship_with_news(entry.change) is some(name) { Board.announce(name) }
+}
+
+fn Desk.save_time(edit self, machine: Moment) {
+  now = timekeeper.read(machine, @time_on_disk())
+  if now > @state.changed_at { @clock.save(now) }
 }
 
 // A statement only runs up to a time that's on disk, so that no restart can take back what it

@@ -313,7 +313,8 @@ test "a clock that's ahead for a while leaves no trace unless it dates something
   with_server(() => {
     expect ask("ann", "NOTICE aurora wibon 0s") == "OK expected"
     wait(100s)
-    move_clock(24h)
+    lead = each(4m, 24h)
+    move_clock(lead)
     (who, line, reply) = each(
       ("ann", "STATUS aurora", "OK expected"),
       ("ann", "WAIT aurora 0s", "OK expected"),
@@ -322,7 +323,7 @@ test "a clock that's ahead for a while leaves no trace unless it dates something
       ("office", "QUEUE", "OK 0"),
     )
     expect ask(who, line) == reply
-    move_clock(-24h)
+    move_clock(-lead)
     wait(10s)
     expect laytime_of("aurora") == 110
   })
@@ -332,12 +333,13 @@ test "a time that the disk refused doesn't date anything later" with scenarios {
   with_server(() => {
     expect ask("ann", "NOTICE aurora wibon 0s") == "OK expected"
     wait(100s)
-    move_clock(24h)
-    set_disk_fault(:full)
-    (line, ending) = each(("ARRIVE aurora", "ERR try_later"), ("STATEMENT aurora", "\nlaytime 0"))
+    (lead, refusal) = each((4m, "ERR try_later"), (24h, "ERR clock_in_doubt"))
+    move_clock(lead)
+    set_disk_fault(:full, optional: lead == 24h)  // A clock in doubt never reaches the disk.
+    (line, ending) = each(("ARRIVE aurora", refusal), ("STATEMENT aurora", "\nlaytime 0"))
     expect ask("ann", line).ends_with(ending)
     set_disk_fault(:ok)
-    move_clock(-24h)
+    move_clock(-lead)
     wait(10s)
     expect laytime_of("aurora") == 110
   })
@@ -849,6 +851,72 @@ test "a clock that leaps ahead dates and charges nothing while it's in doubt" wi
     wait(10s)
     expect_statement("2027-03-01T09:01:50Z", 110)
     expect ask_now("bob", "ARRIVE boreas") == "OK arrived"
+  })
+}
+
+test "a clock may be five minutes ahead, and not a second more" with scenarios {
+  with_server(() => {
+    wait(each(0ms, 500ms))
+    if each(false, true) { expect ask("ann", "ARRIVE aurora") == "OK arrived" }
+    wait(each(0ms, 700ms, 20m), jumps: 2)
+    move_clock(5m + 1s)
+    expect ask("office", "RELEASE north") == "ERR clock_in_doubt"
+    move_clock(-1s)
+    expect ask("office", "RELEASE north") == "OK free"
+  })
+}
+
+test "a right clock isn't doubted, however long the server has been idle" with scenarios {
+  with_server(() => {
+    expect ask("ann", "ARRIVE aurora") == "OK arrived"
+    wait(day * 400, jumps: 4)
+    reconnect()
+    expect ask("ann", "SAIL aurora") == "OK sailed"
+  })
+}
+
+fn restart_after(how: Stop, downtime: Duration) {
+  at_once(() => stop(how))
+  move_clock(downtime)
+  at_once(() => {
+    start([])
+    reconnect()
+  })
+}
+
+test "a start trusts a clock for seven days after the last change or statement" with scenarios {
+  with_server(() => {
+    expect ask_now("ann", "ARRIVE aurora") == "OK arrived"
+    wait(100s)
+    expect ask_now("ann", each("NOTICE aurora port 0s", "STATEMENT aurora")).starts_with("OK")
+    (downtime, reply) = each((day * 7, "OK sailed"), (day * 7 + 1s, "ERR clock_in_doubt"))
+    restart_after(each(Stop.all), downtime)
+    expect ask_now("ann", "SAIL aurora") == reply
+  })
+}
+
+test "a start trusts any clock if nothing is saved" with scenarios {
+  with_server(() => {
+    restart_after(:shutdown, day * 3650)
+    expect ask("ann", "ARRIVE aurora") == "OK arrived"
+  })
+}
+
+test "in doubt, reads and waits go on" with scenarios {
+  with_server(() => {
+    join_queue("ann", "aurora")
+    queue = ask("office", "QUEUE")
+    move_clock(day)
+    expect ask("ann", "WAIT aurora") == ""
+    expect ask_all("office", ["RELEASE north", "RELEASE east", "WAIT aurora 0s"])
+      == ["ERR clock_in_doubt", "ERR unknown_berth", "OK waiting 1"]
+    expect ask("office", "QUEUE") == queue
+    expect ask("office", "BERTHS") == "OK 2\nnorth closed\nsouth closed"
+    expect laytime_of("aurora") == 0
+
+    move_clock(-day)
+    expect ask("office", "RELEASE north") == "OK held aurora"
+    expect heard("ann") == "OK shifting north"
   })
 }
 

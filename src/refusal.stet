@@ -14,4 +14,5 @@ pub type Refusal =
   | occupied        // a ship is at the berth, or is shifting to it
   | not_free        // only a free berth can be closed
   | too_many_ships  // a quota is used up, or the server has no memory for another ship
+  | clock_in_doubt  // the machine's clock is too far ahead to date the change by
   | try_later       // the disk won't take the log just now

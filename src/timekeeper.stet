@@ -29,10 +29,10 @@ pub fn open(folder: Path) -> Timekeeper {
   Timekeeper { log, saved }
 }
 
-pub fn read(earliest: Int) -> Time {
-  claim last Clock.now returned machine and result == max(machine.seconds(), earliest)
+pub fn read(machine: Moment, earliest: Int) -> Time {
+  claim result == max(machine.seconds(), earliest)
 
-  Time.of(max(Clock.now().seconds(), earliest)) else panic("the clock is before the year 10000")
+  Time.of(max(machine.seconds(), earliest)) else panic("the clock is before the year 10000")
 }
 
 // Puts a reading on disk, so it writes once a second at most. If the disk won't take it, `saved`

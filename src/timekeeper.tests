@@ -7,7 +7,7 @@ with Fs, Disk, FileInfo, FileControl = FakeDisk.new()
 fn save_each_second(edit clock: Timekeeper, seconds: Int) {
   for _ in 0..seconds {
     _ = tasks.sleep(1s)
-    now = read(clock.saved)
+    now = read(Clock.now(), clock.saved)
     clock.save(now)
     expect clock.saved == now
   }
