@@ -32,6 +32,8 @@
 - If the machine's clock is set back, the server's stands still until it has caught up, even over a restart. Meanwhile a notice moves it on by a second, if it has stood for that long or the server has restarted, so that only notices less than a second apart are tied.
 - A start with a clock that's behind the last saved time expects time to go on from the saved one. A start saves no time itself.
 - A change gets `ERR clock_in_doubt` only if the harbour and the limits would have let it through. That comes ahead of a full disk's `ERR try_later`.
+- `CLOCK` takes a time in UTC and in whole seconds, and any other form is a bad request. It never moves the server's time back.
+- The second that a notice adds to a standing clock is a saved time like any other. The server expects time to go on from there, so putting the clock right afterwards can leave it in doubt.
 - A clock that was wrongly set ahead, and wasn't doubted, holds the server at the last time that it saved.
 - The server won't start if `--berths` leaves out a berth that's free. If it leaves out one that's held, the ship keeps it, and BERTHS doesn't list it.
 - There may be 10,000 ships that haven't sailed, and 1,000 for one agent. Ships that have sailed are kept for good, and new ones are refused once memory is short.

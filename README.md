@@ -7,7 +7,7 @@ A TCP server that keeps a port's berth queue, and a laytime statement for each s
     export AGENT_TOKENS=ann:agent-demo-token-0001,bob:agent-demo-token-0002
     tmp/main --listen 127.0.0.1:7400 --berths north,south --data data
 
-The data folder holds two logs: harbour.* has the changes, and clock.* has the time of the last statement.
+The data folder holds two logs: harbour.* has the changes, and clock.* has the time of the last statement or `CLOCK`.
 
 Make each real token from 16 random bytes. There's no TLS, so keep the server on a trusted network or behind a tunnel.
 
@@ -41,6 +41,7 @@ A request is one line, and the first is `LOGIN token`. The reply is `OK …` or 
 | `CLOSE berth` | office | Takes back a free berth |
 | `QUEUE` | office | Lists the waiting ships in order, as `ship accepted arrived agent` |
 | `BERTHS` | office | Lists the berths, each as `free`, `held ship` or `closed` |
+| `CLOCK time` | office | Gives the true time, as in `2027-03-01T09:12:00Z`, to have the machine's clock trusted |
 
 A ship belongs to the agent who first reports it, and "either" means that agent or the office. Its status is `expected` (tendered, but not arrived), `arrived` (but not tendered), `waiting position`, `shifting berth`, `moored berth` or `sailed`.
 
@@ -64,6 +65,20 @@ The server expects the time to be the last one that it saved, plus the time that
 
 A start can't tell a wrong clock from downtime. It trusts a clock that's up to seven days past the last saved time, or any clock if nothing is saved, and expects time to go on from there. Otherwise it goes on from the last saved time.
 
+**What the office should do** on `ERR clock_in_doubt`:
+1. Put the machine's clock right, if it's wrong. The doubt then usually ends by itself. Don't restart the server first, since a start trusts far more.
+2. If the doubt goes on, send `CLOCK` with the true time in UTC. Take that from another clock, since the machine's own time would confirm any mistake. If the two are within five minutes, the server saves the machine's time and replies `OK trusted`. `ERR wrong_time` means that one of them is wrong, and `ERR try_later` that the disk refused.
+3. Have the refused changes sent again. They're dated when they're taken, and laytime has run on meanwhile.
+
+A right clock needs `CLOCK` after a start that's more than seven days past the last saved time. Only a change, a statement or `CLOCK` saves the time, so send `CLOCK` before restarting a server that has been idle. It may also be needed after the clock is put forward to the right time, if the server started or saved a time while it was wrong, and after the machine has been suspended.
+
+**These wrong clocks still get through,** and nothing undoes what they charge:
+- One that leaps ahead by five minutes or less. Such leaps add up if a time is saved between them, and so does a clock that runs fast.
+- One that's ahead at a start, but no more than seven days past the last saved time, even if it was in doubt before the restart.
+- Any clock at a start with nothing saved.
+- One that the office confirms.
+- One that's behind. The server's time stands still until the clock has caught up with the last saved time, and what happens meanwhile is dated too early.
+
 ## What's proved
 About the queue (src/harbour.stet):
 - When a ship is given a berth, every ship that's left waiting had a later notice, or a notice of the same second and a later arrival. Arrivals of the same second count in the order that they were reported, so there's never a tie.
@@ -78,7 +93,7 @@ About the queue (src/harbour.stet):
 About the desk, which makes the changes (src/desk.stet and src/timekeeper.stet):
 - A change is made only after the log has accepted it, and is logged only if it can be made. It's the change that was handed in, in that caller's name and at the time on the desk's clock, and it's made exactly when the desk answers OK.
 - A valid change is refused only by the disk, by a clock in doubt, or by `Desk.admit`, which has the limits and the list of berths.
-- The time that it hands on for a statement is that of the last change or statement that a log accepted. While the server runs, that time never goes back, and it only moves to what the machine's clock shows just then, or by one second for a notice.
+- The time that it hands on for a statement is that of the last change, statement or `CLOCK` that a log accepted. While the server runs, that time never goes back, and it only moves to what the machine's clock shows just then, or by one second for a notice.
 - A statement is up to date unless the clock is in doubt or the disk refuses to save its time.
 - It announces the turn of a ship without a berth when a change gives it one or it sails, and not before.
 

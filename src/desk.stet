@@ -145,6 +145,12 @@ fn Desk.answer(edit self, slip: Slip, is_log_ok: Bool) -> Text {
       _ = @state.ship(caller, name)  // A request that's refused writes nothing.
       if not is_clock_in_doubt { @save_time(machine) }
     }
+    :clock(true_time) => {
+      caller.check_is_office()
+      if not doubt.confirms(true_time, machine) { fail Refusal.wrong_time }
+      @save_time(machine)  // That ends any doubt, since the baseline follows the time on disk.
+      if @time_on_disk() < machine.seconds() { fail Refusal.try_later }
+    }
     :wait(name, _) => if @state.ship(caller, name).needs_berth() { Board.watch(name) }
     :status(_) | :queue | :berths => {}
   }

@@ -28,3 +28,8 @@ pub fn Baseline.doubts(self, machine: Moment, steady: MonotonicTime) -> Bool {
   expected = @time + (steady - @at)
   machine.seconds() - expected.seconds() > tolerance
 }
+
+// Whether the time that the office gave bears out the machine's.
+pub fn confirms(true_time: Moment, machine: Moment) -> Bool {
+  (true_time.seconds() - machine.seconds()).abs() <= tolerance
+}

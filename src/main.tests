@@ -834,6 +834,15 @@ fn expect_statement(as_of: Str, laytime: Int) {
   expect total_in(statement) == laytime
 }
 
+fn restart_after(how: Stop, downtime: Duration) {
+  at_once(() => stop(how))
+  move_clock(downtime)
+  at_once(() => {
+    start([])
+    reconnect()
+  })
+}
+
 test "a clock that leaps ahead dates and charges nothing while it's in doubt" with scenarios {
   with_server(() => {
     expect ask_now("ann", "NOTICE aurora wibon 0s") == "OK expected"
@@ -851,6 +860,38 @@ test "a clock that leaps ahead dates and charges nothing while it's in doubt" wi
     wait(10s)
     expect_statement("2027-03-01T09:01:50Z", 110)
     expect ask_now("bob", "ARRIVE boreas") == "OK arrived"
+
+    // A small leap gets through, and a larger one takes the office's word.
+    wait(10s)
+    move_clock(4m)
+    expect_statement("2027-03-01T09:06:00Z", 360)
+    move_clock(6m)
+    expect ask_now("office", "RELEASE north") == "ERR clock_in_doubt"
+    expect ask_now("ann", "CLOCK 2027-03-01T09:12:00Z") == "ERR office_only"
+    expect ask_now("office", "CLOCK 2027-03-01T09:06:00Z") == "ERR wrong_time"
+    expect_statement("2027-03-01T09:06:00Z", 360)
+    expect ask_now("office", "CLOCK 2027-03-01T09:10:00Z") == "OK trusted"
+    expect_statement("2027-03-01T09:12:00Z", 720)
+
+    // A clock that was set back can be put right with no word from the office.
+    move_clock(-1h)
+    wait(30m, jumps: 2)
+    move_clock(1h)
+    expect_statement("2027-03-01T09:42:00Z", 2520)
+
+    // A start trusts six days of downtime, and not eight, however often it's tried.
+    restart_after(:shutdown, day * 6)
+    expect_statement("2027-03-07T09:42:00Z", 520_920)
+    for downtime in [day * 8, 0s] {
+      restart_after(:shutdown, downtime)
+      expect ask_now("office", "RELEASE north") == "ERR clock_in_doubt"
+      expect_statement("2027-03-07T09:42:00Z", 520_920)
+    }
+
+    expect ask_now("office", "CLOCK 2027-03-15T09:42:00Z") == "OK trusted"
+    restart_after(each(Stop.crash, Stop.power_failure), 0s)
+    expect ask_now("office", "RELEASE north") == "OK held aurora"
+    expect_statement("2027-03-15T09:42:00Z", 1_212_120)
   })
 }
 
@@ -872,15 +913,6 @@ test "a right clock isn't doubted, however long the server has been idle" with s
     wait(day * 400, jumps: 4)
     reconnect()
     expect ask("ann", "SAIL aurora") == "OK sailed"
-  })
-}
-
-fn restart_after(how: Stop, downtime: Duration) {
-  at_once(() => stop(how))
-  move_clock(downtime)
-  at_once(() => {
-    start([])
-    reconnect()
   })
 }
 
@@ -920,6 +952,49 @@ test "in doubt, reads and waits go on" with scenarios {
   })
 }
 
+fn clock_line(seconds_off: Int) -> Text { "CLOCK {timestamp(Clock.now().seconds() + seconds_off)}" }
+
+test "the office's time has to be within five minutes of the machine's, either way" with scenarios {
+  with_server(() => {
+    move_clock(day)
+    side = each(-1, 1)
+    expect ask_now("office", clock_line(301 * side)) == "ERR wrong_time"
+    expect ask_now("ann", clock_line(each(0, 301))) == "ERR office_only"
+    expect ask_now("ann", "ARRIVE aurora") == "ERR clock_in_doubt"
+    expect ask_now("office", clock_line(300 * side)) == "OK trusted"
+    expect ask_now("ann", "ARRIVE aurora") == "OK arrived"
+  })
+}
+
+test "a clock stays in doubt if the disk won't take its time" with scenarios {
+  with_server(() => {
+    expect ask("ann", "NOTICE aurora wibon 0s") == "OK expected"
+    move_clock(day)
+    set_disk_fault(each(scenarios.DiskFault.full, scenarios.DiskFault.error))
+    expect ask("office", clock_line(0)) == "ERR try_later"
+    set_disk_fault(:ok)
+    wait(40s)
+    expect ask("ann", "ARRIVE aurora") == "ERR clock_in_doubt"
+    expect laytime_of("aurora") == 0
+    expect ask("office", clock_line(0)) == "OK trusted"
+    expect ask("ann", "ARRIVE aurora") == "OK waiting 1"
+  })
+}
+
+test "a change that races with the office's word is either made or refused for the doubt"
+    with scenarios {
+  with_server(() => {
+    expect ask("ann", "NOTICE aurora wibon 0s") == "OK expected"
+    move_clock(day)
+    calls = [("office", clock_line(0)), ("bob", Text("ARRIVE boreas"))]
+    replies = simulate(only: [], () => tasks.map(calls, ((who, line)) => ask(who, line)))
+    expect replies[0] == "OK trusted"
+    status = ask("bob", "STATUS boreas")
+    expect (replies[1], status) is ("OK arrived", "OK arrived")
+      | ("ERR clock_in_doubt", "ERR unknown_ship")
+  })
+}
+
 // ## The server's time against a model of the doubt
 
 table Leap          | seconds: Int {
@@ -934,7 +1009,7 @@ table Leap          | seconds: Int {
 }
 
 type Seconds = Int where 0 <= it <= 20
-type Use = statement | arrival | notice
+type Use = statement | arrival | notice | office_gives_true_time | office_gives_machines_time
 type Mishap = ahead(Leap) | back(Leap) | put_right | pause(Seconds) | restart(Stop)
 type Trials = List<(List<Mishap>, Use)> where it.size <= 6 and it.all(trial => trial.0.size <= 3)
 
@@ -997,6 +1072,16 @@ fn ClockModel.try_use(edit self, use: Use, ship: Str) {
       if not is_in_doubt { @save(max(@machine, @saved + 1)) }
       expect ask("ann", "NOTICE {ship} port 0s")
         == if is_in_doubt { "ERR clock_in_doubt" } else { "OK expected" }
+    }
+    :office_gives_true_time => {
+      is_close = @error.abs() <= 5 * 60
+      if is_close { @save(@machine) }
+      expect ask("office", clock_line(-@error))
+        == if is_close { "OK trusted" } else { "ERR wrong_time" }
+    }
+    :office_gives_machines_time => {
+      @save(@machine)
+      expect ask("office", clock_line(0)) == "OK trusted"
     }
   }
 

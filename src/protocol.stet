@@ -1,4 +1,5 @@
 // The lines that clients send.
+import time
 import ./harbour { Change, Report }
 import ./ships { Name, NoticePeriod, Terms }
 
@@ -9,6 +10,7 @@ pub type Request =
   | wait(Name, timeout: Duration)
   | queue
   | berths
+  | clock(true_time: Moment)
 
 pub fn Request.is_notice(self) -> Bool { self is :change(:report(_, :notice(_, _))) }
 
@@ -34,6 +36,7 @@ pub fn parse(line: Str) -> Request? {
     }
     ["QUEUE"] => :queue
     ["BERTHS"] => :berths
+    ["CLOCK", true_time] => :clock(try parse_time(true_time))
     else => none
   }
 }
@@ -51,6 +54,12 @@ fn parse_period(word: Str) -> NoticePeriod? {
   none
 }
 
+// Reads a time as a statement writes it, which is in UTC and in whole seconds.
+fn parse_time(word: Str) -> Moment? {
+  at = Moment.from_seconds((try time.parse(word)).seconds())
+  if word == "{time.Timestamp.of(at)}" { at } else { none }
+}
+
 expect parse("NOTICE aurora wibon 6h") == :change(:report("aurora", :notice(:wibon, 21_600)))
 expect parse(each("NOTICE aurora dock 6h", "NOTICE aurora port")) is none
 expect parse_period(each("8760h", "525600m", "31536000s")) == 31_536_000
@@ -60,3 +69,8 @@ expect parse("ARRIVE Aurora/12") == :change(:report("aurora/12", :arrival))
 expect parse("ARRIVE {"a".repeat(64)}") is not none
 expect parse("ARRIVE {"a".repeat(65)}") is none
 expect parse(each("", "ARRIVE", "ARRIVE a b", "ARRIVE å", "arrive a")) is none
+expect parse("CLOCK 2027-03-01T09:12:00Z") == :clock(Moment.from_seconds(1_803_892_320))
+expect parse_time(each("0000-01-01T00:00:00Z", "9999-12-31T23:59:59Z")) is not none
+expect parse_time(each("now", "2027-02-30T09:12:00Z", "2027-03-01T09:12:00")) is none
+expect parse_time(each("2027-03-01T09:12:00.5Z", "2027-03-01T10:12:00+01:00")) is none
+expect parse_time(each("0000-01-01T00:00:00+23:59", "9999-12-31T23:59:59-23:59")) is none

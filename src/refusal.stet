@@ -1,6 +1,6 @@
 // Why a request was refused. The client is sent `ERR` and the case's name, and nothing has changed.
 pub type Refusal =
-  | office_only  // an agent can't manage the berths or list the queue
+  | office_only  // an agent can't manage the berths or the clock, or list the queue
   | agents_only  // the office can't tender notice or report an arrival
   | not_yours    // the ship is another agent's
   | unknown_ship
@@ -15,4 +15,5 @@ pub type Refusal =
   | not_free        // only a free berth can be closed
   | too_many_ships  // a quota is used up, or the server has no memory for another ship
   | clock_in_doubt  // the machine's clock is too far ahead to date the change by
+  | wrong_time      // the office's time is over five minutes from the machine's
   | try_later       // the disk won't take the log just now

@@ -37,6 +37,10 @@ pub fn answer(state: Harbour, names: [Name], caller: Caller, request: Request, a
       caller.check_is_office()
       berths(state, names)
     }
+    :clock(_) => {
+      caller.check_is_office()
+      "trusted"
+    }
   }
 }
 
