@@ -1,4 +1,5 @@
 // These tests run the real main on a simulated network, clock and disk.
+import net
 import tasks
 import time
 import server/scenarios {
@@ -423,6 +424,41 @@ test "a shutdown answers a wait, which can be taken up after the restart" with s
     expect ask("ann", "WAIT aurora") == ""
     expect ask("office", "RELEASE north") == "OK held aurora"
     expect heard("ann") == "OK shifting north"
+  })
+}
+
+// A scene's named connections can't close just their sending side, so this is a plain socket.
+fn open_script(who: Str, lines: Str) -> net.Conn {
+  socket = net.connect("127.0.0.1", scenarios.port)
+  socket.add("LOGIN token-for-tests-{who}\n{lines}".bytes)
+  socket
+}
+
+// Returns all that the server sends after its reply to LOGIN, until it closes the connection.
+fn read_to_end(socket: net.Conn) -> Text {
+  var received = List<u8>()
+  while tasks.limit_waits(10s, () => socket.next()) is some(more) { received.extend(more) }
+  expect received.starts_with("OK agent\n")
+  received.utf8_lossy().trim_prefix("OK agent\n")
+}
+
+// Sends the lines and closes the sending side, as `nc -N` does.
+fn run_script(who: Str, lines: Str) -> Text {
+  socket = open_script(who, lines)
+  Net.shutdown(socket)
+  read_to_end(socket)
+}
+
+test "a wait is told to keep its sending side open, unless its turn has come" with scenarios {
+  with_server(() => {
+    join_queue("ann", "aurora")
+    expect ask("bob", "ARRIVE boreas") == "OK arrived"
+    expect run_script("ann", "WAIT aurora 3s\n") == "ERR keep_open\n"
+    expect ask("office", "RELEASE north") == "OK held aurora"
+
+    expect run_script("bob", "WAIT boreas\nSAIL boreas\n") == "ERR keep_open\n"
+    expect run_script("bob", "STATUS boreas\n") == "OK arrived\n"
+    expect run_script("ann", "WAIT aurora\n") == "OK shifting north\n"
   })
 }
 
