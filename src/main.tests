@@ -462,6 +462,47 @@ test "a wait is told to keep its sending side open, unless its turn has come" wi
   })
 }
 
+table Ending     | reply: Str {
+  berth          | "OK shifting north"
+  sailing        | "OK sailed"
+  timeout        | "OK waiting 1"
+  shutdown       | "OK waiting 1"
+  sending_closed | "ERR keep_open"
+}
+
+test "however a wait ends, and whatever is held behind it, its client hears why" with scenarios {
+  ending = each(Ending.all)
+  held = each(
+    "",
+    "STATUS aurora\n",
+    "WAIT aurora\n",
+    "STATUS aur",
+    "DOCK aurora\n",
+    "x".repeat(300),
+    "STATUS aurora\n".repeat(5000),  // more than the server reads ahead
+  )
+  pause = each(1s, 2h)  // The longer one is past both limits on a silent connection.
+  with_server(() => {
+    join_queue("ann", "aurora")
+    socket = open_script("ann", "WAIT aurora 3h\n{held}")
+    wait(pause, jumps: 2)
+    reconnect()
+    match ending {
+      :berth => expect ask("office", "RELEASE north") == "OK held aurora"
+      :sailing => expect ask("office", "SAIL aurora") == "OK sailed"
+      :timeout => wait(3h - pause + 1s, jumps: 2)
+      :shutdown => send_sigterm()
+      :sending_closed => {}
+    }
+
+    Net.shutdown(socket)
+    replies = read_to_end(socket).lines()
+    expect replies.first() == ending.reply
+    if ending is :sending_closed { expect replies.size == 1 }
+    if held == "WAIT aurora\n" and ending is not :sending_closed { expect replies.size == 2 }
+  })
+}
+
 // ## Restarts
 
 type Stop = shutdown | crash | power_failure
