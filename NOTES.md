@@ -9,7 +9,6 @@
 6. **What should a statement show while the disk is full?** The spec wants one at any time, and rule 4 forbids showing time that a restart could take back. Here it's given as of the last change or statement that was saved, which its `as_of` line shows, and isn't refused. After a crash or a power failure on a full disk, every request is refused until there's room.
 8. **Should an agent have a quota of ships that have sailed?** Here it has none, and they're kept for good. So one agent's runaway script can fill the memory, and then nobody can report a new ship until the server is given more. That takes about 750,000 ships for 256 MB. An agent can also use up any name by reporting it first.
 9. **Should a berth go to the next ship if its own withdraws before mooring?** Here it's closed, as after any sailing, and the office only finds out from BERTHS. So ships can be left waiting beside an empty berth until the office releases it again.
-10. **Is a connection that has closed its sending side still waiting?** Here it isn't, since it looks like one that has gone. So `nc -N` or the like is disconnected with no reply to its WAIT, unless the ship's turn has already come. Serving it would keep every abandoned WAIT open until its ship's turn.
 11. **Should the server refuse a log that has lost its end,** such as a backup that was cut short? Here it takes that for a crash, and starts without the later changes. At most, it logs a line about it.
 
 ## Rules that must always hold
@@ -22,12 +21,13 @@
 7. **Only the office releases berths, and an agent can't change another agent's ship or read its statement.**
 8. **Nothing is dated or charged by a clock that's in doubt,** and only the office can have it trusted.
 9. **A clock that's right is never doubted,** except after more than seven days between the last saved time and a start, or after it has jumped.
+10. **Short of a crash, a wait never ends in silence** for a client that's still listening.
 
 ## Other rules
 - A berth starts closed, and is closed again when its ship sails, until the office releases it. A held berth can't be released.
 - Any ship fits any berth. If several are free, a ship gets the one that was released first.
 - A ship keeps its place, and is given its berth, whether or not a connection is waiting for it.
-- A connection's requests are answered in order, so those after a WAIT are held until it ends. Closing the sending side during a wait closes the connection, and the held requests are dropped.
+- A connection's requests are answered in order, so those after a WAIT are held until it ends.
 - Reports are dated when the server takes them, and can't be backdated, amended or undone. Laytime runs on while the server is down.
 - If the machine's clock is set back, the server's stands still until it has caught up, even over a restart. Meanwhile a notice moves it on by a second, if it has stood for that long or the server has restarted, so that only notices less than a second apart are tied.
 - A start with a clock that's behind the last saved time expects time to go on from the saved one. A start saves no time itself.

@@ -58,7 +58,9 @@ A statement gives the notice period, and then each stage with its start, its end
     alongside 2027-03-01T09:05:30Z 2027-03-01T09:12:10Z 400 400
     laytime 640
 
-src/refusal.stet lists the reasons for a refusal, which changes nothing. After `ERR down` or no reply, a change may or may not have been made. Send it again, since a change that already holds is refused. The server closes the connection after `login_first`, `bad_token`, `bad_request` and `busy`.
+Keep the sending side open during a WAIT. The server can't tell a client that has closed it, as `nc -N` does, from one that has gone. So unless the ship's turn has already come or the timeout is `0s`, it replies `ERR keep_open` and closes the connection. Requests that were held behind the wait are dropped, and the ship keeps its place.
+
+src/refusal.stet lists the reasons for a refusal, which changes nothing. After `ERR down` or no reply, a change may or may not have been made. Send it again, since a change that already holds is refused. The server closes the connection after `login_first`, `bad_token`, `bad_request`, `keep_open` and `busy`.
 
 ## When the clock is wrong
 The server expects the time to be the last one that it saved, plus the time that has really passed since. While the machine's clock is more than five minutes ahead of that, it's in doubt. A change then gets `ERR clock_in_doubt`, and a statement is given as of the last saved time, which its `as_of` line shows. Other reads and waits go on.
@@ -115,7 +117,7 @@ No index or arithmetic in the server's own code can fail, short of a counter pas
 - That confirmed changes survive a kill, a power failure and a bad disk, and that replaying the log rebuilds the same harbour.
 - That a restart takes back no laytime that a statement has shown, even with the clock set back.
 - That notices which are a second or more apart get different dates, even with the clock set back.
-- That every waiting connection hears the announcement of its ship's turn.
+- That every waiting connection hears the announcement of its ship's turn, and that a wait gets a reply however else it ends.
 - Signing in, the list of berths, the limits on ships and the closing of silent connections. No test runs the server short of memory.
 
 test/run.stet runs the built server with a full port of 10,000 ships, and kills and restarts it.

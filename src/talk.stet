@@ -30,7 +30,11 @@ pub fn handle_connection(edit connection: listener.Connection, tokens: Tokens) {
     request = protocol.parse(line) else return connection.send("ERR bad_request\n")
     var reply = ask_desk(caller, request)
     if request is :wait(ship, timeout) and reply is :ok(_) {
-      board.wait_for_turn(edit connection, ship, timeout)
+      // A client that has only closed its sending side looks like one that has gone.
+      board.wait_for_turn(edit connection, ship, timeout) catch :closed {
+        return connection.send("ERR keep_open\n")
+      }
+
       reply = ask_desk(caller, :status(ship))
     }
 
