@@ -95,6 +95,7 @@ About the queue (src/harbour.stet):
 About the desk, which makes the changes (src/desk.stet and src/timekeeper.stet):
 - A change is made only after the log has accepted it, and is logged only if it can be made. It's the change that was handed in, in that caller's name and at the time on the desk's clock, and it's made exactly when the desk answers OK.
 - A valid change is refused only by the disk, by a clock in doubt, or by `Desk.admit`, which has the limits and the list of berths.
+- A new ship is only taken if the runtime has just said that there's memory to grow.
 - The time that it hands on for a statement is that of the last change, statement or `CLOCK` that a log accepted. While the server runs, that time never goes back, and it only moves to what the machine's clock shows just then, or by one second for a notice.
 - A statement is up to date unless the clock is in doubt or the disk refuses to save its time.
 - It announces the turn of a ship without a berth when a change gives it one or it sails, and not before.
@@ -118,9 +119,9 @@ No index or arithmetic in the server's own code can fail, short of a counter pas
 - That a restart takes back no laytime that a statement has shown, even with the clock set back.
 - That notices which are a second or more apart get different dates, even with the clock set back.
 - That every waiting connection hears the announcement of its ship's turn, and that a wait gets a reply however else it ends.
-- Signing in, the list of berths, the limits on ships and the closing of silent connections. No test runs the server short of memory.
+- Signing in, the list of berths, the quotas of ships and the closing of silent connections.
 
-test/run.stet runs the built server with a full port of 10,000 ships, and kills and restarts it.
+test/run.stet runs the built server with a full port of 10,000 ships, and kills and restarts it. test/memory.stet fills its memory, and expects `ERR too_many_ships` and a restart that works.
 
 ## The files
 talk.stet handles a connection, and hands each request to the one task in desk.stet, which logs and makes the changes. timekeeper.stet is its clock, doubt.stet says when the machine's is in doubt, and board.stet is where connections wait. The rules are in harbour.stet, ships.stet and laytime.stet, which do no input or output, and replies.stet words the replies. NOTES.md has the open questions and the smaller rules.

@@ -93,6 +93,15 @@ fn Desk.answer(edit self, slip: Slip, is_log_ok: Bool) -> Text {
       and entry.at == max(machine.seconds(), (old self).earliest_time(slip.request, steady))
   }
 
+  // **Memory.** A ship is only added while there's memory for it.
+  claim before Desk.commit(_, entry) {
+    if entry.change is :report(name, :notice(_, _) | :arrival)
+        and entry.caller is :agent(_)
+        and (old @state).find(name) is none {
+      last config.has_memory_for_growth returned true
+    }
+  }
+
   claim if succeeds and slip.request is :change(_) { Desk.commit returned _ }
   claim if fails { identical(@state, old @state) }
 

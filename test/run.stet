@@ -4,53 +4,19 @@ import exec
 import net
 import settings
 import unix
+import ./driver { expect_reply, read_lines, ship_name, sign_in }
 
 const agent_count = 11  // Ten fill the port.
 const ships_per_agent = 1000
 const listener_count = 200
 
 fn start_server(port: net.Port) -> exec.Child {
-  program = Env.get("PROGRAM") else panic("PROGRAM isn't set")
-  command = exec.any_program(program, ["--listen", "127.0.0.1:{port}", "--berths", "north"])
   agents = List.filled_by(agent_count, i => "agent-{i}:token-for-tests-{i}").join(",")
-  tokens = [
+  driver.start_server(port, [
     exec.Variable { name: "OFFICE_TOKENS", value: "olga:token-for-tests-office" },
     exec.Variable { name: "AGENT_TOKENS", value: agents },
-  ]
-  start = exec.Start { output: :pipe, error: :inherit, env: tokens }
-  :started(server) = exec.start(command, start) else panic("the server didn't start")
-  if Exec.stream(server, :output)?.next() is none { panic("the server didn't start") }
-  server
+  ])
 }
-
-fn read_lines(client: net.Conn, count: Int) -> List<Text> {
-  var received = List<u8>(), line_count = 0
-  while line_count < count {
-    more = client.next() else panic("the server closed the connection")
-    line_count += more.count(byte => byte == '\n')
-    received.extend(more)
-  }
-
-  received.utf8_lossy().lines().map(line => Text(line))
-}
-
-fn expect_reply(client: net.Conn, request: Str, expected: Str) {
-  client.add("{request}\n".bytes)
-  reply = read_lines(client, 1).join("\n")
-  if reply != expected { panic("{request} got {reply}, and not {expected}") }
-}
-
-fn sign_in(port: net.Port, who: Str) -> net.Conn {
-  client = net.connect("127.0.0.1", port)
-  expect_reply(
-    client,
-    "LOGIN token-for-tests-{who}",
-    if who == "office" { "OK office" } else { "OK agent" },
-  )
-  client
-}
-
-fn ship_name(number: Int) -> Text { "{number}".pad_start(64, 's') }
 
 fn fill_port(port: net.Port) {
   for agent in 0..agent_count - 1 {

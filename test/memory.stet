@@ -1,0 +1,41 @@
+// Runs the built server short of memory, which a scene can't do.
+import exec
+import net
+import settings
+import ./driver { expect_reply, read_lines, ship_name, sign_in }
+
+// Each ship keeps its agent's name, so the longest one fills the memory soonest.
+fn start_server(port: net.Port) -> exec.Child {
+  driver.start_server(port, [
+    exec.Variable { name: "STET_MEMORY", value: "16M" },
+    exec.Variable { name: "OFFICE_TOKENS", value: "olga:token-for-tests-office" },
+    exec.Variable { name: "AGENT_TOKENS", value: "{"a".repeat(255)}:token-for-tests-ann" },
+  ])
+}
+
+// Each ship sails at once, so no quota is reached.
+fn fill_memory(ann: net.Conn) {
+  for number in 0..100_000 {
+    ann.add("ARRIVE {ship_name(number)}\n".bytes)
+    reply = read_lines(ann, 1).join("\n")
+    if reply == "ERR too_many_ships" and number > 10_000 { return }
+    if reply != "OK arrived" { panic("ship {number} got {reply}") }
+    expect_reply(ann, "SAIL {ship_name(number)}", "OK sailed")
+  }
+
+  panic("no ship was refused")
+}
+
+fn main() {
+  port = settings.port("PORT") else panic("PORT isn't set")
+  killed = start_server(port)
+  ann = sign_in(port, "ann")
+  expect_reply(ann, "ARRIVE first", "OK arrived")
+  fill_memory(ann)
+  expect_reply(ann, "STATUS first", "OK arrived")
+  _ = exec.stop(killed, :kill, 10s)
+
+  server = start_server(port)
+  expect_reply(sign_in(port, "ann"), "STATUS first", "OK arrived")
+  _ = exec.stop(server, :kill, 10s)
+}
