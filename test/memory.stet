@@ -2,6 +2,7 @@
 import exec
 import net
 import settings
+import tasks
 import ./driver { expect_reply, read_lines, ship_name, sign_in }
 
 // Each ship keeps its agent's name, so the longest one fills the memory soonest.
@@ -11,6 +12,20 @@ fn start_server(port: net.Port) -> exec.Child {
     exec.Variable { name: "OFFICE_TOKENS", value: "olga:token-for-tests-office" },
     exec.Variable { name: "AGENT_TOKENS", value: "{"a".repeat(255)}:token-for-tests-ann" },
   ])
+}
+
+// Together, the requests that are held behind these waits are more than the server's memory.
+fn crowd_waits(port: net.Port, ann: net.Conn) {
+  expect_reply(ann, "ARRIVE awaited", "OK arrived")
+  held = "STATUS {ship_name(0)}\n".repeat(800)
+  clients = List.filled_by(300, _ => sign_in(port, "ann"))
+  for client in clients { client.add("WAIT awaited\n{held}".bytes) }
+
+  _ = tasks.sleep(1s)  // This gives the server time to read ahead.
+  expect_reply(ann, "SAIL awaited", "OK sailed")
+  for client in clients {
+    if read_lines(client, 801)[0] != "OK sailed" { panic("a wait didn't hear of the sailing") }
+  }
 }
 
 // Each ship sails at once, so no quota is reached.
@@ -28,6 +43,10 @@ fn fill_memory(ann: net.Conn) {
 
 fn main() {
   port = settings.port("PORT") else panic("PORT isn't set")
+  crowded = start_server(port)
+  crowd_waits(port, sign_in(port, "ann"))
+  _ = exec.stop(crowded, :kill, 10s)
+
   killed = start_server(port)
   ann = sign_in(port, "ann")
   expect_reply(ann, "ARRIVE first", "OK arrived")
