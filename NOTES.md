@@ -27,7 +27,7 @@
 - A berth starts closed, and is closed again when its ship sails, until the office releases it. A held berth can't be released.
 - Any ship fits any berth. If several are free, a ship gets the one that was released first.
 - A ship keeps its place, and is given its berth, whether or not a connection is waiting for it.
-- A connection's requests are answered in order, so those after a WAIT are held until it ends.
+- A connection's requests are answered in order, so those after a WAIT are held until it ends. If they're more than the operating system will buffer, a closed sending side goes unnoticed, and the wait goes on.
 - Reports are dated when the server takes them, and can't be backdated, amended or undone. Laytime runs on while the server is down.
 - If the machine's clock is set back, the server's stands still until it has caught up, even over a restart. Meanwhile a notice moves it on by a second, if it has stood for that long or the server has restarted, so that only notices less than a second apart are tied.
 - A start with a clock that's behind the last saved time expects time to go on from the saved one. A start saves no time itself.

@@ -121,7 +121,7 @@ No index or arithmetic in the server's own code can fail, short of a counter pas
 - That every waiting connection hears the announcement of its ship's turn, and that a wait gets a reply however else it ends.
 - Signing in, the list of berths, the quotas of ships and the closing of silent connections.
 
-test/run.stet runs the built server with a full port of 10,000 ships, and kills and restarts it. test/memory.stet fills its memory, and expects `ERR too_many_ships` and a restart that works.
+test/run.stet runs the built server with a full port of 10,000 ships, and kills and restarts it. test/memory.stet fills its memory, and expects `ERR too_many_ships` and a restart that works. It also crowds it with waits that have many requests behind them.
 
 ## The files
 talk.stet handles a connection, and hands each request to the one task in desk.stet, which logs and makes the changes. timekeeper.stet is its clock, doubt.stet says when the machine's is in doubt, and board.stet is where connections wait. The rules are in harbour.stet, ships.stet and laytime.stet, which do no input or output, and replies.stet words the replies. NOTES.md has the open questions and the smaller rules.

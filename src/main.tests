@@ -479,7 +479,7 @@ test "however a wait ends, and whatever is held behind it, its client hears why"
     "STATUS aur",
     "DOCK aurora\n",
     "x".repeat(300),
-    "STATUS aurora\n".repeat(5000),  // more than the server reads ahead
+    "STATUS aurora\n".repeat(4500),  // more than the server reads ahead, but it fits in a socket
   )
   pause = each(1s, 2h)  // The longer one is past both limits on a silent connection.
   with_server(() => {
