@@ -92,16 +92,19 @@ About the queue (src/harbour.stet):
 - The office can release any berth that's neither free nor held, and close any that's free.
 - An agent's request never frees a berth, and only takes a free one for that agent's own ship. It can't change another agent's ship, so the only berth that it can close is the one that its own ship sails from.
 
-About the desk, which makes the changes (src/desk.stet and src/timekeeper.stet):
+About the desk, which makes the changes (src/desk.stet, src/timekeeper.stet and src/doubt.stet):
 - A change is made only after the log has accepted it, and is logged only if it can be made. It's the change that was handed in, in that caller's name and at the time on the desk's clock, and it's made exactly when the desk answers OK.
 - A valid change is refused only by the disk, by a clock in doubt, or by `Desk.admit`, which has the limits and the list of berths.
 - A new ship is only taken if the runtime has just said that there's memory to grow.
 - The time that it hands on for a statement is that of the last change, statement or `CLOCK` that a log accepted. While the server runs, that time never goes back, and it only moves to what the machine's clock shows just then, or by one second for a notice.
 - A statement is up to date unless the clock is in doubt or the disk refuses to save its time.
+- While the clock is in doubt, no change is made and the saved time doesn't move, except by the office's `CLOCK`. No other clock gets `clock_in_doubt`.
+- The time that it expects is set at a start, by the rule of seven days, and then only when the saved time moves. A clock that was trusted at the last of those, and has kept pace with real time since, isn't doubted.
+- `CLOCK` is accepted exactly when the office sends a time within five minutes of the machine's, unless the disk fails. The saved time is then no earlier than the machine's.
 - It announces the turn of a ship without a berth when a change gives it one or it sails, and not before.
 
 About privacy (src/privacy.stet):
-- What the harbour tells an agent, in a reply or a refusal, depends on no ship but that agent's own, apart from their positions in the queue and which names are taken. So it can't read another agent's statement. This leaves out how long a reply takes, `too_many_ships`, which shows that the port is full, and a statement's times while the clock stands still or the disk is failing, which show when the server last saved something.
+- What the harbour tells an agent, in a reply or a refusal, depends on no ship but that agent's own, apart from their positions in the queue and which names are taken. So it can't read another agent's statement. This leaves out how long a reply takes, `too_many_ships`, which shows that the port is full, and `clock_in_doubt` and a statement's times while the clock stands still or is in doubt or the disk is failing, which show when the server last saved something.
 
 About a statement, given a ship's recorded events (src/laytime.stet):
 - Laytime grows by exactly the seconds that the terms count. Shifting never counts, and under berth terms nor does waiting.
@@ -109,14 +112,15 @@ About a statement, given a ship's recorded events (src/laytime.stet):
 - Laytime never exceeds the time since notice was tendered.
 - As long as the clock doesn't go back, no later event takes back time that has been counted, or changes the lines up to then.
 
-The proofs begin at a request that has been parsed, from a caller who has signed in. They stop at the calls to the logs and to the waiting connections, and don't cover how a reply is worded. Their times are whole seconds on the server's clock, so laytime is only as right as the machine's clock is.
+The proofs begin at a request that has been parsed, from a caller who has signed in. They stop at the calls to the logs and to the waiting connections, and don't cover how a reply is worded. Their times are whole seconds on the server's clock, so laytime is only as right as a clock that isn't doubted. They take real time from the machine's steady clock, which nobody can set.
 
 No index or arithmetic in the server's own code can fail, short of a counter passing 2^63. A few assumptions, such as that the clock is before the year 10000, are checked at run time.
 
 ## What's only tested
-- That each line reaches the desk as the right request, and that the replies' text and QUEUE's order are right. The whole server is compared with a second-by-second model (src/model.tests), through restarts and a clock that's set back.
+- That each line reaches the desk as the right request, and that the replies' text and QUEUE's order are right. The whole server is compared with a second-by-second model (src/model.tests), through restarts and a clock that's set back or in doubt.
 - That confirmed changes survive a kill, a power failure and a bad disk, and that replaying the log rebuilds the same harbour.
 - That a restart takes back no laytime that a statement has shown, even with the clock set back.
+- That a change in doubt gets any other refusal first, and that the doubt begins and ends as a model of the rule says, through leaps, restarts and `CLOCK`.
 - That notices which are a second or more apart get different dates, even with the clock set back.
 - That every waiting connection hears the announcement of its ship's turn, and that a wait gets a reply however else it ends.
 - Signing in, the list of berths, the quotas of ships and the closing of silent connections.

@@ -41,6 +41,20 @@ pub unique type Desk {
 
 // Rebuilds the harbour from the log in `folder`.
 pub fn open(folder: Path, berths: [Name]) -> Desk {
+  // Time goes on from the machine's clock if nothing is saved, or it's up to seven days past the
+  // time on disk. Otherwise it goes on from the time on disk.
+  claim if succeeds {
+    saved = result.time_on_disk()
+    last Clock.now returned machine
+      and last Clock.monotonic returned steady
+      and result.baseline.at == steady
+      and if saved <= machine.seconds() and (saved == 0 or machine.seconds() <= saved + 604_800) {
+        result.baseline.time == machine
+      } else {
+        result.baseline.time.seconds() == saved
+      }
+  }
+
   var state = Harbour()
   log = wal.open_blocking(folder, "harbour", record => {
     entry = bytes.try_decode<Entry>(record) else return false
@@ -131,6 +145,33 @@ fn Desk.answer(edit self, slip: Slip, is_log_ok: Bool) -> Text {
       or (last Clock.now returned machine and @time_on_disk() >= machine.seconds())
   }
 
+  // **Doubt.** Nothing is dated or charged by a clock that's in doubt, and the doubt stays, unless
+  // the office bears the clock out. No other clock is refused.
+  claim if was_doubted(old @baseline) and not was_confirmed(slip) {
+    identical(@state, old @state) and @time_on_disk() == (old self).time_on_disk()
+  }
+
+  claim if fails Refusal.clock_in_doubt { was_doubted(old @baseline) }
+
+  // The baseline moves when the time on disk does, to that time and never behind the machine's.
+  claim if @time_on_disk() == (old self).time_on_disk() {
+    @baseline == old @baseline
+  } else {
+    @baseline.time.seconds() == @time_on_disk() and is_level_with_clock(@baseline)
+  }
+
+  // The office's word is taken exactly when it's close enough and the disk allows. The machine's
+  // time is then on disk.
+  claim if slip.request is :clock(_) {
+    if succeeds {
+      was_confirmed(slip)
+        and last Clock.now returned machine
+        and @time_on_disk() >= machine.seconds()
+    } else {
+      not was_confirmed(slip) or wal.BlockingLog.append failed _
+    }
+  }
+
   // While the log is in doubt, a restart might bring back a different queue, so nothing is shown.
   if not is_log_ok { fail Refusal.try_later }
 
@@ -178,6 +219,22 @@ spec fn was_doubted(baseline: Baseline) -> Bool {
   last Clock.now returned machine
     and last Clock.monotonic returned steady
     and machine.seconds() > (baseline.time + (steady - baseline.at)).seconds() + 300
+}
+
+// Whether this is the office giving a time within five minutes of the machine's.
+spec fn was_confirmed(slip: Slip) -> Bool {
+  slip.caller is :office(_)
+    and slip.request is :clock(true_time)
+    and last Clock.now returned machine
+    and -300 <= true_time.seconds() - machine.seconds() <= 300
+}
+
+// Whether the baseline was taken at the last reading of the clocks, and isn't behind the machine's.
+spec fn is_level_with_clock(baseline: Baseline) -> Bool {
+  last Clock.now returned machine
+    and last Clock.monotonic returned steady
+    and baseline.at == steady
+    and baseline.time >= machine
 }
 
 // A change is on disk before it's made, so nobody can hear of one that a crash would undo.

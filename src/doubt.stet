@@ -33,3 +33,16 @@ pub fn Baseline.doubts(self, machine: Moment, steady: MonotonicTime) -> Bool {
 pub fn confirms(true_time: Moment, machine: Moment) -> Bool {
   (true_time.seconds() - machine.seconds()).abs() <= tolerance
 }
+
+// **A right clock.** If a baseline isn't behind the machine's clock when it's taken, the clock is
+// never doubted while it keeps pace with the steady one, however long that is.
+pub proof fn steady_clock_is_trusted(
+  baseline: Baseline,
+  machine_then: Moment,
+  machine: Moment,
+  steady: MonotonicTime,
+) {
+  require baseline.time >= machine_then, machine - machine_then == steady - baseline.at
+
+  claim not baseline.doubts(machine, steady)
+}
