@@ -1,15 +1,7 @@
 # Notes
 
 ## Open questions about the spec
-1. **Who accepts a notice?** The spec gives the office no step for it, so the server accepts a notice as it's tendered. Times are whole seconds on the server's clock, and notices of the same second are tied.
-2. **Is a ship outside port limits waiting for a berth?** Here it isn't, so that no berth stands empty for a ship that's days away. It keeps the rank of its notice, and goes ahead of later notices once it arrives.
-3. **When does shifting begin?** Here, at the moment the ship is given a berth. It ends when the ship is reported moored.
-4. **Does the notice period run before the ship arrives?** Here it runs from the tender under all three terms. So port terms count from the later of its end and the arrival, and berth terms from the later of its end and the mooring.
-5. **When does laytime stop?** Here, when the ship is reported to have sailed. There are no excepted days, no allowed laytime and no demurrage.
-6. **What should a statement show while the disk is full?** The spec wants one at any time, and rule 4 forbids showing time that a restart could take back. Here it's given as of the last change or statement that was saved, which its `as_of` line shows, and isn't refused. After a crash or a power failure on a full disk, every request is refused until there's room.
-8. **Should an agent have a quota of ships that have sailed?** Here it has none, and they're kept for good. So one agent's runaway script can fill the memory, and then nobody can report a new ship until the server is given more. That takes about 750,000 ships for 256 MB. An agent can also use up any name by reporting it first.
-9. **Should a berth go to the next ship if its own withdraws before mooring?** Here it's closed, as after any sailing, and the office only finds out from BERTHS. So ships can be left waiting beside an empty berth until the office releases it again.
-11. **Should the server refuse a log that has lost its end,** such as a backup that was cut short? Here it takes that for a crash, and starts without the later changes. At most, it logs a line about it.
+None.
 
 ## Rules that must always hold
 1. **Nobody jumps the queue.** A berth goes to the waiting ship whose notice was accepted first, and in a tie to the one that arrived first.
@@ -24,7 +16,13 @@
 10. **Short of a crash, a wait never ends in silence** for a client that's still listening.
 
 ## Other rules
+- A notice is accepted as it's tendered. Times are whole seconds on the server's clock, and notices of the same second are tied.
+- A ship outside port limits isn't waiting for a berth. It keeps the rank of its notice, and goes ahead of later notices once it arrives.
+- Shifting begins when a ship is given a berth, and ends when it's reported moored.
+- The notice period runs from the tender under all three terms. So port terms count from the later of its end and the arrival, and berth terms from the later of its end and the mooring.
+- Laytime stops when the ship is reported to have sailed. There are no excepted days, no allowed laytime and no demurrage.
 - A berth starts closed, and is closed again when its ship sails, until the office releases it. A held berth can't be released.
+- A ship that withdraws before mooring closes its berth too, even if others are waiting. The office only finds out from BERTHS.
 - Any ship fits any berth. If several are free, a ship gets the one that was released first.
 - A ship keeps its place, and is given its berth, whether or not a connection is waiting for it.
 - A connection's requests are answered in order, so those after a WAIT are held until it ends. If they're more than the operating system will buffer, a closed sending side goes unnoticed, and the wait goes on.
@@ -36,7 +34,9 @@
 - The second that a notice adds to a standing clock is a saved time like any other. The server expects time to go on from there, so putting the clock right afterwards can leave it in doubt.
 - A clock that was wrongly set ahead, and wasn't doubted, holds the server at the last time that it saved.
 - The server won't start if `--berths` leaves out a berth that's free. If it leaves out one that's held, the ship keeps it, and BERTHS doesn't list it.
-- There may be 10,000 ships that haven't sailed, and 1,000 for one agent. Ships that have sailed are kept for good, and new ones are refused once memory is short.
+- There may be 10,000 ships that haven't sailed, and 1,000 for one agent. Ships that have sailed have no quota and are kept for good, and new ones are refused once memory is short.
 - A notice period or a WAIT's timeout is at most a year, and a line at most 256 bytes.
 - A silent connection is closed after a minute if it hasn't signed in, and otherwise after an hour, unless it's in a WAIT.
-- While a disk failure leaves a log in doubt, every request gets `ERR try_later`, even a read.
+- While the disk is full, a statement is given as of the last saved time, which its `as_of` line shows. After a crash or a power failure on a full disk, every request is refused until there's room.
+- While a disk failure leaves a log in doubt, every request gets `ERR try_later`, even a read. If that failure refused a `CLOCK`, and the server crashes before the log is repaired, its time may have been saved after all.
+- A log that has lost its end is taken for a crash, and the server starts without the later changes.

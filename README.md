@@ -81,6 +81,12 @@ A right clock needs `CLOCK` after a start that's more than seven days past the l
 - One that the office confirms.
 - One that's behind. The server's time stands still until the clock has caught up with the last saved time, and what happens meanwhile is dated too early.
 
+## Limits
+- Ships that have sailed are kept for good, and an agent has no quota of them. So one agent's runaway script can fill the memory, which takes about 750,000 ships for 256 MB. Everyone's new ships then get `ERR too_many_ships`, until the server is given more by `STET_MEMORY` or its container.
+- Connections need memory too. If it runs out altogether, some of them crash, and are reset with no reply even in a WAIT. With 16 MB that's already full of ships, that takes about 250 waiting connections.
+- An agent can use up any name by reporting it first.
+- The server can't tell a log that has lost its end, such as a backup that was cut short, from a crash. It starts without the later changes, and at most logs a line about it.
+
 ## What's proved
 About the queue (src/harbour.stet):
 - When a ship is given a berth, every ship that's left waiting had a later notice, or a notice of the same second and a later arrival. Arrivals of the same second count in the order that they were reported, so there's never a tie.
@@ -128,4 +134,4 @@ No index or arithmetic in the server's own code can fail, short of a counter pas
 test/run.stet runs the built server with a full port of 10,000 ships, and kills and restarts it. test/memory.stet fills its memory, and expects `ERR too_many_ships` and a restart that works. It also crowds it with waits that have many requests behind them.
 
 ## The files
-talk.stet handles a connection, and hands each request to the one task in desk.stet, which logs and makes the changes. timekeeper.stet is its clock, doubt.stet says when the machine's is in doubt, and board.stet is where connections wait. The rules are in harbour.stet, ships.stet and laytime.stet, which do no input or output, and replies.stet words the replies. NOTES.md has the open questions and the smaller rules.
+talk.stet handles a connection, and hands each request to the one task in desk.stet, which logs and makes the changes. timekeeper.stet is its clock, doubt.stet says when the machine's is in doubt, and board.stet is where connections wait. The rules are in harbour.stet, ships.stet and laytime.stet, which do no input or output, and replies.stet words the replies. NOTES.md has the rules that must always hold, and the smaller ones.
