@@ -6,21 +6,29 @@ None.
 ## Rules that must always hold
 1. **Nobody jumps the queue.** A berth goes to the waiting ship whose notice was accepted first, and in a tie to the one that arrived first.
 2. **No berth is given to two ships,** and no released berth stands empty while a ship is waiting.
-3. **The charterer is charged for exactly the time that the terms say.** Waiting never counts under berth terms. From the end of the notice period, it counts inside port limits under port terms, and anywhere under 'whether in berth or not'. Shifting never counts.
-4. **Laytime never exceeds the time since notice was tendered,** and time that has been counted is never taken back.
+3. **The charterer is charged for exactly the time that the terms say.** Waiting never counts under berth terms. From the end of the notice period, it counts inside port limits under port terms, and anywhere under 'whether in berth or not'. Shifting never counts, and nor does anything after cargo is done. Rule 12 says what a stoppage takes off.
+4. **Laytime never exceeds the time since notice was tendered,** and no report or restart takes back laytime or demurrage that a statement has shown.
 5. **Whatever the server has confirmed is still there after a restart,** a crash or a power failure.
 6. **Every connection that waits for a ship hears when its turn comes.**
-7. **Only the office releases berths, and an agent can't change another agent's ship or read its statement.**
+7. **Only the office releases berths, and an agent can't change another agent's ship or read its statement or its rates.**
 8. **Nothing is dated or charged by a clock that's in doubt,** and only the office can have it trusted.
 9. **A clock that's right is never doubted,** except after more than seven days between the last saved time and a start, or after it has jumped.
 10. **Short of a crash, a wait never ends in silence** for a client that's still listening.
+11. **Demurrage is charged for exactly the counted time beyond the allowance,** and despatch is earned only by finishing cargo within it. No ship has both.
+12. **A stoppage takes off only time that would have counted,** and nothing once the allowance is used up.
 
 ## Other rules
 - A notice is accepted as it's tendered. Times are whole seconds on the server's clock, and notices of the same second are tied.
 - A ship outside port limits isn't waiting for a berth. It keeps the rank of its notice, and goes ahead of later notices once it arrives.
 - Shifting begins when a ship is given a berth, and ends when it's reported moored.
 - The notice period runs from the tender under all three terms. So port terms count from the later of its end and the arrival, and berth terms from the later of its end and the mooring.
-- Laytime stops when the ship is reported to have sailed. There are no excepted days, no allowed laytime and no demurrage.
+- Laytime stops when cargo is reported done, or the ship to have sailed. There are no excepted days, other than by a stoppage.
+- A charter covers the whole call, however late it's sent, but one that's sent after the sailing gets `ERR already_sailed`. It can't be amended.
+- A stoppage needs a charter, may begin at any stage, and doesn't lengthen the notice period. One that begins just as laytime reaches the allowance takes nothing off.
+- A charter, a stoppage or finished cargo doesn't affect a ship's place in the queue or its berth, or end a wait.
+- An amount is the seconds times the daily rate over 86,400, rounded once to the nearest hundredth, with a half going up. A rate may have leading zeros, as a period may.
+- A ship that sails without `DONE` earns no despatch, and one that's done at exactly the allowance earns a despatch of nothing.
+- A ship may have 500 stoppages, counting those of no seconds. `STOP` is also refused once memory is short, but `CHARTER`, `RESUME` and `DONE` aren't.
 - A berth starts closed, and is closed again when its ship sails, until the office releases it. A held berth can't be released.
 - A ship that withdraws before mooring closes its berth too, even if others are waiting. The office only finds out from BERTHS.
 - Any ship fits any berth. If several are free, a ship gets the one that was released first.
