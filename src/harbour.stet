@@ -5,7 +5,7 @@ import ./access { Caller }
 import ./refusal { Refusal }
 import ./ships { Arrival, Name, Notice, NoticePeriod, Rank, Ship, Terms, Time, Turn }
 
-pub type Report = notice(Terms, NoticePeriod) | arrival | mooring | sailing
+pub type Report = notice(Terms, NoticePeriod) | arrival | mooring | sailing | completion
 pub type Change = report(ship: Name, Report) | release(berth: Name) | close(berth: Name)
 
 // A change, with who asked for it and when. The log is a list of these, and the harbour is rebuilt
@@ -287,6 +287,7 @@ fn Harbour.ship_after(self, caller: Caller, name: Name, report: Report, now: Tim
     :arrival => ship.arrive(Arrival { at: now, number: @arrivals })
     :mooring => ship.moor(now)
     :sailing => ship.sail(now)
+    :completion => ship.finish_cargo(now)
   }
 
   ship
@@ -410,6 +411,8 @@ spec fn is_valid_report(caller: Caller, known: Ship?, report: Report) -> Bool {
     :arrival => is_its_agent and ship.arrival is none
     :mooring => (is_its_agent or is_office) and ship.turn is not none and ship.moored_at is none
     :sailing => is_its_agent or is_office
+    :completion =>
+      (is_its_agent or is_office) and ship.moored_at is not none and ship.cargo().done_at is none
   }
 }
 

@@ -7,6 +7,7 @@ fn change_for(step: Step) -> Change? {
     :tender(vessel, terms, period) => :report(vessel.name, :notice(terms, period))
     :arrive(vessel) => :report(vessel.name, :arrival)
     :moor(vessel) => :report(vessel.name, :mooring)
+    :finish(vessel) => :report(vessel.name, :completion)
     :sail(vessel) => :report(vessel.name, :sailing)
     :release(quay) => :release(quay.name)
     :close(quay) => :close(quay.name)

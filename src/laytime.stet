@@ -58,11 +58,12 @@ pub fn statement(ship: Ship, now: Time) -> Statement {
   arrived = time_within(ship.arrival?.at, notice.at, end)
   called = time_within(ship.turn?.at, notice.at, end)
   moored = time_within(ship.moored_at, notice.at, end)
+  done = time_within(ship.cargo().done_at, notice.at, end)
   periods = [
-    period(notice, :outside, notice.at, arrived),
-    period(notice, :anchorage, arrived, called),
-    period(notice, :shifting, called, moored),
-    period(notice, :alongside, moored, end),
+    period(notice, done, :outside, notice.at, arrived),
+    period(notice, done, :anchorage, arrived, called),
+    period(notice, done, :shifting, called, moored),
+    period(notice, done, :alongside, moored, end),
   ]
 
   Statement { periods, laytime: periods.sum(each => each.counted) }
@@ -74,8 +75,8 @@ fn time_within(event: Time?, start: Time, end: Time) -> Time {
   max(start, min(event else end, end))
 }
 
-fn period(notice: Notice, stage: Stage, from: Time, to: Time) -> Period {
-  after_notice_period = max(0, to - max(from, notice.at + notice.period))
+fn period(notice: Notice, done: Time, stage: Stage, from: Time, to: Time) -> Period {
+  after_notice_period = max(0, min(to, done) - max(from, notice.at + notice.period))
   Period {
     stage,
     from,
@@ -90,6 +91,7 @@ fn period(notice: Notice, stage: Stage, from: Time, to: Time) -> Period {
 spec fn is_laytime(ship: Ship, second: Int) -> Bool {
   notice = ship.notice else return false
   if second < notice.at + notice.period or has_happened(ship.sailed_at, second) { return false }
+  if has_happened(ship.cargo().done_at, second) { return false }
 
   is_in_berth = has_happened(ship.moored_at, second)
   is_shifting = has_happened(ship.turn?.at, second) and not is_in_berth

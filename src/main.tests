@@ -135,7 +135,7 @@ test "a ship is its agent's, and the office can see it" with scenarios {
     expect ask("ann", "ARRIVE aurora") == "OK arrived"
     expect ask("office", "STATUS AURORA") == "OK arrived"
     expect ask("bob", "NOTICE aurora port 6h") == "ERR not_yours"
-    for command in ["ARRIVE", "MOOR", "SAIL", "STATUS", "STATEMENT", "WAIT"] {
+    for command in ["ARRIVE", "MOOR", "DONE", "SAIL", "STATUS", "STATEMENT", "WAIT"] {
       expect ask("bob", "{command} aurora") == "ERR not_yours"
     }
   })
@@ -343,6 +343,31 @@ test "a time that the disk refused doesn't date anything later" with scenarios {
     move_clock(-lead)
     wait(10s)
     expect laytime_of("aurora") == 110
+  })
+}
+
+// ## Cargo
+
+test "nothing counts once cargo is done, and the ship keeps its berth" with scenarios {
+  with_server(() => {
+    expect ask_now("ann", "DONE aurora") == "ERR unknown_ship"
+    expect ask_now("office", "RELEASE north") == "OK free"
+    expect ask_all("ann", ["NOTICE aurora berth 0s", "ARRIVE aurora", "DONE aurora", "MOOR aurora"])
+      == ["OK expected", "OK shifting north", "ERR not_moored", "OK moored north"]
+    wait(100s)
+    expect ask_now(each("ann", "office"), "DONE aurora") == "OK moored north done"
+    expect ask_now("ann", "DONE aurora") == "ERR already_done"
+    expect ask_now("office", "RELEASE north") == "ERR occupied"
+    wait(20s)
+    expect ask_all("ann", ["SAIL aurora", "DONE aurora"]) == ["OK sailed", "ERR already_sailed"]
+    expect ask("ann", "STATEMENT aurora") == """
+      OK 5
+      as_of 2027-03-01T09:02:00Z
+      notice berth 2027-03-01T09:00:00Z 2027-03-01T09:00:00Z
+      alongside 2027-03-01T09:00:00Z 2027-03-01T09:02:00Z 120 100
+      done 2027-03-01T09:01:40Z
+      laytime 100
+      """
   })
 }
 
@@ -695,6 +720,7 @@ fn request_for(step: Step) -> (Text, Text)? {
     :tender(vessel, terms, period) => ("ann", "NOTICE {vessel.name} {terms.name} {period}s")
     :arrive(vessel) => ("ann", "ARRIVE {vessel.name}")
     :moor(vessel) => ("ann", "MOOR {vessel.name}")
+    :finish(vessel) => ("ann", "DONE {vessel.name}")
     :sail(vessel) => ("ann", "SAIL {vessel.name}")
     :release(quay) => ("office", "RELEASE {quay.name}")
     :close(quay) => ("office", "CLOSE {quay.name}")
@@ -733,6 +759,11 @@ fn timestamp(second: Int) -> Text { "{time.Timestamp.of(Moment.from_seconds(seco
 fn expected_status(port: Model, vessel: Vessel) -> Text {
   ship = port.ships[vessel]
   if ship.has_sailed { return "sailed" }
+  "{expected_place(port, vessel)}{if ship.done_at is none { "" } else { " done" }}"
+}
+
+fn expected_place(port: Model, vessel: Vessel) -> Text {
+  ship = port.ships[vessel]
   if ship.berth is some(quay) {
     return "{if ship.is_moored { "moored" } else { "shifting" }} {quay.name}"
   }
@@ -756,6 +787,7 @@ fn expected_statement(port: Model, vessel: Vessel) -> List<Text> {
     lines.push("{line.stage.name} {span} {line.counted}")
   }
 
+  if ship.done_at is some(done) { lines.push("done {timestamp(done)}") }
   lines.push("laytime {ship.laytime}")
   lines
 }

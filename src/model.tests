@@ -13,6 +13,7 @@ pub type Step =
   | arrive(Vessel)
   | join(Vessel, Terms, ShortPeriod)
   | moor(Vessel)
+  | finish(Vessel)
   | sail(Vessel)
   | release(Quay)
   | close(Quay)
@@ -34,6 +35,7 @@ pub data ModelShip {
   notice_period: Int = 0,
   berth: Quay? = none,
   is_moored: Bool = false,
+  done_at: Int? = none,
   has_sailed: Bool = false,
   laytime: Int = 0,
   stretches: List<Stretch> = [],
@@ -68,7 +70,8 @@ pub fn Model.tick(edit self) {
       :wibon => true
     }
 
-    is_running = ship.notice_age >= ship.notice_period and not ship.has_sailed
+    is_running =
+      ship.notice_age >= ship.notice_period and ship.done_at is none and not ship.has_sailed
     counted = if is_running and is_in_place and not is_shifting { 1 } else { 0 }
     ship.laytime += counted
     ship.notice_age += 1
@@ -116,6 +119,11 @@ pub fn Model.try_step(edit self, step: Step) -> Bool {
       edit ship = @ships.get(vessel) else return false
       if ship.has_sailed or ship.berth is none or ship.is_moored { return false }
       ship.is_moored = true
+    }
+    :finish(vessel) => {
+      edit ship = @ships.get(vessel) else return false
+      if ship.has_sailed or not ship.is_moored or ship.done_at is not none { return false }
+      ship.done_at = @now
     }
     :sail(vessel) => {
       edit ship = @ships.get(vessel) else return false

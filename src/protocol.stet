@@ -26,6 +26,7 @@ pub fn parse(line: Str) -> Request? {
     ["ARRIVE", ship] => :change(:report(try parse_name(ship), :arrival))
     ["MOOR", ship] => :change(:report(try parse_name(ship), :mooring))
     ["SAIL", ship] => :change(:report(try parse_name(ship), :sailing))
+    ["DONE", ship] => :change(:report(try parse_name(ship), :completion))
     ["RELEASE", berth] => :change(:release(try parse_name(berth)))
     ["CLOSE", berth] => :change(:close(try parse_name(berth)))
     ["STATUS", ship] => :status(try parse_name(ship))

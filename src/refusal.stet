@@ -8,9 +8,11 @@ pub type Refusal =
   | already_tendered
   | already_arrived
   | already_moored
+  | already_done
   | already_sailed
   | already_free
   | no_berth        // the ship hasn't been given a berth to moor at
+  | not_moored      // cargo can only be done at a berth
   | occupied        // a ship is at the berth, or is shifting to it
   | not_free        // only a free berth can be closed
   | too_many_ships  // a quota is used up, or the server has no memory for another ship

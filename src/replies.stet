@@ -46,6 +46,11 @@ pub fn answer(state: Harbour, names: [Name], caller: Caller, request: Request, a
 
 fn status(state: Harbour, ship: Ship) -> Text {
   if ship.sailed_at is not none { return "sailed" }
+  if ship.cargo().done_at is not none { return "{place(state, ship)} done" }
+  place(state, ship)
+}
+
+fn place(state: Harbour, ship: Ship) -> Text {
   if ship.turn is some(turn) {
     return if ship.moored_at is none { "shifting {turn.berth}" } else { "moored {turn.berth}" }
   }
@@ -85,6 +90,7 @@ fn statement(ship: Ship, now: Time) -> Text {
     lines.push("{period.stage.name} {span} {period.to - period.from} {period.counted}")
   }
 
+  if ship.cargo().done_at is some(done) { lines.push("done {timestamp(done)}") }
   lines.push("laytime {sheet.laytime}")
   listing(lines)
 }

@@ -1,4 +1,5 @@
 // One ship's call at the port: what has happened to it so far, and what may happen next.
+import ./cargo { Cargo }
 import ./refusal { Refusal }
 
 // The time in whole seconds since 1970, up to the end of the year 9999.
@@ -34,6 +35,9 @@ pub type Ship {
   pub readonly turn: Turn? = none,
   pub readonly moored_at: Time? = none,
   pub readonly sailed_at: Time? = none,
+
+  // Ships are kept for good, so one with no reports about its cargo only pays for a pointer.
+  reported_cargo: Frozen<Cargo>? = none,
 }
   // A ship's events are in an order that could have happened.
   claim if @turn is some(turn) {
@@ -43,6 +47,7 @@ pub type Ship {
       and arrival.at <= turn.at
   }
   claim if @moored_at is some(moored) { @turn is some(turn) and turn.at <= moored }
+  claim if @cargo().done_at is some(done) { @moored_at is some(moored) and moored <= done }
   claim if @sailed_at is some(sailed) { @has_nothing_after(sailed) }
 
 pub spec fn Ship.has_nothing_after(self, time: Int) -> Bool {
@@ -51,6 +56,7 @@ pub spec fn Ship.has_nothing_after(self, time: Int) -> Bool {
     and is_not_after(@turn?.at, time)
     and is_not_after(@moored_at, time)
     and is_not_after(@sailed_at, time)
+    and @cargo().has_nothing_after(time)
 }
 
 // Whether this is `earlier` with all of its events unchanged, and any new ones dated `time`.
@@ -61,15 +67,20 @@ pub spec fn Ship.follows(self, earlier: Ship, time: Int) -> Bool {
     and (@turn == earlier.turn or (earlier.turn is none and is_at(@turn?.at, time)))
     and (@moored_at == earlier.moored_at or (earlier.moored_at is none and is_at(@moored_at, time)))
     and (@sailed_at == earlier.sailed_at or (earlier.sailed_at is none and is_at(@sailed_at, time)))
+    and @cargo().follows(earlier.cargo(), time)
 }
 
-spec fn is_at(event: Time?, time: Int) -> Bool { event is some(at) and at == time }
+pub spec fn is_at(event: Time?, time: Int) -> Bool { event is some(at) and at == time }
 
-spec fn is_not_after(event: Time?, time: Int) -> Bool {
+pub spec fn is_not_after(event: Time?, time: Int) -> Bool {
   if event is some(at) { at <= time } else { true }
 }
 
 pub fn Ship.new(agent: Str) -> Ship { Ship { agent } }
+
+pub fn Ship.cargo(self) -> read Cargo {
+  if @reported_cargo is some(reported) { reported.value } else { cargo.unreported }
+}
 
 pub fn Ship.needs_berth(self) -> Bool { @turn is none and @sailed_at is none }
 
@@ -110,6 +121,17 @@ pub fn Ship.moor(edit self, now: Time) {
   if @turn is none { fail Refusal.no_berth }
   if @moored_at is not none { fail Refusal.already_moored }
   @moored_at = now
+}
+
+// The ship keeps its berth until it sails.
+pub fn Ship.finish_cargo(edit self, now: Time) {
+  proved require @has_nothing_after(now)
+
+  @check_not_sailed()
+  if @moored_at is none { fail Refusal.not_moored }
+  var work = copy @cargo()
+  work.finish(now)
+  @reported_cargo = Frozen.of(work)
 }
 
 // A ship may leave at any stage, which is also how it withdraws from the queue.
