@@ -1,17 +1,32 @@
-// What has been reported about the work on a ship's cargo.
+// What has been reported about the work on a ship's cargo, and what the charter allows for it.
 import ./refusal { Refusal }
 import ./ships { Time, is_at, is_not_after }
 
-pub type Cargo { pub readonly done_at: Time? = none }
+// The allowed laytime in seconds, from one to a year.
+pub type Allowance = Int where 1 <= it <= 365 * 24 * 3600
+
+pub type Money = Decimal(2)
+pub type DailyRate = Money where 0 <= it <= 9_999_999.99
+
+// It covers the whole call, so it has no date.
+pub data Charter { allowed: Allowance, demurrage: DailyRate, despatch: DailyRate }
+
+pub type Cargo { pub readonly charter: Charter? = none, pub readonly done_at: Time? = none }
 
 pub spec fn Cargo.has_nothing_after(self, time: Int) -> Bool { is_not_after(@done_at, time) }
 
 // Whether this is `earlier` with all of its events unchanged, and any new ones dated `time`.
 pub spec fn Cargo.follows(self, earlier: Cargo, time: Int) -> Bool {
-  @done_at == earlier.done_at or (earlier.done_at is none and is_at(@done_at, time))
+  (@charter == earlier.charter or earlier.charter is none)
+    and (@done_at == earlier.done_at or (earlier.done_at is none and is_at(@done_at, time)))
 }
 
 pub const unreported = Cargo {}
+
+pub fn Cargo.agree(edit self, charter: Charter) {
+  if @charter is not none { fail Refusal.already_chartered }
+  @charter = charter
+}
 
 pub fn Cargo.finish(edit self, now: Time) {
   if @done_at is not none { fail Refusal.already_done }

@@ -2,10 +2,18 @@
 // clock.
 import bytes { Bytes }
 import ./access { Caller }
+import ./cargo { Charter }
 import ./refusal { Refusal }
 import ./ships { Arrival, Name, Notice, NoticePeriod, Rank, Ship, Terms, Time, Turn }
 
-pub type Report = notice(Terms, NoticePeriod) | arrival | mooring | sailing | completion
+pub type Report =
+  | notice(Terms, NoticePeriod)
+  | arrival
+  | mooring
+  | sailing
+  | completion
+  | charter(Charter)
+
 pub type Change = report(ship: Name, Report) | release(berth: Name) | close(berth: Name)
 
 // A change, with who asked for it and when. The log is a list of these, and the harbour is rebuilt
@@ -277,7 +285,7 @@ fn Harbour.ship_after(self, caller: Caller, name: Name, report: Report, now: Tim
   proved require now >= @changed_at
 
   var ship = match (caller, report) {
-    (:office(_), :notice(_, _) | :arrival) => fail Refusal.agents_only
+    (:office(_), :notice(_, _) | :arrival | :charter(_)) => fail Refusal.agents_only
     (:agent(agent), :notice(_, _) | :arrival) if @find(name) is none => Ship(agent)
     else => @ship(caller, name)
   }
@@ -288,6 +296,7 @@ fn Harbour.ship_after(self, caller: Caller, name: Name, report: Report, now: Tim
     :mooring => ship.moor(now)
     :sailing => ship.sail(now)
     :completion => ship.finish_cargo(now)
+    :charter(charter) => ship.agree_charter(charter)
   }
 
   ship
@@ -411,6 +420,7 @@ spec fn is_valid_report(caller: Caller, known: Ship?, report: Report) -> Bool {
     :arrival => is_its_agent and ship.arrival is none
     :mooring => (is_its_agent or is_office) and ship.turn is not none and ship.moored_at is none
     :sailing => is_its_agent or is_office
+    :charter(_) => is_its_agent and ship.notice is not none and ship.cargo().charter is none
     :completion =>
       (is_its_agent or is_office) and ship.moored_at is not none and ship.cargo().done_at is none
   }

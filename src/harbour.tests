@@ -1,12 +1,15 @@
 // Compares the harbour and its statements with the model.
 import ./laytime
 import ./model { Model, Quay, Step, Stretch, without_joins }
+import ./settlement
 
 fn change_for(step: Step) -> Change? {
   match step {
     :tender(vessel, terms, period) => :report(vessel.name, :notice(terms, period))
     :arrive(vessel) => :report(vessel.name, :arrival)
     :moor(vessel) => :report(vessel.name, :mooring)
+    :charter(vessel, allowed) =>
+      :report(vessel.name, :charter(Charter { allowed, demurrage: 23_760, despatch: 9000.25 }))
     :finish(vessel) => :report(vessel.name, :completion)
     :sail(vessel) => :report(vessel.name, :sailing)
     :release(quay) => :release(quay.name)
@@ -30,6 +33,13 @@ fn expect_same(state: Harbour, model: Model) {
       to: line.to,
       counted: line.counted,
     }) == expected.stretches
+
+    expect settlement.settle(ship, model.now)?.expired_at
+      == if expected.allowed is some(allowed) {
+        expected.reached_at.get(allowed - 1).map(at => Time(at))
+      } else {
+        none
+      }
 
     expect ship.turn.map(turn => Quay.from_name(turn.berth) else panic("no such berth"))
       == expected.berth

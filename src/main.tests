@@ -371,6 +371,60 @@ test "nothing counts once cargo is done, and the ship keeps its berth" with scen
   })
 }
 
+// ## Charters
+
+fn expect_ending(ship: Str, ending: [Str]) {
+  lines = ask_now("office", "STATEMENT {ship}").lines()
+  expect lines.last_items(ending.size).join("\n") == ending.join("\n")
+}
+
+test "a ship has one charter, from its agent, between its notice and its sailing" with scenarios {
+  with_server(() => {
+    charter = "CHARTER aurora 1h 100 50"
+    expect ask("office", charter) == "ERR agents_only"
+    expect ask_all("ann", [charter, "ARRIVE aurora", charter])
+      == ["ERR unknown_ship", "OK arrived", "ERR no_notice"]
+    expect ask("bob", charter) == "ERR not_yours"
+    expect ask_all("ann", ["NOTICE aurora berth 0s", charter, "CHARTER aurora 2h 1 1"])
+      == ["OK waiting 1", "OK waiting 1", "ERR already_chartered"]
+    expect ask_all("ann", ["SAIL aurora", charter]) == ["OK sailed", "ERR already_sailed"]
+    expect_ending("aurora", ["laytime 0", "allowed 3600", "remaining 3600"])
+  })
+}
+
+test "the balance turns at the allowance, and only finished cargo earns despatch" with scenarios {
+  expired = "expired 2027-03-01T09:01:40Z"
+  (seconds, report, ending) = each(
+    (99, "DONE", "despatch 1 0.50"),
+    (99, "SAIL", "remaining 1"),
+    (100, "DONE", "{expired}\ndespatch 0 0.00"),
+    (100, "SAIL", "{expired}\nremaining 0"),
+    (101, each("DONE", "SAIL"), "{expired}\ndemurrage 1 1.00"),
+  )
+  with_server(() => {
+    expect ask_now("office", "RELEASE north") == "OK free"
+    _ = ask_now("ann", "NOTICE aurora berth 0s\nARRIVE aurora\nMOOR aurora")
+    wait(1s * seconds)
+    expect ask_now("ann", "CHARTER aurora 100s 86400 43200") == "OK moored north"
+    expect ask_now("ann", "{report} aurora").starts_with("OK")
+    wait(10s)
+    expect_ending("aurora", "laytime {seconds}\nallowed 100\n{ending}".lines())
+  })
+}
+
+test "an allowance that's reached as shifting begins expires then, and not at the mooring"
+    with scenarios {
+  with_server(() => {
+    _ = ask_now("ann", "NOTICE aurora port 0s\nARRIVE aurora\nCHARTER aurora 1m 86400 0")
+    wait(1m)
+    expect ask_now("office", "RELEASE north") == "OK held aurora"
+    wait(1m)
+    expect ask_now("ann", "MOOR aurora") == "OK moored north"
+    wait(5s)
+    expect_ending("aurora", ["expired 2027-03-01T09:01:00Z", "demurrage 5 5.00"])
+  })
+}
+
 // ## Waiting
 
 test "every connection that waits for a ship hears of its turn, and no other does" with scenarios {
@@ -720,6 +774,7 @@ fn request_for(step: Step) -> (Text, Text)? {
     :tender(vessel, terms, period) => ("ann", "NOTICE {vessel.name} {terms.name} {period}s")
     :arrive(vessel) => ("ann", "ARRIVE {vessel.name}")
     :moor(vessel) => ("ann", "MOOR {vessel.name}")
+    :charter(vessel, allowed) => ("ann", "CHARTER {vessel.name} {allowed}s 23760 9000.25")
     :finish(vessel) => ("ann", "DONE {vessel.name}")
     :sail(vessel) => ("ann", "SAIL {vessel.name}")
     :release(quay) => ("office", "RELEASE {quay.name}")
@@ -789,6 +844,12 @@ fn expected_statement(port: Model, vessel: Vessel) -> List<Text> {
 
   if ship.done_at is some(done) { lines.push("done {timestamp(done)}") }
   lines.push("laytime {ship.laytime}")
+  if ship.allowed is some(allowed) {
+    lines.push("allowed {allowed}")
+    if ship.reached_at.get(allowed - 1) is some(at) { lines.push("expired {timestamp(at)}") }
+    lines.push(ship.balance(allowed))
+  }
+
   lines
 }
 

@@ -6,6 +6,11 @@ import ./ships { Terms, Time }
 pub type Vessel = aurora | boreas | castor | dorado
 pub type Quay = north | south
 pub type ShortPeriod = Int where 0 <= it <= 3
+pub type ShortAllowance = Int where 1 <= it <= 4
+
+// Every charter has these rates, in hundredths a day. They make some amounts end in a half.
+pub const demurrage_rate = 2_376_000
+pub const despatch_rate = 900_025
 
 // `join` is a notice and an arrival together, so that random steps often make a queue.
 pub type Step =
@@ -13,6 +18,7 @@ pub type Step =
   | arrive(Vessel)
   | join(Vessel, Terms, ShortPeriod)
   | moor(Vessel)
+  | charter(Vessel, ShortAllowance)
   | finish(Vessel)
   | sail(Vessel)
   | release(Quay)
@@ -35,9 +41,11 @@ pub data ModelShip {
   notice_period: Int = 0,
   berth: Quay? = none,
   is_moored: Bool = false,
+  allowed: Int? = none,
   done_at: Int? = none,
   has_sailed: Bool = false,
   laytime: Int = 0,
+  reached_at: List<Int> = [],  // when laytime reached one second, two seconds and so on
   stretches: List<Stretch> = [],
 }
 
@@ -74,6 +82,7 @@ pub fn Model.tick(edit self) {
       ship.notice_age >= ship.notice_period and ship.done_at is none and not ship.has_sailed
     counted = if is_running and is_in_place and not is_shifting { 1 } else { 0 }
     ship.laytime += counted
+    if counted == 1 { ship.reached_at.push(@now + 1) }
     ship.notice_age += 1
     if not ship.has_sailed {
       ship.add_second(ship.stage(@arrived.has(vessel)), @now, counted)
@@ -99,6 +108,22 @@ fn ModelShip.add_second(edit self, stage: Stage, second: Int, counted: Int) {
   stretch.counted += counted
 }
 
+// The last line of a statement, for a ship with this allowance.
+pub fn ModelShip.balance(self, allowed: Int) -> Text {
+  over = @laytime - allowed
+  if over > 0 { return "demurrage {over} {price(over, demurrage_rate)}" }
+  if @done_at is none {
+    "remaining {-over}"
+  } else {
+    "despatch {-over} {price(-over, despatch_rate)}"
+  }
+}
+
+fn price(seconds: Int, rate: Int) -> Text {
+  hundredths = (seconds * rate + 43_200) / 86_400
+  "{hundredths / 100}.{(hundredths % 100).zero_pad(2)}"
+}
+
 // Returns whether the step is allowed.
 pub fn Model.try_step(edit self, step: Step) -> Bool {
   match step {
@@ -119,6 +144,11 @@ pub fn Model.try_step(edit self, step: Step) -> Bool {
       edit ship = @ships.get(vessel) else return false
       if ship.has_sailed or ship.berth is none or ship.is_moored { return false }
       ship.is_moored = true
+    }
+    :charter(vessel, allowed) => {
+      edit ship = @ships.get(vessel) else return false
+      if ship.has_sailed or ship.terms is none or ship.allowed is not none { return false }
+      ship.allowed = allowed
     }
     :finish(vessel) => {
       edit ship = @ships.get(vessel) else return false

@@ -1,5 +1,6 @@
 // The lines that clients send.
 import time
+import ./cargo { Allowance, Charter, DailyRate, Money }
 import ./harbour { Change, Report }
 import ./ships { Name, NoticePeriod, Terms }
 
@@ -26,6 +27,15 @@ pub fn parse(line: Str) -> Request? {
     ["ARRIVE", ship] => :change(:report(try parse_name(ship), :arrival))
     ["MOOR", ship] => :change(:report(try parse_name(ship), :mooring))
     ["SAIL", ship] => :change(:report(try parse_name(ship), :sailing))
+    ["CHARTER", ship, allowed, demurrage, despatch] => {
+      charter = Charter {
+        allowed: try Allowance.of(try parse_period(allowed)),
+        demurrage: try parse_rate(demurrage),
+        despatch: try parse_rate(despatch),
+      }
+
+      :change(:report(try parse_name(ship), :charter(charter)))
+    }
     ["DONE", ship] => :change(:report(try parse_name(ship), :completion))
     ["RELEASE", berth] => :change(:release(try parse_name(berth)))
     ["CLOSE", berth] => :change(:close(try parse_name(berth)))
@@ -55,6 +65,17 @@ fn parse_period(word: Str) -> NoticePeriod? {
   none
 }
 
+// Reads a rate with no decimals or two, such as 24000 or 9000.25.
+fn parse_rate(word: Str) -> DailyRate? {
+  (whole, decimals) = word.cut('.')
+  if whole.parse_digits(10) is none { return none }
+  if decimals is some(digits) and (digits.size != 2 or digits.parse_digits(10) is none) {
+    return none
+  }
+
+  DailyRate.of(try Money.read(word))
+}
+
 // Reads a time as a statement writes it, which is in UTC and in whole seconds.
 fn parse_time(word: Str) -> Moment? {
   at = Moment.from_seconds((try time.parse(word)).seconds())
@@ -66,6 +87,19 @@ expect parse(each("NOTICE aurora dock 6h", "NOTICE aurora port")) is none
 expect parse_period(each("8760h", "525600m", "31536000s")) == 31_536_000
 expect parse_period("0s") == 0
 expect parse_period(each("8761h", "6", "h", "-1h", "+1h", "1.5h", "9223372036854775807h")) is none
+
+expect parse("CHARTER aurora 24h 18000.50 9000") == :change(:report("aurora", :charter(Charter {
+  allowed: 86_400,
+  demurrage: 18_000.5,
+  despatch: 9000,
+})))
+
+expect parse("CHARTER aurora {each("1s", "8760h")} 0 0") is not none
+expect parse("CHARTER aurora {each("0s", "8761h", "24", "")} 0 0") is none
+expect parse_rate("9999999.99") == 9_999_999.99
+expect parse_rate(each("7", "7.00", "007", "{"0".repeat(200)}7")) == 7
+expect parse_rate(each("10000000", "1.5", "1.500", "1.", ".50", "1.-5", "1.e1", "1.00.00")) is none
+expect parse_rate(each("-0", "+1", "1e3", "1,000", "1_000", "9".repeat(18), "9".repeat(30))) is none
 expect parse("ARRIVE Aurora/12") == :change(:report("aurora/12", :arrival))
 expect parse("ARRIVE {"a".repeat(64)}") is not none
 expect parse("ARRIVE {"a".repeat(65)}") is none

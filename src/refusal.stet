@@ -1,16 +1,18 @@
 // Why a request was refused. The client is sent `ERR` and the case's name, and nothing has changed.
 pub type Refusal =
   | office_only  // an agent can't manage the berths or the clock, or list the queue
-  | agents_only  // the office can't tender notice or report an arrival
+  | agents_only  // the office can't tender notice, report an arrival or give a charter
   | not_yours    // the ship is another agent's
   | unknown_ship
   | unknown_berth
   | already_tendered
   | already_arrived
   | already_moored
+  | already_chartered
   | already_done
   | already_sailed
   | already_free
+  | no_notice       // a charter needs a notice first
   | no_berth        // the ship hasn't been given a berth to moor at
   | not_moored      // cargo can only be done at a berth
   | occupied        // a ship is at the berth, or is shifting to it

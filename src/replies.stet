@@ -5,6 +5,7 @@ import ./harbour { Harbour }
 import ./laytime
 import ./protocol { Request }
 import ./refusal { Refusal }
+import ./settlement { Settlement }
 import ./ships { Name, Ship, Time }
 
 // After `down`, a change may or may not have been made.
@@ -92,7 +93,20 @@ fn statement(ship: Ship, now: Time) -> Text {
 
   if ship.cargo().done_at is some(done) { lines.push("done {timestamp(done)}") }
   lines.push("laytime {sheet.laytime}")
+  if settlement.settle(ship, now) is some(settled) { lines.append(settlement_lines(settled)) }
   listing(lines)
+}
+
+fn settlement_lines(settled: Settlement) -> List<Text> {
+  var lines: List<Text> = ["allowed {settled.allowed}"]
+  if settled.expired_at is some(expired) { lines.push("expired {timestamp(expired)}") }
+  lines.push(match settled.balance {
+    :demurrage(seconds, amount) => "demurrage {seconds} {amount}"
+    :despatch(seconds, amount) => "despatch {seconds} {amount}"
+    :remaining(seconds) => "remaining {seconds}"
+  })
+
+  lines
 }
 
 fn listing(lines: [Text]) -> Text {

@@ -1,5 +1,5 @@
 // One ship's call at the port: what has happened to it so far, and what may happen next.
-import ./cargo { Cargo }
+import ./cargo { Cargo, Charter }
 import ./refusal { Refusal }
 
 // The time in whole seconds since 1970, up to the end of the year 9999.
@@ -121,6 +121,14 @@ pub fn Ship.moor(edit self, now: Time) {
   if @turn is none { fail Refusal.no_berth }
   if @moored_at is not none { fail Refusal.already_moored }
   @moored_at = now
+}
+
+pub fn Ship.agree_charter(edit self, charter: Charter) {
+  @check_not_sailed()
+  if @notice is none { fail Refusal.no_notice }
+  var work = copy @cargo()
+  work.agree(charter)
+  @reported_cargo = Frozen.of(work)
 }
 
 // The ship keeps its berth until it sails.
