@@ -1,6 +1,6 @@
 // What has been reported about the work on a ship's cargo, and what the charter allows for it.
 import ./refusal { Refusal }
-import ./ships { Time, is_at, is_not_after }
+import ./ships { Name, Time, is_at, is_not_after }
 
 // The allowed laytime in seconds, from one to a year.
 pub type Allowance = Int where 1 <= it <= 365 * 24 * 3600
@@ -11,7 +11,14 @@ pub type DailyRate = Money where 0 <= it <= 9_999_999.99
 // It covers the whole call, so it has no date.
 pub data Charter { allowed: Allowance, demurrage: DailyRate, despatch: DailyRate }
 
-pub type Cargo { pub readonly charter: Charter? = none, pub readonly done_at: Time? = none }
+// One that's never resumed ends when cargo is done or the ship sails.
+pub data Stoppage { at: Time, reason: Name, resumed_at: Time? = none }
+
+pub type Cargo {
+  pub readonly charter: Charter? = none,
+  pub readonly stoppages: List<Stoppage> = [],  // oldest first
+  pub readonly done_at: Time? = none,
+}
 
 pub spec fn Cargo.has_nothing_after(self, time: Int) -> Bool { is_not_after(@done_at, time) }
 
@@ -23,9 +30,27 @@ pub spec fn Cargo.follows(self, earlier: Cargo, time: Int) -> Bool {
 
 pub const unreported = Cargo {}
 
+// The stoppage that's going on, unless the ship has sailed.
+pub fn Cargo.stoppage(self) -> read Stoppage? {
+  latest = try @stoppages.last()
+  if latest.resumed_at is none and @done_at is none { latest } else { none }
+}
+
 pub fn Cargo.agree(edit self, charter: Charter) {
   if @charter is not none { fail Refusal.already_chartered }
   @charter = charter
+}
+
+pub fn Cargo.stop(edit self, reason: Name, now: Time) {
+  if @done_at is not none { fail Refusal.already_done }
+  if @charter is none { fail Refusal.no_charter }
+  if @stoppage() is not none { fail Refusal.already_stopped }
+  @stoppages.push(Stoppage { at: now, reason })
+}
+
+pub fn Cargo.resume(edit self, now: Time) {
+  if @stoppage() is none { fail Refusal.not_stopped }
+  @stoppages[@stoppages.size - 1].resumed_at = now
 }
 
 pub fn Cargo.finish(edit self, now: Time) {

@@ -13,6 +13,8 @@ pub type Report =
   | sailing
   | completion
   | charter(Charter)
+  | stoppage(reason: Name)
+  | resumption
 
 pub type Change = report(ship: Name, Report) | release(berth: Name) | close(berth: Name)
 
@@ -297,6 +299,8 @@ fn Harbour.ship_after(self, caller: Caller, name: Name, report: Report, now: Tim
     :sailing => ship.sail(now)
     :completion => ship.finish_cargo(now)
     :charter(charter) => ship.agree_charter(charter)
+    :stoppage(reason) => ship.stop_work(reason, now)
+    :resumption => ship.resume_work(now)
   }
 
   ship
@@ -421,9 +425,20 @@ spec fn is_valid_report(caller: Caller, known: Ship?, report: Report) -> Bool {
     :mooring => (is_its_agent or is_office) and ship.turn is not none and ship.moored_at is none
     :sailing => is_its_agent or is_office
     :charter(_) => is_its_agent and ship.notice is not none and ship.cargo().charter is none
+    :stoppage(_) => {
+      (is_its_agent or is_office)
+        and ship.cargo().charter is not none
+        and ship.cargo().done_at is none
+        and not is_stopped(ship)
+    }
+    :resumption => (is_its_agent or is_office) and ship.cargo().done_at is none and is_stopped(ship)
     :completion =>
       (is_its_agent or is_office) and ship.moored_at is not none and ship.cargo().done_at is none
   }
+}
+
+spec fn is_stopped(ship: Ship) -> Bool {
+  ship.cargo().stoppages.last() is some(latest) and latest.resumed_at is none
 }
 
 // Whether `ship` is `was` with the reported event added at `now`. It has no other new event, except

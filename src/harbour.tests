@@ -1,6 +1,8 @@
 // Compares the harbour and its statements with the model.
 import ./laytime
-import ./model { Model, Quay, Step, Stretch, without_joins }
+import ./model {
+  Incident, Model, Quay, ShortAllowance, ShortPeriod, Step, Stretch, call_with, without_joins,
+}
 import ./settlement
 
 fn change_for(step: Step) -> Change? {
@@ -10,6 +12,8 @@ fn change_for(step: Step) -> Change? {
     :moor(vessel) => :report(vessel.name, :mooring)
     :charter(vessel, allowed) =>
       :report(vessel.name, :charter(Charter { allowed, demurrage: 23_760, despatch: 9000.25 }))
+    :stop(vessel, reason) => :report(vessel.name, :stoppage(reason.name))
+    :resume(vessel) => :report(vessel.name, :resumption)
     :finish(vessel) => :report(vessel.name, :completion)
     :sail(vessel) => :report(vessel.name, :sailing)
     :release(quay) => :release(quay.name)
@@ -34,6 +38,9 @@ fn expect_same(state: Harbour, model: Model) {
       counted: line.counted,
     }) == expected.stretches
 
+    expect laytime.interruptions(ship, model.now)
+        .map(line => "{line.from} {line.to} {line.excepted} {line.reason}")
+      == expected.halts.map(halt => "{halt.from} {halt.to} {halt.excepted} {halt.reason.name}")
     expect settlement.settle(ship, model.now)?.expired_at
       == if expected.allowed is some(allowed) {
         expected.reached_at.get(allowed - 1).map(at => Time(at))
@@ -47,7 +54,7 @@ fn expect_same(state: Harbour, model: Model) {
   }
 }
 
-test "the harbour agrees with a model, and its log rebuilds it" (steps: List<Step>) {
+fn expect_agreement(steps: [Step]) {
   var state = Harbour(), model = Model { now: 1000 }, log = List<List<u8>>()
   for step in without_joins(steps) {
     is_allowed = model.try_step(step)
@@ -69,6 +76,19 @@ test "the harbour agrees with a model, and its log rebuilds it" (steps: List<Ste
   }
 
   expect replayed == state
+}
+
+test "the harbour agrees with a model, and its log rebuilds it" (steps: List<Step>) {
+  expect_agreement(steps)
+}
+
+test "a call with many stoppages agrees with the model" (
+  terms: Terms,
+  period: ShortPeriod,
+  allowed: ShortAllowance,
+  incidents: List<(Incident, ShortPeriod)>,
+) {
+  expect_agreement(call_with(terms, period, allowed, incidents))
 }
 
 test "an entry from before the last change can't jump the queue" {

@@ -20,6 +20,9 @@ pub data Period { stage: Stage, from: Time, to: Time, counted: Size }
 // each stage, which may be empty, or there are none if no notice has been tendered.
 pub data Statement { periods: List<Period>, laytime: Size }
 
+// A stoppage, and the seconds of it that would otherwise have been laytime.
+pub data Interruption { from: Time, to: Time, excepted: Size, reason: Str }
+
 pub fn statement(ship: Ship, now: Time) -> Statement {
   // **Bound.** Laytime never exceeds the time since notice was tendered.
   claim result.laytime <= if ship.notice is some(notice) { max(0, now - notice.at) } else { 0 }
@@ -54,35 +57,68 @@ pub fn statement(ship: Ship, now: Time) -> Statement {
   }
 
   notice = ship.notice else return Statement { periods: [], laytime: 0 }
-  end = max(notice.at, min(ship.sailed_at else now, now))
-  arrived = time_within(ship.arrival?.at, notice.at, end)
-  called = time_within(ship.turn?.at, notice.at, end)
-  moored = time_within(ship.moored_at, notice.at, end)
-  done = time_within(ship.cargo().done_at, notice.at, end)
-  periods = [
-    period(notice, done, :outside, notice.at, arrived),
-    period(notice, done, :anchorage, arrived, called),
-    period(notice, done, :shifting, called, moored),
-    period(notice, done, :alongside, moored, end),
-  ]
+  periods = spans(ship, notice, now).map(((stage, from, to)) => Period {
+    stage,
+    from,
+    to,
+    counted: counted_by(ship, to) - counted_by(ship, from),
+  })
 
   Statement { periods, laytime: periods.sum(each => each.counted) }
 }
 
-// An event from before the statement's start is put at its start, and one that's still to come is
-// put at its end.
-fn time_within(event: Time?, start: Time, end: Time) -> Time {
-  max(start, min(event else end, end))
+// The laytime up to `time`.
+pub fn counted_by(ship: Ship, time: Time) -> Int {
+  gross_by(ship, time) - interruptions(ship, time).sum(each => each.excepted)
 }
 
-fn period(notice: Notice, done: Time, stage: Stage, from: Time, to: Time) -> Period {
-  after_notice_period = max(0, min(to, done) - max(from, notice.at + notice.period))
-  Period {
-    stage,
-    from,
-    to,
-    counted: if counts(notice.terms, stage) { after_notice_period } else { 0 },
+// There's one for each of the ship's stoppages, which may be empty.
+pub fn interruptions(ship: Ship, now: Time) -> List<Interruption> {
+  charter = ship.cargo().charter else return []
+  end = min(ship.cargo().done_at else ship.sailed_at else now, now)
+  var lines = List<Interruption>(), taken_off = 0
+  for stoppage in ship.cargo().stoppages {
+    from = min(stoppage.at, end)
+    to = time_within(stoppage.resumed_at, from, end)
+
+    // Laytime can't reach the allowance during a stoppage, so all of one is excepted, or none.
+    is_on_demurrage = gross_by(ship, from) - taken_off >= charter.allowed
+    excepted = if is_on_demurrage { 0 } else { gross_by(ship, to) - gross_by(ship, from) }
+    taken_off += excepted
+    lines.push(Interruption { from, to, excepted, reason: stoppage.reason })
   }
+
+  lines
+}
+
+// What the laytime up to `time` would be with no stoppages.
+fn gross_by(ship: Ship, time: Time) -> Int {
+  notice = ship.notice else return 0
+  done = ship.cargo().done_at else time
+  spans(ship, notice, time).sum(((stage, from, to)) => {
+    if not counts(notice.terms, stage) { return 0 }
+    max(0, min(to, done) - max(from, notice.at + notice.period))
+  })
+}
+
+// When each stage began and ended.
+fn spans(ship: Ship, notice: Notice, now: Time) -> [(Stage, Time, Time); 4] {
+  end = max(notice.at, min(ship.sailed_at else now, now))
+  arrived = time_within(ship.arrival?.at, notice.at, end)
+  called = time_within(ship.turn?.at, notice.at, end)
+  moored = time_within(ship.moored_at, notice.at, end)
+  [
+    (:outside, notice.at, arrived),
+    (:anchorage, arrived, called),
+    (:shifting, called, moored),
+    (:alongside, moored, end),
+  ]
+}
+
+// An event from before the start is put at the start, and one that's still to come is put at the
+// end.
+fn time_within(event: Time?, start: Time, end: Time) -> Time {
+  max(start, min(event else end, end))
 }
 
 // ## What's proved

@@ -135,7 +135,7 @@ test "a ship is its agent's, and the office can see it" with scenarios {
     expect ask("ann", "ARRIVE aurora") == "OK arrived"
     expect ask("office", "STATUS AURORA") == "OK arrived"
     expect ask("bob", "NOTICE aurora port 6h") == "ERR not_yours"
-    for command in ["ARRIVE", "MOOR", "DONE", "SAIL", "STATUS", "STATEMENT", "WAIT"] {
+    for command in ["ARRIVE", "MOOR", "RESUME", "DONE", "SAIL", "STATUS", "STATEMENT", "WAIT"] {
       expect ask("bob", "{command} aurora") == "ERR not_yours"
     }
   })
@@ -422,6 +422,42 @@ test "an allowance that's reached as shifting begins expires then, and not at th
     expect ask_now("ann", "MOOR aurora") == "OK moored north"
     wait(5s)
     expect_ending("aurora", ["expired 2027-03-01T09:01:00Z", "demurrage 5 5.00"])
+  })
+}
+
+// ## Stoppages
+
+fn tender_with_charter(ship: Str, allowed: Str) {
+  expect ask_now("ann", "NOTICE {ship} wibon 0s\nCHARTER {ship} {allowed} 86400 43200")
+    == "OK expected\nOK expected"
+}
+
+test "a stoppage that's still going runs to the statement's time, and holds laytime short"
+    with scenarios {
+  with_server(() => {
+    tender_with_charter("aurora", "1m")
+    wait(59s)
+    expect ask_now("ann", "STOP aurora rain") == "OK expected stopped rain"
+    wait(61s)
+    expect_ending("aurora", [
+      "stoppage 2027-03-01T09:00:59Z 2027-03-01T09:02:00Z 61 61 rain",
+      "laytime 59",
+      "allowed 60",
+      "remaining 1",
+    ])
+
+    expect ask_now("office", "RESUME aurora") == "OK expected"
+    wait(10s)
+    expect_ending("aurora", ["expired 2027-03-01T09:02:01Z", "demurrage 9 9.00"])
+  })
+}
+
+test "a ship is stopped once, even if several connections report it together" with scenarios {
+  with_server(() => {
+    tender_with_charter("aurora", "1h")
+    callers = ["ann", "office", "bob"]
+    replies = simulate(only: [], () => tasks.map(callers, who => ask(who, "STOP aurora rain")))
+    expect replies.sorted() == ["ERR already_stopped", "ERR not_yours", "OK expected stopped rain"]
   })
 }
 
@@ -775,6 +811,8 @@ fn request_for(step: Step) -> (Text, Text)? {
     :arrive(vessel) => ("ann", "ARRIVE {vessel.name}")
     :moor(vessel) => ("ann", "MOOR {vessel.name}")
     :charter(vessel, allowed) => ("ann", "CHARTER {vessel.name} {allowed}s 23760 9000.25")
+    :stop(vessel, reason) => ("ann", "STOP {vessel.name} {reason.name}")
+    :resume(vessel) => ("office", "RESUME {vessel.name}")
     :finish(vessel) => ("ann", "DONE {vessel.name}")
     :sail(vessel) => ("ann", "SAIL {vessel.name}")
     :release(quay) => ("office", "RELEASE {quay.name}")
@@ -814,6 +852,10 @@ fn timestamp(second: Int) -> Text { "{time.Timestamp.of(Moment.from_seconds(seco
 fn expected_status(port: Model, vessel: Vessel) -> Text {
   ship = port.ships[vessel]
   if ship.has_sailed { return "sailed" }
+  if ship.is_stopped and ship.halts.last() is some(halt) {
+    return "{expected_place(port, vessel)} stopped {halt.reason.name}"
+  }
+
   "{expected_place(port, vessel)}{if ship.done_at is none { "" } else { " done" }}"
 }
 
@@ -840,6 +882,11 @@ fn expected_statement(port: Model, vessel: Vessel) -> List<Text> {
   for line in ship.stretches {
     span = "{timestamp(line.from)} {timestamp(line.to)} {line.to - line.from}"
     lines.push("{line.stage.name} {span} {line.counted}")
+  }
+
+  for halt in ship.halts.filter(halt => halt.to > halt.from) {
+    span = "{timestamp(halt.from)} {timestamp(halt.to)} {halt.to - halt.from}"
+    lines.push("stoppage {span} {halt.excepted} {halt.reason.name}")
   }
 
   if ship.done_at is some(done) { lines.push("done {timestamp(done)}") }
@@ -888,6 +935,7 @@ fn expect_agreement(events: [Event]) {
       :join(:aurora, :berth, 1),
       :join(:boreas, :port, 1),
       :release(:north),
+      :charter(:boreas, 2),
     ]) {
       take_step(edit port, edit saved, step)
     }

@@ -5,8 +5,9 @@ import ./ships { Terms, Time }
 
 pub type Vessel = aurora | boreas | castor | dorado
 pub type Quay = north | south
+pub type Reason = rain | strike
 pub type ShortPeriod = Int where 0 <= it <= 3
-pub type ShortAllowance = Int where 1 <= it <= 4
+pub type ShortAllowance = Int where 1 <= it <= 8
 
 // Every charter has these rates, in hundredths a day. They make some amounts end in a half.
 pub const demurrage_rate = 2_376_000
@@ -19,11 +20,38 @@ pub type Step =
   | join(Vessel, Terms, ShortPeriod)
   | moor(Vessel)
   | charter(Vessel, ShortAllowance)
+  | stop(Vessel, Reason)
+  | resume(Vessel)
   | finish(Vessel)
   | sail(Vessel)
   | release(Quay)
   | close(Quay)
   | tick
+
+// What may happen to one chartered ship. Random steps seldom give a ship several stoppages.
+pub type Incident = rain_begins | rain_ends | next_stage
+
+// The steps of aurora's call, with each incident followed by that many seconds.
+pub fn call_with(
+  terms: Terms,
+  period: ShortPeriod,
+  allowed: ShortAllowance,
+  incidents: [(Incident, ShortPeriod)],
+) -> List<Step> {
+  var steps: List<Step> = [:tender(:aurora, terms, period), :charter(:aurora, allowed)]
+  var stages: List<Step> = [:arrive(:aurora), :release(:north), :moor(:aurora), :finish(:aurora)]
+  for (incident, seconds) in incidents {
+    steps.push(match incident {
+      :rain_begins => :stop(:aurora, :rain)
+      :rain_ends => :resume(:aurora)
+      :next_stage => if stages.is_empty() { :sail(:aurora) } else { stages.remove(0) }
+    })
+
+    steps.grow_by(seconds, :tick)
+  }
+
+  steps
+}
 
 pub fn without_joins(steps: [Step]) -> List<Step> {
   steps.flat_map(step => {
@@ -35,6 +63,8 @@ pub fn without_joins(steps: [Step]) -> List<Step> {
 // A line of a statement.
 pub data Stretch { stage: Stage, from: Int, to: Int, counted: Int = 0 }
 
+pub data Halt { reason: Reason, from: Int, to: Int, excepted: Int = 0 }
+
 pub data ModelShip {
   terms: Terms? = none,
   notice_age: Int = 0,
@@ -42,6 +72,8 @@ pub data ModelShip {
   berth: Quay? = none,
   is_moored: Bool = false,
   allowed: Int? = none,
+  halts: List<Halt> = [],
+  is_stopped: Bool = false,
   done_at: Int? = none,
   has_sailed: Bool = false,
   laytime: Int = 0,
@@ -80,7 +112,14 @@ pub fn Model.tick(edit self) {
 
     is_running =
       ship.notice_age >= ship.notice_period and ship.done_at is none and not ship.has_sailed
-    counted = if is_running and is_in_place and not is_shifting { 1 } else { 0 }
+    var counted = if is_running and is_in_place and not is_shifting { 1 } else { 0 }
+    if ship.is_stopped {
+      is_on_demurrage = ship.allowed is some(allowed) and ship.laytime >= allowed
+      edit halt = ship.halts[ship.halts.size - 1]
+      halt.to += 1
+      if not is_on_demurrage { halt.excepted += replace(edit counted, 0) }
+    }
+
     ship.laytime += counted
     if counted == 1 { ship.reached_at.push(@now + 1) }
     ship.notice_age += 1
@@ -150,15 +189,29 @@ pub fn Model.try_step(edit self, step: Step) -> Bool {
       if ship.has_sailed or ship.terms is none or ship.allowed is not none { return false }
       ship.allowed = allowed
     }
+    :stop(vessel, reason) => {
+      edit ship = @ships.get(vessel) else return false
+      if ship.has_sailed or ship.done_at is not none { return false }
+      if ship.allowed is none or ship.is_stopped { return false }
+      ship.is_stopped = true
+      ship.halts.push(Halt { reason, from: @now, to: @now })
+    }
+    :resume(vessel) => {
+      edit ship = @ships.get(vessel) else return false
+      if not ship.is_stopped { return false }
+      ship.is_stopped = false
+    }
     :finish(vessel) => {
       edit ship = @ships.get(vessel) else return false
       if ship.has_sailed or not ship.is_moored or ship.done_at is not none { return false }
       ship.done_at = @now
+      ship.is_stopped = false
     }
     :sail(vessel) => {
       edit ship = @ships.get(vessel) else return false
       if ship.has_sailed { return false }
       ship.has_sailed = true
+      ship.is_stopped = false
     }
     :release(quay) => {
       if @free.has(quay) or @ships.any((_, ship) => ship.berth == quay and not ship.has_sailed) {

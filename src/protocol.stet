@@ -36,6 +36,9 @@ pub fn parse(line: Str) -> Request? {
 
       :change(:report(try parse_name(ship), :charter(charter)))
     }
+    ["STOP", ship, reason] =>
+      :change(:report(try parse_name(ship), :stoppage(try parse_name(reason))))
+    ["RESUME", ship] => :change(:report(try parse_name(ship), :resumption))
     ["DONE", ship] => :change(:report(try parse_name(ship), :completion))
     ["RELEASE", berth] => :change(:release(try parse_name(berth)))
     ["CLOSE", berth] => :change(:close(try parse_name(berth)))
@@ -100,6 +103,8 @@ expect parse_rate("9999999.99") == 9_999_999.99
 expect parse_rate(each("7", "7.00", "007", "{"0".repeat(200)}7")) == 7
 expect parse_rate(each("10000000", "1.5", "1.500", "1.", ".50", "1.-5", "1.e1", "1.00.00")) is none
 expect parse_rate(each("-0", "+1", "1e3", "1,000", "1_000", "9".repeat(18), "9".repeat(30))) is none
+expect parse("STOP aurora Rain") == :change(:report("aurora", :stoppage("rain")))
+expect parse("STOP aurora {each("", "heavy rain", "rain!", "a".repeat(65))}") is none
 expect parse("ARRIVE Aurora/12") == :change(:report("aurora/12", :arrival))
 expect parse("ARRIVE {"a".repeat(64)}") is not none
 expect parse("ARRIVE {"a".repeat(65)}") is none

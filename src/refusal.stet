@@ -9,10 +9,13 @@ pub type Refusal =
   | already_arrived
   | already_moored
   | already_chartered
+  | already_stopped
   | already_done
   | already_sailed
   | already_free
   | no_notice       // a charter needs a notice first
+  | no_charter      // a stoppage needs a charter first
+  | not_stopped     // there's no stoppage to resume from
   | no_berth        // the ship hasn't been given a berth to moor at
   | not_moored      // cargo can only be done at a berth
   | occupied        // a ship is at the berth, or is shifting to it

@@ -48,6 +48,10 @@ pub fn answer(state: Harbour, names: [Name], caller: Caller, request: Request, a
 fn status(state: Harbour, ship: Ship) -> Text {
   if ship.sailed_at is not none { return "sailed" }
   if ship.cargo().done_at is not none { return "{place(state, ship)} done" }
+  if ship.cargo().stoppage() is some(stoppage) {
+    return "{place(state, ship)} stopped {stoppage.reason}"
+  }
+
   place(state, ship)
 }
 
@@ -87,8 +91,12 @@ fn statement(ship: Ship, now: Time) -> Text {
 
   for period in sheet.periods {
     if period.from == period.to { continue }
-    span = "{timestamp(period.from)} {timestamp(period.to)}"
-    lines.push("{period.stage.name} {span} {period.to - period.from} {period.counted}")
+    lines.push("{period.stage.name} {span(period.from, period.to)} {period.counted}")
+  }
+
+  for stoppage in laytime.interruptions(ship, now) {
+    if stoppage.from == stoppage.to { continue }
+    lines.push("stoppage {span(stoppage.from, stoppage.to)} {stoppage.excepted} {stoppage.reason}")
   }
 
   if ship.cargo().done_at is some(done) { lines.push("done {timestamp(done)}") }
@@ -114,6 +122,8 @@ fn listing(lines: [Text]) -> Text {
   for line in lines { text.add("\n{line}") }
   text
 }
+
+fn span(from: Time, to: Time) -> Text { "{timestamp(from)} {timestamp(to)} {to - from}" }
 
 fn timestamp(at: Time) -> Text { moment_text(Moment.from_seconds(at)) }
 

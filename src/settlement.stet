@@ -26,16 +26,12 @@ pub fn settle(ship: Ship, now: Time) -> Settlement? {
 
 // When laytime reached the allowance, if it has by `now`. Laytime never falls, so this can bisect.
 fn expiry(ship: Ship, allowed: Allowance, now: Time) -> Time? {
-  if laytime.statement(ship, now).laytime < allowed { return none }
+  if laytime.counted_by(ship, now) < allowed { return none }
 
   var short: Time = 0, reached = now
   while reached - short > 1 {
     middle: Time = (short + reached) / 2
-    if laytime.statement(ship, middle).laytime < allowed {
-      short = middle
-    } else {
-      reached = middle
-    }
+    if laytime.counted_by(ship, middle) < allowed { short = middle } else { reached = middle }
   }
 
   reached

@@ -7,7 +7,8 @@ pub type Time = Int where 0 <= it <= 253_402_300_799
 
 const name_bytes = ascii_set_where(c => c is 'a'..='z' | '0'..='9' | '-' | '_' | '.' | '/')
 
-// The name of a ship or a berth. It has one spelling, and is safe to print as a word of a reply.
+// The name of a ship or a berth, or the reason for a stoppage. It has one spelling, and is safe to
+// print as a word of a reply.
 pub type Name = Text where 1 <= it.size <= 64 and it.bytes.all(byte => name_bytes.has(byte))
 
 // The charter's terms. `wibon` is 'whether in berth or not'.
@@ -126,9 +127,21 @@ pub fn Ship.moor(edit self, now: Time) {
 pub fn Ship.agree_charter(edit self, charter: Charter) {
   @check_not_sailed()
   if @notice is none { fail Refusal.no_notice }
-  var work = copy @cargo()
-  work.agree(charter)
-  @reported_cargo = Frozen.of(work)
+  @reported_cargo = @cargo_after(work => work.agree(charter))
+}
+
+pub fn Ship.stop_work(edit self, reason: Name, now: Time) {
+  proved require @has_nothing_after(now)
+
+  @check_not_sailed()
+  @reported_cargo = @cargo_after(work => work.stop(reason, now))
+}
+
+pub fn Ship.resume_work(edit self, now: Time) {
+  proved require @has_nothing_after(now)
+
+  @check_not_sailed()
+  @reported_cargo = @cargo_after(work => work.resume(now))
 }
 
 // The ship keeps its berth until it sails.
@@ -137,9 +150,7 @@ pub fn Ship.finish_cargo(edit self, now: Time) {
 
   @check_not_sailed()
   if @moored_at is none { fail Refusal.not_moored }
-  var work = copy @cargo()
-  work.finish(now)
-  @reported_cargo = Frozen.of(work)
+  @reported_cargo = @cargo_after(work => work.finish(now))
 }
 
 // A ship may leave at any stage, which is also how it withdraws from the queue.
@@ -148,6 +159,12 @@ pub fn Ship.sail(edit self, now: Time) {
 
   @check_not_sailed()
   @sailed_at = now
+}
+
+fn Ship.cargo_after(self, change: fn(edit Cargo) fails Refusal) -> Frozen<Cargo> {
+  var work = copy @cargo()
+  change(edit work)
+  Frozen.of(work)
 }
 
 fn Ship.check_not_sailed(self) {
