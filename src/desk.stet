@@ -11,12 +11,14 @@ import ./harbour { Change, Entry, Harbour }
 import ./protocol { Request }
 import ./refusal { Refusal }
 import ./replies { Reply }
-import ./ships { Name, Time }
+import ./ships { Name, Ship, Time }
 import ./timekeeper { Timekeeper }
 
 // These count the ships that haven't sailed.
 const max_ships_in_port = 10_000
 const max_ships_per_agent = 1000
+
+const max_stoppages_per_ship = 500
 
 // What a connection hands in at the desk.
 pub data Slip { caller: Caller, request: Request }
@@ -113,6 +115,15 @@ fn Desk.answer(edit self, slip: Slip, is_log_ok: Bool) -> Text {
         and entry.caller is :agent(_)
         and (old @state).find(name) is none {
       last config.has_memory_for_growth returned true
+    }
+  }
+
+  // Nor is a stoppage added without it, or once the ship has had 500.
+  claim before Desk.commit(_, entry) {
+    if entry.change is :report(name, :stoppage(_)) {
+      last config.has_memory_for_growth returned true
+        and (old @state).find(name) is some(ship)
+        and ship.cargo().stoppages.size < 500
     }
   }
 
@@ -295,6 +306,11 @@ fn Desk.admit(self, caller: Caller, change: Change) {
     (:agent(agent), :report(name, :notice(_, _) | :arrival)) if @state.find(name) is none => {
       if not @has_room_for_ship(agent) { fail Refusal.too_many_ships }
     }
+    (_, :report(name, :stoppage(_))) => {
+      // Any other reason comes first, so the count isn't shown to another agent.
+      @state.check(Entry { at: @time_on_disk(), caller, change })
+      if not has_room_for_stoppage(@state.ship(caller, name)) { fail Refusal.too_many_stoppages }
+    }
     else => {}
   }
 }
@@ -303,4 +319,8 @@ fn Desk.has_room_for_ship(self, agent: Str) -> Bool {
   @state.in_port.size < max_ships_in_port
     and @state.in_port.count((_, ship) => ship.agent == agent) < max_ships_per_agent
     and config.has_memory_for_growth()
+}
+
+fn has_room_for_stoppage(ship: Ship) -> Bool {
+  ship.cargo().stoppages.size < max_stoppages_per_ship and config.has_memory_for_growth()
 }

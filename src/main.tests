@@ -461,6 +461,36 @@ test "a ship is stopped once, even if several connections report it together" wi
   })
 }
 
+// Stops and resumes work on one of Ann's ships, all within one second.
+fn stop_and_resume(ship: Str, times: Int) {
+  replies = ask_now("ann", List.filled(times, "STOP {ship} fog\nRESUME {ship}").join("\n")).lines()
+  expect replies.count(reply => reply.starts_with("OK")) == 2 * times
+}
+
+test "a ship may have 500 stoppages, and that refusal comes last but for the clock's"
+    with scenarios {
+  with_server(() => {
+    expect ask_now("office", "RELEASE north") == "OK free"
+    tender_with_charter("aurora", "1h")
+    _ = ask_now("ann", "ARRIVE aurora\nMOOR aurora")
+    stop_and_resume("aurora", 499)
+    stop_line = "STOP aurora fog"
+    expect ask_all("office", [stop_line, stop_line, "RESUME aurora", stop_line]) == [
+      "OK moored north stopped fog",
+      "ERR already_stopped",
+      "OK moored north",
+      "ERR too_many_stoppages",
+    ]
+    expect ask("bob", stop_line) == "ERR not_yours"
+
+    move_clock(day)
+    expect ask("ann", stop_line) == "ERR too_many_stoppages"
+    move_clock(-day)
+    expect ask_all("ann", ["DONE aurora", stop_line, "SAIL aurora", stop_line])
+      == ["OK moored north done", "ERR already_done", "OK sailed", "ERR already_sailed"]
+  })
+}
+
 // ## Waiting
 
 test "every connection that waits for a ship hears of its turn, and no other does" with scenarios {

@@ -13,14 +13,15 @@ pub type Refusal =
   | already_done
   | already_sailed
   | already_free
-  | no_notice       // a charter needs a notice first
-  | no_charter      // a stoppage needs a charter first
-  | not_stopped     // there's no stoppage to resume from
-  | no_berth        // the ship hasn't been given a berth to moor at
-  | not_moored      // cargo can only be done at a berth
-  | occupied        // a ship is at the berth, or is shifting to it
-  | not_free        // only a free berth can be closed
-  | too_many_ships  // a quota is used up, or the server has no memory for another ship
-  | clock_in_doubt  // the machine's clock is too far ahead to date the change by
-  | wrong_time      // the office's time is over five minutes from the machine's
-  | try_later       // the disk won't take the log just now
+  | no_notice           // a charter needs a notice first
+  | no_charter          // a stoppage needs a charter first
+  | not_stopped         // there's no stoppage to resume from
+  | no_berth            // the ship hasn't been given a berth to moor at
+  | not_moored          // cargo can only be done at a berth
+  | occupied            // a ship is at the berth, or is shifting to it
+  | not_free            // only a free berth can be closed
+  | too_many_ships      // a quota is used up, or the server has no memory for another ship
+  | too_many_stoppages  // the ship has had 500, or the server has no memory for another
+  | clock_in_doubt      // the machine's clock is too far ahead to date the change by
+  | wrong_time          // the office's time is over five minutes from the machine's
+  | try_later           // the disk won't take the log just now

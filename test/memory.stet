@@ -50,7 +50,12 @@ fn main() {
   killed = start_server(port)
   ann = sign_in(port, "ann")
   expect_reply(ann, "ARRIVE first", "OK arrived")
+  expect_reply(ann, "NOTICE stopped port 0s", "OK expected")
+  expect_reply(ann, "CHARTER stopped 1h 100 50", "OK expected")
+  expect_reply(ann, "STOP stopped rain", "OK expected stopped rain")
   fill_memory(ann)
+  expect_reply(ann, "RESUME stopped", "OK expected")
+  expect_reply(ann, "STOP stopped rain", "ERR too_many_stoppages")
   expect_reply(ann, "STATUS first", "OK arrived")
   _ = exec.stop(killed, :kill, 10s)
 
