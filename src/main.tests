@@ -1091,56 +1091,59 @@ fn restart_after(how: Stop, downtime: Duration) {
   })
 }
 
-test "a clock that leaps ahead dates and charges nothing while it's in doubt" with scenarios {
-  with_server(() => {
-    expect ask_now("ann", "NOTICE aurora wibon 0s") == "OK expected"
-    expect ask_now("ann", "ARRIVE aurora") == "OK waiting 1"
-    wait(100s)
-    expect_statement("2027-03-01T09:01:40Z", 100)
-    move_clock(day * 365)
-    expect ask_now("bob", "ARRIVE boreas") == "ERR clock_in_doubt"
-    expect ask_now("ann", "STATUS aurora") == "OK waiting 1"
-    expect ask_now("ann", "MOOR aurora") == "ERR no_berth"
-    expect_statement("2027-03-01T09:01:40Z", 100)
+// This ends on 15 March at 09:42, with Ann's aurora shifting and Bob's boreas arrived.
+fn go_through_leaps(last_stop: Stop) {
+  expect ask_now("ann", "NOTICE aurora wibon 0s") == "OK expected"
+  expect ask_now("ann", "ARRIVE aurora") == "OK waiting 1"
+  wait(100s)
+  expect_statement("2027-03-01T09:01:40Z", 100)
+  move_clock(day * 365)
+  expect ask_now("bob", "ARRIVE boreas") == "ERR clock_in_doubt"
+  expect ask_now("ann", "STATUS aurora") == "OK waiting 1"
+  expect ask_now("ann", "MOOR aurora") == "ERR no_berth"
+  expect_statement("2027-03-01T09:01:40Z", 100)
 
-    // The doubt ends once the clock is put right.
-    move_clock(day * -365)
-    wait(10s)
-    expect_statement("2027-03-01T09:01:50Z", 110)
-    expect ask_now("bob", "ARRIVE boreas") == "OK arrived"
+  // The doubt ends once the clock is put right.
+  move_clock(day * -365)
+  wait(10s)
+  expect_statement("2027-03-01T09:01:50Z", 110)
+  expect ask_now("bob", "ARRIVE boreas") == "OK arrived"
 
-    // A small leap gets through, and a larger one takes the office's word.
-    wait(10s)
-    move_clock(4m)
-    expect_statement("2027-03-01T09:06:00Z", 360)
-    move_clock(6m)
+  // A small leap gets through, and a larger one takes the office's word.
+  wait(10s)
+  move_clock(4m)
+  expect_statement("2027-03-01T09:06:00Z", 360)
+  move_clock(6m)
+  expect ask_now("office", "RELEASE north") == "ERR clock_in_doubt"
+  expect ask_now("ann", "CLOCK 2027-03-01T09:12:00Z") == "ERR office_only"
+  expect ask_now("office", "CLOCK 2027-03-01T09:06:00Z") == "ERR wrong_time"
+  expect_statement("2027-03-01T09:06:00Z", 360)
+  expect ask_now("office", "CLOCK 2027-03-01T09:10:00Z") == "OK trusted"
+  expect_statement("2027-03-01T09:12:00Z", 720)
+
+  // A clock that was set back can be put right with no word from the office.
+  move_clock(-1h)
+  wait(30m, jumps: 2)
+  move_clock(1h)
+  expect_statement("2027-03-01T09:42:00Z", 2520)
+
+  // A start trusts six days of downtime, and not eight, however often it's tried.
+  restart_after(:shutdown, day * 6)
+  expect_statement("2027-03-07T09:42:00Z", 520_920)
+  for downtime in [day * 8, 0s] {
+    restart_after(:shutdown, downtime)
     expect ask_now("office", "RELEASE north") == "ERR clock_in_doubt"
-    expect ask_now("ann", "CLOCK 2027-03-01T09:12:00Z") == "ERR office_only"
-    expect ask_now("office", "CLOCK 2027-03-01T09:06:00Z") == "ERR wrong_time"
-    expect_statement("2027-03-01T09:06:00Z", 360)
-    expect ask_now("office", "CLOCK 2027-03-01T09:10:00Z") == "OK trusted"
-    expect_statement("2027-03-01T09:12:00Z", 720)
-
-    // A clock that was set back can be put right with no word from the office.
-    move_clock(-1h)
-    wait(30m, jumps: 2)
-    move_clock(1h)
-    expect_statement("2027-03-01T09:42:00Z", 2520)
-
-    // A start trusts six days of downtime, and not eight, however often it's tried.
-    restart_after(:shutdown, day * 6)
     expect_statement("2027-03-07T09:42:00Z", 520_920)
-    for downtime in [day * 8, 0s] {
-      restart_after(:shutdown, downtime)
-      expect ask_now("office", "RELEASE north") == "ERR clock_in_doubt"
-      expect_statement("2027-03-07T09:42:00Z", 520_920)
-    }
+  }
 
-    expect ask_now("office", "CLOCK 2027-03-15T09:42:00Z") == "OK trusted"
-    restart_after(each(Stop.crash, Stop.power_failure), 0s)
-    expect ask_now("office", "RELEASE north") == "OK held aurora"
-    expect_statement("2027-03-15T09:42:00Z", 1_212_120)
-  })
+  expect ask_now("office", "CLOCK 2027-03-15T09:42:00Z") == "OK trusted"
+  restart_after(last_stop, 0s)
+  expect ask_now("office", "RELEASE north") == "OK held aurora"
+  expect_statement("2027-03-15T09:42:00Z", 1_212_120)
+}
+
+test "a clock that leaps ahead dates and charges nothing while it's in doubt" with scenarios {
+  with_server(() => go_through_leaps(each(Stop.crash, Stop.power_failure)))
 }
 
 test "a clock may be five minutes ahead, and not a second more" with scenarios {
@@ -1351,5 +1354,178 @@ test "whatever the machine's clock does, it's used exactly when it isn't in doub
     }
 
     clock.try_use(:statement, "aurora")
+  })
+}
+
+// ## Several calls, from notice to settlement
+
+// Lets time pass until a day and a time in March, such as "15T10:00", and then signs in again,
+// since idle connections are closed.
+fn come_back_at(when: Str) {
+  at = time.parse("2027-03-{when}:00Z") else panic("that's a time")
+
+  // A scene moves its clock by whole milliseconds, and could fall just short of the second itself.
+  wait(at + 200ms - Clock.now(), jumps: 2)
+  at_once(() => reconnect())
+}
+
+fn charter_boreas() {
+  come_back_at("15T10:00")
+  charter = "CHARTER boreas 24h 24000 12000"
+  expect ask_now("bob", charter) == "ERR no_notice"
+  expect ask_now("bob", "NOTICE boreas port 6h") == "OK waiting 1"
+  expect ask_now("bob", "STOP boreas rain") == "ERR no_charter"
+  expect ["ann", "office", "bob", "bob"].map(who => ask_now(who, charter))
+    == ["ERR not_yours", "ERR agents_only", "OK waiting 1", "ERR already_chartered"]
+  expect ask_now("bob", "DONE boreas") == "ERR not_moored"
+  expect ask_now("bob", "RESUME boreas") == "ERR not_stopped"
+  expect_ending("boreas", ["laytime 0", "allowed 86400", "remaining 86400"])
+}
+
+fn stop_boreas_in_its_notice_period() {
+  come_back_at("15T15:00")
+  expect ask_now("bob", "STOP boreas rain") == "OK waiting 1 stopped rain"
+  expect ask_now("bob", "STOP boreas rain") == "ERR already_stopped"
+  come_back_at("15T17:00")
+  expect ask_now("ann", "RESUME boreas") == "ERR not_yours"
+  expect ask_now("bob", "RESUME boreas") == "OK waiting 1"
+  come_back_at("15T18:00")
+  expect_ending("boreas", [
+    "stoppage 2027-03-15T15:00:00Z 2027-03-15T17:00:00Z 7200 3600 rain",
+    "laytime 3600",
+    "allowed 86400",
+    "remaining 82800",
+  ])
+}
+
+fn stop_boreas_through_its_shifting() {
+  at_once(() => sign_in("bob-waiting", "bob"))
+  expect ask_now("bob-waiting", "WAIT boreas") == ""
+  come_back_at("15T20:00")
+  expect ask_now("office", "STOP boreas Swell") == "OK waiting 1 stopped swell"
+  expect heard("bob-waiting") == ""
+  come_back_at("15T21:00")
+  expect ask_now("office", "RELEASE south") == "OK held boreas"
+  expect heard("bob-waiting") == "OK shifting south stopped swell"
+  restart_after(:crash, 0s)
+  come_back_at("15T22:00")
+  expect ask_now("bob", "MOOR boreas") == "OK moored south stopped swell"
+  come_back_at("15T23:00")
+  expect ask_now("bob", "RESUME boreas") == "OK moored south"
+  expect_ending("boreas", ["laytime 10800", "allowed 86400", "remaining 75600"])
+}
+
+fn settle_boreas_on_demurrage() {
+  come_back_at("16T20:00")
+  expect_ending("boreas", [
+    "laytime 86400",
+    "allowed 86400",
+    "expired 2027-03-16T20:00:00Z",
+    "remaining 0",
+  ])
+  expect ask_now("bob", "STOP boreas rain") == "OK moored south stopped rain"
+  come_back_at("17T02:00")
+  expect ask_now("bob", "DONE boreas") == "OK moored south done"
+  expect ask_now("bob", "DONE boreas") == "ERR already_done"
+  expect ask_now("bob", "STOP boreas rain") == "ERR already_done"
+  expect ask_now("office", "RELEASE south") == "ERR occupied"
+  come_back_at("17T05:00")
+  expect ask_now("bob", "SAIL boreas") == "OK sailed"
+  expect ask_now("bob", "STATEMENT boreas") == """
+    OK 13
+    as_of 2027-03-17T05:00:00Z
+    notice port 2027-03-15T10:00:00Z 2027-03-15T16:00:00Z
+    anchorage 2027-03-15T10:00:00Z 2027-03-15T21:00:00Z 39600 10800
+    shifting 2027-03-15T21:00:00Z 2027-03-15T22:00:00Z 3600 0
+    alongside 2027-03-15T22:00:00Z 2027-03-17T05:00:00Z 111600 97200
+    stoppage 2027-03-15T15:00:00Z 2027-03-15T17:00:00Z 7200 3600 rain
+    stoppage 2027-03-15T20:00:00Z 2027-03-15T23:00:00Z 10800 7200 swell
+    stoppage 2027-03-16T20:00:00Z 2027-03-17T02:00:00Z 21600 0 rain
+    done 2027-03-17T02:00:00Z
+    laytime 108000
+    allowed 86400
+    expired 2027-03-16T20:00:00Z
+    demurrage 21600 6000.00
+    """
+}
+
+fn charter_castor_once_its_cargo_is_done() {
+  expect ask_now("ann", "NOTICE castor berth 0s") == "OK expected"
+  expect ask_now("ann", "ARRIVE castor") == "OK waiting 1"
+  expect ask_now("office", "RELEASE south") == "OK held castor"
+  expect ask_now("ann", "MOOR castor") == "OK moored south"
+  come_back_at("17T17:00")
+  expect ask_now("office", "DONE castor") == "OK moored south done"
+  come_back_at("17T18:00")
+  expect_ending("castor", ["done 2027-03-17T17:00:00Z", "laytime 43200"])
+  expect ask_now("ann", "CHARTER castor 24h 18000.50 9000.25") == "OK moored south done"
+  expect_ending("castor", ["laytime 43200", "allowed 86400", "despatch 43200 4500.13"])
+}
+
+fn withdraw_dido_during_a_stoppage() {
+  expect ask_now("bob", "NOTICE dido wibon 0s") == "OK expected"
+  expect ask_now("bob", "CHARTER dido 1h 100 50") == "OK expected"
+  come_back_at("17T18:10")
+  expect ask_now("bob", "STOP dido strike") == "OK expected stopped strike"
+  come_back_at("17T18:20")
+  expect ask_now("bob", "SAIL dido") == "OK sailed"
+  expect ask_now("bob", "RESUME dido") == "ERR already_sailed"
+  come_back_at("17T19:00")
+  expect_ending("dido", [
+    "stoppage 2027-03-17T18:10:00Z 2027-03-17T18:20:00Z 600 600 strike",
+    "laytime 600",
+    "allowed 3600",
+    "remaining 3000",
+  ])
+}
+
+fn charter_aurora_long_after_it_expired() {
+  expect ask_now("ann", "STATUS aurora") == "OK shifting north"
+  expect_ending("aurora", ["laytime 1212120"])
+  for line in [
+    "CHARTER aurora 0s 1 1",
+    "CHARTER aurora 72h 1.5 1",
+    "CHARTER aurora 72h 10000000 1",
+    "STOP aurora",
+  ] {
+    expect ask_now("ann", line) == "ERR bad_request"
+    at_once(() => reconnect())
+  }
+
+  expect ask_now("ann", "CHARTER aurora 72h 10000 0") == "OK shifting north"
+  ending = [
+    "laytime 1212120",
+    "allowed 259200",
+    "expired 2027-03-04T09:00:00Z",
+    "demurrage 952920 110291.67",
+  ]
+  expect_ending("aurora", ending)
+  come_back_at("17T20:00")
+  expect_ending("aurora", ending)
+}
+
+fn stop_aurora_too_often() {
+  move_clock(day)
+  expect ask_now("ann", "STOP aurora fog") == "ERR clock_in_doubt"
+  move_clock(-day)
+  stop_and_resume("aurora", 500)
+  expect ask_now("ann", "STOP aurora fog") == "ERR too_many_stoppages"
+  restart_after(:crash, 0s)
+  expect ask_now("ann", "STOP aurora fog") == "ERR too_many_stoppages"
+  statement = ask_now("ann", "STATEMENT aurora")
+  expect statement.ends_with("\ndemurrage 952920 110291.67") and not statement.contains("stoppage")
+}
+
+test "four ships are settled, through stoppages, late charters and restarts" with scenarios {
+  with_server(() => {
+    go_through_leaps(:crash)
+    charter_boreas()
+    stop_boreas_in_its_notice_period()
+    stop_boreas_through_its_shifting()
+    settle_boreas_on_demurrage()
+    charter_castor_once_its_cargo_is_done()
+    withdraw_dido_during_a_stoppage()
+    charter_aurora_long_after_it_expired()
+    stop_aurora_too_often()
   })
 }
