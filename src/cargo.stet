@@ -19,13 +19,43 @@ pub type Cargo {
   pub readonly stoppages: List<Stoppage> = [],  // oldest first
   pub readonly done_at: Time? = none,
 }
+  // Stoppages come after the charter and before cargo is done, and one ends before the next begins.
+  claim @stoppages.is_empty() or @charter is not none
+  claim if @done_at is some(done) { @has_nothing_after(done) }
+  claim every stoppage in @stoppages {
+    if stoppage.resumed_at is some(resumed) { stoppage.at <= resumed }
+  }
+  claim every later in 0..@stoppages.size {
+    every earlier in 0..later {
+      @stoppages[earlier].resumed_at is some(resumed) and resumed <= @stoppages[later].at
+    }
+  }
 
-pub spec fn Cargo.has_nothing_after(self, time: Int) -> Bool { is_not_after(@done_at, time) }
+pub spec fn Cargo.has_nothing_after(self, time: Int) -> Bool {
+  is_not_after(@done_at, time) and every stoppage in @stoppages {
+    stoppage.at <= time and is_not_after(stoppage.resumed_at, time)
+  }
+}
 
 // Whether this is `earlier` with all of its events unchanged, and any new ones dated `time`.
 pub spec fn Cargo.follows(self, earlier: Cargo, time: Int) -> Bool {
   (@charter == earlier.charter or earlier.charter is none)
     and (@done_at == earlier.done_at or (earlier.done_at is none and is_at(@done_at, time)))
+    and @stoppages.size >= earlier.stoppages.size
+    and every number, stoppage in @stoppages {
+      if earlier.stoppages.get(number) is some(was) {
+        stoppage.follows(was, time)
+      } else {
+        stoppage.at == time and stoppage.resumed_at is none
+      }
+    }
+}
+
+spec fn Stoppage.follows(self, earlier: Stoppage, time: Int) -> Bool {
+  @at == earlier.at
+    and @reason == earlier.reason
+    and (@resumed_at == earlier.resumed_at
+      or (earlier.resumed_at is none and is_at(@resumed_at, time)))
 }
 
 pub const unreported = Cargo {}
@@ -42,6 +72,8 @@ pub fn Cargo.agree(edit self, charter: Charter) {
 }
 
 pub fn Cargo.stop(edit self, reason: Name, now: Time) {
+  proved require @has_nothing_after(now)
+
   if @done_at is not none { fail Refusal.already_done }
   if @charter is none { fail Refusal.no_charter }
   if @stoppage() is not none { fail Refusal.already_stopped }
@@ -49,11 +81,15 @@ pub fn Cargo.stop(edit self, reason: Name, now: Time) {
 }
 
 pub fn Cargo.resume(edit self, now: Time) {
+  proved require @has_nothing_after(now)
+
   if @stoppage() is none { fail Refusal.not_stopped }
   @stoppages[@stoppages.size - 1].resumed_at = now
 }
 
 pub fn Cargo.finish(edit self, now: Time) {
+  proved require @has_nothing_after(now)
+
   if @done_at is not none { fail Refusal.already_done }
   @done_at = now
 }

@@ -2,7 +2,7 @@
 // clock.
 import bytes { Bytes }
 import ./access { Caller }
-import ./cargo { Charter }
+import ./cargo { Cargo, Charter, Stoppage }
 import ./refusal { Refusal }
 import ./ships { Arrival, Name, Notice, NoticePeriod, Rank, Ship, Terms, Time, Turn }
 
@@ -462,6 +462,32 @@ spec fn is_recorded(caller: Caller, report: Report, now: Time, was: Ship?, ship:
     and (if report is :mooring { ship.moored_at == now } else { ship.moored_at == was?.moored_at })
     and (if report is :sailing { ship.sailed_at == now } else { ship.sailed_at == was?.sailed_at })
     and (ship.turn == was?.turn or (report is :notice(_, _) | :arrival and ship.turn?.at == now))
+    and is_recorded_for_cargo(
+      report,
+      now,
+      if was is some(known) { known.cargo() } else { cargo.unreported },
+      ship.cargo(),
+    )
+}
+
+spec fn is_recorded_for_cargo(report: Report, now: Time, was: Cargo, work: Cargo) -> Bool {
+  has_stoppages = match report {
+    :stoppage(reason) => work.stoppages == was.stoppages + [Stoppage { at: now, reason }]
+    :resumption => {
+      was.stoppages.last() is some(latest)
+        and work.stoppages
+          == was.stoppages[..was.stoppages.size - 1] + [Stoppage { ..latest, resumed_at: now }]
+    }
+    else => work.stoppages == was.stoppages
+  }
+
+  has_stoppages
+    and (if report is :charter(charter) {
+      work.charter == charter
+    } else {
+      work.charter == was.charter
+    })
+    and (if report is :completion { work.done_at == now } else { work.done_at == was.done_at })
 }
 
 spec fn is_same_but_for_turn(was: Ship?, ship: Ship?) -> Bool {
@@ -470,4 +496,5 @@ spec fn is_same_but_for_turn(was: Ship?, ship: Ship?) -> Bool {
     and ship?.arrival == was?.arrival
     and ship?.moored_at == was?.moored_at
     and ship?.sailed_at == was?.sailed_at
+    and if ship is some(after) and was is some(before) { after.cargo() == before.cargo() }
 }

@@ -1,5 +1,8 @@
 // How much of a ship's time counts against the charterer. It's worked out from the times of the
 // ship's events, so there's no running total to go wrong over a restart.
+part proofs/laytime
+
+import ./cargo { Stoppage }
 import ./ships { Notice, Ship, Terms, Time }
 
 // Where a ship lies. `outside` is outside port limits, and `anchorage` is inside them.
@@ -24,6 +27,12 @@ pub data Statement { periods: List<Period>, laytime: Size }
 pub data Interruption { from: Time, to: Time, excepted: Size, reason: Str }
 
 pub fn statement(ship: Ship, now: Time) -> Statement {
+  claim never panics
+  claim result.laytime == stopwatch(ship, now)
+  claim every each in result.periods {
+    each.counted == stopwatch(ship, each.to) - stopwatch(ship, each.from)
+  }
+
   // **Bound.** Laytime never exceeds the time since notice was tendered.
   claim result.laytime <= if ship.notice is some(notice) { max(0, now - notice.at) } else { 0 }
 
@@ -56,30 +65,106 @@ pub fn statement(ship: Ship, now: Time) -> Statement {
     }
   }
 
+  proof stands_while_nothing_counts(ship, 0, now)
   notice = ship.notice else return Statement { periods: [], laytime: 0 }
-  periods = spans(ship, notice, now).map(((stage, from, to)) => Period {
-    stage,
-    from,
-    to,
-    counted: counted_by(ship, to) - counted_by(ship, from),
-  })
-
+  [outside, anchorage, shifting, alongside] = spans(ship, notice, now)
+  proof stands_while_nothing_counts(ship, 0, notice.at)
+  proof stands_while_nothing_counts(ship, min(alongside.to, now), max(alongside.to, now))
+  proof stands_while_nothing_counts(ship, outside.from, anchorage.to)
+  proof stands_while_nothing_counts(ship, shifting.from, shifting.to)
+  proof grows_within_gross(ship, outside.from, outside.to)
+  proof grows_within_gross(ship, anchorage.from, anchorage.to)
+  periods = [
+    period(ship, outside),
+    period(ship, anchorage),
+    period(ship, shifting),
+    period(ship, alongside),
+  ]
   Statement { periods, laytime: periods.sum(each => each.counted) }
+}
+
+fn period(ship: Ship, span: Span) -> Period {
+  proved require span.from <= span.to
+
+  claim never panics
+  claim (result.stage, result.from, result.to) == (span.stage, span.from, span.to)
+  claim result.counted == stopwatch(ship, span.to) - stopwatch(ship, span.from)
+  claim result.counted <= span.to - span.from
+
+  Span { stage, from, to } = span
+  proof grows_within_gross(ship, from, to)
+  Period { stage, from, to, counted: counted_by(ship, to) - counted_by(ship, from) }
 }
 
 // The laytime up to `time`.
 pub fn counted_by(ship: Ship, time: Time) -> Int {
+  claim never panics
+  claim result == stopwatch(ship, time)
+
+  proof gross_in_closed_form(ship, time)
   gross_by(ship, time) - interruptions(ship, time).sum(each => each.excepted)
 }
 
 // There's one for each of the ship's stoppages, which may be empty.
 pub fn interruptions(ship: Ship, now: Time) -> List<Interruption> {
+  claim never panics
+
+  // Each runs from its report until work is resumed, cargo is done or the ship sails, or until now.
+  claim result.size == ship.cargo().stoppages.size
+  claim every number, line in result {
+    is_line_for(ship, ship.cargo().stoppages[number], now, line)
+  }
+
+  // **Stoppages.** One takes off just the time that would have counted, and nothing once the
+  // allowance is used up. Nothing else is taken off.
+  claim every line in result {
+    line.excepted
+      == if is_used_up(ship, stopwatch(ship, line.from)) {
+        0
+      } else {
+        gross_watch(ship, line.to) - gross_watch(ship, line.from)
+      }
+  }
+
+  claim result.sum(line => line.excepted) == gross_watch(ship, now) - stopwatch(ship, now)
+
+  proof runs_between_stoppages(ship, 0, 0, now)
   charter = ship.cargo().charter else return []
   end = min(ship.cargo().done_at else ship.sailed_at else now, now)
   var lines = List<Interruption>(), taken_off = 0
-  for stoppage in ship.cargo().stoppages {
+  spec var reached: Int = 0
+  for number, stoppage in ship.cargo().stoppages {
+    invariant reached
+      == if number == 0 {
+        0
+      } else {
+        min(ship.cargo().stoppages[number - 1].resumed_at else end, end)
+      }
+
+    invariant taken_off == gross_watch(ship, reached) - stopwatch(ship, reached)
+    invariant taken_off == lines.sum(line => line.excepted) and lines.size == number
+    invariant every done, line in lines {
+      is_line_for(ship, ship.cargo().stoppages[done], now, line)
+    }
+
+    invariant every line in lines {
+      line.excepted
+        == if is_used_up(ship, stopwatch(ship, line.from)) {
+          0
+        } else {
+          gross_watch(ship, line.to) - gross_watch(ship, line.from)
+        }
+    }
+
     from = min(stoppage.at, end)
     to = time_within(stoppage.resumed_at, from, end)
+    proof runs_between_stoppages(ship, number, reached, from)
+    proof runs_through_stoppage(ship, number, from, to)
+    proof grows_within_gross(ship, from, to)
+    proof grows_within_gross(ship, 0, to)
+    proof gross_in_closed_form(ship, from)
+    proof gross_in_closed_form(ship, to)
+    spec reached = to
 
     // Laytime can't reach the allowance during a stoppage, so all of one is excepted, or none.
     is_on_demurrage = gross_by(ship, from) - taken_off >= charter.allowed
@@ -88,6 +173,8 @@ pub fn interruptions(ship: Ship, now: Time) -> List<Interruption> {
     lines.push(Interruption { from, to, excepted, reason: stoppage.reason })
   }
 
+  proof runs_between_stoppages(ship, lines.size, reached, end)
+  proof stands_while_nothing_counts(ship, end, now)
   lines
 }
 
@@ -95,23 +182,24 @@ pub fn interruptions(ship: Ship, now: Time) -> List<Interruption> {
 fn gross_by(ship: Ship, time: Time) -> Int {
   notice = ship.notice else return 0
   done = ship.cargo().done_at else time
-  spans(ship, notice, time).sum(((stage, from, to)) => {
-    if not counts(notice.terms, stage) { return 0 }
-    max(0, min(to, done) - max(from, notice.at + notice.period))
+  spans(ship, notice, time).sum(span => {
+    if not counts(notice.terms, span.stage) { return 0 }
+    max(0, min(span.to, done) - max(span.from, notice.at + notice.period))
   })
 }
 
-// When each stage began and ended.
-fn spans(ship: Ship, notice: Notice, now: Time) -> [(Stage, Time, Time); 4] {
+data Span { stage: Stage, from: Time, to: Time }
+
+fn spans(ship: Ship, notice: Notice, now: Time) -> [Span; 4] {
   end = max(notice.at, min(ship.sailed_at else now, now))
   arrived = time_within(ship.arrival?.at, notice.at, end)
   called = time_within(ship.turn?.at, notice.at, end)
   moored = time_within(ship.moored_at, notice.at, end)
   [
-    (:outside, notice.at, arrived),
-    (:anchorage, arrived, called),
-    (:shifting, called, moored),
-    (:alongside, moored, end),
+    Span { stage: :outside, from: notice.at, to: arrived },
+    Span { stage: :anchorage, from: arrived, to: called },
+    Span { stage: :shifting, from: called, to: moored },
+    Span { stage: :alongside, from: moored, to: end },
   ]
 }
 
@@ -123,8 +211,8 @@ fn time_within(event: Time?, start: Time, end: Time) -> Time {
 
 // ## What's proved
 
-// Whether the second that begins at `second` is laytime, in the words of the spec.
-spec fn is_laytime(ship: Ship, second: Int) -> Bool {
+// Whether the terms count the second that begins at `second`, in the words of the spec.
+pub spec fn would_count(ship: Ship, second: Int) -> Bool {
   notice = ship.notice else return false
   if second < notice.at + notice.period or has_happened(ship.sailed_at, second) { return false }
   if has_happened(ship.cargo().done_at, second) { return false }
@@ -136,6 +224,46 @@ spec fn is_laytime(ship: Ship, second: Int) -> Bool {
     :port => has_happened(ship.arrival?.at, second) and not is_shifting
     :wibon => not is_shifting
   }
+}
+
+spec fn is_stopped(ship: Ship, second: Int) -> Bool {
+  any stoppage in ship.cargo().stoppages {
+    stoppage.at <= second and not has_happened(stoppage.resumed_at, second)
+  }
+}
+
+spec fn is_used_up(ship: Ship, laytime: Int) -> Bool {
+  ship.cargo().charter is some(charter) and laytime >= charter.allowed
+}
+
+// Whether the second is laytime, if there has been `so_far` before it. Once on demurrage, always on
+// demurrage.
+spec fn is_laytime(ship: Ship, second: Int, so_far: Int) -> Bool {
+  would_count(ship, second) and (not is_stopped(ship, second) or is_used_up(ship, so_far))
+}
+
+// The laytime up to `time`, counted a second at a time.
+pub spec fn stopwatch(ship: Ship, time: Int) -> Int {
+  claim 0 <= result <= max(time, 0)
+
+  if time <= 0 { return 0 }
+  so_far = stopwatch(ship, time - 1)
+  if is_laytime(ship, time - 1, so_far) { so_far + 1 } else { so_far }
+}
+
+// The same, as if there were no stoppages.
+pub spec fn gross_watch(ship: Ship, time: Int) -> Int {
+  claim 0 <= result <= max(time, 0)
+
+  if time <= 0 { return 0 }
+  gross_watch(ship, time - 1) + (if would_count(ship, time - 1) { 1 } else { 0 })
+}
+
+spec fn is_line_for(ship: Ship, stoppage: Stoppage, now: Int, line: Interruption) -> Bool {
+  line.reason == stoppage.reason
+    and line.from == min(stoppage.at, now)
+    and line.to
+      == min(stoppage.resumed_at else ship.cargo().done_at else ship.sailed_at else now, now)
 }
 
 // Where the ship lay during the second that begins at `second`.
@@ -152,8 +280,10 @@ pub proof fn counts_each_second(ship: Ship, now: Time, next: Time) {
   require next == now + 1
 
   claim statement(ship, 0).laytime == 0
+
+  spec so_far = statement(ship, now).laytime
   claim statement(ship, next).laytime
-    == statement(ship, now).laytime + (if is_laytime(ship, now) { 1 } else { 0 })
+    == so_far + (if is_laytime(ship, now, so_far) { 1 } else { 0 })
 }
 
 // Each of those seconds is counted on the line for the stage that the ship was at, and on no other.
@@ -161,7 +291,8 @@ pub proof fn counts_on_the_right_line(ship: Ship, now: Time, next: Time) {
   require next == now + 1
 
   claim every line, each in statement(ship, next).periods {
-    is_counted = is_laytime(ship, now) and stage_at(ship, now) == each.stage
+    is_counted =
+      is_laytime(ship, now, statement(ship, now).laytime) and stage_at(ship, now) == each.stage
     each.counted == statement(ship, now).periods[line].counted + (if is_counted { 1 } else { 0 })
   }
 }
@@ -179,4 +310,11 @@ pub proof fn keeps_the_past(
   claim statement(after, shown_at).laytime == statement(before, shown_at).laytime
   claim statement(after, now).laytime >= statement(before, shown_at).laytime
   claim if before.notice is not none { statement(after, shown_at) == statement(before, shown_at) }
+
+  runs_alike_until_change(before, after, changed_at, shown_at)
+  prove every time in 0..=shown_at { stopwatch(after, time) == stopwatch(before, time) } by {
+    runs_alike_until_change(before, after, changed_at, time)
+  }
+
+  grows_within_gross(after, shown_at, now)
 }

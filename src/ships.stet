@@ -48,6 +48,7 @@ pub type Ship {
       and arrival.at <= turn.at
   }
   claim if @moored_at is some(moored) { @turn is some(turn) and turn.at <= moored }
+  claim @cargo().charter is none or @notice is not none
   claim if @cargo().done_at is some(done) { @moored_at is some(moored) and moored <= done }
   claim if @sailed_at is some(sailed) { @has_nothing_after(sailed) }
 
