@@ -65,15 +65,12 @@ pub fn statement(ship: Ship, now: Time) -> Statement {
     }
   }
 
-  proof stands_while_nothing_counts(ship, 0, now)
   notice = ship.notice else return Statement { periods: [], laytime: 0 }
   [outside, anchorage, shifting, alongside] = spans(ship, notice, now)
   proof stands_while_nothing_counts(ship, 0, notice.at)
   proof stands_while_nothing_counts(ship, min(alongside.to, now), max(alongside.to, now))
   proof stands_while_nothing_counts(ship, outside.from, anchorage.to)
   proof stands_while_nothing_counts(ship, shifting.from, shifting.to)
-  proof grows_within_gross(ship, outside.from, outside.to)
-  proof grows_within_gross(ship, anchorage.from, anchorage.to)
   periods = [
     period(ship, outside),
     period(ship, anchorage),
@@ -132,7 +129,7 @@ pub fn interruptions(ship: Ship, now: Time) -> List<Interruption> {
   charter = ship.cargo().charter else return []
   end = min(ship.cargo().done_at else ship.sailed_at else now, now)
   var lines = List<Interruption>(), taken_off = 0
-  spec var reached: Int = 0
+  spec var reached: Int = 0  // when the previous stoppage ended
   for number, stoppage in ship.cargo().stoppages {
     invariant reached
       == if number == 0 {
@@ -143,25 +140,12 @@ pub fn interruptions(ship: Ship, now: Time) -> List<Interruption> {
 
     invariant taken_off == gross_watch(ship, reached) - stopwatch(ship, reached)
     invariant taken_off == lines.sum(line => line.excepted) and lines.size == number
-    invariant every done, line in lines {
-      is_line_for(ship, ship.cargo().stoppages[done], now, line)
-    }
-
-    invariant every line in lines {
-      line.excepted
-        == if is_used_up(ship, stopwatch(ship, line.from)) {
-          0
-        } else {
-          gross_watch(ship, line.to) - gross_watch(ship, line.from)
-        }
-    }
 
     from = min(stoppage.at, end)
     to = time_within(stoppage.resumed_at, from, end)
     proof runs_between_stoppages(ship, number, reached, from)
     proof runs_through_stoppage(ship, number, from, to)
     proof grows_within_gross(ship, from, to)
-    proof grows_within_gross(ship, 0, to)
     proof gross_in_closed_form(ship, from)
     proof gross_in_closed_form(ship, to)
     spec reached = to
@@ -275,7 +259,8 @@ spec fn stage_at(ship: Ship, second: Int) -> Stage {
 
 spec fn has_happened(event: Time?, second: Int) -> Bool { event is some(at) and at <= second }
 
-// **Terms.** Laytime starts at nothing, and grows by exactly the seconds that the terms count.
+// **Terms.** Laytime starts at nothing, and grows by exactly the seconds that the terms count and
+// no stoppage takes off.
 pub proof fn counts_each_second(ship: Ship, now: Time, next: Time) {
   require next == now + 1
 

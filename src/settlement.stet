@@ -63,7 +63,6 @@ fn expiry(ship: Ship, allowed: Allowance, now: Time) -> Time? {
   var short: Time = 0, reached = now
   while reached - short > 1 {
     decreases reached - short
-    invariant short < reached <= now
     invariant laytime.stopwatch(ship, short) < allowed <= laytime.stopwatch(ship, reached)
 
     middle: Time = (short + reached) / 2

@@ -39,10 +39,7 @@ proof fn runs_through_stoppage(ship: Ship, number: Int, from: Int, to: Int) {
       0
     }
 
-  if from < to {
-    runs_through_stoppage(ship, number, from, to - 1)
-    grows_within_gross(ship, from, to - 1)
-  }
+  if from < to { runs_through_stoppage(ship, number, from, to - 1) }
 }
 
 pub proof fn stands_while_nothing_counts(ship: Ship, from: Int, to: Int) {
