@@ -491,6 +491,58 @@ test "a ship may have 500 stoppages, and that refusal comes last but for the clo
   })
 }
 
+test "a statement lists 500 stoppages with the longest reasons" with scenarios {
+  with_server(() => {
+    tender_with_charter("aurora", "1h")
+    reason = "r".repeat(64)
+    for _ in 0..500 {
+      expect ask_now("ann", "RESUME aurora\nSTOP aurora {reason}").ends_with(reason)
+      move_clock(2s)
+    }
+
+    lines = ask("ann", "STATEMENT aurora").lines()
+    expect lines.count(line => line.starts_with("stoppage") and line.ends_with(reason)) == 500
+    expect lines.last_items(3) == ["laytime 0", "allowed 3600", "remaining 3600"]
+  })
+}
+
+test "no reply to an agent shows another's rates, stoppages or cargo" with scenarios {
+  with_server(() => {
+    expect ask("office", "RELEASE north") == "OK free"
+    _ = ask("ann", "NOTICE aurora port 0s\nARRIVE aurora\nMOOR aurora")
+    reports = [
+      "CHARTER aurora 1h 100 50",
+      "STOP aurora rain",
+      "RESUME aurora",
+      "DONE aurora",
+      "SAIL aurora",
+    ]
+    for line in reports[..each(0..=5)] { expect ask("ann", line).starts_with("OK") }
+    expect ask_all("bob", reports[..] + ["STATUS aurora", "STATEMENT aurora"])
+      == List.filled(7, Text("ERR not_yours"))
+  })
+}
+
+test "whatever fails, a confirmed report is kept, and the demurrage shown isn't taken back"
+    with scenarios {
+  with_server(() => {
+    tender_with_charter("aurora", "1m")
+    wait(100s)
+    expect_ending("aurora", ["demurrage 40 40.00"])
+    reply = simulate(() => ask("ann", "STOP aurora rain"))
+
+    power_loss()
+    move_clock(-1h)
+    start([])
+    reconnect()
+    expect_outcome(reply, was_made: ask("ann", "STATUS aurora") == "OK expected stopped rain")
+    statement = ask("ann", "STATEMENT aurora")
+    seconds =
+      statement.cut_text("\ndemurrage ").1?.cut(' ').0.to_int() else panic("there's no demurrage")
+    expect seconds >= 40 and statement.ends_with(" {seconds}.00")
+  })
+}
+
 // ## Waiting
 
 test "every connection that waits for a ship hears of its turn, and no other does" with scenarios {

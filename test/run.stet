@@ -9,6 +9,7 @@ import ./driver { expect_reply, read_lines, ship_name, sign_in }
 const agent_count = 11  // Ten fill the port.
 const ships_per_agent = 1000
 const listener_count = 200
+const longest_reason: Text = "r".repeat(64)
 
 fn start_server(port: net.Port) -> exec.Child {
   agents = List.filled_by(agent_count, i => "agent-{i}:token-for-tests-{i}").join(",")
@@ -30,6 +31,16 @@ fn fill_port(port: net.Port) {
   }
 
   expect_reply(sign_in(port, "{agent_count - 1}"), "ARRIVE extra", "ERR too_many_ships")
+}
+
+fn stop_line() -> Text { "STOP {ship_name(1)} {longest_reason}" }
+
+fn use_up_stoppages(agent: net.Conn) {
+  expect_reply(agent, "CHARTER {ship_name(1)} 8760h 9999999.99 9999999.99", "OK waiting 2")
+  for _ in 0..500 {
+    expect_reply(agent, stop_line(), "OK waiting 2 stopped {longest_reason}")
+    expect_reply(agent, "RESUME {ship_name(1)}", "OK waiting 2")
+  }
 }
 
 fn list_queue(port: net.Port) -> List<Text> {
@@ -58,11 +69,13 @@ fn main() {
   port = settings.port("PORT") else panic("PORT isn't set")
   killed = start_server(port)
   fill_port(port)
+  use_up_stoppages(sign_in(port, "0"))
   queue = list_queue(port)
   _ = exec.stop(killed, :kill, 10s)
 
   server = start_server(port)
   if list_queue(port) != queue { panic("the queue changed over a restart") }
+  expect_reply(sign_in(port, "0"), stop_line(), "ERR too_many_stoppages")
   serve_first_ship(port)
 
   // On Windows, :term is a kill.
