@@ -1,5 +1,5 @@
 # Anchorage berth queue
-A TCP server that keeps a port's berth queue, and a laytime statement for each ship. Agents tender notice of readiness, report arrival and wait for a berth. The harbour office releases berths as they free up. Each change is on disk before it's confirmed, so the queue survives a restart.
+A TCP server that keeps a port's berth queue, and a laytime statement for each ship, with its demurrage or despatch. Agents tender notice of readiness, report arrival and wait for a berth. The harbour office releases berths as they free up. Each change is on disk before it's confirmed, so the queue survives a restart.
 
 ## Running it
     stet build
@@ -34,6 +34,10 @@ A request is one line, and the first is `LOGIN token`. The reply is `OK …` or 
 | `ARRIVE ship` | agent | Reports arrival in port limits, before or after the notice |
 | `WAIT ship [timeout]` | either | Replies once the ship has been given a berth or has sailed, or at the timeout or a shutdown |
 | `MOOR ship` | either | Reports that the ship is at its berth |
+| `CHARTER ship allowed demurrage despatch` | agent | Gives the allowed laytime and two daily rates, once, between the notice and the sailing. The allowance is written like a notice period, from a second to a year. A rate has no decimals or two, from `0` to `9999999.99` |
+| `STOP ship reason` | either | Begins a stoppage, at any stage between the charter and `DONE`. The reason is written like a name |
+| `RESUME ship` | either | Ends the stoppage, as do `DONE` and `SAIL` |
+| `DONE ship` | either | Reports that a moored ship's cargo is finished. Nothing counts afterwards, but it keeps its berth |
 | `SAIL ship` | either | Reports that it has left, or withdraws it from the queue |
 | `STATUS ship` | either | Says where the ship stands |
 | `STATEMENT ship` | either | Lists its laytime statement, even after it has sailed |
@@ -43,7 +47,7 @@ A request is one line, and the first is `LOGIN token`. The reply is `OK …` or 
 | `BERTHS` | office | Lists the berths, each as `free`, `held ship` or `closed` |
 | `CLOCK time` | office | Gives the true time, as in `2027-03-01T09:12:00Z`, to have the machine's clock trusted |
 
-A ship belongs to the agent who first reports it, and "either" means that agent or the office. Its status is `expected` (tendered, but not arrived), `arrived` (but not tendered), `waiting position`, `shifting berth`, `moored berth` or `sailed`.
+A ship belongs to the agent who first reports it, and "either" means that agent or the office. Its status is `expected` (tendered, but not arrived), `arrived` (but not tendered), `waiting position`, `shifting berth`, `moored berth` or `sailed`. Until it sails, that ends in `stopped reason` during a stoppage, and in `done` after `DONE`.
 
 A name has up to 64 letters, digits and `-_./`, in either case. A ship's name stands for one call at the port and can't be used again, so put the voyage in it.
 
@@ -61,6 +65,51 @@ A statement gives the notice period, and then each stage with its start, its end
 Keep the sending side open during a WAIT. The server can't tell a client that has closed it, as `nc -N` does, from one that has gone. So unless the ship's turn has already come or the timeout is `0s`, it replies `ERR keep_open` and closes the connection. Requests that were held behind the wait are dropped, and the ship keeps its place.
 
 src/refusal.stet lists the reasons for a refusal, which changes nothing. After `ERR down` or no reply, a change may or may not have been made. Send it again, since a change that already holds is refused. The server closes the connection after `login_first`, `bad_token`, `bad_request`, `keep_open` and `busy`.
+
+## From notice to settlement
+This charter allows 24 hours, with demurrage at 24,000 a day and despatch at 12,000:
+
+    1 March 09:00  Agent   > NOTICE boreas/7 port 6h           OK expected
+                   Agent   > CHARTER boreas/7 24h 24000 12000  OK expected
+                   Agent   > ARRIVE boreas/7                   OK waiting 1
+    1 March 18:00  Office  > RELEASE south                     OK held boreas/7
+    1 March 19:00  Agent   > MOOR boreas/7                     OK moored south
+    2 March 00:00  Agent   > STOP boreas/7 rain                OK moored south stopped rain
+    2 March 10:00  Agent   > RESUME boreas/7                   OK moored south
+    3 March 08:00  Agent   > DONE boreas/7                     OK moored south done
+    3 March 13:00  Agent   > SAIL boreas/7                     OK sailed
+
+`STATEMENT boreas/7` then leaves out the ten hours of rain, and the five between finishing cargo and sailing:
+
+    OK 11
+    as_of 2027-03-03T13:00:00Z
+    notice port 2027-03-01T09:00:00Z 2027-03-01T15:00:00Z
+    anchorage 2027-03-01T09:00:00Z 2027-03-01T18:00:00Z 32400 10800
+    shifting 2027-03-01T18:00:00Z 2027-03-01T19:00:00Z 3600 0
+    alongside 2027-03-01T19:00:00Z 2027-03-03T13:00:00Z 151200 97200
+    stoppage 2027-03-02T00:00:00Z 2027-03-02T10:00:00Z 36000 36000 rain
+    done 2027-03-03T08:00:00Z
+    laytime 108000
+    allowed 86400
+    expired 2027-03-03T02:00:00Z
+    demurrage 21600 6000.00
+
+Time in a stoppage doesn't count, and doesn't lengthen the notice period. But once on demurrage, always on demurrage: from the moment that laytime reaches the allowance, stoppages take nothing off. Shifting still never counts. A charter covers the whole call, however late it's sent.
+
+These lines follow the stages, and those from `allowed` on need a charter:
+
+| Line | What it says |
+|-|-|
+| `stoppage from to seconds excepted reason` | Each stoppage of a second or more, oldest first. `excepted` is the seconds that would have counted but for it. One that's still going runs to `as_of` |
+| `done time` | When cargo was finished, if it has been |
+| `laytime seconds` | The total of the stages' counted seconds, including time on demurrage |
+| `allowed seconds` | The allowance |
+| `expired time` | When laytime reached the allowance, if it has |
+| `demurrage seconds amount` | The laytime beyond the allowance, if there's any |
+| `despatch seconds amount` | Or else the time saved, even none, if cargo is done |
+| `remaining seconds` | Or else what's left of the allowance, even if the ship has sailed |
+
+An amount is the seconds times the daily rate over 86,400, rounded once to the nearest hundredth, with a half going up.
 
 ## When the clock is wrong
 The server expects the time to be the last one that it saved, plus the time that has really passed since. While the machine's clock is more than five minutes ahead of that, it's in doubt. A change then gets `ERR clock_in_doubt`, and a statement is given as of the last saved time, which its `as_of` line shows. Other reads and waits go on.
@@ -83,6 +132,8 @@ A right clock needs `CLOCK` after a start that's more than seven days past the l
 
 ## Limits
 - Ships that have sailed are kept for good, and an agent has no quota of them. So one agent's runaway script can fill the memory, which takes about 750,000 ships for 256 MB. Everyone's new ships then get `ERR too_many_ships`, until the server is given more by `STET_MEMORY` or its container.
+- A ship may have 500 stoppages, including those of no seconds. After that, or once memory is short, `STOP` gets `ERR too_many_stoppages`. Charters and stoppages are kept for good too, so ships that have them fill the memory sooner.
+- Once the log holds a `CHARTER` or a `DONE`, a build from before those reports won't start on it.
 - Connections need memory too. If it runs out altogether, some of them crash, and are reset with no reply even in a WAIT. With 16 MB that's already full of ships, that takes about 250 waiting connections.
 - An agent can use up any name by reporting it first.
 - The server can't tell a log that has lost its end, such as a backup that was cut short, from a crash. It starts without the later changes, and at most logs a line about it.
@@ -93,6 +144,7 @@ About the queue (src/harbour.stet):
 - A waiting ship's position is one more than the number of waiting ships that are ahead of it by that rule.
 - No berth is held by two ships, and none is free while a ship is waiting.
 - A notice, an arrival, a mooring or a sailing is accepted exactly when it's valid: the caller may make it, it's new, the ship hasn't sailed, and a ship that moors has a berth. It's recorded for the ship that it names, with the terms and period that were tendered, at the time that the desk gave it or of the last change if that's later. No ship appears or gains an event in any other way, apart from being given a berth.
+- The same goes for `CHARTER`, `STOP`, `RESUME` and `DONE`, with their allowance, rates and reason. A charter needs a notice and the ship's own agent, a stoppage needs a charter and unfinished cargo, and `DONE` needs a mooring. Stoppages never overlap, and none of these reports changes a ship's place in the queue or its berth.
 - No change loses a ship or rewrites one of its recorded events, and a refused change leaves everything as it was.
 - A berth opens only when the office releases it, and closes only when the office closes it or its own ship sails. A ship is only given the berth that's being released, or else the one that has been free longest.
 - The office can release any berth that's neither free nor held, and close any that's free.
@@ -101,7 +153,7 @@ About the queue (src/harbour.stet):
 About the desk, which makes the changes (src/desk.stet, src/timekeeper.stet and src/doubt.stet):
 - A change is made only after the log has accepted it, and is logged only if it can be made. It's the change that was handed in, in that caller's name and at the time on the desk's clock, and it's made exactly when the desk answers OK.
 - A valid change is refused only by the disk, by a clock in doubt, or by `Desk.admit`, which has the limits and the list of berths.
-- A new ship is only taken if the runtime has just said that there's memory to grow.
+- A new ship or stoppage is only taken if the runtime has just said that there's memory to grow, and no ship is given more than 500 stoppages.
 - The time that it hands on for a statement is that of the last change, statement or `CLOCK` that a log accepted. While the server runs, that time never goes back, and it only moves to what the machine's clock shows just then, or by one second for a notice.
 - A statement is up to date unless the clock is in doubt or the disk refuses to save its time.
 - While the clock is in doubt, no change is made and the saved time doesn't move, except by the office's `CLOCK`. No other clock gets `clock_in_doubt`.
@@ -110,13 +162,19 @@ About the desk, which makes the changes (src/desk.stet, src/timekeeper.stet and 
 - It announces the turn of a ship without a berth when a change gives it one or it sails, and not before.
 
 About privacy (src/privacy.stet):
-- What the harbour tells an agent, in a reply or a refusal, depends on no ship but that agent's own, apart from their positions in the queue and which names are taken. So it can't read another agent's statement. This leaves out how long a reply takes, `too_many_ships`, which shows that the port is full, and `clock_in_doubt` and a statement's times while the clock stands still or is in doubt or the disk is failing, which show when the server last saved something.
+- What the harbour tells an agent, in a reply or a refusal, depends on no ship but that agent's own, apart from their positions in the queue and which names are taken. So it can't read another agent's statement or rates. This leaves out how long a reply takes, `too_many_ships` and `too_many_stoppages`, which can show that the port or the memory is full, and `clock_in_doubt` and a statement's times while the clock stands still or is in doubt or the disk is failing, which show when the server last saved something.
 
 About a statement, given a ship's recorded events (src/laytime.stet):
-- Laytime grows by exactly the seconds that the terms count. Shifting never counts, and under berth terms nor does waiting.
-- The lines run from the tender until the sailing, or the statement's time, with no gap or overlap. The ship was at a line's stage from its start to its end, and each second of laytime is counted on the line that covers it.
+- Laytime grows by exactly the seconds that the terms count, apart from those in a stoppage before the allowance is used up. Shifting never counts, nor does time after `DONE`, and under berth terms nor does waiting.
+- A stoppage runs from its report until `RESUME`, `DONE`, the sailing or the statement's time. Its excepted seconds are exactly those of it that would have counted, or none once the allowance is used up, and nothing else is taken off.
+- The stages' lines run from the tender until the sailing, or the statement's time, with no gap or overlap. The ship was at a line's stage from its start to its end, and each second of laytime is counted on the line that covers it.
 - Laytime never exceeds the time since notice was tendered.
-- As long as the clock doesn't go back, no later event takes back time that has been counted, or changes the lines up to then.
+- As long as the clock doesn't go back, no later event takes back time that has been counted, or changes the stages' lines up to then.
+
+About a settlement, given the same (src/settlement.stet):
+- Demurrage is for exactly the laytime beyond the allowance. Despatch is for exactly the time saved, and only if cargo is done within the allowance. Each amount is at its own rate, and rounded as above.
+- `expired` is the moment that laytime reached the allowance, and is there exactly when it has.
+- As long as the clock doesn't go back, no later event lessens the demurrage that a statement has shown, or changes its despatch. So no ship has both.
 
 The proofs begin at a request that has been parsed, from a caller who has signed in. They stop at the calls to the logs and to the waiting connections, and don't cover how a reply is worded. Their times are whole seconds on the server's clock, so laytime is only as right as a clock that isn't doubted. They take real time from the machine's steady clock, which nobody can set.
 
@@ -125,13 +183,14 @@ No index or arithmetic in the server's own code can fail, short of a counter pas
 ## What's only tested
 - That each line reaches the desk as the right request, and that the replies' text and QUEUE's order are right. The whole server is compared with a second-by-second model (src/model.tests), through restarts and a clock that's set back or in doubt.
 - That confirmed changes survive a kill, a power failure and a bad disk, and that replaying the log rebuilds the same harbour.
-- That a restart takes back no laytime that a statement has shown, even with the clock set back.
+- That a restart takes back no laytime or demurrage that a statement has shown, even with the clock set back.
 - That a change in doubt gets any other refusal first, and that the doubt begins and ends as a model of the rule says, through leaps, restarts and `CLOCK`.
+- Which refusal a report gets if several apply, and that `STOP` isn't refused short of its limits.
 - That notices which are a second or more apart get different dates, even with the clock set back.
 - That every waiting connection hears the announcement of its ship's turn, and that a wait gets a reply however else it ends.
 - Signing in, the list of berths, the quotas of ships and the closing of silent connections.
 
-test/run.stet runs the built server with a full port of 10,000 ships, and kills and restarts it. test/memory.stet fills its memory, and expects `ERR too_many_ships` and a restart that works. It also crowds it with waits that have many requests behind them.
+test/run.stet runs the built server with a full port of 10,000 ships, one of them with 500 stoppages, and kills and restarts it. test/memory.stet fills its memory, and expects `ERR too_many_ships`, `ERR too_many_stoppages` and a restart that works. It also crowds it with waits that have many requests behind them.
 
 ## The files
-talk.stet handles a connection, and hands each request to the one task in desk.stet, which logs and makes the changes. timekeeper.stet is its clock, doubt.stet says when the machine's is in doubt, and board.stet is where connections wait. The rules are in harbour.stet, ships.stet and laytime.stet, which do no input or output, and replies.stet words the replies. NOTES.md has the rules that must always hold, and the smaller ones.
+talk.stet handles a connection, and hands each request to the one task in desk.stet, which logs and makes the changes. timekeeper.stet is its clock, doubt.stet says when the machine's is in doubt, and board.stet is where connections wait. The rules are in harbour.stet, ships.stet, cargo.stet, laytime.stet and settlement.stet, which do no input or output, and replies.stet words the replies. src/proofs has the lemmas about laytime. NOTES.md has the rules that must always hold, and the smaller ones.
