@@ -8,7 +8,7 @@ pub type Allowance = Int where 1 <= it <= 365 * 24 * 3600
 pub type Money = Decimal(2)
 pub type DailyRate = Money where 0 <= it <= 9_999_999.99
 
-// It covers the whole call, so it has no date.
+// It covers the whole call, even once it's amended, so it has no date.
 pub data Charter { allowed: Allowance, demurrage: DailyRate, despatch: DailyRate }
 
 // One that's never resumed ends when cargo is done or the ship sails.
@@ -68,6 +68,12 @@ pub fn Cargo.stoppage(self) -> read Stoppage? {
 
 pub fn Cargo.agree(edit self, charter: Charter) {
   if @charter is not none { fail Refusal.already_chartered }
+  @charter = charter
+}
+
+pub fn Cargo.amend(edit self, charter: Charter) {
+  if @charter is none { fail Refusal.no_charter }
+  if @charter == charter { fail Refusal.unchanged }
   @charter = charter
 }
 

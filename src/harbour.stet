@@ -15,6 +15,7 @@ pub type Report =
   | charter(Charter)
   | stoppage(reason: Name)
   | resumption
+  | amendment(Charter)
 
 pub type Change = report(ship: Name, Report) | release(berth: Name) | close(berth: Name)
 
@@ -287,7 +288,7 @@ fn Harbour.ship_after(self, caller: Caller, name: Name, report: Report, now: Tim
   proved require now >= @changed_at
 
   var ship = match (caller, report) {
-    (:office(_), :notice(_, _) | :arrival | :charter(_)) => fail Refusal.agents_only
+    (:office(_), :notice(_, _) | :arrival | :charter(_) | :amendment(_)) => fail Refusal.agents_only
     (:agent(agent), :notice(_, _) | :arrival) if @find(name) is none => Ship(agent)
     else => @ship(caller, name)
   }
@@ -299,6 +300,7 @@ fn Harbour.ship_after(self, caller: Caller, name: Name, report: Report, now: Tim
     :sailing => ship.sail(now)
     :completion => ship.finish_cargo(now)
     :charter(charter) => ship.agree_charter(charter)
+    :amendment(charter) => ship.amend_charter(charter)
     :stoppage(reason) => ship.stop_work(reason, now)
     :resumption => ship.resume_work(now)
   }
@@ -425,6 +427,8 @@ spec fn is_valid_report(caller: Caller, known: Ship?, report: Report) -> Bool {
     :mooring => (is_its_agent or is_office) and ship.turn is not none and ship.moored_at is none
     :sailing => is_its_agent or is_office
     :charter(_) => is_its_agent and ship.notice is not none and ship.cargo().charter is none
+    :amendment(charter) =>
+      is_its_agent and ship.cargo().charter is some(agreed) and agreed != charter
     :stoppage(_) => {
       (is_its_agent or is_office)
         and ship.cargo().charter is not none
@@ -482,7 +486,7 @@ spec fn is_recorded_for_cargo(report: Report, now: Time, was: Cargo, work: Cargo
   }
 
   has_stoppages
-    and (if report is :charter(charter) {
+    and (if report is :charter(charter) | :amendment(charter) {
       work.charter == charter
     } else {
       work.charter == was.charter

@@ -1,4 +1,5 @@
 // Compares the harbour and its statements with the model.
+import ./cargo { Money }
 import ./laytime
 import ./model {
   Incident, Model, Quay, ShortAllowance, ShortPeriod, Step, Stretch, call_with, without_joins,
@@ -12,6 +13,11 @@ fn change_for(step: Step) -> Change? {
     :moor(vessel) => :report(vessel.name, :mooring)
     :charter(vessel, allowed) =>
       :report(vessel.name, :charter(Charter { allowed, demurrage: 23_760, despatch: 9000.25 }))
+    :amend(vessel, allowed, rates) => :report(vessel.name, :amendment(Charter {
+      allowed,
+      demurrage: Money.units(rates.demurrage),
+      despatch: Money.units(rates.despatch),
+    }))
     :stop(vessel, reason) => :report(vessel.name, :stoppage(reason.name))
     :resume(vessel) => :report(vessel.name, :resumption)
     :finish(vessel) => :report(vessel.name, :completion)
@@ -82,7 +88,7 @@ test "the harbour agrees with a model, and its log rebuilds it" (steps: List<Ste
   expect_agreement(steps)
 }
 
-test "a call with many stoppages agrees with the model" (
+test "a call with many stoppages and amendments agrees with the model" (
   terms: Terms,
   period: ShortPeriod,
   allowed: ShortAllowance,

@@ -6,7 +6,7 @@ import server/scenarios {
   checkpoint, close, day, kill, move_clock, power_loss, send_sigterm, set_disk_fault, start, wait,
   write_bytes,
 }
-import ./model { Model, Quay, Step, Vessel, without_joins }
+import ./model { Model, Quay, Step, Vessel, money_text, without_joins }
 
 const settings: List<Text> = [
   "--listen",
@@ -513,13 +513,14 @@ test "no reply to an agent shows another's rates, stoppages or cargo" with scena
     reports = [
       "CHARTER aurora 1h 100 50",
       "STOP aurora rain",
+      "AMEND aurora 2h 200 100",
       "RESUME aurora",
       "DONE aurora",
       "SAIL aurora",
     ]
-    for line in reports[..each(0..=5)] { expect ask("ann", line).starts_with("OK") }
+    for line in reports[..each(0..=6)] { expect ask("ann", line).starts_with("OK") }
     expect ask_all("bob", reports[..] + ["STATUS aurora", "STATEMENT aurora"])
-      == List.filled(7, Text("ERR not_yours"))
+      == List.filled(8, Text("ERR not_yours"))
   })
 }
 
@@ -540,6 +541,88 @@ test "whatever fails, a confirmed report is kept, and the demurrage shown isn't 
     seconds =
       statement.cut_text("\ndemurrage ").1?.cut(' ').0.to_int() else panic("there's no demurrage")
     expect seconds >= 40 and statement.ends_with(" {seconds}.00")
+  })
+}
+
+// ## Amendments
+
+test "a charter is amended by its ship's agent, to new figures, until the sailing" with scenarios {
+  with_server(() => {
+    amend = "AMEND aurora 2h 100 50"
+    expect ask("office", amend) == "ERR agents_only"
+    expect ask_all("ann", [amend, "ARRIVE aurora", amend])
+      == ["ERR unknown_ship", "OK arrived", "ERR no_charter"]
+    expect ask("bob", amend) == "ERR not_yours"
+    expect ask_all("ann", ["NOTICE aurora berth 0s", "CHARTER aurora 1h 100 50", amend, amend])
+      == ["OK waiting 1", "OK waiting 1", "OK waiting 1", "ERR unchanged"]
+
+    // Any one of the figures makes it a change.
+    expect ask_all("ann", ["AMEND aurora 2h 100.01 50", "AMEND aurora 2h 100.01 49.99"])
+      == ["OK waiting 1", "OK waiting 1"]
+    expect ask_all("ann", ["SAIL aurora", amend, "AMEND aurora 2h 100.01 49.99"])
+      == ["OK sailed", "ERR already_sailed", "ERR already_sailed"]
+    expect_ending("aurora", ["laytime 0", "allowed 7200", "remaining 7200"])
+  })
+}
+
+test "an amendment after cargo is done can turn despatch into demurrage" with scenarios {
+  with_server(() => {
+    expect ask_now("office", "RELEASE north") == "OK free"
+    tender_with_charter("aurora", "90s")
+    _ = ask_now("ann", "ARRIVE aurora\nMOOR aurora")
+    wait(86s)
+    expect ask_now("ann", "STOP aurora rain") == "OK moored north stopped rain"
+    wait(3s)
+    expect ask_now("ann", "DONE aurora") == "OK moored north done"
+    expect_ending("aurora", ["laytime 86", "allowed 90", "despatch 4 2.00"])
+
+    expect ask_now("ann", "AMEND aurora 84s 86400 43200") == "OK moored north done"
+    expect_ending("aurora", [
+      "laytime 89",
+      "allowed 84",
+      "expired 2027-03-01T09:01:24Z",
+      "demurrage 5 5.00",
+    ])
+  })
+}
+
+test "the clock's and the disk's refusals of an amendment come last" with scenarios {
+  with_server(() => {
+    tender_with_charter("aurora", "1h")
+    expect ask("ann", "ARRIVE boreas") == "OK arrived"
+    is_disk_full = each(false, true)
+    if is_disk_full { set_disk_fault(:full) } else { move_clock(day) }
+    expect ask_all("ann", ["AMEND boreas 2h 1 1", "AMEND aurora 1h 86400 43200"])
+      == ["ERR no_charter", "ERR unchanged"]
+    expect ask("ann", "AMEND aurora 2h 1 1")
+      == if is_disk_full { "ERR try_later" } else { "ERR clock_in_doubt" }
+    expect_ending("aurora", ["allowed 3600", "remaining 3600"])
+  })
+}
+
+test "an amendment is made once, even if several connections send it together" with scenarios {
+  with_server(() => {
+    tender_with_charter("aurora", "1h")
+    sign_in("ann-2", "ann")
+    callers = ["ann", "ann-2", "bob"]
+    replies = simulate(only: [], () => tasks.map(callers, who => ask(who, "AMEND aurora 2h 1 1")))
+    expect replies.sorted() == ["ERR not_yours", "ERR unchanged", "OK expected"]
+  })
+}
+
+test "whatever fails, a ship keeps the last figures that were confirmed" with scenarios {
+  with_server(() => {
+    tender_with_charter("aurora", "1h")
+    expect ask("ann", "AMEND aurora 2h 1 1") == "OK expected"
+    reply = simulate(() => ask("ann", "AMEND aurora 3h 1 1"))
+
+    power_loss()
+    start([])
+    reconnect()
+    statement = ask("ann", "STATEMENT aurora")
+    was_made = statement.contains("\nallowed 10800\n")
+    expect was_made or statement.contains("\nallowed 7200\n")
+    expect_outcome(reply, was_made)
   })
 }
 
@@ -893,6 +976,10 @@ fn request_for(step: Step) -> (Text, Text)? {
     :arrive(vessel) => ("ann", "ARRIVE {vessel.name}")
     :moor(vessel) => ("ann", "MOOR {vessel.name}")
     :charter(vessel, allowed) => ("ann", "CHARTER {vessel.name} {allowed}s 23760 9000.25")
+    :amend(vessel, allowed, rates) => {
+      figures = "{allowed}s {money_text(rates.demurrage)} {money_text(rates.despatch)}"
+      ("ann", "AMEND {vessel.name} {figures}")
+    }
     :stop(vessel, reason) => ("ann", "STOP {vessel.name} {reason.name}")
     :resume(vessel) => ("office", "RESUME {vessel.name}")
     :finish(vessel) => ("ann", "DONE {vessel.name}")

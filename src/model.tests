@@ -9,9 +9,13 @@ pub type Reason = rain | strike
 pub type ShortPeriod = Int where 0 <= it <= 3
 pub type ShortAllowance = Int where 1 <= it <= 8
 
-// Every charter has these rates, in hundredths a day. They make some amounts end in a half.
-pub const demurrage_rate = 2_376_000
-pub const despatch_rate = 900_025
+// In hundredths a day. Every charter begins with the usual ones, which make some amounts end in a
+// half.
+pub table Rates | demurrage: Int | despatch: Int {
+  usual         | 2_376_000      | 900_025
+  low           | 1_188_000      | 1_800_000
+  high          | 4_752_000      | 0
+}
 
 // `join` is a notice and an arrival together, so that random steps often make a queue.
 pub type Step =
@@ -20,6 +24,7 @@ pub type Step =
   | join(Vessel, Terms, ShortPeriod)
   | moor(Vessel)
   | charter(Vessel, ShortAllowance)
+  | amend(Vessel, ShortAllowance, Rates)
   | stop(Vessel, Reason)
   | resume(Vessel)
   | finish(Vessel)
@@ -29,7 +34,7 @@ pub type Step =
   | tick
 
 // What may happen to one chartered ship. Random steps seldom give a ship several stoppages.
-pub type Incident = rain_begins | rain_ends | next_stage
+pub type Incident = rain_begins | rain_ends | next_stage | amendment(ShortAllowance, Rates)
 
 // The steps of aurora's call, with each incident followed by that many seconds.
 pub fn call_with(
@@ -44,6 +49,7 @@ pub fn call_with(
     steps.push(match incident {
       :rain_begins => :stop(:aurora, :rain)
       :rain_ends => :resume(:aurora)
+      :amendment(amended, rates) => :amend(:aurora, amended, rates)
       :next_stage => if stages.is_empty() { :sail(:aurora) } else { stages.remove(0) }
     })
 
@@ -72,6 +78,7 @@ pub data ModelShip {
   berth: Quay? = none,
   is_moored: Bool = false,
   allowed: Int? = none,
+  rates: Rates = :usual,
   halts: List<Halt> = [],
   is_stopped: Bool = false,
   done_at: Int? = none,
@@ -86,6 +93,7 @@ pub data Model {
   ships: Map<Vessel, ModelShip> = Map(),
   arrived: List<Vessel> = [],
   free: List<Quay> = [],
+  history: List<Step> = [],  // every second, and every step that was allowed but for amendments
 }
 
 // The sort is stable, so notices of the same age stay in order of arrival.
@@ -129,6 +137,7 @@ pub fn Model.tick(edit self) {
   }
 
   @now += 1
+  @history.push(:tick)
 }
 
 fn ModelShip.stage(self, has_arrived: Bool) -> Stage {
@@ -150,17 +159,31 @@ fn ModelShip.add_second(edit self, stage: Stage, second: Int, counted: Int) {
 // The last line of a statement, for a ship with this allowance.
 pub fn ModelShip.balance(self, allowed: Int) -> Text {
   over = @laytime - allowed
-  if over > 0 { return "demurrage {over} {price(over, demurrage_rate)}" }
+  if over > 0 { return "demurrage {over} {price(over, @rates.demurrage)}" }
   if @done_at is none {
     "remaining {-over}"
   } else {
-    "despatch {-over} {price(-over, despatch_rate)}"
+    "despatch {-over} {price(-over, @rates.despatch)}"
   }
 }
 
-fn price(seconds: Int, rate: Int) -> Text {
-  hundredths = (seconds * rate + 43_200) / 86_400
-  "{hundredths / 100}.{(hundredths % 100).zero_pad(2)}"
+fn price(seconds: Int, rate: Int) -> Text { money_text((seconds * rate + 43_200) / 86_400) }
+
+pub fn money_text(hundredths: Int) -> Text { "{hundredths / 100}.{(hundredths % 100).zero_pad(2)}" }
+
+// Goes through everything again, with the ship's charter having these figures from the start.
+fn Model.as_if(self, vessel: Vessel, allowed: ShortAllowance, rates: Rates) -> Model {
+  var port = Model { now: @now - @history.count(step => step is :tick) }
+  for step in @history {
+    is_its_charter = step is :charter(chartered, _) and chartered == vessel
+    _ = port.try_step(if is_its_charter { :charter(vessel, allowed) } else { step })
+  }
+
+  for other, ship in @ships {
+    port.ships[other].rates = if other == vessel { rates } else { ship.rates }
+  }
+
+  port
 }
 
 // Returns whether the step is allowed.
@@ -188,6 +211,12 @@ pub fn Model.try_step(edit self, step: Step) -> Bool {
       edit ship = @ships.get(vessel) else return false
       if ship.has_sailed or ship.terms is none or ship.allowed is not none { return false }
       ship.allowed = allowed
+    }
+    :amend(vessel, allowed, rates) => {
+      ship = @ships.get(vessel) else return false
+      if ship.has_sailed or ship.allowed is none { return false }
+      if ship.allowed == allowed and ship.rates == rates { return false }
+      self = @as_if(vessel, allowed, rates)
     }
     :stop(vessel, reason) => {
       edit ship = @ships.get(vessel) else return false
@@ -225,6 +254,7 @@ pub fn Model.try_step(edit self, step: Step) -> Bool {
     :join(_, _, _) => panic("a join is taken as two steps")
   }
 
+  if step is not (:tick | :amend(_, _, _)) { @history.push(step) }
   while not @free.is_empty() and @queue().first() is some(vessel) {
     @ships[vessel].berth = @free.remove(0)
   }

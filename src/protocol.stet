@@ -28,13 +28,12 @@ pub fn parse(line: Str) -> Request? {
     ["MOOR", ship] => :change(:report(try parse_name(ship), :mooring))
     ["SAIL", ship] => :change(:report(try parse_name(ship), :sailing))
     ["CHARTER", ship, allowed, demurrage, despatch] => {
-      charter = Charter {
-        allowed: try Allowance.of(try parse_period(allowed)),
-        demurrage: try parse_rate(demurrage),
-        despatch: try parse_rate(despatch),
-      }
-
+      charter = try parse_charter(allowed, demurrage, despatch)
       :change(:report(try parse_name(ship), :charter(charter)))
+    }
+    ["AMEND", ship, allowed, demurrage, despatch] => {
+      charter = try parse_charter(allowed, demurrage, despatch)
+      :change(:report(try parse_name(ship), :amendment(charter)))
     }
     ["STOP", ship, reason] =>
       :change(:report(try parse_name(ship), :stoppage(try parse_name(reason))))
@@ -56,6 +55,14 @@ pub fn parse(line: Str) -> Request? {
 }
 
 pub fn parse_name(word: Str) -> Name? { Name.of(word.lower_ascii()) }
+
+fn parse_charter(allowed: Str, demurrage: Str, despatch: Str) -> Charter? {
+  Charter {
+    allowed: try Allowance.of(try parse_period(allowed)),
+    demurrage: try parse_rate(demurrage),
+    despatch: try parse_rate(despatch),
+  }
+}
 
 // Reads a period such as 6h, 90m or 30s.
 fn parse_period(word: Str) -> NoticePeriod? {
@@ -99,6 +106,14 @@ expect parse("CHARTER aurora 24h 18000.50 9000") == :change(:report("aurora", :c
 
 expect parse("CHARTER aurora {each("1s", "8760h")} 0 0") is not none
 expect parse("CHARTER aurora {each("0s", "8761h", "24", "")} 0 0") is none
+
+expect parse("AMEND Aurora 90m 9999999.99 0") == :change(:report("aurora", :amendment(Charter {
+  allowed: 5400,
+  demurrage: 9_999_999.99,
+  despatch: 0,
+})))
+
+expect parse("AMEND aurora {each("8761h 1 1", "1h 10000000 1", "1h 1 -1", "1h 1 1 1")}") is none
 expect parse_rate("9999999.99") == 9_999_999.99
 expect parse_rate(each("7", "7.00", "007", "{"0".repeat(200)}7")) == 7
 expect parse_rate(each("10000000", "1.5", "1.500", "1.", ".50", "1.-5", "1.e1", "1.00.00")) is none

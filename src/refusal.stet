@@ -1,7 +1,7 @@
 // Why a request was refused. The client is sent `ERR` and the case's name, and nothing has changed.
 pub type Refusal =
   | office_only  // an agent can't manage the berths or the clock, or list the queue
-  | agents_only  // the office can't tender notice, report an arrival or give a charter
+  | agents_only  // the office can't tender notice, report an arrival or give or amend a charter
   | not_yours    // the ship is another agent's
   | unknown_ship
   | unknown_berth
@@ -14,7 +14,8 @@ pub type Refusal =
   | already_sailed
   | already_free
   | no_notice           // a charter needs a notice first
-  | no_charter          // a stoppage needs a charter first
+  | no_charter          // a stoppage or an amendment needs a charter first
+  | unchanged           // the charter already has those figures
   | not_stopped         // there's no stoppage to resume from
   | no_berth            // the ship hasn't been given a berth to moor at
   | not_moored          // cargo can only be done at a berth

@@ -131,6 +131,11 @@ pub fn Ship.agree_charter(edit self, charter: Charter) {
   @reported_cargo = @cargo_after(work => work.agree(charter))
 }
 
+pub fn Ship.amend_charter(edit self, charter: Charter) {
+  @check_not_sailed()
+  @reported_cargo = @cargo_after(work => work.amend(charter))
+}
+
 pub fn Ship.stop_work(edit self, reason: Name, now: Time) {
   proved require @has_nothing_after(now)
 
