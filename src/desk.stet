@@ -6,6 +6,7 @@ import server/mailbox
 import server/wal
 import ./access { Caller }
 import ./board { Board }
+import ./charges { Charge }
 import ./doubt { Baseline }
 import ./harbour { Change, Entry, Harbour }
 import ./protocol { Request }
@@ -36,6 +37,9 @@ pub unique type Desk {
   state: Harbour,
   clock: Timekeeper,
   baseline: Baseline,
+
+  // For each ship in port, the last demurrage that a statement has shown.
+  charged: Map<Name, Charge>,
 
   // When the time on disk last moved, by the steady clock. After a restart, that isn't known.
   time_moved_at: MonotonicTime = MonotonicTime.distant_past(),
@@ -70,9 +74,22 @@ pub fn open(folder: Path, berths: [Name]) -> Desk {
   }
 
   clock = timekeeper.open(folder)
+  saved_at = max(state.changed_at, clock.saved)
+  charged = charges_as_of(state, saved_at)
   steady = Clock.monotonic()
-  baseline = doubt.at_start(max(state.changed_at, clock.saved), Clock.now(), steady)
-  Desk { berths, log, state, clock, baseline }
+  baseline = doubt.at_start(saved_at, Clock.now(), steady)
+  Desk { berths, log, state, clock, baseline, charged }
+}
+
+// Statements are given even while the disk is full, so the logs can't say whose were shown. A start
+// has to assume that every ship's was.
+fn charges_as_of(state: Harbour, as_of: Time) -> Map<Name, Charge> {
+  var charged = Map<Name, Charge>()
+  for name, ship in state.in_port {
+    if charges.shown(ship, as_of) is some(charge) { charged[name] = charge }
+  }
+
+  charged
 }
 
 // Answers requests until it's canceled.
@@ -201,10 +218,12 @@ fn Desk.answer(edit self, slip: Slip, is_log_ok: Bool) -> Text {
 
       now = timekeeper.read(machine, @earliest_time(request, asked_at))
       @commit(Entry { at: now, caller, change })
+      if change is :report(name, :sailing) { @charged.swap_remove(name) }
     }
     :statement(name) => {
       _ = @state.ship(caller, name)  // A request that's refused writes nothing.
       if not is_clock_in_doubt { @save_time(machine) }
+      @note_charge(name)
     }
     :clock(true_time) => {
       caller.check_is_office()
@@ -286,6 +305,11 @@ fn Desk.save_time(edit self, machine: Moment) {
   if now > @state.changed_at { @clock.save(now) }
 }
 
+fn Desk.note_charge(edit self, name: Name) {
+  ship = @state.in_port.get(name) else return
+  if charges.shown(ship, @time_on_disk()) is some(charge) { @charged[name] = charge }
+}
+
 // A statement only runs up to a time that's on disk, so that no restart can take back what it
 // shows.
 fn Desk.time_on_disk(self) -> Time { max(@state.changed_at, @clock.saved) }
@@ -297,8 +321,8 @@ fn Desk.earliest_time(self, request: Request, asked_at: MonotonicTime) -> Int {
   if request.is_notice() and has_stood_still { @time_on_disk() + 1 } else { @time_on_disk() }
 }
 
-// The checks that depend on this run's settings and limits. They aren't among the harbour's rules,
-// so that changing one can't stop an old log from being replayed.
+// The checks that depend on this run's settings and limits, or on what it has shown. They aren't
+// among the harbour's rules, so that they can't stop an old log from being replayed.
 fn Desk.admit(self, caller: Caller, change: Change) {
   match (caller, change) {
     // A mistyped berth would take a ship out of the queue, and send it nowhere.
@@ -310,6 +334,13 @@ fn Desk.admit(self, caller: Caller, change: Change) {
       // Any other reason comes first, so the count isn't shown to another agent.
       @state.check(Entry { at: @time_on_disk(), caller, change })
       if not has_room_for_stoppage(@state.ship(caller, name)) { fail Refusal.too_many_stoppages }
+    }
+    (_, :report(name, :amendment(charter))) if @charged.get(name) is some(charge) => {
+      // Any other reason comes first here too, so the charge isn't shown to another agent.
+      @state.check(Entry { at: @time_on_disk(), caller, change })
+      var amended = @state.ship(caller, name)
+      amended.amend_charter(charter)
+      if not charge.stands(amended) { fail Refusal.already_charged }
     }
     else => {}
   }

@@ -6,7 +6,9 @@ import server/scenarios {
   checkpoint, close, day, kill, move_clock, power_loss, send_sigterm, set_disk_fault, start, wait,
   write_bytes,
 }
-import ./model { Model, Quay, Step, Vessel, money_text, without_joins }
+import ./model {
+  Model, Quay, Rates, ShortAllowance, ShortPeriod, Step, Vessel, money_text, without_joins,
+}
 
 const settings: List<Text> = [
   "--listen",
@@ -626,6 +628,97 @@ test "whatever fails, a ship keeps the last figures that were confirmed" with sc
   })
 }
 
+// Aurora is allowed a minute, and it rains for the last 30 of the 100 seconds that then pass.
+fn run_up_demurrage() {
+  tender_with_charter("aurora", "1m")
+  wait(70s)
+  expect ask_now("ann", "STOP aurora rain") == "OK expected stopped rain"
+  wait(30s)
+}
+
+test "no amendment takes back laytime or demurrage that a statement has shown" with scenarios {
+  with_server(() => {
+    run_up_demurrage()
+    shown = ask_now(each("ann", "office"), "STATEMENT aurora")
+    expect shown.ends_with("\ndemurrage 40 40.00")
+    if each(false, true) { restart_after(:power_failure, 0s) }
+
+    // The last of these would cost more, but for fewer seconds.
+    lesser = ["1h 86400 43200", "61s 86400 43200", "1m 86000 43200", "59s 0 0", "61s 9999999 0"]
+    for figures in lesser {
+      expect ask_now("ann", "AMEND aurora {figures}") == "ERR already_charged"
+    }
+
+    expect ask_now("ann", "STATEMENT aurora") == shown
+    wait(30m)
+    expect ask_now("ann", "AMEND aurora 61s 86400 43200") == "ERR already_charged"
+  })
+}
+
+test "a ship on demurrage can be amended to any figures that charge as much" with scenarios {
+  (figures, demurrage) = each(
+    ("1m 86400 0", "40 40.00"),
+    ("1m 86399.99 43200", "40 40.00"),
+    ("1m 172800 43200", "40 80.00"),
+    ("20s 43200 43200", "80 40.00"),
+  )
+  with_server(() => {
+    run_up_demurrage()
+    expect_ending("aurora", ["demurrage 40 40.00"])
+    expect ask_now("ann", "AMEND aurora {figures}") == "OK expected stopped rain"
+    expect_ending("aurora", ["demurrage {demurrage}"])
+  })
+}
+
+test "demurrage that no statement has shown can be amended away" with scenarios {
+  with_server(() => {
+    run_up_demurrage()
+    expect ask_now("bob", "STATEMENT aurora") == "ERR not_yours"
+    expect ask_now("bob", "NOTICE boreas port 0s\nSTATEMENT boreas").ends_with("laytime 0")
+    expect ask_now("ann", "AMEND aurora 1h 86400 43200") == "OK expected stopped rain"
+    expect_ending("aurora", ["laytime 70", "allowed 3600", "remaining 3530"])
+
+    // So can a slip, if it's caught before the next statement.
+    expect ask_now("ann", "AMEND aurora 2s 86400 43200\nAMEND aurora 2h 86400 43200")
+      == "OK expected stopped rain\nOK expected stopped rain"
+    restart_after(:crash, 0s)
+    expect_ending("aurora", ["laytime 70", "allowed 7200", "remaining 7130"])
+  })
+}
+
+test "a statement counts as shown even if its time can't be saved" with scenarios {
+  with_server(() => {
+    run_up_demurrage()
+    expect ask_now("bob", "ARRIVE boreas") == "OK arrived"
+    wait(10s)
+    is_disk_full = each(false, true)
+    if is_disk_full { set_disk_fault(:full) } else { move_clock(day) }
+    expect_ending("aurora", ["demurrage 40 40.00"])
+
+    // That refusal comes ahead of the disk's and the clock's, and after the rest.
+    amend = "AMEND aurora 1h 86400 43200"
+    expect ["office", "bob", "ann"].map(who => ask_now(who, amend))
+      == ["ERR agents_only", "ERR not_yours", "ERR already_charged"]
+    expect ask_now("ann", "AMEND aurora 1m 86400 43200") == "ERR unchanged"
+
+    if is_disk_full { set_disk_fault(:ok) } else { move_clock(-day) }
+    restart_after(:crash, 0s)
+    expect ask_all("ann", [amend, "SAIL aurora", amend])
+      == ["ERR already_charged", "OK sailed", "ERR already_sailed"]
+  })
+}
+
+test "if an amendment races with a statement, any demurrage that's shown stands" with scenarios {
+  with_server(() => {
+    run_up_demurrage()
+    calls = [("ann", "AMEND aurora 1h 86400 43200"), ("office", "STATEMENT aurora")]
+    replies = simulate(only: [], () => tasks.map(calls, ((who, line)) => ask(who, line)))
+    was_shown = replies[1].contains("\ndemurrage ")
+    expect replies[0] == if was_shown { "ERR already_charged" } else { "OK expected stopped rain" }
+    expect ask("ann", "STATEMENT aurora").contains("\ndemurrage ") == was_shown
+  })
+}
+
 // ## Waiting
 
 test "every connection that waits for a ship hears of its turn, and no other does" with scenarios {
@@ -1084,6 +1177,7 @@ fn expect_same_replies(edit port: Model, edit saved: Saved) {
   // The statements come last, so that a restart begins at the model's time.
   catch_up(edit port)
   saved.note(port.now)
+  port.show_statements(port.now)
   var requests: List<Text> = ["BERTHS"], expected: List<Text> = ["OK 2"]
   for quay in Quay.all { expected.push("{quay.name} {expected_use(port, quay)}") }
   for vessel in port.ships.keys() {
@@ -1146,6 +1240,36 @@ test "a notice moves a clock that has stood still by one second, as in the model
     :step(:join(:castor, :wibon, 0)),
     :step(:join(:dorado, :wibon, 0)),
   ])
+}
+
+type Twist = statement | rain_begins | rain_ends | restart(Stop) | nothing
+type Rounds = List<(Twist, ShortPeriod, ShortAllowance, Rates)> where it.size <= 6
+
+// Unlike the test above, this lets demurrage run up with no statement to show it.
+test "an amendment is refused just when it would take back what was shown" (rounds: Rounds)
+    with scenarios {
+  with_server(() => {
+    var port = Model { now: Clock.now().seconds() }, saved = Saved {}
+    take_step(edit port, edit saved, :tender(:aurora, :wibon, 0))
+    take_step(edit port, edit saved, :charter(:aurora, 2))
+    for (twist, seconds, allowed, rates) in rounds {
+      wait(1s * seconds)
+      match twist {
+        :statement => expect_same_replies(edit port, edit saved)
+        :rain_begins => take_step(edit port, edit saved, :stop(:aurora, :rain))
+        :rain_ends => take_step(edit port, edit saved, :resume(:aurora))
+        :restart(how) => {
+          restart_after(how, 0s)
+          port.show_statements(saved.time)
+        }
+        :nothing => {}
+      }
+
+      take_step(edit port, edit saved, :amend(:aurora, allowed, rates))
+    }
+
+    expect_same_replies(edit port, edit saved)
+  })
 }
 
 // ## The queue against the time that really passed

@@ -88,12 +88,16 @@ pub data ModelShip {
   stretches: List<Stretch> = [],
 }
 
+// What a statement charges. The amount is in hundredths.
+pub data Bill { laytime: Int, demurrage: Int, amount: Int }
+
 pub data Model {
   now: Time,
   ships: Map<Vessel, ModelShip> = Map(),
   arrived: List<Vessel> = [],
   free: List<Quay> = [],
   history: List<Step> = [],  // every second, and every step that was allowed but for amendments
+  shown: List<(Vessel, Int, Bill)> = [],  // every statement, with its time
 }
 
 // The sort is stable, so notices of the same age stay in order of arrival.
@@ -167,13 +171,33 @@ pub fn ModelShip.balance(self, allowed: Int) -> Text {
   }
 }
 
-fn price(seconds: Int, rate: Int) -> Text { money_text((seconds * rate + 43_200) / 86_400) }
+fn price(seconds: Int, rate: Int) -> Text { money_text(cost(seconds, rate)) }
+
+fn cost(seconds: Int, rate: Int) -> Int { (seconds * rate + 43_200) / 86_400 }
 
 pub fn money_text(hundredths: Int) -> Text { "{hundredths / 100}.{(hundredths % 100).zero_pad(2)}" }
 
+fn ModelShip.bill(self, as_of: Int) -> Bill {
+  laytime = @reached_at.count(at => at <= as_of)
+  demurrage = max(0, laytime - (@allowed else laytime))
+  Bill { laytime, demurrage, amount: cost(demurrage, @rates.demurrage) }
+}
+
+pub fn Model.show_statements(edit self, as_of: Int) {
+  for vessel, ship in @ships { @shown.push((vessel, as_of, ship.bill(as_of))) }
+}
+
+// Whether any statement that was shown would now come to less.
+fn Model.takes_back(self) -> Bool {
+  @shown.any(((vessel, as_of, was)) => {
+    bill = @ships[vessel].bill(as_of)
+    bill.laytime < was.laytime or bill.demurrage < was.demurrage or bill.amount < was.amount
+  })
+}
+
 // Goes through everything again, with the ship's charter having these figures from the start.
 fn Model.as_if(self, vessel: Vessel, allowed: ShortAllowance, rates: Rates) -> Model {
-  var port = Model { now: @now - @history.count(step => step is :tick) }
+  var port = Model { now: @now - @history.count(step => step is :tick), shown: @shown }
   for step in @history {
     is_its_charter = step is :charter(chartered, _) and chartered == vessel
     _ = port.try_step(if is_its_charter { :charter(vessel, allowed) } else { step })
@@ -216,7 +240,9 @@ pub fn Model.try_step(edit self, step: Step) -> Bool {
       ship = @ships.get(vessel) else return false
       if ship.has_sailed or ship.allowed is none { return false }
       if ship.allowed == allowed and ship.rates == rates { return false }
-      self = @as_if(vessel, allowed, rates)
+      amended = @as_if(vessel, allowed, rates)
+      if amended.takes_back() { return false }
+      self = amended
     }
     :stop(vessel, reason) => {
       edit ship = @ships.get(vessel) else return false

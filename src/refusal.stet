@@ -13,6 +13,7 @@ pub type Refusal =
   | already_done
   | already_sailed
   | already_free
+  | already_charged     // the amendment would take back demurrage that a statement has shown
   | no_notice           // a charter needs a notice first
   | no_charter          // a stoppage or an amendment needs a charter first
   | unchanged           // the charter already has those figures

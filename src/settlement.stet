@@ -72,7 +72,7 @@ fn expiry(ship: Ship, allowed: Allowance, now: Time) -> Time? {
   reached
 }
 
-fn amount(seconds: Size, rate: DailyRate) -> Money {
+pub fn amount(seconds: Size, rate: DailyRate) -> Money {
   proved require seconds <= 253_402_300_799
 
   claim never panics
