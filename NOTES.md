@@ -3,6 +3,8 @@
 ## Open questions about the spec
 **Should an amendment be able to take back demurrage that a statement has shown?** The ticket for `AMEND` has the statement worked out afresh from the new figures. Once a ship is on demurrage, a longer allowance or a lower rate would then lessen its demurrage, and perhaps its laytime. Rule 4 forbids that if a statement has shown them, and the ticket doesn't lift the rule. So the rule stands, and such an amendment gets `ERR already_charged`. The cost is that an estimate that was too short, or a rate that was typed too high, can't be put right once a statement has shown demurrage on it. To allow that, exempt `AMEND` from rule 4, and remove the refusal.
 
+**Should a notice in the same second as a restart still be dated a second later?** It is if a time was saved in that second before the restart, since a start can't tell that from a clock that was set back. The cases for `AMEND` go on from a restart at 20:00:00, and expect electra's notice at 20:00:00. Taken to the letter, it's dated 20:00:01, and its laytime is a second less. The ticket doesn't ask to change how notices are dated, so that stays. The cases hold exactly when the restart is in an earlier second.
+
 ## Rules that must always hold
 1. **Nobody jumps the queue.** A berth goes to the waiting ship whose notice was accepted first, and in a tie to the one that arrived first.
 2. **No berth is given to two ships,** and no released berth stands empty while a ship is waiting.

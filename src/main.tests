@@ -1742,7 +1742,7 @@ fn withdraw_dido_during_a_stoppage() {
   ])
 }
 
-fn charter_aurora_long_after_it_expired() {
+fn charter_aurora_long_after_it_expired(checked_again_at: Str) {
   expect ask_now("ann", "STATUS aurora") == "OK shifting north"
   expect_ending("aurora", ["laytime 1212120"])
   for line in [
@@ -1763,7 +1763,7 @@ fn charter_aurora_long_after_it_expired() {
     "demurrage 952920 110291.67",
   ]
   expect_ending("aurora", ending)
-  come_back_at("17T20:00")
+  come_back_at(checked_again_at)
   expect_ending("aurora", ending)
 }
 
@@ -1779,17 +1779,121 @@ fn stop_aurora_too_often() {
   expect statement.ends_with("\ndemurrage 952920 110291.67") and not statement.contains("stoppage")
 }
 
+fn amend_castor_once_its_cargo_is_done() {
+  expect ask_now("ann", "AMEND castor 22h 18000.50 9000.25") == "OK moored south done"
+  ending = ["laytime 43200", "allowed 79200", "despatch 36000 3750.10"]
+  expect_ending("castor", ending)
+  expect ask_now("ann", "AMEND castor 1320m 18000.50 9000.25") == "ERR unchanged"
+  expect ask_now("ann", "CHARTER castor 23h 1 1") == "ERR already_chartered"
+
+  expect ask_now("bob", "AMEND castor 23h 1 1") == "ERR not_yours"
+  expect ask_now("office", "AMEND castor 23h 1 1") == "ERR agents_only"
+  expect ask_now("bob", "AMEND dido 2h 100 50") == "ERR already_sailed"
+  for line in ["AMEND castor 23h", "AMEND castor 0s 1 1", "AMEND castor 23h 1.5 1"] {
+    expect ask_now("ann", line) == "ERR bad_request"
+    at_once(() => reconnect())
+  }
+
+  expect_ending("castor", ending)
+}
+
+fn amend_electra_during_a_stoppage() {
+  come_back_at("17T20:00")
+  amend = "AMEND electra 88h 2400 1200"
+  expect ask_now("bob", amend) == "ERR unknown_ship"
+  expect ask_now("bob", "NOTICE electra port 0s") == "OK expected"
+  expect ask_now("bob", "ARRIVE electra") == "OK waiting 1"
+  expect ask_now("bob", amend) == "ERR no_charter"
+  expect ask_now("bob", "CHARTER electra 88h 2400 1200") == "OK waiting 1"
+  come_back_at("17T22:00")
+  expect ask_now("bob", "STOP electra rain") == "OK waiting 1 stopped rain"
+  at_once(() => sign_in("bob-listening", "bob"))
+  expect ask_now("bob-listening", "WAIT electra") == ""
+  come_back_at("18T00:00")
+  expect ask_now("bob", "AMEND electra 88h 24000 12000") == "OK waiting 1 stopped rain"
+  expect heard("bob-listening") == ""
+  come_back_at("18T02:00")
+  expect ask_now("bob", "RESUME electra") == "OK waiting 1"
+  expect_ending("electra", ["laytime 7200", "allowed 316800", "remaining 309600"])
+}
+
+fn allow_electra_longer() {
+  come_back_at("18T06:00")
+  expect ask_now("ann", "SAIL castor") == "OK sailed"
+  expect ask_now("office", "RELEASE south") == "OK held electra"
+  expect heard("bob-listening") == "OK shifting south"
+  come_back_at("18T07:00")
+  expect ask_now("bob", "MOOR electra") == "OK moored south"
+  move_clock(day)
+  expect ask_now("bob", "AMEND electra 90h 24000 12000") == "ERR clock_in_doubt"
+  move_clock(-day)
+  expect ask_now("bob", "AMEND electra 90h 24000 12000") == "OK moored south"
+  restart_after(:crash, 0s)
+  expect_ending("electra", ["laytime 21600", "allowed 324000", "remaining 302400"])
+}
+
+fn settle_electra_on_a_shorter_allowance() {
+  come_back_at("21T15:00")
+  expect ask_now("bob", "STOP electra rain") == "OK moored south stopped rain"
+  come_back_at("21T18:00")
+  expect ask_now("bob", "RESUME electra") == "OK moored south"
+  come_back_at("21T19:00")
+  expect_ending("electra", ["laytime 313200", "allowed 324000", "remaining 10800"])
+  expect ask_now("bob", "AMEND electra 84h 24000 12000") == "OK moored south"
+  expect_ending("electra", [
+    "laytime 324000",
+    "allowed 302400",
+    "expired 2027-03-21T13:00:00Z",
+    "demurrage 21600 6000.00",
+  ])
+
+  come_back_at("21T20:00")
+  expect ask_now("bob", "DONE electra") == "OK moored south done"
+  come_back_at("21T22:00")
+  expect ask_now("bob", "SAIL electra") == "OK sailed"
+  restart_after(:crash, 0s)
+  expect ask_now("bob", "STATEMENT electra") == """
+    OK 12
+    as_of 2027-03-21T22:00:00Z
+    notice port 2027-03-17T20:00:00Z 2027-03-17T20:00:00Z
+    anchorage 2027-03-17T20:00:00Z 2027-03-18T06:00:00Z 36000 21600
+    shifting 2027-03-18T06:00:00Z 2027-03-18T07:00:00Z 3600 0
+    alongside 2027-03-18T07:00:00Z 2027-03-21T22:00:00Z 313200 306000
+    stoppage 2027-03-17T22:00:00Z 2027-03-18T02:00:00Z 14400 14400 rain
+    stoppage 2027-03-21T15:00:00Z 2027-03-21T18:00:00Z 10800 0 rain
+    done 2027-03-21T20:00:00Z
+    laytime 327600
+    allowed 302400
+    expired 2027-03-21T13:00:00Z
+    demurrage 25200 7000.00
+    """
+}
+
+// The server's last restart is at `ends_at`.
+fn settle_four_ships(ends_at: Str) {
+  go_through_leaps(:crash)
+  charter_boreas()
+  stop_boreas_in_its_notice_period()
+  stop_boreas_through_its_shifting()
+  settle_boreas_on_demurrage()
+  charter_castor_once_its_cargo_is_done()
+  withdraw_dido_during_a_stoppage()
+  charter_aurora_long_after_it_expired(ends_at)
+  stop_aurora_too_often()
+}
+
 test "four ships are settled, through stoppages, late charters and restarts" with scenarios {
+  with_server(() => settle_four_ships(ends_at: "17T20:00"))
+}
+
+test "two ships are settled on amended figures, through stoppages and restarts" with scenarios {
   with_server(() => {
-    go_through_leaps(:crash)
-    charter_boreas()
-    stop_boreas_in_its_notice_period()
-    stop_boreas_through_its_shifting()
-    settle_boreas_on_demurrage()
-    charter_castor_once_its_cargo_is_done()
-    withdraw_dido_during_a_stoppage()
-    charter_aurora_long_after_it_expired()
-    stop_aurora_too_often()
+    // Electra tenders at 20:00. After a restart in that very second, it would be dated 20:00:01.
+    settle_four_ships(ends_at: "17T19:59")
+    amend_castor_once_its_cargo_is_done()
+    amend_electra_during_a_stoppage()
+    allow_electra_longer()
+    settle_electra_on_a_shorter_allowance()
   })
 }
 
