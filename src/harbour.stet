@@ -211,9 +211,12 @@ pub fn Harbour.apply(edit self, entry: Entry) fails Refusal {
   }
 
   // **History.** No ship is lost, no event is rewritten, and none is dated before an earlier one.
+  // A charter's figures only change by an amendment.
   claim if succeeds { @changed_at == max(entry.at, old @changed_at) }
   claim every name, was in old @in_port {
-    @find(name) is some(ship) and ship.follows(was, @changed_at)
+    is_amended = succeeds and entry.change is :report(named, :amendment(_)) and named == name
+    @find(name) is some(ship)
+      and if is_amended { ship.amends(was) } else { ship.follows(was, @changed_at) }
   }
 
   claim every name, was in old @sailed { @sailed.get(name) == was }
@@ -244,6 +247,13 @@ pub fn Harbour.apply(edit self, entry: Entry) fails Refusal {
         @free_berths == old @free_berths
           or (not (old @free_berths).is_empty() and @free_berths == (old @free_berths)[1..])
       }
+    }
+  }
+
+  // An amendment moves no ship in the queue, and leaves every berth as it was.
+  claim if entry.change is :report(_, :amendment(_)) {
+    @free_berths == old @free_berths and every name, was in old @in_port {
+      @in_port.get(name) is some(ship) and ship.rank() == was.rank() and ship.turn == was.turn
     }
   }
 

@@ -282,7 +282,8 @@ pub proof fn counts_on_the_right_line(ship: Ship, now: Time, next: Time) {
   }
 }
 
-// **Never taken back.** No later event changes what a statement has already shown.
+// **Never taken back.** No later event changes what a statement has already shown. An amendment
+// isn't an event, and charges.stet covers it.
 pub proof fn keeps_the_past(
   before: Ship,
   after: Ship,

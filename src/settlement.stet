@@ -112,7 +112,8 @@ pub proof fn keeps_demurrage(
   laytime.keeps_the_past(before, after, shown_at, changed_at, now)
 }
 
-// **Never both.** Once a statement has shown despatch, no later one shows anything else.
+// **Never both.** Once a statement has shown despatch, no later one shows anything else, unless
+// the charter is amended.
 pub proof fn keeps_despatch(
   before: Ship,
   after: Ship,

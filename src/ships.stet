@@ -72,6 +72,16 @@ pub spec fn Ship.follows(self, earlier: Ship, time: Int) -> Bool {
     and @cargo().follows(earlier.cargo(), time)
 }
 
+// Whether this is `earlier` with nothing changed but its charter's figures.
+pub spec fn Ship.amends(self, earlier: Ship) -> Bool {
+  (@agent, @notice, @arrival, @turn)
+      == (earlier.agent, earlier.notice, earlier.arrival, earlier.turn)
+    and (@moored_at, @sailed_at) == (earlier.moored_at, earlier.sailed_at)
+    and @cargo().stoppages == earlier.cargo().stoppages
+    and @cargo().done_at == earlier.cargo().done_at
+    and @cargo().charter is not none
+}
+
 pub spec fn is_at(event: Time?, time: Int) -> Bool { event is some(at) and at == time }
 
 pub spec fn is_not_after(event: Time?, time: Int) -> Bool {
