@@ -61,6 +61,13 @@ pub fn open(folder: Path, berths: [Name]) -> Desk {
       }
   }
 
+  // Any demurrage that a statement could have shown before the start is remembered.
+  claim if succeeds {
+    every name, ship in result.state.in_port {
+      result.charged.get(name) == charges.shown(ship, result.time_on_disk())
+    }
+  }
+
   var state = Harbour()
   log = wal.open_blocking(folder, "harbour", record => {
     entry = bytes.try_decode<Entry>(record) else return false
@@ -84,6 +91,8 @@ pub fn open(folder: Path, berths: [Name]) -> Desk {
 // Statements are given even while the disk is full, so the logs can't say whose were shown. A start
 // has to assume that every ship's was.
 fn charges_as_of(state: Harbour, as_of: Time) -> Map<Name, Charge> {
+  claim every name, ship in state.in_port { result.get(name) == charges.shown(ship, as_of) }
+
   var charged = Map<Name, Charge>()
   for name, ship in state.in_port {
     if charges.shown(ship, as_of) is some(charge) { charged[name] = charge }
@@ -142,6 +151,34 @@ fn Desk.answer(edit self, slip: Slip, is_log_ok: Bool) -> Text {
         and (old @state).find(name) is some(ship)
         and ship.cargo().stoppages.size < 500
     }
+  }
+
+  // **Charges.** The demurrage in a statement is remembered until its ship sails, or the next
+  // statement. An amendment is only taken if that stands, and only refused for it if it wouldn't.
+  claim every name, ship in @state.in_port {
+    if succeeds
+        and slip.request == :statement(name)
+        and charges.shown(ship, @time_on_disk()) is some(charge) {
+      @charged.get(name) == charge
+    } else {
+      @charged.get(name) == (old @charged).get(name)
+    }
+  }
+
+  claim if succeeds and slip.request is :change(:report(name, :amendment(_))) {
+    if @charged.get(name) is some(charge) {
+      @state.in_port.get(name) is some(ship) and charge.stands(ship)
+    }
+  }
+
+  claim if fails Refusal.already_charged {
+    slip.request is :change(:report(name, :amendment(charter)))
+      and @charged.get(name) is some(charge)
+      and last Charge.stands(checked, amended) returned false
+      and checked == charge
+      and @state.in_port.get(name) is some(ship)
+      and amended.amends(ship)
+      and amended.cargo().charter == charter
   }
 
   claim if succeeds and slip.request is :change(_) { Desk.commit returned _ }

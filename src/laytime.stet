@@ -243,6 +243,15 @@ pub spec fn gross_watch(ship: Ship, time: Int) -> Int {
   gross_watch(ship, time - 1) + (if would_count(ship, time - 1) { 1 } else { 0 })
 }
 
+// Whether the same seconds would count for both up to `time`, and the same ones were in a stoppage.
+// Their figures may differ.
+pub spec fn shares_past(one: Ship, other: Ship, time: Int) -> Bool {
+  every second in 0..time {
+    would_count(one, second) == would_count(other, second)
+      and is_stopped(one, second) == is_stopped(other, second)
+  }
+}
+
 spec fn is_line_for(ship: Ship, stoppage: Stoppage, now: Int, line: Interruption) -> Bool {
   line.reason == stoppage.reason
     and line.from == min(stoppage.at, now)

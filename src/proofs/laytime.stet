@@ -66,3 +66,15 @@ proof fn runs_alike_until_change(before: Ship, after: Ship, changed_at: Int, tim
 
   if time > 0 { runs_alike_until_change(before, after, changed_at, time - 1) }
 }
+
+// Other figures can only lessen laytime if the ship is on demurrage, and they allow it longer.
+pub proof fn runs_no_slower(ship: Ship, other: Ship, time: Int) {
+  require shares_past(ship, other, time)
+
+  claim if not is_used_up(ship, stopwatch(ship, time) - 1)
+      or (ship.cargo().charter is some(charter) and is_used_up(other, charter.allowed)) {
+    stopwatch(other, time) >= stopwatch(ship, time)
+  }
+
+  if time > 0 { runs_no_slower(ship, other, time - 1) }
+}
