@@ -56,6 +56,7 @@ fn main() {
   fill_memory(ann)
   expect_reply(ann, "RESUME stopped", "OK expected")
   expect_reply(ann, "STOP stopped rain", "ERR too_many_stoppages")
+  expect_reply(ann, "AMEND stopped 2h 100 50", "OK expected")
   expect_reply(ann, "STATUS first", "OK arrived")
   _ = exec.stop(killed, :kill, 10s)
 

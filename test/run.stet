@@ -43,6 +43,8 @@ fn use_up_stoppages(agent: net.Conn) {
   }
 }
 
+fn amend_line() -> Text { "AMEND {ship_name(1)} 8760h 9999999.99 9999999.98" }
+
 fn list_queue(port: net.Port) -> List<Text> {
   office = sign_in(port, "office")
   office.add("QUEUE\n".bytes)
@@ -70,12 +72,14 @@ fn main() {
   killed = start_server(port)
   fill_port(port)
   use_up_stoppages(sign_in(port, "0"))
+  expect_reply(sign_in(port, "0"), amend_line(), "OK waiting 2")
   queue = list_queue(port)
   _ = exec.stop(killed, :kill, 10s)
 
   server = start_server(port)
   if list_queue(port) != queue { panic("the queue changed over a restart") }
   expect_reply(sign_in(port, "0"), stop_line(), "ERR too_many_stoppages")
+  expect_reply(sign_in(port, "0"), amend_line(), "ERR unchanged")
   serve_first_ship(port)
 
   // On Windows, :term is a kill.
