@@ -35,6 +35,7 @@ A request is one line, and the first is `LOGIN token`. The reply is `OK …` or 
 | `WAIT ship [timeout]` | either | Replies once the ship has been given a berth or has sailed, or at the timeout or a shutdown |
 | `MOOR ship` | either | Reports that the ship is at its berth |
 | `CHARTER ship allowed demurrage despatch` | agent | Gives the allowed laytime and two daily rates, once, between the notice and the sailing. The allowance is written like a notice period, from a second to a year. A rate has no decimals or two, from `0` to `9999999.99` |
+| `AMEND ship allowed demurrage despatch` | agent | Replaces the charter's three figures, which are written as for `CHARTER` |
 | `STOP ship reason` | either | Begins a stoppage, at any stage between the charter and `DONE`. The reason is written like a name |
 | `RESUME ship` | either | Ends the stoppage, as do `DONE` and `SAIL` |
 | `DONE ship` | either | Reports that a moored ship's cargo is finished. Nothing counts afterwards, but it keeps its berth |
@@ -111,6 +112,26 @@ These lines follow the stages, and those from `allowed` on need a charter:
 
 An amount is the seconds times the daily rate over 86,400, rounded once to the nearest hundredth, with a half going up.
 
+## Amending a charter
+An agent can send an estimate with `CHARTER`, and put it right with `AMEND` as often as it needs until the ship sails, even during a stoppage or after `DONE`. The reply is the ship's status. The statement is then worked out as if the charter had had those figures from the start. So a shorter allowance can turn despatch into demurrage, and make a past stoppage count. Nothing changes in the queue or the berths, and no wait ends.
+
+A refused amendment changes nothing, and gets the first of these that applies:
+
+| Refusal | Why |
+|-|-|
+| `bad_request` | A figure is missing, badly written or outside its limits |
+| `agents_only` | The office sent it |
+| `unknown_ship`, `not_yours` | Nobody has reported the ship, or it's another agent's |
+| `already_sailed` | Sailing closes the charter |
+| `no_charter` | There's no charter to amend |
+| `unchanged` | The charter already has those figures |
+| `already_charged` | It would take back laytime or demurrage that a statement has shown |
+| `clock_in_doubt`, `try_later` | The clock or the disk refuses, as for any change |
+
+**Amend an estimate before asking for a statement that would show demurrage.** Once the agent or the office has been shown some, new figures have to charge at least as many seconds and as much money for the same time. So the allowance can no longer grow, and the demurrage rate can only fall if a shorter allowance makes up for it. The despatch rate can still be anything. A restart counts as showing every ship's statement as of the last saved time, since the logs don't say whose were asked for.
+
+Once the log holds an `AMEND`, a build from before that request won't start on it.
+
 ## When the clock is wrong
 The server expects the time to be the last one that it saved, plus the time that has really passed since. While the machine's clock is more than five minutes ahead of that, it's in doubt. A change then gets `ERR clock_in_doubt`, and a statement is given as of the last saved time, which its `as_of` line shows. Other reads and waits go on.
 
@@ -145,14 +166,16 @@ About the queue (src/harbour.stet):
 - No berth is held by two ships, and none is free while a ship is waiting.
 - A notice, an arrival, a mooring or a sailing is accepted exactly when it's valid: the caller may make it, it's new, the ship hasn't sailed, and a ship that moors has a berth. It's recorded for the ship that it names, with the terms and period that were tendered, at the time that the desk gave it or of the last change if that's later. No ship appears or gains an event in any other way, apart from being given a berth.
 - The same goes for `CHARTER`, `STOP`, `RESUME` and `DONE`, with their allowance, rates and reason. A charter needs a notice and the ship's own agent, a stoppage needs a charter and unfinished cargo, and `DONE` needs a mooring. Stoppages never overlap, and none of these reports changes a ship's place in the queue or its berth.
-- No change loses a ship or rewrites one of its recorded events, and a refused change leaves everything as it was.
+- `AMEND` is valid exactly when it's from the ship's own agent, before the sailing, and gives a charter different figures. It replaces those, and changes nothing else about any ship, the queue or the berths.
+- No change loses a ship or rewrites one of its recorded events, only an amendment changes a charter's figures, and a refused change leaves everything as it was.
 - A berth opens only when the office releases it, and closes only when the office closes it or its own ship sails. A ship is only given the berth that's being released, or else the one that has been free longest.
 - The office can release any berth that's neither free nor held, and close any that's free.
 - An agent's request never frees a berth, and only takes a free one for that agent's own ship. It can't change another agent's ship, so the only berth that it can close is the one that its own ship sails from.
 
 About the desk, which makes the changes (src/desk.stet, src/timekeeper.stet and src/doubt.stet):
 - A change is made only after the log has accepted it, and is logged only if it can be made. It's the change that was handed in, in that caller's name and at the time on the desk's clock, and it's made exactly when the desk answers OK.
-- A valid change is refused only by the disk, by a clock in doubt, or by `Desk.admit`, which has the limits and the list of berths.
+- A valid change is refused only by the disk, by a clock in doubt, or by `Desk.admit`, which has the limits, the list of berths and the check for `already_charged`.
+- The demurrage in a ship's last statement is remembered until it sails, and a start remembers what each would have shown at the last saved time. An amendment is only taken if its figures charge as much for that time, and only gets `already_charged` if they don't.
 - A new ship or stoppage is only taken if the runtime has just said that there's memory to grow, and no ship is given more than 500 stoppages.
 - The time that it hands on for a statement is that of the last change, statement or `CLOCK` that a log accepted. While the server runs, that time never goes back, and it only moves to what the machine's clock shows just then, or by one second for a notice.
 - A statement is up to date unless the clock is in doubt or the disk refuses to save its time.
@@ -162,19 +185,20 @@ About the desk, which makes the changes (src/desk.stet, src/timekeeper.stet and 
 - It announces the turn of a ship without a berth when a change gives it one or it sails, and not before.
 
 About privacy (src/privacy.stet):
-- What the harbour tells an agent, in a reply or a refusal, depends on no ship but that agent's own, apart from their positions in the queue and which names are taken. So it can't read another agent's statement or rates. This leaves out how long a reply takes, `too_many_ships` and `too_many_stoppages`, which can show that the port or the memory is full, and `clock_in_doubt` and a statement's times while the clock stands still or is in doubt or the disk is failing, which show when the server last saved something.
+- What the harbour tells an agent, in a reply or a refusal, depends on no ship but that agent's own, apart from their positions in the queue and which names are taken. So it can't read another agent's statement or rates. This leaves out how long a reply takes, `too_many_ships` and `too_many_stoppages`, which can show that the port or the memory is full, `already_charged`, which can show that the office has seen the ship's statement or when the server last saved something before a restart, and `clock_in_doubt` and a statement's times while the clock stands still or is in doubt or the disk is failing, which show when the server last saved something.
 
-About a statement, given a ship's recorded events (src/laytime.stet):
+About a statement, given a ship's recorded events and latest figures (src/laytime.stet):
 - Laytime grows by exactly the seconds that the terms count, apart from those in a stoppage before the allowance is used up. Shifting never counts, nor does time after `DONE`, and under berth terms nor does waiting.
 - A stoppage runs from its report until `RESUME`, `DONE`, the sailing or the statement's time. Its excepted seconds are exactly those of it that would have counted, or none once the allowance is used up, and nothing else is taken off.
 - The stages' lines run from the tender until the sailing, or the statement's time, with no gap or overlap. The ship was at a line's stage from its start to its end, and each second of laytime is counted on the line that covers it.
 - Laytime never exceeds the time since notice was tendered.
-- As long as the clock doesn't go back, no later event takes back time that has been counted, or changes the stages' lines up to then.
+- As long as the clock doesn't go back, no later event takes back time that has been counted, or changes the stages' lines up to then, unless the charter is amended.
 
-About a settlement, given the same (src/settlement.stet):
+About a settlement, given the same (src/settlement.stet and src/charges.stet):
 - Demurrage is for exactly the laytime beyond the allowance. Despatch is for exactly the time saved, and only if cargo is done within the allowance. Each amount is at its own rate, and rounded as above.
 - `expired` is the moment that laytime reached the allowance, and is there exactly when it has.
-- As long as the clock doesn't go back, no later event lessens the demurrage that a statement has shown, or changes its despatch. So no ship has both.
+- As long as the clock doesn't go back, no later event lessens the demurrage that a statement has shown, or changes its despatch, unless the charter is amended. No statement has both.
+- After an amendment, no statement shows less laytime or demurrage than an earlier one did, provided that the new figures charge as much for the earlier one's time. That's what the desk checks. If the earlier one showed no demurrage, it holds for any figures.
 
 The proofs begin at a request that has been parsed, from a caller who has signed in. They stop at the calls to the logs and to the waiting connections, and don't cover how a reply is worded. Their times are whole seconds on the server's clock, so laytime is only as right as a clock that isn't doubted. They take real time from the machine's steady clock, which nobody can set.
 
@@ -182,8 +206,9 @@ No index or arithmetic in the server's own code can fail, short of a counter pas
 
 ## What's only tested
 - That each line reaches the desk as the right request, and that the replies' text and QUEUE's order are right. The whole server is compared with a second-by-second model (src/model.tests), through restarts and a clock that's set back or in doubt.
-- That confirmed changes survive a kill, a power failure and a bad disk, and that replaying the log rebuilds the same harbour.
+- That confirmed changes survive a kill, a power failure and a bad disk, and that replaying the log rebuilds the same harbour, with each ship's last figures.
 - That a restart takes back no laytime or demurrage that a statement has shown, even with the clock set back.
+- That over a whole run of statements, amendments and restarts, just those amendments are refused that would take something back. The proofs cover one step at a time.
 - That a change in doubt gets any other refusal first, and that the doubt begins and ends as a model of the rule says, through leaps, restarts and `CLOCK`.
 - Which refusal a report gets if several apply, and that `STOP` isn't refused short of its limits.
 - That notices which are a second or more apart get different dates, even with the clock set back.
@@ -193,4 +218,4 @@ No index or arithmetic in the server's own code can fail, short of a counter pas
 test/run.stet runs the built server with a full port of 10,000 ships, one of them with 500 stoppages, and kills and restarts it. test/memory.stet fills its memory, and expects `ERR too_many_ships`, `ERR too_many_stoppages` and a restart that works. It also crowds it with waits that have many requests behind them.
 
 ## The files
-talk.stet handles a connection, and hands each request to the one task in desk.stet, which logs and makes the changes. timekeeper.stet is its clock, doubt.stet says when the machine's is in doubt, and board.stet is where connections wait. The rules are in harbour.stet, ships.stet, cargo.stet, laytime.stet and settlement.stet, which do no input or output, and replies.stet words the replies. src/proofs has the lemmas about laytime. NOTES.md has the rules that must always hold, and the smaller ones.
+talk.stet handles a connection, and hands each request to the one task in desk.stet, which logs and makes the changes. timekeeper.stet is its clock, doubt.stet says when the machine's is in doubt, and board.stet is where connections wait. The rules are in harbour.stet, ships.stet, cargo.stet, laytime.stet, settlement.stet and charges.stet, which do no input or output, and replies.stet words the replies. src/proofs has the lemmas about laytime. NOTES.md has the rules that must always hold, and the smaller ones.
