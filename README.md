@@ -160,11 +160,13 @@ A right clock needs `CLOCK` after a start that's more than seven days past the l
 - The server can't tell a log that has lost its end, such as a backup that was cut short, from a crash. It starts without the later changes, and at most logs a line about it.
 
 ## What's proved
+The proofs cover one request at a time, once it has been parsed and its caller has signed in. They stop at the calls to the logs and to the waiting connections, and don't cover how a reply is put together or sent. Their times are whole seconds on the server's clock, so laytime is only as right as a clock that isn't doubted. They take real time from the machine's steady clock, which nobody can set.
+
 About the queue (src/harbour.stet):
 - When a ship is given a berth, every ship that's left waiting had a later notice, or a notice of the same second and a later arrival. Arrivals of the same second count in the order that they were reported, so there's never a tie.
 - A waiting ship's position is one more than the number of waiting ships that are ahead of it by that rule.
 - No berth is held by two ships, and none is free while a ship is waiting.
-- A notice, an arrival, a mooring or a sailing is accepted exactly when it's valid: the caller may make it, it's new, the ship hasn't sailed, and a ship that moors has a berth. It's recorded for the ship that it names, with the terms and period that were tendered, at the time that the desk gave it or of the last change if that's later. No ship appears or gains an event in any other way, apart from being given a berth.
+- A notice, an arrival, a mooring or a sailing is valid exactly when the caller may make it, it's new, the ship hasn't sailed, and a ship that moors has a berth. No other is taken. One that's taken is recorded for the ship that it names, with the terms and period that were tendered, and is never dated before an earlier change. No ship appears or gains an event in any other way, apart from being given a berth.
 - The same goes for `CHARTER`, `STOP`, `RESUME` and `DONE`, with their allowance, rates and reason. A charter needs a notice and the ship's own agent, a stoppage needs a charter and unfinished cargo, and `DONE` needs a mooring. Stoppages never overlap, and none of these reports changes a ship's place in the queue or its berth.
 - `AMEND` is valid exactly when it's from the ship's own agent, before the sailing, and gives a charter different figures. It replaces those, and changes nothing else about any ship, the queue or the berths.
 - No change loses a ship or rewrites one of its recorded events, only an amendment changes a charter's figures, and a refused change leaves everything as it was.
@@ -172,20 +174,22 @@ About the queue (src/harbour.stet):
 - The office can release any berth that's neither free nor held, and close any that's free.
 - An agent's request never frees a berth, and only takes a free one for that agent's own ship. It can't change another agent's ship, so the only berth that it can close is the one that its own ship sails from.
 
-About the desk, which makes the changes (src/desk.stet, src/timekeeper.stet and src/doubt.stet):
-- A change is made only after the log has accepted it, and is logged only if it can be made. It's the change that was handed in, in that caller's name and at the time on the desk's clock, and it's made exactly when the desk answers OK.
-- A valid change is refused only by the disk, by a clock in doubt, or by `Desk.admit`, which has the limits, the list of berths and the check for `already_charged`.
-- The demurrage in a ship's last statement is remembered until it sails, and a start remembers what each would have shown at the last saved time. An amendment is only taken if its figures charge as much for that time, and only gets `already_charged` if they don't.
-- A new ship or stoppage is only taken if the runtime has just said that there's memory to grow, and no ship is given more than 500 stoppages.
-- The time that it hands on for a statement is that of the last change, statement or `CLOCK` that a log accepted. While the server runs, that time never goes back, and it only moves to what the machine's clock shows just then, or by one second for a notice.
+About making a change, and the clock (src/desk.stet, src/timekeeper.stet and src/doubt.stet):
+- A change is made only after the log has accepted it, and is logged only if it can be made. It's the change that was asked for, in that caller's name and at the server's time, and it's made exactly when the reply is OK.
+- A valid change is refused only by the disk, by a clock in doubt, or by a check of the limits, the list of berths and the demurrage that has been shown. That this check refuses nothing else is only tested.
+- The demurrage in a ship's last statement is remembered until it sails, and a start remembers what each ship's would have shown at the last saved time. An amendment is only taken if its figures charge as many seconds and as much money for that time, and only gets `already_charged` if they don't.
+- A new ship or stoppage is only taken if there's memory to grow, and no ship is given more than 500 stoppages. That doesn't keep the memory from running out, since charters, statements, listings and connections use it too.
+- A statement is as of the last saved time, which is that of the last change, statement or `CLOCK` that a log accepted. While the server runs, that time never goes back, and it only moves to what the machine's clock shows just then, or by one second for a notice.
 - A statement is up to date unless the clock is in doubt or the disk refuses to save its time.
 - While the clock is in doubt, no change is made and the saved time doesn't move, except by the office's `CLOCK`. No other clock gets `clock_in_doubt`.
-- The time that it expects is set at a start, by the rule of seven days, and then only when the saved time moves. A clock that was trusted at the last of those, and has kept pace with real time since, isn't doubted.
+- The time that the server expects is set at a start, by the rule of seven days, and then only when the saved time moves. A clock that was trusted at the last of those, and has kept pace with real time since, isn't doubted.
 - `CLOCK` is accepted exactly when the office sends a time within five minutes of the machine's, unless the disk fails. The saved time is then no earlier than the machine's.
-- It announces the turn of a ship without a berth when a change gives it one or it sails, and not before.
+- A ship's turn is announced when it's given a berth or sails, and not before.
 
 About privacy (src/privacy.stet):
-- What the harbour tells an agent, in a reply or a refusal, depends on no ship but that agent's own, apart from their positions in the queue and which names are taken. So it can't read another agent's statement or rates. This leaves out how long a reply takes, `too_many_ships` and `too_many_stoppages`, which can show that the port or the memory is full, `already_charged`, which can show that the office has seen the ship's statement or when the server last saved something before a restart, and `clock_in_doubt` and a statement's times while the clock stands still or is in doubt or the disk is failing, which show when the server last saved something.
+- An agent can't read another agent's statement or rates. Its replies and refusals depend only on its own ships, their positions in the queue and which names are taken.
+- The proof leaves out `already_charged` and `too_many_stoppages`, which say something about a ship's demurrage or stoppages. That an agent never gets them for another's ship is only tested.
+- An agent can still learn a little from how long a reply takes, and from the limits and the clock. `too_many_ships` and `too_many_stoppages` can show that the port or the memory is full, and `already_charged` that the office has seen the ship's statement. That refusal, `clock_in_doubt` and a statement's times can also show when the server last saved something.
 
 About a statement, given a ship's recorded events and latest figures (src/laytime.stet):
 - Laytime grows by exactly the seconds that the terms count, apart from those in a stoppage before the allowance is used up. Shifting never counts, nor does time after `DONE`, and under berth terms nor does waiting.
@@ -198,9 +202,7 @@ About a settlement, given the same (src/settlement.stet and src/charges.stet):
 - Demurrage is for exactly the laytime beyond the allowance. Despatch is for exactly the time saved, and only if cargo is done within the allowance. Each amount is at its own rate, and rounded as above.
 - `expired` is the moment that laytime reached the allowance, and is there exactly when it has.
 - As long as the clock doesn't go back, no later event lessens the demurrage that a statement has shown, or changes its despatch, unless the charter is amended. No statement has both.
-- After an amendment, no statement shows less laytime or demurrage than an earlier one did, provided that the new figures charge as much for the earlier one's time. That's what the desk checks. If the earlier one showed no demurrage, it holds for any figures.
-
-The proofs begin at a request that has been parsed, from a caller who has signed in. They stop at the calls to the logs and to the waiting connections, and don't cover how a reply is worded. Their times are whole seconds on the server's clock, so laytime is only as right as a clock that isn't doubted. They take real time from the machine's steady clock, which nobody can set.
+- After an amendment, no statement shows less laytime or demurrage than an earlier one did, provided that the new figures charge as much for the earlier one's time. The server checks that against the ship's last statement. If the earlier one showed no demurrage, any figures will do.
 
 No index or arithmetic in the server's own code can fail, short of a counter passing 2^63. A few assumptions, such as that the clock is before the year 10000, are checked at run time.
 
@@ -208,7 +210,7 @@ No index or arithmetic in the server's own code can fail, short of a counter pas
 - That each line reaches the desk as the right request, and that the replies' text and QUEUE's order are right. The whole server is compared with a second-by-second model (src/model.tests), through restarts and a clock that's set back or in doubt.
 - That confirmed changes survive a kill, a power failure and a bad disk, and that replaying the log rebuilds the same harbour, with each ship's last figures.
 - That a restart takes back no laytime or demurrage that a statement has shown, even with the clock set back.
-- That over a whole run of statements, amendments and restarts, just those amendments are refused that would take something back. The proofs cover one step at a time.
+- That over a whole run of statements, amendments and restarts, just those amendments are refused that would take something back, counting a restart as a statement.
 - That a change in doubt gets any other refusal first, and that the doubt begins and ends as a model of the rule says, through leaps, restarts and `CLOCK`.
 - Which refusal a report gets if several apply, and that `STOP` isn't refused short of its limits.
 - That notices which are a second or more apart get different dates, even with the clock set back.
