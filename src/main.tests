@@ -686,6 +686,16 @@ test "demurrage that no statement has shown can be amended away" with scenarios 
   })
 }
 
+test "a restart doesn't lock an estimate whose statement nobody has seen" with scenarios {
+  with_server(() => {
+    run_up_demurrage()
+    expect ask_now("bob", "ARRIVE boreas") == "OK arrived"
+    restart_after(each(Stop.all), 0s)
+    expect ask_now("ann", "AMEND aurora 1h 86400 43200") == "OK expected stopped rain"
+    expect_ending("aurora", ["laytime 70", "allowed 3600", "remaining 3530"])
+  })
+}
+
 test "a statement counts as shown even if its time can't be saved" with scenarios {
   with_server(() => {
     run_up_demurrage()
