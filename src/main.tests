@@ -1252,29 +1252,30 @@ test "a notice moves a clock that has stood still by one second, as in the model
   ])
 }
 
-type Twist = statement | rain_begins | rain_ends | restart(Stop) | nothing
-type Rounds = List<(Twist, ShortPeriod, ShortAllowance, Rates)> where it.size <= 6
+type Twist = statement | rain_begins | rain_ends | change_elsewhere | nothing
+type Rounds = List<(ShortPeriod, Twist, Stop?, ShortAllowance, Rates)> where it.size <= 6
 
 // Unlike the test above, this lets demurrage run up with no statement to show it.
-test "an amendment is refused just when it would take back what was shown" (rounds: Rounds)
-    with scenarios {
+test "through any restarts, an amendment is refused just when it would take back what was shown" (
+  rounds: Rounds,
+) with scenarios {
   with_server(() => {
     var port = Model { now: Clock.now().seconds() }, saved = Saved {}
     take_step(edit port, edit saved, :tender(:aurora, :wibon, 0))
     take_step(edit port, edit saved, :charter(:aurora, 2))
-    for (twist, seconds, allowed, rates) in rounds {
+    for (seconds, twist, restart, allowed, rates) in rounds {
       wait(1s * seconds)
       match twist {
         :statement => expect_same_replies(edit port, edit saved)
         :rain_begins => take_step(edit port, edit saved, :stop(:aurora, :rain))
         :rain_ends => take_step(edit port, edit saved, :resume(:aurora))
-        :restart(how) => {
-          restart_after(how, 0s)
-          port.show_statements(saved.time)
+        :change_elsewhere => for step in [Step.release(:north), Step.close(:north)] {
+          take_step(edit port, edit saved, step)
         }
         :nothing => {}
       }
 
+      if restart is some(how) { restart_after(how, 0s) }
       take_step(edit port, edit saved, :amend(:aurora, allowed, rates))
     }
 
