@@ -1,10 +1,5 @@
 # Notes
 
-## Open questions about the spec
-**Should an amendment be able to take back demurrage that a statement has shown?** The ticket for `AMEND` has the statement worked out afresh from the new figures. Once a ship is on demurrage, a longer allowance or a lower rate would then lessen its demurrage, and perhaps its laytime. Rule 4 forbids that if a statement has shown them, and the ticket doesn't lift the rule. So the rule stands, and such an amendment gets `ERR already_charged`. The cost is that an estimate that was too short, or a rate that was typed too high, can't be put right once a statement has shown demurrage on it. To allow that, exempt `AMEND` from rule 4, and remove the refusal.
-
-**Should a notice in the same second as a restart still be dated a second later?** It is if a time was saved in that second before the restart, since a start can't tell that from a clock that was set back. The cases for `AMEND` go on from a restart at 20:00:00, and expect electra's notice at 20:00:00. Taken to the letter, it's dated 20:00:01, and its laytime is a second less. The ticket doesn't ask to change how notices are dated, so that stays. The cases hold exactly when the restart is in an earlier second.
-
 ## Rules that must always hold
 1. **Nobody jumps the queue.** A berth goes to the waiting ship whose notice was accepted first, and in a tie to the one that arrived first.
 2. **No berth is given to two ships,** and no released berth stands empty while a ship is waiting.
@@ -20,6 +15,7 @@
 12. **A stoppage takes off only time that would have counted,** and nothing once the allowance is used up.
 13. **A ship is settled on the last figures that were confirmed for it,** as if its charter had had them from the start, and also after a restart.
 14. **Only a ship's own agent can amend its charter,** and an amendment changes nothing in the queue or the berths, and ends no wait.
+15. **A restart never locks the figures of a ship that hasn't been shown demurrage,** and never unlocks demurrage that has been shown.
 
 ## Other rules
 - A notice is accepted as it's tendered. Times are whole seconds on the server's clock, and notices of the same second are tied.
@@ -29,7 +25,8 @@
 - Laytime stops when cargo is reported done, or the ship to have sailed. There are no excepted days, other than by a stoppage.
 - A charter covers the whole call, however late it's sent, but one that's sent after the sailing gets `ERR already_sailed`, and so does an amendment.
 - An amendment takes something back if the ship's last statement, worked out again for the same moment, would show fewer seconds of demurrage or a smaller amount. It makes no difference whether the agent or the office asked for that statement, or how much has run up since. Despatch may go either way.
-- The logs don't say whose statements were shown. So a start takes each ship's to have been shown as of the last saved time.
+- A statement's demurrage counts as shown once it's on disk, which is just before the reply. So one that got `ERR down` or no reply may have locked the figures.
+- Older builds didn't log whose statements were shown. So a start on their data, or without the clock's log, takes each ship's to have been shown as of the last saved time. That's logged before anything else is saved, so later starts assume no more.
 - An amendment to a ship without a notice gets `ERR no_charter`. Figures are `unchanged` if their values are, however they're written. `ERR already_charged` comes after those, and before the clock's and the disk's refusals.
 - A stoppage needs a charter, may begin at any stage, and doesn't lengthen the notice period. One that begins just as laytime reaches the allowance takes nothing off.
 - A charter, a stoppage or finished cargo doesn't affect a ship's place in the queue or its berth, or end a wait.
@@ -52,6 +49,6 @@
 - There may be 10,000 ships that haven't sailed, and 1,000 for one agent. Ships that have sailed have no quota and are kept for good, and new ones are refused once memory is short.
 - A notice period or a WAIT's timeout is at most a year, and a line at most 256 bytes.
 - A silent connection is closed after a minute if it hasn't signed in, and otherwise after an hour, unless it's in a WAIT.
-- While the disk is full, a statement is given as of the last saved time, which its `as_of` line shows. After a crash or a power failure on a full disk, every request is refused until there's room.
+- While the disk is full, a statement is given as of the last saved time, which its `as_of` line shows. If it would show demurrage for a ship in port, it gets `ERR try_later` unless that same statement has been shown before. After a crash or a power failure on a full disk, every request is refused until there's room.
 - While a disk failure leaves a log in doubt, every request gets `ERR try_later`, even a read. If that failure refused a `CLOCK`, and the server crashes before the log is repaired, its time may have been saved after all.
 - A log that has lost its end is taken for a crash, and the server starts without the later changes.

@@ -7,7 +7,7 @@ A TCP server that keeps a port's berth queue, and a laytime statement for each s
     export AGENT_TOKENS=ann:agent-demo-token-0001,bob:agent-demo-token-0002
     tmp/main --listen 127.0.0.1:7400 --berths north,south --data data
 
-The data folder holds two logs: harbour.* has the changes, and clock.* has the time of the last statement or `CLOCK`.
+The data folder holds two logs: harbour.* has the changes, and clock.* has the time of the last statement or `CLOCK`, and the demurrage that statements have shown.
 
 Make each real token from 16 random bytes. There's no TLS, so keep the server on a trusted network or behind a tunnel.
 
@@ -128,9 +128,11 @@ A refused amendment changes nothing, and gets the first of these that applies:
 | `already_charged` | It would take back laytime or demurrage that a statement has shown |
 | `clock_in_doubt`, `try_later` | The clock or the disk refuses, as for any change |
 
-**Amend an estimate before asking for a statement that would show demurrage.** Once the agent or the office has been shown some, new figures have to charge at least as many seconds and as much money for the same time. So the allowance can no longer grow, and the demurrage rate can only fall if a shorter allowance makes up for it. The despatch rate can still be anything. A restart counts as showing every ship's statement as of the last saved time, since the logs don't say whose were asked for.
+**Amend an estimate before asking for a statement that would show demurrage.** Once the agent or the office has been shown some, new figures have to charge at least as many seconds and as much money for the same time. So the allowance can no longer grow, and the demurrage rate can only fall if a shorter allowance makes up for it. The despatch rate can still be anything.
 
-Once the log holds an `AMEND`, a build from before that request won't start on it.
+A restart neither locks nor unlocks a ship's figures, since a statement's demurrage is put on disk before it's sent. If the disk refuses, the statement gets `ERR try_later`, and locks nothing. One that gets `ERR down` or no reply may have locked them.
+
+Builds from before that was logged didn't record whose statements were shown. So the first start on their data counts as showing every ship's, as of the last saved time. Once this build has saved anything, they won't start on the data.
 
 ## When the clock is wrong
 The server expects the time to be the last one that it saved, plus the time that has really passed since. While the machine's clock is more than five minutes ahead of that, it's in doubt. A change then gets `ERR clock_in_doubt`, and a statement is given as of the last saved time, which its `as_of` line shows. Other reads and waits go on.

@@ -26,7 +26,7 @@ pub data Slip { caller: Caller, request: Request }
 
 pub shared port Inbox = mailbox.Mailbox<Slip, Reply>
 
-// The disk failed, and the change may or may not be in the log.
+// The disk failed, and the change or the charge may or may not be in its log.
 type Unconfirmed {}
 
 // The log has no checkpoints, since the state keeps every ship's events and would be about as
@@ -37,9 +37,6 @@ pub unique type Desk {
   state: Harbour,
   clock: Timekeeper,
   baseline: Baseline,
-
-  // For each ship in port, the last demurrage that a statement has shown.
-  charged: Map<Name, Charge>,
 
   // When the time on disk last moved, by the steady clock. After a restart, that isn't known.
   time_moved_at: MonotonicTime = MonotonicTime.distant_past(),
@@ -61,13 +58,6 @@ pub fn open(folder: Path, berths: [Name]) -> Desk {
       }
   }
 
-  // Any demurrage that a statement could have shown before the start is remembered.
-  claim if succeeds {
-    every name, ship in result.state.in_port {
-      result.charged.get(name) == charges.shown(ship, result.time_on_disk())
-    }
-  }
-
   var state = Harbour()
   log = wal.open_blocking(folder, "harbour", record => {
     entry = bytes.try_decode<Entry>(record) else return false
@@ -80,25 +70,11 @@ pub fn open(folder: Path, berths: [Name]) -> Desk {
     fail config.invalid("--berths", "leaves out {berth}, which is free, so CLOSE it first")
   }
 
-  clock = timekeeper.open(folder)
+  clock = timekeeper.open(folder, state)
   saved_at = max(state.changed_at, clock.saved)
-  charged = charges_as_of(state, saved_at)
   steady = Clock.monotonic()
   baseline = doubt.at_start(saved_at, Clock.now(), steady)
-  Desk { berths, log, state, clock, baseline, charged }
-}
-
-// Statements are given even while the disk is full, so the logs can't say whose were shown. A start
-// has to assume that every ship's was.
-fn charges_as_of(state: Harbour, as_of: Time) -> Map<Name, Charge> {
-  claim every name, ship in state.in_port { result.get(name) == charges.shown(ship, as_of) }
-
-  var charged = Map<Name, Charge>()
-  for name, ship in state.in_port {
-    if charges.shown(ship, as_of) is some(charge) { charged[name] = charge }
-  }
-
-  charged
+  Desk { berths, log, state, clock, baseline }
 }
 
 // Answers requests until it's canceled.
@@ -159,21 +135,21 @@ fn Desk.answer(edit self, slip: Slip, is_log_ok: Bool) -> Text {
     if succeeds
         and slip.request == :statement(name)
         and charges.shown(ship, @time_on_disk()) is some(charge) {
-      @charged.get(name) == charge
+      @clock.charged.get(name) == charge
     } else {
-      @charged.get(name) == (old @charged).get(name)
+      @clock.charged.get(name) == (old @clock.charged).get(name)
     }
   }
 
   claim if succeeds and slip.request is :change(:report(name, :amendment(_))) {
-    if @charged.get(name) is some(charge) {
+    if @clock.charged.get(name) is some(charge) {
       @state.in_port.get(name) is some(ship) and charge.stands(ship)
     }
   }
 
   claim if fails Refusal.already_charged {
     slip.request is :change(:report(name, :amendment(charter)))
-      and @charged.get(name) is some(charge)
+      and @clock.charged.get(name) is some(charge)
       and last Charge.stands(checked, amended) returned false
       and checked == charge
       and @state.in_port.get(name) is some(ship)
@@ -255,12 +231,11 @@ fn Desk.answer(edit self, slip: Slip, is_log_ok: Bool) -> Text {
 
       now = timekeeper.read(machine, @earliest_time(request, asked_at))
       @commit(Entry { at: now, caller, change })
-      if change is :report(name, :sailing) { @charged.swap_remove(name) }
+      if change is :report(name, :sailing) { @clock.forget_charge(name) }
     }
     :statement(name) => {
       _ = @state.ship(caller, name)  // A request that's refused writes nothing.
       if not is_clock_in_doubt { @save_time(machine) }
-      @note_charge(name)
     }
     :clock(true_time) => {
       caller.check_is_office()
@@ -277,6 +252,7 @@ fn Desk.answer(edit self, slip: Slip, is_log_ok: Bool) -> Text {
     @baseline = doubt.trusting(@time_on_disk(), machine, asked_at)
   }
 
+  if request is :statement(name) { @save_charge(name) }
   replies.answer(@state, @berths, caller, request, @time_on_disk())
 }
 
@@ -327,6 +303,11 @@ fn Desk.commit(edit self, entry: Entry) {
   claim before Board.announce(name) { last Harbour.ship_with_news returned news and news == name }
 
   @state.check(entry)
+  @clock.complete_log() catch e {
+    Log.line("couldn't log the demurrage that has been shown: {e}")
+    fail Refusal.try_later
+  }
+
   @log.append(bytes.encode(entry)) catch e {
     Log.line("couldn't log a change: {e}")
     if e.had_no_effect() { fail Refusal.try_later }
@@ -342,9 +323,17 @@ fn Desk.save_time(edit self, machine: Moment) {
   if now > @state.changed_at { @clock.save(now) }
 }
 
-fn Desk.note_charge(edit self, name: Name) {
+// Demurrage is on disk before it's shown, so that a restart knows whose figures are locked.
+fn Desk.save_charge(edit self, name: Name) {
   ship = @state.in_port.get(name) else return
-  if charges.shown(ship, @time_on_disk()) is some(charge) { @charged[name] = charge }
+  charge = charges.shown(ship, @time_on_disk()) else return
+  if @clock.charged.get(name) == charge { return }
+
+  @clock.save_charge(name, charge) catch e {
+    Log.line("couldn't log a statement's demurrage: {e}")
+    if e.had_no_effect() { fail Refusal.try_later }
+    fail Unconfirmed {}
+  }
 }
 
 // A statement only runs up to a time that's on disk, so that no restart can take back what it
@@ -372,7 +361,7 @@ fn Desk.admit(self, caller: Caller, change: Change) {
       @state.check(Entry { at: @time_on_disk(), caller, change })
       if not has_room_for_stoppage(@state.ship(caller, name)) { fail Refusal.too_many_stoppages }
     }
-    (_, :report(name, :amendment(charter))) if @charged.get(name) is some(charge) => {
+    (_, :report(name, :amendment(charter))) if @clock.charged.get(name) is some(charge) => {
       // Any other reason comes first here too, so the charge isn't shown to another agent.
       @state.check(Entry { at: @time_on_disk(), caller, change })
       var amended = @state.ship(caller, name)

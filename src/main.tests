@@ -1,4 +1,5 @@
 // These tests run the real main on a simulated network, clock and disk.
+import codec
 import net
 import tasks
 import time
@@ -700,8 +701,11 @@ test "a statement counts as shown even if its time can't be saved" with scenario
   with_server(() => {
     run_up_demurrage()
     expect ask_now("bob", "ARRIVE boreas") == "OK arrived"
-    wait(10s)
     is_disk_full = each(false, true)
+
+    // A full disk only lets a statement show demurrage that it holds already.
+    if is_disk_full { expect_ending("aurora", ["demurrage 40 40.00"]) }
+    wait(10s)
     if is_disk_full { set_disk_fault(:full) } else { move_clock(day) }
     expect_ending("aurora", ["demurrage 40 40.00"])
 
@@ -715,6 +719,71 @@ test "a statement counts as shown even if its time can't be saved" with scenario
     restart_after(:crash, 0s)
     expect ask_all("ann", [amend, "SAIL aurora", amend])
       == ["ERR already_charged", "OK sailed", "ERR already_sailed"]
+  })
+}
+
+test "demurrage that the disk won't take isn't shown, and locks nothing" with scenarios {
+  with_server(() => {
+    run_up_demurrage()
+    expect ask_now("bob", "ARRIVE boreas") == "OK arrived"
+    set_disk_fault(:full)
+    expect ask_now("ann", "STATEMENT aurora") == "ERR try_later"
+    expect_ending("boreas", ["laytime 0"])
+    set_disk_fault(:ok)
+    if each(false, true) { restart_after(:crash, 0s) }
+    expect ask_now("ann", "AMEND aurora 1h 86400 43200") == "OK expected stopped rain"
+  })
+}
+
+test "whatever fails, a restart finds an estimate locked just if its demurrage was shown"
+    with scenarios {
+  with_server(() => {
+    run_up_demurrage()
+    expect ask_now("bob", "ARRIVE boreas") == "OK arrived"
+    wait(10s)
+    reply = simulate(() => ask("ann", "STATEMENT aurora"))
+
+    restart_after(each(Stop.crash, Stop.power_failure), 0s)
+    amended = ask("ann", "AMEND aurora 1h 86400 43200")
+    expect amended is "ERR already_charged" | "OK expected stopped rain"
+    expect_outcome(reply, was_made: amended == "ERR already_charged")
+  })
+}
+
+// The logs of a build that didn't record whose statements were shown. They end at 09:01:50, when
+// aurora was shown 50 seconds of demurrage. Ann's boreas has been allowed a minute from 09:01:40.
+const older_logs: List<(Text, Text)> = [
+  (
+    "data/harbour.0",
+    "CjIxODQyMTM0OTYgMSAKCjEzNzI2ODQ1MjAgMTUgg61CIHOSlBuQM4VrwlAtRmF1cm9yYcLRPcCp4gDBQb5DYW5u"
+      + "CgozNDAzMTgyMDMyIDY3IIOtQiBzkpQbkDOFa8JQLUZhdXJvcmHBfVmDuk3UqofDGgDrQRoA1oMYPMFBvkNhbm4K"
+      + "CjI4Mzk3MDMyNTggMTMyIIOtQiBzkpQb1jOFa8JQLUZhdXJvcmHBGZBEcmFpbsFBvkNhbm4KCjczMjcwNzY5NiAx"
+      + "ODYgg61CIHOSlBv0M4VrwlAtRmJvcmVhc8LRPcCp4gDBQb5DYW5uCgo4NjU2MDA5MTIgMjM4IIOtQiBzkpQb9DOF"
+      + "a8JQLUZib3JlYXPBfVmDuk3UqofDGgDrQRoA1oMYPMFBvkNhbm4KCjEwNDMzOTY4NTUgPTMwMwoA",
+  ),
+  ("data/clock.0", "CjIxODQyMTM0OTYgMSAKCjIwNjU1NTExMTMgMTUgga1CG/4zhWsKCjM0Njc5MDQyOTAgPTM5CgAA"),
+]
+
+test "an older build's demurrage stays locked, and whatever fails, no more is assumed later"
+    with scenarios {
+  with_server(() => {
+    send_sigterm()
+    for (file, contents) in older_logs {
+      scenarios.write_file(file, codec.from_base64(contents) else panic("it's in base64"))
+    }
+
+    restart_at = time.parse("2027-03-01T09:10:00Z") else panic("that's a time")
+    move_clock(restart_at - Clock.now())
+    start([])
+    reconnect()
+    expect ask("ann", "AMEND aurora 61s 86400 43200") == "ERR already_charged"
+
+    // Each of these saves a time by which boreas is on demurrage too.
+    line = each("ARRIVE castor", "STATEMENT aurora")
+    _ = simulate(() => ask("ann", line))
+    restart_after(:power_failure, 0s)
+    expect ask_all("ann", ["AMEND aurora 61s 86400 43200", "AMEND boreas 1h 86400 43200"])
+      == ["ERR already_charged", "OK expected"]
   })
 }
 

@@ -8,7 +8,7 @@ import ./refusal { Refusal }
 import ./settlement { Settlement }
 import ./ships { Name, Ship, Time }
 
-// After `down`, a change may or may not have been made.
+// After `down`, a change may or may not have been made, or a statement counted as shown.
 pub type Reply = ok(Text) | refused(Refusal) | down
 
 pub fn Reply.to_lines(self) -> Text {
