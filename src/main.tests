@@ -1966,14 +1966,68 @@ test "four ships are settled, through stoppages, late charters and restarts" wit
   with_server(() => settle_four_ships(ends_at: "17T20:00"))
 }
 
+fn settle_two_amended_ships() {
+  // Electra tenders at 20:00. After a restart in that very second, it would be dated 20:00:01.
+  settle_four_ships(ends_at: "17T19:59")
+  amend_castor_once_its_cargo_is_done()
+  amend_electra_during_a_stoppage()
+  allow_electra_longer()
+  settle_electra_on_a_shorter_allowance()
+}
+
 test "two ships are settled on amended figures, through stoppages and restarts" with scenarios {
+  with_server(settle_two_amended_ships)
+}
+
+fn show_only_gjoa_its_demurrage() {
+  come_back_at("21T23:00")
+  for (who, ship) in [("bob", "fram"), ("ann", "gjoa")] {
+    expect ask_now(who, "NOTICE {ship} wibon 0s\nCHARTER {ship} 84h 24000 12000")
+      == "OK expected\nOK expected"
+  }
+
+  come_back_at("25T13:00")
+  expect_ending("gjoa", [
+    "laytime 309600",
+    "allowed 302400",
+    "expired 2027-03-25T11:00:00Z",
+    "demurrage 7200 2000.00",
+  ])
+}
+
+fn amend_fram_after_a_shutdown_and_a_kill() {
+  restart_after(:shutdown, 0s)
+  expect ask_now("bob", "AMEND fram 90h 24000 12000") == "OK expected"
+  expect_ending("fram", ["laytime 309600", "allowed 324000", "remaining 14400"])
+  expect ask_now("ann", "AMEND gjoa 90h 24000 12000") == "ERR already_charged"
+
+  come_back_at("25T19:00")
+  expect ask_now("ann", "ARRIVE gjoa") == "OK waiting 1"
+  restart_after(:crash, 0s)
+  expect ask_now("bob", "AMEND fram 96h 24000 12000") == "OK expected"
+  expect_ending("fram", ["laytime 331200", "allowed 345600", "remaining 14400"])
+  expect ask_now("ann", "AMEND gjoa 96h 24000 12000") == "ERR already_charged"
+}
+
+fn amend_fram_after_a_full_disk() {
+  come_back_at("26T01:00")
+  expect ask_now("bob", "ARRIVE fram") == "OK waiting 2"
+  set_disk_fault(:full)
+  expect ask_now("bob", "STATEMENT fram") == "ERR try_later"
+  kill()
+  set_disk_fault(:ok)
+  start([])
+  reconnect()
+  expect ask_now("bob", "AMEND fram 100h 24000 12000") == "OK waiting 2"
+}
+
+test "of two estimates that have run out, restarts leave only the one that was shown locked"
+    with scenarios {
   with_server(() => {
-    // Electra tenders at 20:00. After a restart in that very second, it would be dated 20:00:01.
-    settle_four_ships(ends_at: "17T19:59")
-    amend_castor_once_its_cargo_is_done()
-    amend_electra_during_a_stoppage()
-    allow_electra_longer()
-    settle_electra_on_a_shorter_allowance()
+    settle_two_amended_ships()
+    show_only_gjoa_its_demurrage()
+    amend_fram_after_a_shutdown_and_a_kill()
+    amend_fram_after_a_full_disk()
   })
 }
 
