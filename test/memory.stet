@@ -3,22 +3,18 @@ import exec
 import net
 import settings
 import tasks
-import ./driver { expect_reply, read_lines, ship_name, sign_in }
+import ./driver { Agents, Machine, expect_reply, read_lines, ship_name, sign_in }
 
 // Each ship keeps its agent's name, so the longest one fills the memory soonest.
 fn start_server(port: net.Port) -> exec.Child {
-  driver.start_server(port, [
-    exec.Variable { name: "STET_MEMORY", value: "16M" },
-    exec.Variable { name: "OFFICE_TOKENS", value: "olga:token-for-tests-office" },
-    exec.Variable { name: "AGENT_TOKENS", value: "{"a".repeat(255)}:token-for-tests-ann" },
-  ])
+  driver.start_server(port, Machine { memory: 16 }, Agents { count: 1, name_size: 255 })
 }
 
 // Together, the requests that are held behind these waits are more than the server's memory.
 fn crowd_waits(port: net.Port, ann: net.Conn) {
   expect_reply(ann, "ARRIVE awaited", "OK arrived")
   held = "STATUS {ship_name(0)}\n".repeat(800)
-  clients = List.filled_by(300, _ => sign_in(port, "ann"))
+  clients = List.filled_by(300, _ => sign_in(port, "0"))
   for client in clients { client.add("WAIT awaited\n{held}".bytes) }
 
   _ = tasks.sleep(1s)  // This gives the server time to read ahead.
@@ -44,11 +40,11 @@ fn fill_memory(ann: net.Conn) {
 fn main() {
   port = settings.port("PORT") else panic("PORT isn't set")
   crowded = start_server(port)
-  crowd_waits(port, sign_in(port, "ann"))
+  crowd_waits(port, sign_in(port, "0"))
   _ = exec.stop(crowded, :kill, 10s)
 
   killed = start_server(port)
-  ann = sign_in(port, "ann")
+  ann = sign_in(port, "0")
   expect_reply(ann, "ARRIVE first", "OK arrived")
   expect_reply(ann, "NOTICE stopped port 0s", "OK expected")
   expect_reply(ann, "CHARTER stopped 1h 100 50", "OK expected")
@@ -61,6 +57,6 @@ fn main() {
   _ = exec.stop(killed, :kill, 10s)
 
   server = start_server(port)
-  expect_reply(sign_in(port, "ann"), "STATUS first", "OK arrived")
+  expect_reply(sign_in(port, "0"), "STATUS first", "OK arrived")
   _ = exec.stop(server, :kill, 10s)
 }

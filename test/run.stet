@@ -4,7 +4,7 @@ import exec
 import net
 import settings
 import unix
-import ./driver { expect_reply, read_lines, ship_name, sign_in }
+import ./driver { Agents, Machine, expect_reply, read_lines, ship_name, sign_in }
 
 const agent_count = 11  // Ten fill the port.
 const ships_per_agent = 1000
@@ -12,11 +12,7 @@ const listener_count = 200
 const longest_reason: Text = "r".repeat(64)
 
 fn start_server(port: net.Port) -> exec.Child {
-  agents = List.filled_by(agent_count, i => "agent-{i}:token-for-tests-{i}").join(",")
-  driver.start_server(port, [
-    exec.Variable { name: "OFFICE_TOKENS", value: "olga:token-for-tests-office" },
-    exec.Variable { name: "AGENT_TOKENS", value: agents },
-  ])
+  driver.start_server(port, Machine {}, Agents { count: agent_count })
 }
 
 fn fill_port(port: net.Port) {

@@ -1,0 +1,40 @@
+// Has the agents take every connection that they can, which a scene has no limit on.
+import exec
+import net
+import settings
+import tasks
+import ./driver { Agents, Machine, crowd, expect_reply, read_lines, sign_in }
+
+const agent_count = 12
+
+fn release_past_waits(port: net.Port, machine: Machine) {
+  server = driver.start_server(port, machine, Agents { count: agent_count })
+  expect_reply(sign_in(port, "0"), "NOTICE gjoa wibon 0s", "OK expected")
+  expect_reply(sign_in(port, "0"), "ARRIVE gjoa", "OK waiting 1")
+  _ = tasks.sleep(200ms)  // This gives the server time to see that those have closed.
+
+  var waits = crowd(port, "0", "WAIT gjoa\n"), others: List<net.Conn> = [sign_in(port, "1")]
+  _ = sign_in(port, "office")
+  for agent in 2..agent_count { others.append(crowd(port, "{agent}", "")) }
+  expect_reply(sign_in(port, "office"), "RELEASE south", "OK held gjoa")
+  for client in waits {
+    if read_lines(client, 1) != ["OK shifting south"] { panic("a wait didn't hear") }
+  }
+
+  first_count = waits.size
+  waits.clear()
+  others.clear()
+  _ = tasks.sleep(1s)
+  count = crowd(port, "0", "").size
+  if count != first_count {
+    panic("an agent had {first_count} connections, and then {count}")
+  }
+
+  _ = exec.stop(server, :kill, 10s)
+}
+
+fn main() {
+  port = settings.port("PORT") else panic("PORT isn't set")
+  release_past_waits(port, Machine { files: 1024, folder: "few-files" })
+  release_past_waits(port, Machine { memory: 64, folder: "little-memory" })
+}
