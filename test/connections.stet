@@ -1,6 +1,7 @@
 // Has the agents take every connection that they can, which a scene has no limit on.
 import exec
 import net
+import random
 import settings
 import tasks
 import ./driver { Agents, Machine, crowd, expect_reply, read_lines, sign_in }
@@ -33,8 +34,37 @@ fn release_past_waits(port: net.Port, machine: Machine) {
   _ = exec.stop(server, :kill, 10s)
 }
 
+// Agents take all that they can and give it up, in any order, and do anything with it meanwhile.
+fn draw_crowds(port: net.Port, seed: Int) {
+  var rng = random.new(seed)
+  machine = if seed % 2 == 0 {
+    Machine { files: 100 + rng.below(500), folder: "drawn-{seed}" }
+  } else {
+    Machine { memory: 16 + rng.below(32), folder: "drawn-{seed}" }
+  }
+
+  server = driver.start_server(port, machine, Agents { count: agent_count + 1 })
+  var held = List.filled_by(agent_count, _ => List<net.Conn>())
+  for step in 0..20 {
+    agent = rng.below(agent_count)
+    ship = "ship-{step}"
+    uses: List<Text> = ["", "STATUS {ship}", "ARRIVE {ship}\nWAIT {ship}\n"]
+    if step > 0 and rng.below(4) == 0 {
+      held[agent].clear()
+    } else {
+      held[agent].append(crowd(port, "{agent}", uses[rng.below(3)]))
+    }
+
+    expect_reply(sign_in(port, "office"), "CLOSE north", "ERR not_free")
+    if step == 0 { _ = sign_in(port, "{agent_count}") }
+  }
+
+  _ = exec.stop(server, :kill, 10s)
+}
+
 fn main() {
   port = settings.port("PORT") else panic("PORT isn't set")
+  for seed in 0..8 { draw_crowds(port, seed) }
   release_past_waits(port, Machine { files: 1024, folder: "few-files" })
   release_past_waits(port, Machine { memory: 64, folder: "little-memory" })
 }
