@@ -16,6 +16,7 @@
 13. **A ship is settled on the last figures that were confirmed for it,** as if its charter had had them from the start, and also after a restart.
 14. **Only a ship's own agent can amend its charter,** and an amendment changes nothing in the queue or the berths, and ends no wait.
 15. **A restart never locks the figures of a ship that hasn't been shown demurrage,** and never unlocks demurrage that has been shown.
+16. **The office can sign in however many connections the agents hold,** and so can another agent however many one holds.
 
 ## Other rules
 - A notice is accepted as it's tendered. Times are whole seconds on the server's clock, and notices of the same second are tied.
@@ -48,6 +49,7 @@
 - The server won't start if `--berths` leaves out a berth that's free. If it leaves out one that's held, the ship keeps it, and BERTHS doesn't list it.
 - There may be 10,000 ships that haven't sailed, and 1,000 for one agent. Ships that have sailed have no quota and are kept for good, and new ones are refused once memory is short.
 - A notice period or a WAIT's timeout is at most a year, and a line at most 256 bytes.
+- An agent's connections are counted by its name, whatever their tokens or addresses. The office's have no limit but the server's, so it can crowd out itself and the agents.
 - A silent connection is closed after a minute if it hasn't signed in, and otherwise after an hour, unless it's in a WAIT.
 - While the disk is full, a statement is given as of the last saved time, which its `as_of` line shows. If it would show demurrage for a ship in port, it gets `ERR try_later` unless that same statement has been shown before. After a crash or a power failure on a full disk, every request is refused until there's room.
 - While a disk failure leaves a log in doubt, every request gets `ERR try_later`, even a read. If that failure refused a `CLOCK`, and the server crashes before the log is repaired, its time may have been saved after all.

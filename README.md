@@ -158,6 +158,7 @@ A right clock needs `CLOCK` after a start that's more than seven days past the l
 - A ship may have 500 stoppages, including those of no seconds. After that, or once memory is short, `STOP` gets `ERR too_many_stoppages`. Charters and stoppages are kept for good too, so ships that have them fill the memory sooner.
 - Once the log holds a `CHARTER` or a `DONE`, a build from before those reports won't start on it.
 - Connections need memory too. If it runs out altogether, some of them crash, and are reset with no reply even in a WAIT. With 16 MB that's already full of ships, that takes about 250 waiting connections.
+- The agents may hold two thirds of the connections that the server has room for, and the rest are left for the office and for clients that are signing in. An agent gets another only while it holds fewer than the agents have left. So one agent can take half of their share, the next half of what remains, and so on. Its excess `LOGIN` gets `ERR busy`, and no connection that's open is ended.
 - An agent can use up any name by reporting it first.
 - The server can't tell a log that has lost its end, such as a backup that was cut short, from a crash. It starts without the later changes, and at most logs a line about it.
 

@@ -16,6 +16,7 @@ import ./board { Board }
 import ./desk { Inbox }
 import ./privacy
 import ./protocol
+import ./seats { Seats }
 import ./ships { Name }
 import ./talk
 
@@ -56,7 +57,8 @@ fn main() {
   tokens = access.tokens_from_env()
   folder: Path = options.data?.path() else "data"
   var office_desk = desk.open(folder, berths)
-  with Inbox = mailbox.new(), Board = board.new(), rate.Rates = rate.Meter.new() {
+  seating = seats.new(talk.options.effective_max_connections())
+  with Inbox = mailbox.new(), Board = board.new(), Seats = seating, rate.Rates = rate.Meter.new() {
     tasks.cancel_when_with(
       edit office_desk,
       () => serve(options.listen, tokens),

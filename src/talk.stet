@@ -8,6 +8,7 @@ import ./board
 import ./desk { Inbox, Slip }
 import ./protocol { Request }
 import ./replies { Reply }
+import ./seats { Seats }
 
 const max_line_size = 256
 const signed_in_idle_timeout = 1h
@@ -20,7 +21,18 @@ pub const options: listener.Options = listener.Options {
 }
 
 pub fn handle_connection(edit connection: listener.Connection, tokens: Tokens) {
-  caller = sign_in(edit connection, tokens) else return
+  caller = identify(edit connection, tokens) else return
+  match caller {
+    :office(_) => serve_requests(edit connection, caller, "OK office\n")
+    :agent(name) => {
+      _seat = Seats.admit(name) else return connection.send("ERR busy\n")
+      serve_requests(edit connection, caller, "OK agent\n")
+    }
+  }
+}
+
+fn serve_requests(edit connection: listener.Connection, caller: Caller, welcome: Str) {
+  connection.send(welcome)
   connection.idle_timeout = signed_in_idle_timeout
   loop {
     connection.mark_idle()  // A shutdown doesn't wait for a connection that is between requests.
@@ -46,7 +58,7 @@ fn ask_desk(caller: Caller, request: Request) -> Reply {
   mailbox.call(Inbox, Slip { caller, request }) catch _ { :down }
 }
 
-fn sign_in(edit connection: listener.Connection, tokens: Tokens) -> Caller? {
+fn identify(edit connection: listener.Connection, tokens: Tokens) -> Caller? {
   connection.mark_idle()
   line = connection.read_line(max_line_size).utf8_lossy()
   token = protocol.parse_login(line) else {
@@ -54,15 +66,13 @@ fn sign_in(edit connection: listener.Connection, tokens: Tokens) -> Caller? {
     return none
   }
 
-  outcome = tokens.verify(connection.socket, token)
-  connection.send(match outcome {
-    :valid(:office(_)) => "OK office\n"
-    :valid(:agent(_)) => "OK agent\n"
-    :invalid => "ERR bad_token\n"
-    :try_later => "ERR busy\n"
-  })
+  match tokens.verify(connection.socket, token) {
+    :valid(caller) => return caller
+    :invalid => connection.send("ERR bad_token\n")
+    :try_later => connection.send("ERR busy\n")
+  }
 
-  if outcome is :valid(caller) { caller } else { none }
+  none
 }
 
 pub fn send_goodbye(socket: net.Conn, reason: listener.EndReason) {

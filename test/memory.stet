@@ -3,19 +3,18 @@ import exec
 import net
 import settings
 import tasks
-import ./driver { Agents, Machine, expect_reply, read_lines, ship_name, sign_in }
+import ./driver { Agents, Machine, crowd, expect_reply, read_lines, ship_name, sign_in }
 
 // Each ship keeps its agent's name, so the longest one fills the memory soonest.
 fn start_server(port: net.Port) -> exec.Child {
   driver.start_server(port, Machine { memory: 16 }, Agents { count: 1, name_size: 255 })
 }
 
-// Together, the requests that are held behind these waits are more than the server's memory.
+// The server would run out of memory if it read all that's held behind these waits.
 fn crowd_waits(port: net.Port, ann: net.Conn) {
   expect_reply(ann, "ARRIVE awaited", "OK arrived")
   held = "STATUS {ship_name(0)}\n".repeat(800)
-  clients = List.filled_by(300, _ => sign_in(port, "0"))
-  for client in clients { client.add("WAIT awaited\n{held}".bytes) }
+  clients = crowd(port, "0", "WAIT awaited\n{held}")
 
   _ = tasks.sleep(1s)  // This gives the server time to read ahead.
   expect_reply(ann, "SAIL awaited", "OK sailed")
