@@ -65,6 +65,23 @@ pub fn expect_reply(client: net.Conn, request: Str, expected: Str) {
   if reply != expected { panic("{request} got {reply}, and not {expected}") }
 }
 
+// Returns the lines that follow `OK n`.
+pub fn ask_for_listing(client: net.Conn, request: Str) -> List<Text> {
+  client.add("{request}\n".bytes)
+  var received = List<u8>(), line_count = 0
+  loop {
+    more = client.next() else panic("the server closed the connection")
+    line_count += more.count(byte => byte == '\n')
+    received.extend(more)
+    if line_count == 0 { continue }
+    heading = received.cut('\n').0.utf8_lossy()
+    count = heading.strip_prefix("OK ")?.to_int() else panic("{request} got {heading}")
+    if line_count > count {
+      return received.utf8_lossy().lines()[1..].map(line => Text(line))
+    }
+  }
+}
+
 // Returns none if the server is busy.
 pub fn try_sign_in(port: net.Port, who: Str) -> net.Conn? {
   client = net.connect("127.0.0.1", port)
