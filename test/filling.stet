@@ -4,19 +4,30 @@ import io
 import net
 import settings
 import tasks
-import ./driver { Agents, Machine, ask, expect_reply, read_lines, sign_in }
+import ./driver { Agents, Machine, ask, crowd, expect_reply, read_lines, sign_in }
 
 const ships_per_agent = 999
 const agent_count = 11  // The last one fills the memory.
 
 // `memory` is in megabytes.
-pub data Trial { memory: Int, restarts: Bool = false }
-
-fn Trial.start_server(self, port: net.Port, folder: Str) -> exec.Child {
-  driver.start_server(port, Machine { memory: @memory, folder }, Agents { count: agent_count })
+pub data Trial {
+  memory: Int,
+  restarts: Bool = false,
+  name_size: Int = 1,  // Shorter names of ships and stoppages are padded.
+  agent_name_size: Int = 1,
+  stoppages_per_ship: Int = 0,  // for each of the ships that fill the memory
+  is_crowded: Bool = false,     // Agents take every connection, and the office lists on several.
 }
 
-fn Trial.ship(self, number: Int) -> Text { "ship/{number}" }
+fn Trial.start_server(self, port: net.Port, folder: Str) -> exec.Child {
+  driver.start_server(
+    port,
+    Machine { memory: @memory, folder },
+    Agents { count: agent_count, name_size: @agent_name_size },
+  )
+}
+
+fn Trial.ship(self, number: Int) -> Text { "ship/{number}".pad_start(@name_size, 's') }
 
 // Returns the numbers of the ships that were taken.
 fn Trial.fill_port(self, agents: [net.Conn]) -> List<Int> {
@@ -35,14 +46,25 @@ fn Trial.fill_port(self, agents: [net.Conn]) -> List<Int> {
 
 fn Trial.fill_memory(self, agent: net.Conn) {
   for number in 0..1_000_000 {
-    name = "old/{number}"
+    name = "old/{number}".pad_start(@name_size, 's')
     reply = ask(agent, "ARRIVE {name}")
     if reply == "ERR too_many_ships" { return }
     if reply != "OK arrived" { panic("{name} got {reply}") }
+    if @stoppages_per_ship > 0 { @stop_often(agent, name) }
     expect_reply(agent, "SAIL {name}", "OK sailed")
   }
 
   panic("no ship was refused")
+}
+
+fn Trial.stop_often(self, agent: net.Conn, name: Str) {
+  _ = ask(agent, "NOTICE {name} wibon 0s")
+  _ = ask(agent, "CHARTER {name} 1h 100 1")
+  for _ in 0..@stoppages_per_ship {
+    reply = ask(agent, "STOP {name} {"r".repeat(@name_size)}")
+    if reply == "ERR too_many_stoppages" { return }
+    if not ask(agent, "RESUME {name}").starts_with("OK") { panic("a stoppage got {reply}") }
+  }
 }
 
 fn Trial.show_demurrage(self, agents: [net.Conn], ships: [Int]) {
@@ -66,14 +88,37 @@ fn Trial.fill(self, port: net.Port) -> List<Int> {
   ships
 }
 
+// Every connection that the agents can get asks for more than it reads, or holds requests behind a
+// wait.
+fn Trial.crowd_in(self, port: net.Port, ships: [Int]) -> List<net.Conn> {
+  var clients = List<net.Conn>()
+  for agent in 0..agent_count {
+    ship = @ship(ships.first_where(number => number / ships_per_agent == agent) else 0)
+    line = "{if agent % 2 == 0 { "STATEMENT" } else { "WAIT" }} {ship}\n"
+    clients.append(crowd(port, "{agent}", line.repeat(60_000 / line.size)))
+  }
+
+  _ = tasks.sleep(1s)  // This gives the server time to fill its buffers.
+  clients
+}
+
+fn Trial.list_queue(self, office: net.Conn, ships: [Int]) {
+  listed = driver.ask_for_listing(office, "QUEUE").map(line => Text(line.cut(' ').0))
+  if listed != ships.map(number => @ship(number)) { panic("the queue is wrong") }
+}
+
 fn Trial.empty_port(self, port: net.Port, ships: [Int]) {
   last = ships.last() else panic("no ship was taken")
   wait = sign_in(port, "{last / ships_per_agent}")
   wait.add("WAIT {@ship(last)}\n".bytes)
 
+  _crowd = if @is_crowded { @crowd_in(port, ships) } else { [] }
+  if @is_crowded {
+    _ = tasks.map_index(4, _ => @list_queue(sign_in(port, "office"), ships))
+  }
+
   office = sign_in(port, "office")
-  listed = driver.ask_for_listing(office, "QUEUE").map(line => Text(line.cut(' ').0))
-  if listed != ships.map(number => @ship(number)) { panic("the queue is wrong") }
+  @list_queue(office, ships)
   for at, number in ships {
     expect_reply(office, "WAIT {@ship(number)} 0s", "OK waiting {at + 1}")
   }
