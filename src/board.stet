@@ -4,17 +4,29 @@ import server/listener
 import server/waiters
 import ./ships { Name }
 
-pub shared port Board = Watched { watch, announce, answer_waiter }
+pub shared port Board = Watched { watch, unwatch, announce, answer_waiter }
 
-// The ships that someone has asked to wait for, and whose turn hasn't come.
-pub type Watched { ships: Set<List<u8>> = Set(), waiting: waiters.Waiters = waiters.Waiters.new() }
+// The ships whose turn hasn't come, and how many connections have asked to wait for each.
+pub type Watched {
+  ships: Map<List<u8>, Int> = Map(),
+  waiting: waiters.Waiters = waiters.Waiters.new(),
+}
 
 pub fn new() -> Watched { Watched {} }
 
 // News isn't used up, so there's enough for every connection that waits for the ship.
 const enough_for_all = 1 << 32
 
-pub fn Watched.watch(edit self, ship: Name) { _ = @ships.add(copy ship.bytes) }
+pub fn Watched.watch(edit self, ship: Name) { @ships.increment(ship.bytes) }
+
+// A ship is forgotten with its last wait, so that the board takes no more memory than they do.
+pub fn Watched.unwatch(edit self, ship: Name) {
+  edit count = @ships.get(ship.bytes) else return
+  count -= 1
+  if count == 0 { @ships.swap_remove(ship.bytes) }
+}
+
+unique type Watch { ship: Name } cleanup Board.unwatch(ship)
 
 pub fn Watched.announce(edit self, ship: Name) {
   @ships.swap_remove(ship.bytes)
@@ -29,8 +41,10 @@ pub fn Watched.answer_waiter(edit self, query: waiters.Query) -> waiters.Reply {
 // connection 20 KB, and waits that used up the server's memory would be stopped with no reply.
 const read_ahead_bytes = 1024
 
-// Returns once the ship isn't watched, the time is up or the server is stopping.
+// Returns once the ship isn't watched, the time is up or the server is stopping. Call it once
+// for each WAIT that the desk has accepted.
 pub fn wait_for_turn(edit connection: listener.Connection, ship: Name, timeout: Duration) {
+  _watch = Watch { ship }
   connection.flush()
   _ = waiters.wait_in_queue(
     edit connection,

@@ -821,6 +821,22 @@ test "every connection that waits for a ship hears of its turn, and no other doe
   })
 }
 
+test "a wait that ends early doesn't end the others for its ship" with scenarios {
+  with_server(() => {
+    join_queue("ann", "aurora")
+    sign_in("ann-2", "ann")
+    expect ask("ann", "WAIT aurora") == ""
+    expect ask_all("office", ["WAIT aurora 0s", "WAIT aurora 0s"])
+      == ["OK waiting 1", "OK waiting 1"]
+    expect ask("ann-2", "WAIT aurora") == ""
+    close("ann-2")
+    wait(5s)
+    expect heard("ann") == ""
+    expect ask("office", "RELEASE north") == "OK held aurora"
+    expect heard("ann") == "OK shifting north"
+  })
+}
+
 test "a wait that races with the release still hears" with scenarios {
   with_server(() => {
     join_queue("ann", "aurora")
