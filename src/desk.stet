@@ -24,7 +24,8 @@ const max_stoppages_per_ship = 500
 // What a connection hands in at the desk.
 pub data Slip { caller: Caller, request: Request }
 
-pub shared port Inbox = mailbox.Mailbox<Slip, Reply>
+// A reply is frozen so that a long one isn't copied on its way.
+pub shared port Inbox = mailbox.Mailbox<Slip, Frozen<Reply>>
 
 // The disk failed, and the change or the charge may or may not be in its log.
 type Unconfirmed {}
@@ -94,7 +95,7 @@ pub fn Desk.run(edit self) {
       }
     }
 
-    Inbox.reply(ticket, reply)
+    Inbox.reply(ticket, Frozen.of(reply))
   }
 
   Inbox.close()

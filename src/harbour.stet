@@ -102,10 +102,19 @@ pub proof fn position_counts_those_ahead(state: Harbour, ship: Ship) {
   }
 }
 
-// The waiting ships, in the order that they'll get berths.
-pub fn Harbour.queue(self) -> List<Name> {
-  ranked = @in_port.filter_map((name, ship) => ship.rank().map(rank => (rank, copy name)))
-  ranked.sorted().map(((_, name)) => name)
+// Visits the waiting ships in the order that they'll get berths. It copies none of them.
+pub fn Harbour.each_in_queue(self, visit: fn(Name, Ship, Rank)) {
+  var ranked = List<(Rank, Int)>()
+  ranked.reserve(@in_port.size)
+  for at in 0..@in_port.size {
+    if @in_port.value_at(at).rank() is some(rank) { ranked.push((rank, at)) }
+  }
+
+  ranked.sort()
+  for (rank, at) in ranked {
+    if not (0 <= at < @in_port.size) { panic("a waiting ship is in port") }
+    visit(@in_port.key_at(at), @in_port.value_at(at), rank)
+  }
 }
 
 // Returns the ship that's at the berth or shifting to it.

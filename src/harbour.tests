@@ -28,6 +28,12 @@ fn change_for(step: Step) -> Change? {
   }
 }
 
+fn Harbour.queue(self) -> List<Name> {
+  var names = List<Name>()
+  @each_in_queue((name, _, _) => names.push(name))
+  names
+}
+
 fn expect_same(state: Harbour, model: Model) {
   queue = model.queue()
   expect state.queue().join(" ") == queue.map(vessel => vessel.name).join(" ")

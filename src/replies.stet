@@ -73,13 +73,21 @@ fn berths(state: Harbour, names: [Name]) -> Text {
   listing(names.map(berth => "{berth} {berth_use(state, berth)}"))
 }
 
+// A full queue takes megabytes, so its text is written once, into just the room that it needs.
 fn queue(state: Harbour) -> Text {
-  listing(state.queue().map(name => {
-    ship = state.in_port.get(name) else panic("a waiting ship is in port")
-    (accepted, arrived, _) = ship.rank() else panic("a waiting ship has a rank")
-    "{name} {timestamp(accepted)} {timestamp(arrived)} {ship.agent}"
-  }))
+  var text = "{state.in_port.count((_, ship) => ship.rank() is not none)}"
+  var size = 0
+  for name, ship in state.in_port { size += queue_line_size(name, ship) }
+  text.reserve(size)
+  state.each_in_queue((name, ship, (accepted, arrived, _)) => {
+    text.add("\n{name} {timestamp(accepted)} {timestamp(arrived)} {ship.agent}")
+  })
+
+  text
 }
+
+// Two timestamps, three spaces and a line break come to 44 bytes.
+pub fn queue_line_size(name: Name, ship: Ship) -> Int { name.size + ship.agent.size + 44 }
 
 fn statement(ship: Ship, now: Time) -> Text {
   sheet = laytime.statement(ship, now)

@@ -11,6 +11,7 @@ import ./replies { Reply }
 import ./seats { Seats }
 
 const max_line_size = 256
+const max_buffered_output = 4096
 const signed_in_idle_timeout = 1h
 
 pub const options: listener.Options = listener.Options {
@@ -34,6 +35,7 @@ pub fn handle_connection(edit connection: listener.Connection, tokens: Tokens) {
 fn serve_requests(edit connection: listener.Connection, caller: Caller, welcome: Str) {
   connection.send(welcome)
   connection.idle_timeout = signed_in_idle_timeout
+  var buffered = 0
   loop {
     connection.mark_idle()  // A shutdown doesn't wait for a connection that is between requests.
     line = connection.read_line(max_line_size).utf8_lossy()
@@ -50,12 +52,37 @@ fn serve_requests(edit connection: listener.Connection, caller: Caller, welcome:
       reply = ask_desk(caller, :status(ship))
     }
 
-    connection.send(reply.to_lines())
+    send_reply(edit connection, reply, edit buffered)
   }
 }
 
-fn ask_desk(caller: Caller, request: Request) -> Reply {
-  mailbox.call(Inbox, Slip { caller, request }) catch _ { :down }
+// A long reply goes in pieces, so that it isn't copied whole.
+fn send_reply(edit connection: listener.Connection, reply: Reply, edit buffered: Int) {
+  if reply is :ok(text) and text.size > max_buffered_output {
+    send(edit connection, "OK ", edit buffered)
+    for piece in text.bytes.chunks(max_buffered_output) {
+      send(edit connection, piece, edit buffered)
+    }
+
+    send(edit connection, "\n", edit buffered)
+  } else {
+    send(edit connection, reply.to_lines(), edit buffered)
+  }
+}
+
+// The listener would buffer 64 KB for a client that has sent more requests. `buffered` counts the
+// bytes since the last flush.
+fn send(edit connection: listener.Connection, bytes: [u8], edit buffered: Int) {
+  connection.send(bytes)
+  buffered += bytes.size
+  if buffered >= max_buffered_output {
+    connection.flush()
+    buffered = 0
+  }
+}
+
+fn ask_desk(caller: Caller, request: Request) -> Frozen<Reply> {
+  mailbox.call(Inbox, Slip { caller, request }) catch _ { Frozen.of(Reply.down) }
 }
 
 fn identify(edit connection: listener.Connection, tokens: Tokens) -> Caller? {
