@@ -1,4 +1,5 @@
 // What has been reported about the work on a ship's cargo, and what the charter allows for it.
+import bytes { Bytes }
 import ./refusal { Refusal }
 import ./ships { Name, Time, is_at, is_not_after }
 
@@ -25,11 +26,14 @@ pub type Cargo {
   claim every stoppage in @stoppages {
     if stoppage.resumed_at is some(resumed) { stoppage.at <= resumed }
   }
+  // allow(slow-guard): only the archive reads one, and a ship has at most 500 stoppages.
   claim every later in 0..@stoppages.size {
     every earlier in 0..later {
       @stoppages[earlier].resumed_at is some(resumed) and resumed <= @stoppages[later].at
     }
   }
+
+pub Cargo is Bytes
 
 pub spec fn Cargo.has_nothing_after(self, time: Int) -> Bool {
   is_not_after(@done_at, time) and every stoppage in @stoppages {

@@ -2,6 +2,7 @@
 // clock.
 import bytes { Bytes }
 import ./access { Caller }
+import ./archive { Archive }
 import ./cargo { Cargo, Charter, Stoppage }
 import ./refusal { Refusal }
 import ./ships { Arrival, Name, Notice, NoticePeriod, Rank, Ship, Terms, Time, Turn }
@@ -29,7 +30,7 @@ pub Entry is Bytes
 // A berth that's neither free nor held by a ship in port is closed, until the office releases it.
 pub type Harbour {
   pub readonly in_port: Map<Name, Ship> = Map(),  // from a ship's first report until it sails
-  pub readonly sailed: Map<Name, Ship> = Map(),
+  pub readonly sailed: Archive = Archive(),
   pub readonly free_berths: List<Name> = [],  // in the order of their release
   pub readonly changed_at: Time = 0,
   arrivals: Int = 0,
@@ -37,8 +38,8 @@ pub type Harbour {
   claim every _, ship in @in_port {
     ship.sailed_at is none and ship.has_nothing_after(@changed_at)
   }
-  claim every _, ship in @sailed { ship.has_nothing_after(@changed_at) }
-  claim every name, ship in @sailed { ship.sailed_at is not none and not @in_port.has(name) }
+  claim every _, ship in @sailed.ships { ship.has_nothing_after(@changed_at) }
+  claim every name, ship in @sailed.ships { ship.sailed_at is not none and not @in_port.has(name) }
   claim every _, ship in @in_port {
     if ship.arrival is some(arrival) { arrival.number < @arrivals }
   }
@@ -71,8 +72,8 @@ pub fn Harbour.new() -> Harbour { Harbour {} }
 
 // ## Looking
 
-pub fn Harbour.find(self, name: Name) -> read Ship? {
-  claim result == if @in_port.has(name) { @in_port.get(name) } else { @sailed.get(name) }
+pub fn Harbour.find(self, name: Name) -> Ship? {
+  claim result == if @in_port.has(name) { @in_port.get(name) } else { @sailed.ships.get(name) }
 
   @in_port.get(name) else @sailed.get(name)
 }
@@ -228,7 +229,7 @@ pub fn Harbour.apply(edit self, entry: Entry) fails Refusal {
       and if is_amended { ship.amends(was) } else { ship.follows(was, @changed_at) }
   }
 
-  claim every name, was in old @sailed { @sailed.get(name) == was }
+  claim every name, was in old @sailed.ships { @sailed.ships.get(name) == was }
 
   // **Berths.** A berth only opens when it's released, and only closes when it's closed or its ship
   // sails. A ship is only given the berth that's being released, or the one that's been free
@@ -341,7 +342,7 @@ fn Harbour.record(edit self, caller: Caller, name: Name, report: Report, now: Ti
 
   if report is :sailing {
     @in_port.swap_remove(name)
-    @sailed[name] = ship
+    @sailed.add(name, ship)
   } else {
     @in_port[name] = ship
   }

@@ -2,7 +2,8 @@
 import ./cargo { Money }
 import ./laytime
 import ./model {
-  Incident, Model, Quay, ShortAllowance, ShortPeriod, Step, Stretch, call_with, without_joins,
+  Incident, Model, Quay, ShortAllowance, ShortPeriod, Step, Stretch, Vessel, call_with,
+  without_joins,
 }
 import ./settlement
 
@@ -87,7 +88,9 @@ fn expect_agreement(steps: [Step]) {
     replayed.apply(bytes.try_decode<Entry>(record) else panic("it can't be read"))
   }
 
-  expect replayed == state
+  expect (replayed.in_port, replayed.free_berths, replayed.changed_at, replayed.arrivals)
+    == (state.in_port, state.free_berths, state.changed_at, state.arrivals)
+  for vessel in Vessel.all { expect replayed.find(vessel.name) == state.find(vessel.name) }
 }
 
 test "the harbour agrees with a model, and its log rebuilds it" (steps: List<Step>) {

@@ -1,4 +1,5 @@
 // One ship's call at the port: what has happened to it so far, and what may happen next.
+import bytes { Bytes }
 import ./cargo { Cargo, Charter }
 import ./refusal { Refusal }
 
@@ -37,7 +38,7 @@ pub type Ship {
   pub readonly moored_at: Time? = none,
   pub readonly sailed_at: Time? = none,
 
-  // Ships are kept for good, so one with no reports about its cargo only pays for a pointer.
+  // A ship with no reports about its cargo only pays for a pointer.
   reported_cargo: Frozen<Cargo>? = none,
 }
   // A ship's events are in an order that could have happened.
@@ -48,9 +49,12 @@ pub type Ship {
       and arrival.at <= turn.at
   }
   claim if @moored_at is some(moored) { @turn is some(turn) and turn.at <= moored }
-  claim @cargo().charter is none or @notice is not none
-  claim if @cargo().done_at is some(done) { @moored_at is some(moored) and moored <= done }
+  claim @reported_cargo?.charter is none or @notice is not none
+  claim if @reported_cargo?.done_at is some(done) { @moored_at is some(moored) and moored <= done }
   claim if @sailed_at is some(sailed) { @has_nothing_after(sailed) }
+
+// That's for the archive, which is only in memory.
+pub Ship is Bytes
 
 pub spec fn Ship.has_nothing_after(self, time: Int) -> Bool {
   is_not_after(@notice?.at, time)
@@ -58,7 +62,7 @@ pub spec fn Ship.has_nothing_after(self, time: Int) -> Bool {
     and is_not_after(@turn?.at, time)
     and is_not_after(@moored_at, time)
     and is_not_after(@sailed_at, time)
-    and @cargo().has_nothing_after(time)
+    and if @reported_cargo is some(work) { work.has_nothing_after(time) }
 }
 
 // Whether this is `earlier` with all of its events unchanged, and any new ones dated `time`.
