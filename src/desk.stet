@@ -9,6 +9,7 @@ import ./board { Board }
 import ./charges { Charge }
 import ./doubt { Baseline }
 import ./harbour { Change, Entry, Harbour }
+import ./memory
 import ./protocol { Request }
 import ./refusal { Refusal }
 import ./replies { Reply }
@@ -117,14 +118,14 @@ fn Desk.answer(edit self, slip: Slip, is_log_ok: Bool) -> Text {
     if entry.change is :report(name, :notice(_, _) | :arrival)
         and entry.caller is :agent(_)
         and (old @state).find(name) is none {
-      last config.has_memory_for_growth returned true
+      last memory.has_room returned true
     }
   }
 
   // Nor is a stoppage added without it, or once the ship has had 500.
   claim before Desk.commit(_, entry) {
     if entry.change is :report(name, :stoppage(_)) {
-      last config.has_memory_for_growth returned true
+      last memory.has_room returned true
         and (old @state).find(name) is some(ship)
         and ship.cargo().stoppages.size < 500
     }
@@ -360,7 +361,7 @@ fn Desk.admit(self, caller: Caller, change: Change) {
     (_, :report(name, :stoppage(_))) => {
       // Any other reason comes first, so the count isn't shown to another agent.
       @state.check(Entry { at: @time_on_disk(), caller, change })
-      if not has_room_for_stoppage(@state.ship(caller, name)) { fail Refusal.too_many_stoppages }
+      if not @has_room_for_stoppage(@state.ship(caller, name)) { fail Refusal.too_many_stoppages }
     }
     (_, :report(name, :amendment(charter))) if @clock.charged.get(name) is some(charge) => {
       // Any other reason comes first here too, so the charge isn't shown to another agent.
@@ -376,9 +377,11 @@ fn Desk.admit(self, caller: Caller, change: Change) {
 fn Desk.has_room_for_ship(self, agent: Str) -> Bool {
   @state.in_port.size < max_ships_in_port
     and @state.in_port.count((_, ship) => ship.agent == agent) < max_ships_per_agent
-    and config.has_memory_for_growth()
+    and memory.has_room(@promised_memory())
 }
 
-fn has_room_for_stoppage(ship: Ship) -> Bool {
-  ship.cargo().stoppages.size < max_stoppages_per_ship and config.has_memory_for_growth()
+fn Desk.has_room_for_stoppage(self, ship: Ship) -> Bool {
+  ship.cargo().stoppages.size < max_stoppages_per_ship and memory.has_room(@promised_memory())
 }
+
+pub fn Desk.promised_memory(self) -> Int { memory.promised(@state, @clock.charged.size) }

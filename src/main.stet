@@ -14,6 +14,7 @@ import server/rate
 import ./access
 import ./board { Board }
 import ./desk { Inbox }
+import ./memory { Shares }
 import ./privacy
 import ./protocol
 import ./seats { Seats }
@@ -38,11 +39,11 @@ fn parse_berths(list: Str) -> List<Name> {
   berths
 }
 
-fn serve(address: net.Address, tokens: access.Tokens) {
+fn serve(address: net.Address, tokens: access.Tokens, shares: Shares) {
   has_listened = listener.serve(
     address.host,
     address.port,
-    talk.options,
+    talk.options(shares),
     port => Console.line("listening on {address.line_with_port(port)}"),
     connection => talk.handle_connection(edit connection, tokens),
     talk.send_goodbye,
@@ -57,11 +58,12 @@ fn main() {
   tokens = access.tokens_from_env()
   folder: Path = options.data?.path() else "data"
   var office_desk = desk.open(folder, berths)
-  seating = seats.new(talk.options.effective_max_connections())
+  shares = memory.share_out(office_desk.promised_memory())
+  seating = seats.new(talk.options(shares).effective_max_connections())
   with Inbox = mailbox.new(), Board = board.new(), Seats = seating, rate.Rates = rate.Meter.new() {
     tasks.cancel_when_with(
       edit office_desk,
-      () => serve(options.listen, tokens),
+      () => serve(options.listen, tokens, shares),
       lent => lent.run(),
     )
   }

@@ -6,6 +6,7 @@ import server/mailbox
 import ./access { Caller, Tokens }
 import ./board
 import ./desk { Inbox, Slip }
+import ./memory { Shares }
 import ./protocol { Request }
 import ./replies { Reply }
 import ./seats { Seats }
@@ -14,11 +15,18 @@ const max_line_size = 256
 const max_buffered_output = 4096
 const signed_in_idle_timeout = 1h
 
-pub const options: listener.Options = listener.Options {
-  read_timeout: 60s,
-  shutdown_timeout: 4s,
-  files_per_connection: 0,
-  limits: tasks.Limits { cpu: :per_slice(10s), memory: 16 << 20 },  // room to list a full queue
+pub fn options(shares: Shares) -> listener.Options {
+  usual = listener.Options {
+    read_timeout: 60s,
+    shutdown_timeout: 4s,
+    files_per_connection: 0,
+    limits: tasks.Limits { cpu: :per_slice(10s), memory: 16 << 20 },
+  }
+
+  listener.Options {
+    ..usual,
+    max_connections: min(shares.connections, usual.effective_max_connections()),
+  }
 }
 
 pub fn handle_connection(edit connection: listener.Connection, tokens: Tokens) {

@@ -1,0 +1,63 @@
+// How the memory is shared out. The runtime stops connections once seven eighths of it is in use,
+// so ships get half, connections a fifth, and long replies a sixteenth. The rest is for a table
+// that doubles, which the runtime only lets it do while under half is in use.
+import runtime
+import server/config
+import ./harbour { Harbour }
+import ./replies
+
+// These are in bytes, and were measured.
+const connection_size = 40 << 10  // with its buffers full
+const charter_size = 96
+const charge_size = 144
+const sailing_size = 80           // A sailing frees more than it packs, but adds to a table.
+const table_growth_per_ship = 24  // when that table of sailed ships next grows
+
+const min_connections = 24
+
+// How many of each there may be at once.
+pub data Shares { connections: Size }
+
+// How much more the ships may need, for the requests that are never refused for lack of memory.
+// `charged` counts the ships in port that have been shown demurrage.
+pub fn promised(state: Harbour, charged: Size) -> Int {
+  var total =
+    (state.in_port.size - charged) * charge_size + state.sailed.size() * table_growth_per_ship
+  for name, ship in state.in_port {
+    total += sailing_size + replies.queue_line_size(name, ship)
+    if ship.cargo().charter is none { total += charter_size }
+  }
+
+  total
+}
+
+// Whether another ship or stoppage fits in the ships' half.
+pub fn has_room(promised_bytes: Int) -> Bool {
+  // The library draws its line at seven tenths.
+  config.has_memory_for_growth((runtime.read(:memory_limit) else 0) / 5 + promised_bytes)
+}
+
+// Call it once the logs have been read. It fails if their ships leave too little to serve them.
+pub fn share_out(promised_bytes: Int) -> Shares {
+  limit = runtime.read(:memory_limit) else Size.largest()
+  needed = (runtime.read(:memory_long_lived) else 0) + promised_bytes
+  shares(limit, needed) else fail config.invalid(
+    "STET_MEMORY",
+    "is too little to serve the ships in the data folder, so give the server more",
+  )
+}
+
+// Ships can be over their half after the limit is lowered, or in an older build's data. There are
+// then fewer connections.
+fn shares(limit: Int, needed: Int) -> Shares? {
+  require 0 <= limit <= Size.largest()
+
+  room = min(limit / 5, limit / 8 * 7 - limit / 16 - needed)
+  if room < min_connections * connection_size { return none }
+  Shares { connections: room / connection_size }
+}
+
+expect shares(16 << 20, each(0, 8 << 20)) == Shares { connections: 81 }
+expect shares(16 << 20, 12 << 20)?.connections == 25
+expect shares(16 << 20, 13 << 20) is none
+expect shares(1 << 30, 0) == Shares { connections: 5242 }
