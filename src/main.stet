@@ -45,7 +45,7 @@ fn serve(address: net.Address, tokens: access.Tokens, shares: Shares) {
     address.port,
     talk.options(shares),
     port => Console.line("listening on {address.line_with_port(port)}"),
-    connection => talk.handle_connection(edit connection, tokens),
+    connection => talk.handle_connection(edit connection, tokens, shares),
     talk.send_goodbye,
   )
   if not has_listened { tasks.quit(1) }

@@ -8,6 +8,8 @@ import ./replies
 
 // These are in bytes, and were measured.
 const connection_size = 40 << 10  // with its buffers full
+const statement_size = 128 << 10  // with 500 stoppages
+const queue_size = 4 << 20        // with 10,000 ships and the longest names
 const charter_size = 96
 const charge_size = 144
 const sailing_size = 80           // A sailing frees more than it packs, but adds to a table.
@@ -16,7 +18,7 @@ const table_growth_per_ship = 24  // when that table of sailed ships next grows
 const min_connections = 24
 
 // How many of each there may be at once.
-pub data Shares { connections: Size }
+pub data Shares { connections: Size, statements: Size, queues: Size }
 
 // How much more the ships may need, for the requests that are never refused for lack of memory.
 // `charged` counts the ships in port that have been shown demurrage.
@@ -54,10 +56,14 @@ fn shares(limit: Int, needed: Int) -> Shares? {
 
   room = min(limit / 5, limit / 8 * 7 - limit / 16 - needed)
   if room < min_connections * connection_size { return none }
-  Shares { connections: room / connection_size }
+  Shares {
+    connections: room / connection_size,
+    statements: max(2, limit / 32 / statement_size),
+    queues: max(1, limit / 32 / queue_size),
+  }
 }
 
-expect shares(16 << 20, each(0, 8 << 20)) == Shares { connections: 81 }
+expect shares(16 << 20, each(0, 8 << 20)) == Shares { connections: 81, statements: 4, queues: 1 }
 expect shares(16 << 20, 12 << 20)?.connections == 25
 expect shares(16 << 20, 13 << 20) is none
-expect shares(1 << 30, 0) == Shares { connections: 5242 }
+expect shares(1 << 30, 0) == Shares { connections: 5242, statements: 256, queues: 8 }

@@ -1,15 +1,16 @@
 // Handles one connection: it reads each line, has the desk answer it, and sends the reply.
 import net
 import tasks
-import server/listener
+import server/listener { EndReason }
 import server/mailbox
+import server/slots
 import ./access { Caller, Tokens }
 import ./board
 import ./desk { Inbox, Slip }
 import ./memory { Shares }
 import ./protocol { Request }
 import ./replies { Reply }
-import ./seats { Seats }
+import ./seats { Seat, Seats }
 
 const max_line_size = 256
 const max_buffered_output = 4096
@@ -29,19 +30,15 @@ pub fn options(shares: Shares) -> listener.Options {
   }
 }
 
-pub fn handle_connection(edit connection: listener.Connection, tokens: Tokens) {
+pub fn handle_connection(edit connection: listener.Connection, tokens: Tokens, shares: Shares) {
   caller = identify(edit connection, tokens) else return
-  match caller {
-    :office(_) => serve_requests(edit connection, caller, "OK office\n")
-    :agent(name) => {
-      _seat = Seats.admit(name) else return connection.send("ERR busy\n")
-      serve_requests(edit connection, caller, "OK agent\n")
-    }
+  _seat: Seat? = if caller is :agent(name) {
+    some(Seats.admit(name) else return connection.send("ERR busy\n"))
+  } else {
+    none
   }
-}
 
-fn serve_requests(edit connection: listener.Connection, caller: Caller, welcome: Str) {
-  connection.send(welcome)
+  connection.send(if caller is :office(_) { "OK office\n" } else { "OK agent\n" })
   connection.idle_timeout = signed_in_idle_timeout
   var buffered = 0
   loop {
@@ -50,18 +47,43 @@ fn serve_requests(edit connection: listener.Connection, caller: Caller, welcome:
 
     // A bad line closes the connection, since the client may be speaking some other protocol.
     request = protocol.parse(line) else return connection.send("ERR bad_request\n")
-    var reply = ask_desk(caller, request)
-    if request is :wait(ship, timeout) and reply is :ok(_) {
-      // A client that has only closed its sending side looks like one that has gone.
-      board.wait_for_turn(edit connection, ship, timeout) catch :closed {
-        return connection.send("ERR keep_open\n")
+    if request is :wait(ship, timeout) {
+      var reply = ask_desk(caller, request)
+      if reply is :ok(_) {
+        // A client that has only closed its sending side looks like one that has gone.
+        board.wait_for_turn(edit connection, ship, timeout) catch :closed {
+          return connection.send("ERR keep_open\n")
+        }
+
+        reply = ask_desk(caller, :status(ship))
       }
 
-      reply = ask_desk(caller, :status(ship))
+      send_reply(edit connection, reply, edit buffered)
+    } else {
+      in_turn(shares, caller, request, () => {
+        send_reply(edit connection, ask_desk(caller, request), edit buffered)
+      })
     }
-
-    send_reply(edit connection, reply, edit buffered)
   }
+}
+
+// A long reply holds its memory until the client has read it, so only a few are made at once. No
+// agent can keep the office waiting, and no one agent can keep the others.
+fn in_turn(shares: Shares, caller: Caller, request: Request, answer: fn() fails EndReason) {
+  per_caller = shares.statements / 2
+  match (caller, request) {
+    (:office(_), :queue) => with_slot("queue", shares.queues, answer)
+    (:office(_), :statement(_)) => with_slot("office", per_caller, answer)
+    (:agent(name), :statement(_)) => with_slot("agent {name}", per_caller, () => {
+      with_slot("agents", shares.statements, answer)
+    })
+    else => answer()
+  }
+}
+
+fn with_slot(key: Str, count: Int, answer: fn() fails EndReason) {
+  // Only a shutdown cancels the wait.
+  if slots.run_when_free(key, () => count, forever, answer) is none { fail EndReason.draining }
 }
 
 // A long reply goes in pieces, so that it isn't copied whole.
@@ -110,7 +132,7 @@ fn identify(edit connection: listener.Connection, tokens: Tokens) -> Caller? {
   none
 }
 
-pub fn send_goodbye(socket: net.Conn, reason: listener.EndReason) {
+pub fn send_goodbye(socket: net.Conn, reason: EndReason) {
   match reason {
     :full => _ = Net.write(socket, "ERR busy\n")
     :too_long => _ = Net.write(socket, "ERR bad_request\n")
