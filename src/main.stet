@@ -47,8 +47,11 @@ fn serve(address: net.Address, tokens: access.Tokens, shares: Shares) {
     port => Console.line("listening on {address.line_with_port(port)}"),
     connection => talk.handle_connection(edit connection, tokens, shares),
     talk.send_goodbye,
+    background: memory.quit_if_exhausted,
   )
-  if not has_listened { tasks.quit(1) }
+
+  // Only a signal ends the server cleanly.
+  if not (has_listened and listener.is_stopping()) { tasks.quit(1) }
 }
 
 fn main() {

@@ -2,6 +2,8 @@
 // so ships get half, connections a fifth, and long replies a sixteenth. The rest is for a table
 // that doubles, which the runtime only lets it do while under half is in use.
 import runtime
+import serving
+import tasks
 import server/config
 import ./harbour { Harbour }
 import ./replies
@@ -16,6 +18,9 @@ const sailing_size = 80           // A sailing frees more than it packs, but add
 const table_growth_per_ship = 24  // when that table of sailed ships next grows
 
 const min_connections = 24
+
+// Beyond this, the runtime begins to stop the connections that hand the desk a request.
+const max_lasting_percent = 84
 
 // How many of each there may be at once.
 pub data Shares { connections: Size, statements: Size, queues: Size }
@@ -67,3 +72,23 @@ expect shares(16 << 20, each(0, 8 << 20)) == Shares { connections: 81, statement
 expect shares(16 << 20, 12 << 20)?.connections == 25
 expect shares(16 << 20, 13 << 20) is none
 expect shares(1 << 30, 0) == Shares { connections: 5242, statements: 256, queues: 8 }
+
+// Runs until it's canceled. If the shares are wrong and the memory does fill up for good, the
+// runtime stops every connection but not the process, so this does.
+pub fn quit_if_exhausted() {
+  if stays_true(() => serving.lasts_past(max_lasting_percent, 0)) {
+    Log.line("the memory is too full to go on")
+    tasks.quit(102)  // as the runtime does when it has none left
+  }
+}
+
+// Returns true once the test has passed five times running, a second apart, or false if canceled.
+fn stays_true(test: fn() -> Bool) -> Bool {
+  var times = 0
+  while times < 5 {
+    if tasks.sleep(1s) is not :woke { return false }
+    times = if test() { times + 1 } else { 0 }
+  }
+
+  true
+}

@@ -8,7 +8,7 @@ pub data Machine { memory: Int? = none, files: Int? = none, folder: Text = "data
 // Each agent's name is its number, padded to this size. It signs in by that number.
 pub data Agents { count: Int, name_size: Int = 1 }
 
-pub fn start_server(port: net.Port, machine: Machine, agents: Agents) -> exec.Child {
+pub fn launch_server(port: net.Port, machine: Machine, agents: Agents) -> exec.Child {
   program = Env.get("PROGRAM") else panic("PROGRAM isn't set")
   command = exec.any_program(program, [
     "--listen",
@@ -40,6 +40,12 @@ pub fn start_server(port: net.Port, machine: Machine, agents: Agents) -> exec.Ch
   }
 
   :started(server) = exec.start(command, start) else panic("the server didn't start")
+  server
+}
+
+// Returns once it's listening.
+pub fn start_server(port: net.Port, machine: Machine, agents: Agents) -> exec.Child {
+  server = launch_server(port, machine, agents)
   if Exec.stream(server, :output)?.next() is none { panic("the server didn't start") }
   server
 }

@@ -6,11 +6,13 @@ import tasks
 import ./driver { Agents, Machine, crowd, expect_reply, read_lines, ship_name, sign_in }
 
 // Each ship keeps its agent's name, so the longest one fills the memory soonest.
-fn start_server(port: net.Port) -> exec.Child {
-  driver.start_server(port, Machine { memory: 16 }, Agents { count: 1, name_size: 255 })
+const one_agent: Agents = Agents { count: 1, name_size: 255 }
+
+fn start_server(port: net.Port, memory: Int = 16) -> exec.Child {
+  driver.start_server(port, Machine { memory }, one_agent)
 }
 
-// The server would run out of memory if it read all that's held behind these waits.
+// What's held behind each of these waits is more than a connection's share of the memory.
 fn crowd_waits(port: net.Port, ann: net.Conn) {
   expect_reply(ann, "ARRIVE awaited", "OK arrived")
   held = "STATUS {ship_name(0)}\n".repeat(800)
@@ -24,16 +26,29 @@ fn crowd_waits(port: net.Port, ann: net.Conn) {
 }
 
 // Each ship sails at once, so no quota is reached.
-fn fill_memory(ann: net.Conn) {
-  for number in 0..100_000 {
+fn fill_memory(ann: net.Conn, first: Int) {
+  for number in first..first + 100_000 {
     ann.add("ARRIVE {ship_name(number)}\n".bytes)
     reply = read_lines(ann, 1).join("\n")
-    if reply == "ERR too_many_ships" and number > 10_000 { return }
+    if reply == "ERR too_many_ships" and number > first + 10_000 { return }
     if reply != "OK arrived" { panic("ship {number} got {reply}") }
     expect_reply(ann, "SAIL {ship_name(number)}", "OK sailed")
   }
 
   panic("no ship was refused")
+}
+
+// More memory takes more ships, and the server then won't start with less than it can serve them
+// in.
+fn outgrow_memory(port: net.Port) {
+  larger = start_server(port, memory: 28)
+  fill_memory(sign_in(port, "0"), 100_000)
+  _ = exec.stop(larger, :kill, 10s)
+
+  smaller = driver.launch_server(port, Machine { memory: 16 }, one_agent)
+  if tasks.limit_waits(30s, () => Exec.wait(smaller)) is not :exited(2) {
+    panic("the server didn't refuse to start")
+  }
 }
 
 fn main() {
@@ -48,7 +63,7 @@ fn main() {
   expect_reply(ann, "NOTICE stopped port 0s", "OK expected")
   expect_reply(ann, "CHARTER stopped 1h 100 50", "OK expected")
   expect_reply(ann, "STOP stopped rain", "OK expected stopped rain")
-  fill_memory(ann)
+  fill_memory(ann, 0)
   expect_reply(ann, "RESUME stopped", "OK expected")
   expect_reply(ann, "STOP stopped rain", "ERR too_many_stoppages")
   expect_reply(ann, "AMEND stopped 2h 100 50", "OK expected")
@@ -58,4 +73,5 @@ fn main() {
   server = start_server(port)
   expect_reply(sign_in(port, "0"), "STATUS first", "OK arrived")
   _ = exec.stop(server, :kill, 10s)
+  outgrow_memory(port)
 }
