@@ -72,6 +72,7 @@ pub fn open(folder: Path, berths: [Name]) -> Desk {
     fail config.invalid("--berths", "leaves out {berth}, which is free, so CLOSE it first")
   }
 
+  state.shrink_to_fit()  // An older build's data can need all the room that there is.
   clock = timekeeper.open(folder, state)
   saved_at = max(state.changed_at, clock.saved)
   steady = Clock.monotonic()

@@ -302,6 +302,9 @@ pub fn Harbour.apply(edit self, entry: Entry) fails Refusal {
   }
 }
 
+// Gives back the room that the table of ships in port has grown into and isn't using.
+pub fn Harbour.shrink_to_fit(edit self) { @in_port.shrink_to_fit() }
+
 // Returns the ship as the report would leave it. An agent's first notice or arrival makes a ship
 // its own.
 fn Harbour.ship_after(self, caller: Caller, name: Name, report: Report, now: Time) -> Ship {

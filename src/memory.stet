@@ -14,8 +14,8 @@ const statement_size = 128 << 10  // with 500 stoppages
 const queue_size = 4 << 20        // with 10,000 ships and the longest names
 const charter_size = 96
 const charge_size = 144
-const sailing_size = 80           // A sailing frees more than it packs, but adds to a table.
-const table_growth_per_ship = 24  // when that table of sailed ships next grows
+const sailing_size = 48           // net of what it frees, or to sort the ship for QUEUE until then
+const table_growth_per_ship = 20  // when that table of sailed ships next grows
 
 const min_connections = 24
 

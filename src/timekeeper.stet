@@ -52,6 +52,7 @@ pub fn open(folder: Path, state: Harbour) -> Timekeeper {
 
   log.set_checkpoint_size(checkpoint_size)
   if not is_log_complete { charged = charges_as_of(state, max(state.changed_at, saved)) }
+  charged.shrink_to_fit()
   Timekeeper { log, is_log_complete, saved, charged }
 }
 
