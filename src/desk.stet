@@ -144,6 +144,11 @@ fn Desk.answer(edit self, slip: Slip, is_log_ok: Bool) -> Text {
     }
   }
 
+  // A new charge is on disk before the reply.
+  claim if slip.request is :statement(name) and @clock.charged.get(name) is some(charge) {
+    (old @clock.charged).get(name) == charge or Timekeeper.save_charge(_, name, charge) returned _
+  }
+
   claim if succeeds and slip.request is :change(:report(name, :amendment(_))) {
     if @clock.charged.get(name) is some(charge) {
       @state.in_port.get(name) is some(ship) and charge.stands(ship)
@@ -385,4 +390,4 @@ fn Desk.has_room_for_stoppage(self, ship: Ship) -> Bool {
   ship.cargo().stoppages.size < max_stoppages_per_ship and memory.has_room(@promised_memory())
 }
 
-pub fn Desk.promised_memory(self) -> Int { memory.promised(@state, @clock.charged.size) }
+pub fn Desk.promised_memory(self) -> Size { memory.promised(@state, @clock.charged.size) }

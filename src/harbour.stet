@@ -108,14 +108,13 @@ pub fn Harbour.each_in_queue(self, visit: fn(Name, Ship, Rank)) {
   var ranked = List<(Rank, Int)>()
   ranked.reserve(@in_port.size)
   for at in 0..@in_port.size {
+    invariant every entry in ranked { 0 <= entry.1 < at }
+
     if @in_port.value_at(at).rank() is some(rank) { ranked.push((rank, at)) }
   }
 
   ranked.sort()
-  for (rank, at) in ranked {
-    if not (0 <= at < @in_port.size) { panic("a waiting ship is in port") }
-    visit(@in_port.key_at(at), @in_port.value_at(at), rank)
-  }
+  for (rank, at) in ranked { visit(@in_port.key_at(at), @in_port.value_at(at), rank) }
 }
 
 // Returns the ship that's at the berth or shifting to it.

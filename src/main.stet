@@ -43,7 +43,7 @@ fn serve(address: net.Address, tokens: access.Tokens, shares: Shares) {
   has_listened = listener.serve(
     address.host,
     address.port,
-    talk.options(shares),
+    listener.Options { ..talk.options, max_connections: talk.max_connections(shares) },
     port => Console.line("listening on {address.line_with_port(port)}"),
     connection => talk.handle_connection(edit connection, tokens, shares),
     talk.send_goodbye,
@@ -62,7 +62,7 @@ fn main() {
   folder: Path = options.data?.path() else "data"
   var office_desk = desk.open(folder, berths)
   shares = memory.share_out(office_desk.promised_memory())
-  seating = seats.new(talk.options(shares).effective_max_connections())
+  seating = seats.new(talk.max_connections(shares))
   with Inbox = mailbox.new(), Board = board.new(), Seats = seating, rate.Rates = rate.Meter.new() {
     tasks.cancel_when_with(
       edit office_desk,

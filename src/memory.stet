@@ -1,6 +1,7 @@
 // How the memory is shared out. The runtime stops connections once seven eighths of it is in use,
 // so ships get half, connections a fifth, and long replies a sixteenth. The rest is for a table
 // that doubles, which the runtime only lets it do while under half is in use.
+import net
 import runtime
 import serving
 import tasks
@@ -27,37 +28,43 @@ pub data Shares { connections: Size, statements: Size, queues: Size }
 
 // How much more the ships may need, for the requests that are never refused for lack of memory.
 // `charged` counts the ships in port that have been shown demurrage.
-pub fn promised(state: Harbour, charged: Size) -> Int {
-  var total =
-    (state.in_port.size - charged) * charge_size + state.sailed.size() * table_growth_per_ship
-  for name, ship in state.in_port {
-    total += sailing_size + replies.queue_line_size(name, ship)
-    if ship.cargo().charter is none { total += charter_size }
-  }
-
-  total
+pub fn promised(state: Harbour, charged: Size) -> Size {
+  unchartered = state.in_port.count((_, ship) => ship.cargo().charter is none)
+  total = i128(replies.queue_size(state))
+    + i128(unchartered) * charter_size
+    + i128(state.in_port.size - charged) * charge_size
+    + i128(state.in_port.size) * sailing_size
+    + i128(state.sailed.size()) * table_growth_per_ship
+  Size.of(total) else panic("the ships fit in memory, and only those in port are charged")
 }
 
 // Whether another ship or stoppage fits in the ships' half.
-pub fn has_room(promised_bytes: Int) -> Bool {
+pub fn has_room(promised_bytes: Size) -> Bool {
+  claim last config.has_memory_for_growth(bytes) returned fits
+    and fits == result
+    and bytes >= promised_bytes
+
   // The library draws its line at seven tenths.
-  config.has_memory_for_growth((runtime.read(:memory_limit) else 0) / 5 + promised_bytes)
+  config.has_memory_for_growth((measure(:memory_limit) else 0) / 5 + promised_bytes)
 }
 
 // Call it once the logs have been read. It fails if their ships leave too little to serve them.
-pub fn share_out(promised_bytes: Int) -> Shares {
-  limit = runtime.read(:memory_limit) else Size.largest()
-  needed = (runtime.read(:memory_long_lived) else 0) + promised_bytes
+pub fn share_out(promised_bytes: Size) -> Shares {
+  limit = measure(:memory_limit) else Size.largest()
+  needed = (measure(:memory_long_lived) else 0) + promised_bytes
   shares(limit, needed) else fail config.invalid(
     "STET_MEMORY",
     "is too little to serve the ships in the data folder, so give the server more",
   )
 }
 
+// Returns none where there's no limit, as in a test.
+fn measure(what: net.Metric) -> Size? { Size.of(try runtime.read(what)) }
+
 // Ships can be over their half after the limit is lowered, or in an older build's data. There are
 // then fewer connections.
-fn shares(limit: Int, needed: Int) -> Shares? {
-  require 0 <= limit <= Size.largest()
+fn shares(limit: Size, needed: Int) -> Shares? {
+  require needed >= 0
 
   room = min(limit / 5, limit / 8 * 7 - limit / 16 - needed)
   if room < min_connections * connection_size { return none }

@@ -76,9 +76,7 @@ fn berths(state: Harbour, names: [Name]) -> Text {
 // A full queue takes megabytes, so its text is written once, into just the room that it needs.
 fn queue(state: Harbour) -> Text {
   var text = "{state.in_port.count((_, ship) => ship.rank() is not none)}"
-  var size = 0
-  for name, ship in state.in_port { size += queue_line_size(name, ship) }
-  text.reserve(size)
+  text.reserve(queue_size(state))
   state.each_in_queue((name, ship, (accepted, arrived, _)) => {
     text.add("\n{name} {timestamp(accepted)} {timestamp(arrived)} {ship.agent}")
   })
@@ -86,8 +84,16 @@ fn queue(state: Harbour) -> Text {
   text
 }
 
-// Two timestamps, three spaces and a line break come to 44 bytes.
-pub fn queue_line_size(name: Name, ship: Ship) -> Int { name.size + ship.agent.size + 44 }
+// The size of QUEUE's lines, if every ship in port were waiting.
+pub fn queue_size(state: Harbour) -> Size {
+  var size: Size = 0
+  for name, ship in state.in_port {
+    // Two timestamps, three spaces and a line break come to 44 bytes.
+    size = size.plus_capped(name.size).plus_capped(ship.agent.size).plus_capped(44)
+  }
+
+  size
+}
 
 fn statement(ship: Ship, now: Time) -> Text {
   sheet = laytime.statement(ship, now)

@@ -16,18 +16,17 @@ const max_line_size = 256
 const max_buffered_output = 4096
 const signed_in_idle_timeout = 1h
 
-pub fn options(shares: Shares) -> listener.Options {
-  usual = listener.Options {
-    read_timeout: 60s,
-    shutdown_timeout: 4s,
-    files_per_connection: 0,
-    limits: tasks.Limits { cpu: :per_slice(10s), memory: 16 << 20 },
-  }
+pub const options: listener.Options = listener.Options {
+  read_timeout: 60s,
+  shutdown_timeout: 4s,
+  files_per_connection: 0,
+  limits: tasks.Limits { cpu: :per_slice(10s), memory: 16 << 20 },
+}
 
-  listener.Options {
-    ..usual,
-    max_connections: min(shares.connections, usual.effective_max_connections()),
-  }
+// As many as both the memory and the limit on open files allow.
+pub fn max_connections(shares: Shares) -> Size {
+  Size.of(min(shares.connections, options.effective_max_connections()))
+    else panic("the listener has room for some")
 }
 
 pub fn handle_connection(edit connection: listener.Connection, tokens: Tokens, shares: Shares) {
@@ -40,7 +39,7 @@ pub fn handle_connection(edit connection: listener.Connection, tokens: Tokens, s
 
   connection.send(if caller is :office(_) { "OK office\n" } else { "OK agent\n" })
   connection.idle_timeout = signed_in_idle_timeout
-  var buffered = 0
+  var buffered: Size = 0
   loop {
     connection.mark_idle()  // A shutdown doesn't wait for a connection that is between requests.
     line = connection.read_line(max_line_size).utf8_lossy()
@@ -87,7 +86,7 @@ fn with_slot(key: Str, count: Int, answer: fn() fails EndReason) {
 }
 
 // A long reply goes in pieces, so that it isn't copied whole.
-fn send_reply(edit connection: listener.Connection, reply: Reply, edit buffered: Int) {
+fn send_reply(edit connection: listener.Connection, reply: Reply, edit buffered: Size) {
   if reply is :ok(text) and text.size > max_buffered_output {
     send(edit connection, "OK ", edit buffered)
     for piece in text.bytes.chunks(max_buffered_output) {
@@ -102,10 +101,11 @@ fn send_reply(edit connection: listener.Connection, reply: Reply, edit buffered:
 
 // The listener would buffer 64 KB for a client that has sent more requests. `buffered` counts the
 // bytes since the last flush.
-fn send(edit connection: listener.Connection, bytes: [u8], edit buffered: Int) {
+fn send(edit connection: listener.Connection, bytes: [u8], edit buffered: Size) {
   connection.send(bytes)
-  buffered += bytes.size
-  if buffered >= max_buffered_output {
+  if buffered + bytes.size < max_buffered_output {
+    buffered += bytes.size
+  } else {
     connection.flush()
     buffered = 0
   }
