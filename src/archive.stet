@@ -1,25 +1,36 @@
-// The ships that have sailed. They're kept for good and never change, so they're packed as bytes,
+// The ships that have sailed. They're kept for good and never change, so most are packed as bytes,
 // in about half the memory. The proofs see them as `ships`.
 import bytes
 import ./ships { Name, Ship }
 
+// Packing copies a ship's stoppages, and the memory that they leave may be too scattered to reuse.
+pub const max_packed_stoppages = 16
+
+type Kept = packed(List<u8>) | whole(Box<Ship>)
+
 pub type Archive {
-  packed: Map<Name, List<u8>> = Map(),
+  kept: Map<Name, Kept> = Map(),
   pub readonly ships: ProofOnly<SpecMap<Name, Ship>> = proof_only(SpecMap()),
 }
-  claim every name: Name { @packed.has(name) == @ships.has(name) }
+  claim every name: Name { @kept.has(name) == @ships.has(name) }
   claim every name, ship in @ships {
-    @packed.get(name) is some(record) and bytes.spells(record, ship)
+    @kept.get(name) is some(kept) and match kept {
+      :packed(record) => bytes.spells(record, ship)
+      :whole(boxed) => boxed.value == ship
+    }
   }
 
 pub fn Archive.new() -> Archive { Archive {} }
 
-pub fn Archive.size(self) -> Size { @packed.size }
+pub fn Archive.size(self) -> Size { @kept.size }
 
 pub fn Archive.get(self, name: Name) -> Ship? {
   claim result == @ships.get(name)
 
-  bytes.try_decode<Ship>(try @packed.get(name))
+  match try @kept.get(name) {
+    :packed(record) => bytes.try_decode<Ship>(record)
+    :whole(boxed) => boxed.value
+  }
 }
 
 pub fn Archive.add(edit self, name: Name, ship: Ship) {
@@ -28,8 +39,13 @@ pub fn Archive.add(edit self, name: Name, ship: Ship) {
     other == name or @ships.get(other) == (old @ships).get(other)
   }
 
-  var record = bytes.encode(ship)
-  record.shrink_to_fit()
-  @packed[name] = record
+  @kept[name] = if ship.cargo().stoppages.size > max_packed_stoppages {
+    :whole(Box.of(ship))
+  } else {
+    var record = bytes.encode(ship)
+    record.shrink_to_fit()
+    :packed(record)
+  }
+
   @ships = proof_only(@ships.with_entry(name, ship))
 }

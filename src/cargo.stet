@@ -26,7 +26,7 @@ pub type Cargo {
   claim every stoppage in @stoppages {
     if stoppage.resumed_at is some(resumed) { stoppage.at <= resumed }
   }
-  // allow(slow-guard): only the archive reads one, and a ship has at most 500 stoppages.
+  // allow(slow-guard): only the archive reads one, and it only packs a few stoppages.
   claim every later in 0..@stoppages.size {
     every earlier in 0..later {
       @stoppages[earlier].resumed_at is some(resumed) and resumed <= @stoppages[later].at

@@ -6,6 +6,7 @@ import runtime
 import serving
 import tasks
 import server/config
+import ./archive
 import ./harbour { Harbour }
 import ./replies
 
@@ -16,7 +17,8 @@ const queue_size = 4 << 20        // with 10,000 ships and the longest names
 const charter_size = 96
 const charge_size = 144
 const sailing_size = 48           // net of what it frees, or to sort the ship for QUEUE until then
-const table_growth_per_ship = 20  // when that table of sailed ships next grows
+const packed_stoppage_size = 88   // with the longest reason
+const table_growth_per_ship = 20  // when the table of sailed ships next grows
 
 const min_connections = 24
 
@@ -30,10 +32,18 @@ pub data Shares { connections: Size, statements: Size, queues: Size }
 // `charged` counts the ships in port that have been shown demurrage.
 pub fn promised(state: Harbour, charged: Size) -> Size {
   unchartered = state.in_port.count((_, ship) => ship.cargo().charter is none)
+  var stoppages: Size = 0
+  for _, ship in state.in_port {
+    // A ship that has too many to pack takes less than that.
+    stoppages =
+      stoppages.plus_capped(min(ship.cargo().stoppages.size, archive.max_packed_stoppages))
+  }
+
   total = i128(replies.queue_size(state))
     + i128(unchartered) * charter_size
     + i128(state.in_port.size - charged) * charge_size
     + i128(state.in_port.size) * sailing_size
+    + i128(stoppages) * packed_stoppage_size
     + i128(state.sailed.size()) * table_growth_per_ship
   Size.of(total) else panic("the ships fit in memory, and only those in port are charged")
 }

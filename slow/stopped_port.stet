@@ -1,0 +1,34 @@
+// Fills the memory with the stoppages of ships that are all still in port, and then sails them.
+// Their stoppages lie mixed up in memory, so a sailing frees little that can be used again.
+import exec
+import net
+import settings
+import ../test/driver { Agents, Machine, ask, expect_reply, sign_in }
+
+fn stop_in_turn(agent: net.Conn, ship_count: Int) {
+  for _ in 0..500 {
+    for ship in 0..ship_count {
+      if ask(agent, "STOP {ship} {"r".repeat(64)}") == "ERR too_many_stoppages" { return }
+      expect_reply(agent, "RESUME {ship}", "OK expected")
+    }
+  }
+
+  panic("no stoppage was refused")
+}
+
+fn main() {
+  port = settings.port("PORT") else panic("PORT isn't set")
+  ship_count = 1000
+  server = driver.start_server(port, Machine { memory: 16 }, Agents { count: 1 })
+  agent = sign_in(port, "0")
+  for ship in 0..ship_count {
+    expect_reply(agent, "NOTICE {ship} wibon 0s", "OK expected")
+    expect_reply(agent, "CHARTER {ship} 8760h 100 1", "OK expected")
+  }
+
+  stop_in_turn(agent, ship_count)
+  _crowd = driver.crowd(port, "0", "STATEMENT 0\n".repeat(1000))
+  office = sign_in(port, "office")
+  for ship in 0..ship_count { expect_reply(office, "SAIL {ship}", "OK sailed") }
+  _ = exec.stop(server, :kill, 10s)
+}
