@@ -65,7 +65,22 @@ A statement gives the notice period, and then each stage with its start, its end
 
 Keep the sending side open during a WAIT. The server can't tell a client that has closed it, as `nc -N` does, from one that has gone. So unless the ship's turn has already come or the timeout is `0s`, it replies `ERR keep_open` and closes the connection. Requests that were held behind the wait are dropped, and the ship keeps its place.
 
-src/refusal.stet lists the reasons for a refusal, which changes nothing. After `ERR down` or no reply, a change may or may not have been made. Send it again, since a change that already holds is refused. The server closes the connection after `login_first`, `bad_token`, `bad_request`, `keep_open` and `busy`.
+src/refusal.stet lists the reasons for a refusal, which changes nothing. The server closes the connection after `login_first`, `bad_token`, `bad_request`, `keep_open` and `busy`.
+
+## Sending a request again
+After `ERR down` or no reply, a change may or may not have been made. `NOTICE`, `ARRIVE`, `CHARTER`, `MOOR`, `DONE` and `SAIL` are safe to send again, since a ship can only have one of each.
+
+**These can do harm when they're repeated.** Each is refused only while its effect still holds. If it was made and someone has undone it since, it's made a second time.
+
+| Request | The harm | What to check first |
+|-|-|-|
+| `STOP` | After a `RESUME`, it begins a second stoppage | If `STATUS` says `stopped`, don't send it. If not, ask whether the office or the agent has sent `RESUME`, or look for the stoppage in the statement |
+| `RESUME` | After another `STOP`, it ends that later stoppage | Send it only if `STATUS` says `stopped` and it's the same stoppage. A later one may have the same reason, and the statement shows when it began |
+| `AMEND` | After a later `AMEND`, it puts the older figures back | That none of the agent's other connections has sent newer figures. A statement shows the allowance, but not the rates |
+| `RELEASE` | If the berth has been closed since, or its ship has sailed or withdrawn, it opens the berth again, and may send the next ship to it | If `BERTHS` says `free` or `held`, don't send it. `closed` can mean either, so check that the berth is really ready for a ship now |
+| `CLOSE` | After another `RELEASE`, it takes the berth back again | If `BERTHS` says `free`, ask whether anyone has released it since |
+
+A statement that shows demurrage locks the ship's figures, even if it was only asked for as a check, so amend an estimate first. For `CLOCK`, read the true time afresh. The other requests change nothing.
 
 ## From notice to settlement
 This charter allows 24 hours, with demurrage at 24,000 a day and despatch at 12,000:

@@ -116,3 +116,20 @@ test "an entry from before the last change can't jump the queue" {
 
   expect state.queue() == ["aurora", "boreas"]
 }
+
+test "whatever has happened since, only the changes that README.md warns of can be made twice" (
+  steps: List<Step>,
+) {
+  var state = Harbour(), made = List<Entry>()
+  for step in without_joins(steps) {
+    change = change_for(step) else continue
+    caller: Caller = if change is :report(_, _) { :agent("ann") } else { :office("olga") }
+    entry = Entry { at: 1000, caller, change }
+    state.apply(entry) catch _ { continue }
+    if change is :report(_, report) and report is not (:stoppage(_) | :resumption | :amendment(_)) {
+      made.push(entry)
+    }
+
+    for earlier in made { expect state.check(earlier) fails _ }
+  }
+}

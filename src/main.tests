@@ -798,6 +798,23 @@ test "if an amendment races with a statement, any demurrage that's shown stands"
   })
 }
 
+// ## Sending a request again
+
+test "the requests that README.md warns of are taken again once they've been undone"
+    with scenarios {
+  with_server(() => {
+    tender_with_charter("aurora", "1h")
+    (who, lines) = each(
+      ("ann", "STOP aurora rain\nRESUME aurora\nSTOP aurora rain"),
+      ("ann", "STOP aurora rain\nRESUME aurora\nSTOP aurora fog\nRESUME aurora"),
+      ("ann", "AMEND aurora 2h 1 1\nAMEND aurora 3h 1 1\nAMEND aurora 2h 1 1"),
+      ("office", "RELEASE north\nCLOSE north\nRELEASE north\nCLOSE north"),
+    )
+    expect ask(who, lines).lines().map(reply => reply.starts_with("OK"))
+      == lines.lines().map(_ => true)
+  })
+}
+
 // ## Waiting
 
 test "every connection that waits for a ship hears of its turn, and no other does" with scenarios {
