@@ -17,6 +17,7 @@
 14. **Only a ship's own agent can amend its charter,** and an amendment changes nothing in the queue or the berths, and ends no wait.
 15. **A restart never locks the figures of a ship that hasn't been shown demurrage,** and never unlocks demurrage that has been shown.
 16. **However full of ships the memory is, and however many connections the agents hold, the office can sign in and release a berth, and the waits hear of it.** Another agent can sign in however many one holds.
+17. **A server that can't go on exits with an error,** and doesn't stay up in silence.
 
 ## Other rules
 - A notice is accepted as it's tendered. Times are whole seconds on the server's clock, and notices of the same second are tied.

@@ -169,13 +169,34 @@ A right clock needs `CLOCK` after a start that's more than seven days past the l
 - One that's behind. The server's time stands still until the clock has caught up with the last saved time, and what happens meanwhile is dated too early.
 
 ## Limits
-- Ships that have sailed are kept for good, and an agent has no quota of them. So one agent's runaway script can fill the memory, which takes about 750,000 ships for 256 MB. Everyone's new ships then get `ERR too_many_ships`, until the server is given more by `STET_MEMORY` or its container.
-- A ship may have 500 stoppages, including those of no seconds. After that, or once memory is short, `STOP` gets `ERR too_many_stoppages`. Charters and stoppages are kept for good too, so ships that have them fill the memory sooner.
-- Once the log holds a `CHARTER` or a `DONE`, a build from before those reports won't start on it.
-- Connections need memory too. If it runs out altogether, some of them crash, and are reset with no reply even in a WAIT. With 16 MB that's already full of ships, that takes about 250 waiting connections.
-- The agents may hold two thirds of the connections that the server has room for, and the rest are left for the office and for clients that are signing in. An agent gets another only while it holds fewer than the agents have left. So one agent can take half of their share, the next half of what remains, and so on. Its excess `LOGIN` gets `ERR busy`, and no connection that's open is ended.
+The server's memory is what `STET_MEMORY` or its container gives it, and at least 16 MB. Ships get half of it, connections a fifth, and long replies a sixteenth.
+
+**Connections.** There's room for one to each 200 KB of memory, or for about seven tenths of the limit on open files, whichever is less. The agents may hold two thirds of those, and the rest are left for the office and for clients that are signing in. An agent gets another only while it holds fewer than the agents have left. So one agent can take half of their share, the next half of what remains, and so on. An excess `LOGIN` gets `ERR busy`, and no wait is ended to make room.
+
+| With | Connections | For all the agents | For one agent |
+|-|-|-|-|
+| 16 MB | 81 | 54 | 27 |
+| 64 MB | 327 | 218 | 109 |
+| 256 MB | 1,310 | 873 | 437 |
+| 1,024 open files | 704 | 469 | 235 |
+
+**Ships.**
+- Ships that have sailed are kept for good, and an agent has no quota of them. So one agent's runaway script can fill the ships' half, which takes about 750,000 ships for 256 MB. Everyone's new ships then get `ERR too_many_ships`, until the server is given more memory.
+- That half includes what's set aside for each ship in port: its charter, its demurrage, its line in `QUEUE` and its sailing. So those are never refused for lack of memory.
+- A ship may have 500 stoppages, including those of no seconds. After that, or once the ships' half is full, `STOP` gets `ERR too_many_stoppages`. Charters and stoppages are kept for good too, so ships that have them fill it sooner.
 - An agent can use up any name by reporting it first.
-- The server can't tell a log that has lost its end, such as a backup that was cut short, from a crash. It starts without the later changes, and at most logs a line about it.
+
+**Long replies** take turns, since each holds its memory until it has been read. A client that reads nothing for a minute is dropped, and until then it keeps its turn.
+- The agents may have one statement on its way for each 4 MB of memory, and one agent half of those. The office has as many of its own as one agent.
+- The office may have one `QUEUE` on its way for each 128 MB, and always one.
+
+**Too little memory.**
+- Ships can be over their half if the limit has been lowered, or an older build filled the memory. There are then fewer connections. With room for under 24, the server exits with 2 at the start, and asks for more memory.
+- If the memory still fills up for five seconds, so that requests would be lost, the server exits with 102. Run it under something that restarts it.
+
+**The logs.**
+- Once the log holds a `CHARTER` or a `DONE`, a build from before those reports won't start on it.
+- The server can't tell a log that has lost its end, such as a backup that was cut short, from a crash. It starts without the later changes, and at most logs a line about it. If that's the clock's log, demurrage that was shown later is no longer locked.
 
 ## What's proved
 The proofs cover one request at a time, once it has been parsed and its caller has signed in. They stop at the calls to the logs and to the waiting connections, and don't cover how a reply is put together or sent. Their times are whole seconds on the server's clock, so laytime is only as right as a clock that isn't doubted. They take real time from the machine's steady clock, which nobody can set.
@@ -187,6 +208,7 @@ About the queue (src/harbour.stet):
 - A notice, an arrival, a mooring or a sailing is valid exactly when the caller may make it, it's new, the ship hasn't sailed, and a ship that moors has a berth. No other is taken. One that's taken is recorded for the ship that it names, with the terms and period that were tendered, and is never dated before an earlier change. No ship appears or gains an event in any other way, apart from being given a berth.
 - The same goes for `CHARTER`, `STOP`, `RESUME` and `DONE`, with their allowance, rates and reason. A charter needs a notice and the ship's own agent, a stoppage needs a charter and unfinished cargo, and `DONE` needs a mooring. Stoppages never overlap, and none of these reports changes a ship's place in the queue or its berth.
 - `AMEND` is valid exactly when it's from the ship's own agent, before the sailing, and gives a charter different figures. It replaces those, and changes nothing else about any ship, the queue or the berths.
+- A ship that has sailed reads back just as it was, though it's packed to save memory (src/archive.stet).
 - No change loses a ship or rewrites one of its recorded events, only an amendment changes a charter's figures, and a refused change leaves everything as it was.
 - A berth opens only when the office releases it, and closes only when the office closes it or its own ship sails. A ship is only given the berth that's being released, or else the one that has been free longest.
 - The office can release any berth that's neither free nor held, and close any that's free.
@@ -195,14 +217,17 @@ About the queue (src/harbour.stet):
 About making a change, and the clock (src/desk.stet, src/timekeeper.stet and src/doubt.stet):
 - A change is made only after the log has accepted it, and is logged only if it can be made. It's the change that was asked for, in that caller's name and at the server's time, and it's made exactly when the reply is OK.
 - A valid change is refused only by the disk, by a clock in doubt, or by a check of the limits, the list of berths and the demurrage that has been shown. That this check refuses nothing else is only tested.
-- The demurrage in a ship's last statement is remembered until it sails, and a start remembers what each ship's would have shown at the last saved time. An amendment is only taken if its figures charge as many seconds and as much money for that time, and only gets `already_charged` if they don't.
-- A new ship or stoppage is only taken if there's memory to grow, and no ship is given more than 500 stoppages. That doesn't keep the memory from running out, since charters, statements, listings and connections use it too.
+- The demurrage in a ship's last statement is remembered until it sails, and a log has accepted any that's new before the statement is given. No other request, and no statement that's refused, changes what's remembered. On an older build's data, a start remembers what each ship's would have shown at the last saved time. An amendment is only taken if its figures charge as many seconds and as much money for that time, and only gets `already_charged` if they don't.
+- A new ship or stoppage is only taken if a check of the memory passes, and no ship is given more than 500 stoppages. That the check sets enough aside is only tested.
 - A statement is as of the last saved time, which is that of the last change, statement or `CLOCK` that a log accepted. While the server runs, that time never goes back, and it only moves to what the machine's clock shows just then, or by one second for a notice.
 - A statement is up to date unless the clock is in doubt or the disk refuses to save its time.
 - While the clock is in doubt, no change is made and the saved time doesn't move, except by the office's `CLOCK`. No other clock gets `clock_in_doubt`.
 - The time that the server expects is set at a start, by the rule of seven days, and then only when the saved time moves. A clock that was trusted at the last of those, and has kept pace with real time since, isn't doubted.
 - `CLOCK` is accepted exactly when the office sends a time within five minutes of the machine's, unless the disk fails. The saved time is then no earlier than the machine's.
 - A ship's turn is announced when it's given a berth or sails, and not before.
+
+About connections (src/seats.stet):
+- An agent is given a place exactly when it holds fewer than the agents have left. Together they never hold more than their two thirds, and none holds more than half of that, rounded up. That each connection takes one and gives it back is only tested.
 
 About privacy (src/privacy.stet):
 - An agent can't read another agent's statement or rates. Its replies and refusals depend only on its own ships, their positions in the queue and which names are taken.
@@ -228,14 +253,20 @@ No index or arithmetic in the server's own code can fail, short of a counter pas
 - That each line reaches the desk as the right request, and that the replies' text and QUEUE's order are right. The whole server is compared with a second-by-second model (src/model.tests), through restarts and a clock that's set back or in doubt.
 - That confirmed changes survive a kill, a power failure and a bad disk, and that replaying the log rebuilds the same harbour, with each ship's last figures.
 - That a restart takes back no laytime or demurrage that a statement has shown, even with the clock set back.
-- That over a whole run of statements, amendments and restarts, just those amendments are refused that would take something back, counting a restart as a statement.
+- That over a whole run of statements, amendments and restarts, just those amendments are refused that would take something back. So a restart neither locks nor unlocks a ship's figures, and an older build's demurrage stays locked.
 - That a change in doubt gets any other refusal first, and that the doubt begins and ends as a model of the rule says, through leaps, restarts and `CLOCK`.
 - Which refusal a report gets if several apply, and that `STOP` isn't refused short of its limits.
 - That notices which are a second or more apart get different dates, even with the clock set back.
 - That every waiting connection hears the announcement of its ship's turn, and that a wait gets a reply however else it ends.
+- That the office can sign in and release a berth, however full the memory is and however many connections the agents hold. The exit with 102 was tried by hand, on a build that took ships without limit.
 - Signing in, the list of berths, the quotas of ships and the closing of silent connections.
 
-test/run.stet runs the built server with a full port of 10,000 ships, one of them with 500 stoppages, and kills and restarts it. test/memory.stet fills its memory, and expects `ERR too_many_ships`, `ERR too_many_stoppages` and a restart that works. It also crowds it with waits that have many requests behind them.
+test/run.stet runs the built server with a full port of 10,000 ships, one of them with 500 stoppages, and kills and restarts it. test/memory.stet fills its memory, and expects `ERR too_many_ships`, `ERR too_many_stoppages`, a restart that works and none with too little memory. It also crowds it with waits that have many requests behind them. test/connections.stet has the agents take every connection that they can. test/full_port.stet and test/crowded_port.stet fill both the port and the memory, and have the office work through every ship.
+
+The scripts in slow/ do that at other limits and in other ways. After a change to what the server keeps in memory, build it and run each:
+
+    PROGRAM=$PWD/tmp/main PORT=7401 stet run slow/full_port.stet
+    PROGRAM=$PWD/tmp/main PORT=7401 stet run slow/stopped_port.stet
 
 ## The files
-talk.stet handles a connection, and hands each request to the one task in desk.stet, which logs and makes the changes. timekeeper.stet is its clock, doubt.stet says when the machine's is in doubt, and board.stet is where connections wait. The rules are in harbour.stet, ships.stet, cargo.stet, laytime.stet, settlement.stet and charges.stet, which do no input or output, and replies.stet words the replies. src/proofs has the lemmas about laytime. NOTES.md has the rules that must always hold, and the smaller ones.
+talk.stet handles a connection, and hands each request to the one task in desk.stet, which logs and makes the changes. timekeeper.stet is its clock and remembers the demurrage that has been shown, doubt.stet says when the machine's clock is in doubt, and board.stet is where connections wait. memory.stet shares out the memory, and seats.stet the connections. The rules are in harbour.stet, ships.stet, cargo.stet, laytime.stet, settlement.stet and charges.stet, which do no input or output, archive.stet keeps the ships that have sailed, and replies.stet words the replies. src/proofs has the lemmas about laytime. NOTES.md has the rules that must always hold, and the smaller ones.

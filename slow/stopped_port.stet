@@ -1,6 +1,7 @@
 // Fills the memory with the stoppages of ships that are all still in port, and then sails them.
 // Their stoppages lie mixed up in memory, so a sailing frees little that can be used again.
 import exec
+import io
 import net
 import settings
 import ../test/driver { Agents, Machine, ask, expect_reply, sign_in }
@@ -17,9 +18,13 @@ fn stop_in_turn(agent: net.Conn, ship_count: Int) {
 }
 
 fn main() {
+  io.with_temp_folder(folder => fill_and_sail(folder.display()))
+}
+
+fn fill_and_sail(folder: Str) {
   port = settings.port("PORT") else panic("PORT isn't set")
   ship_count = 1000
-  server = driver.start_server(port, Machine { memory: 16 }, Agents { count: 1 })
+  server = driver.start_server(port, Machine { memory: 16, folder }, Agents { count: 1 })
   agent = sign_in(port, "0")
   for ship in 0..ship_count {
     expect_reply(agent, "NOTICE {ship} wibon 0s", "OK expected")
