@@ -10,6 +10,7 @@ pub type Seating { total: Size, free: Size, held: Map<Text, Size> = Map() }
   // The agents never hold more seats than there are, and none holds over half, rounded up.
   claim @free + @held.values().sum(count => Int(count)) == @total
   claim every _, count in @held { 2 * count <= @total + 1 }
+  claim every method { @total == old @total }
 
 // With three quarters taken, the listener would begin to refuse an address that holds many, which
 // the office may share with an agent.
