@@ -20,12 +20,19 @@ const settings: List<Text> = [
   "AGENT_TOKENS=ann:token-for-tests-ann,bob:token-for-tests-bob",
 ]
 
+// ## Talking to the server
+
 // Starts the server, with a connection each for the office and the agents ann and bob.
 fn with_server(scenario: fn()) {
   scenarios.run(main, settings: settings.map(setting => setting[..]), () => {
     sign_all_in()
     scenario()
   })
+}
+
+fn sign_in(connection: Str, who: Str) {
+  role = if who == "office" { "office" } else { "agent" }
+  expect ask(connection, "LOGIN token-for-tests-{who}") == "OK {role}"
 }
 
 fn sign_all_in() {
@@ -37,18 +44,9 @@ fn reconnect() {
   sign_all_in()
 }
 
-fn sign_in(connection: Str, who: Str) {
-  role = if who == "office" { "office" } else { "agent" }
-  expect ask(connection, "LOGIN token-for-tests-{who}") == "OK {role}"
-}
-
 // Sends a line on the named connection, and returns what arrives within a second.
 fn ask(connection: Str, line: Str) -> Text {
   write_bytes(connection, "{line}\n", 1s).bytes().utf8_lossy().trim_suffix("\n")
-}
-
-fn heard(connection: Str) -> Text {
-  write_bytes(connection, "", 200ms).bytes().utf8_lossy().trim_suffix("\n")
 }
 
 // Sends the lines together, so that they're handled in the same second.
@@ -56,9 +54,101 @@ fn ask_all(connection: Str, lines: [Str]) -> List<Text> {
   ask(connection, lines.join("\n")).lines().map(line => Text(line))
 }
 
+fn heard(connection: Str) -> Text {
+  write_bytes(connection, "", 200ms).bytes().utf8_lossy().trim_suffix("\n")
+}
+
+fn is_closed(connection: Str) -> Bool { write_bytes(connection, "", 200ms).is_closed() }
+
+// ## Time
+
+// Each exchange takes 100 ms. This takes that off the machine's clock, so that a long scene can
+// expect exact times.
+fn at_once<T: Owned>(steps: fn() -> T) -> T {
+  began = Clock.now()
+  outcome = steps()
+  move_clock(began - Clock.now())
+  outcome
+}
+
+fn ask_now(connection: Str, line: Str) -> Text { at_once(() => ask(connection, line)) }
+
+// Lets time pass until a day and a time in March, such as "15T10:00", and then signs in again,
+// since idle connections are closed.
+fn come_back_at(when: Str) {
+  at = time.parse("2027-03-{when}:00Z") else panic("that's a time")
+
+  // A scene moves its clock by whole milliseconds, and could fall just short of the second itself.
+  wait(at + 200ms - Clock.now(), jumps: 2)
+  at_once(() => reconnect())
+}
+
+fn timestamp(second: Int) -> Text { "{time.Timestamp.of(Moment.from_seconds(second))}" }
+
+fn clock_line(seconds_off: Int) -> Text { "CLOCK {timestamp(Clock.now().seconds() + seconds_off)}" }
+
+// ## Restarts
+
+type Stop = shutdown | crash | power_failure
+
+// Ends the server, starts it again and signs everyone in. Any `args` apply to later starts too.
+fn restart(how: Stop, while_down: fn() = do_nothing, args: [Text] = []) {
+  match how {
+    :shutdown => send_sigterm()
+    :crash => kill()
+    :power_failure => power_loss()
+  }
+
+  while_down()
+  start(args)
+  reconnect()
+}
+
+fn do_nothing() {}
+
+// A restart that takes exactly that long by the machine's clock.
+fn restart_after(how: Stop, downtime: Duration, args: [Text] = []) {
+  restarts_at = Clock.now() + downtime
+  restart(how, () => move_clock(restarts_at - Clock.now()), args)
+  move_clock(restarts_at - Clock.now())
+}
+
+// A change that had no reply, or `ERR down`, may have gone either way.
+fn expect_outcome(reply: Str, was_made: Bool) {
+  if reply != "" and reply != "ERR down" { expect reply.starts_with("OK") == was_made }
+}
+
+// ## Ships and statements
+
 fn join_queue(agent: Str, ship: Str) {
   expect ask(agent, "NOTICE {ship} port 6h") == "OK expected"
   expect ask(agent, "ARRIVE {ship}").starts_with("OK waiting")
+}
+
+fn tender_with_charter(ship: Str, allowed: Str) {
+  expect ask_now("ann", "NOTICE {ship} wibon 0s\nCHARTER {ship} {allowed} 86400 43200")
+    == "OK expected\nOK expected"
+}
+
+// Stops and resumes work on one of Ann's ships, all within one second.
+fn stop_and_resume(ship: Str, times: Int) {
+  replies = ask_now("ann", List.filled(times, "STOP {ship} fog\nRESUME {ship}").join("\n")).lines()
+  expect replies.count(reply => reply.starts_with("OK")) == 2 * times
+}
+
+fn listed_queue() -> List<Text> {
+  ask("office", "QUEUE").lines()[1..].map(line => Text(line.cut(' ').0))
+}
+
+fn laytime_of(ship: Str) -> Int { laytime_in(ask("office", "STATEMENT {ship}")) }
+
+fn laytime_in(statement: Str) -> Int {
+  statement.cut_text("\nlaytime ").1?.cut('\n').0.to_int() else panic("there's no laytime")
+}
+
+fn expect_ending(ship: Str, ending: [Str]) {
+  lines = ask_now("office", "STATEMENT {ship}").lines()
+  expect lines.last_items(ending.size).join("\n") == ending.join("\n")
 }
 
 // ## Connections
@@ -103,8 +193,6 @@ test "a shutdown doesn't wait for an idle client" with scenarios {
     expect checkpoint().at - since.at < 1000
   })
 }
-
-fn is_closed(connection: Str) -> Bool { write_bytes(connection, "", 200ms).is_closed() }
 
 test "a silent connection is closed after a minute, or an hour once it has signed in"
     with scenarios {
@@ -251,12 +339,6 @@ test "the office alone can list the queue and the berths" with scenarios {
 
 // ## Statements
 
-fn laytime_of(ship: Str) -> Int { total_in(ask("office", "STATEMENT {ship}")) }
-
-fn total_in(statement: Str) -> Int {
-  statement.cut_last(' ').1?.to_int() else panic("there's no total")
-}
-
 test "a statement lists each stage, and what counted in it" with scenarios {
   with_server(() => {
     expect ask("ann", "NOTICE aurora wibon 1m") == "OK expected"
@@ -376,11 +458,6 @@ test "nothing counts once cargo is done, and the ship keeps its berth" with scen
 
 // ## Charters
 
-fn expect_ending(ship: Str, ending: [Str]) {
-  lines = ask_now("office", "STATEMENT {ship}").lines()
-  expect lines.last_items(ending.size).join("\n") == ending.join("\n")
-}
-
 test "a ship has one charter, from its agent, between its notice and its sailing" with scenarios {
   with_server(() => {
     charter = "CHARTER aurora 1h 100 50"
@@ -430,11 +507,6 @@ test "an allowance that's reached as shifting begins expires then, and not at th
 
 // ## Stoppages
 
-fn tender_with_charter(ship: Str, allowed: Str) {
-  expect ask_now("ann", "NOTICE {ship} wibon 0s\nCHARTER {ship} {allowed} 86400 43200")
-    == "OK expected\nOK expected"
-}
-
 test "a stoppage that's still going runs to the statement's time, and holds laytime short"
     with scenarios {
   with_server(() => {
@@ -462,12 +534,6 @@ test "a ship is stopped once, even if several connections report it together" wi
     replies = simulate(only: [], () => tasks.map(callers, who => ask(who, "STOP aurora rain")))
     expect replies.sorted() == ["ERR already_stopped", "ERR not_yours", "OK expected stopped rain"]
   })
-}
-
-// Stops and resumes work on one of Ann's ships, all within one second.
-fn stop_and_resume(ship: Str, times: Int) {
-  replies = ask_now("ann", List.filled(times, "STOP {ship} fog\nRESUME {ship}").join("\n")).lines()
-  expect replies.count(reply => reply.starts_with("OK")) == 2 * times
 }
 
 test "a ship may have 500 stoppages, and that refusal comes last but for the clock's"
@@ -535,10 +601,7 @@ test "whatever fails, a confirmed report is kept, and the demurrage shown isn't 
     expect_ending("aurora", ["demurrage 40 40.00"])
     reply = simulate(() => ask("ann", "STOP aurora rain"))
 
-    power_loss()
-    move_clock(-1h)
-    start([])
-    reconnect()
+    restart(:power_failure, () => move_clock(-1h))
     expect_outcome(reply, was_made: ask("ann", "STATUS aurora") == "OK expected stopped rain")
     statement = ask("ann", "STATEMENT aurora")
     seconds =
@@ -619,9 +682,7 @@ test "whatever fails, a ship keeps the last figures that were confirmed" with sc
     expect ask("ann", "AMEND aurora 2h 1 1") == "OK expected"
     reply = simulate(() => ask("ann", "AMEND aurora 3h 1 1"))
 
-    power_loss()
-    start([])
-    reconnect()
+    restart(:power_failure)
     statement = ask("ann", "STATEMENT aurora")
     was_made = statement.contains("\nallowed 10800\n")
     expect was_made or statement.contains("\nallowed 7200\n")
@@ -767,15 +828,15 @@ const older_logs: List<(Text, Text)> = [
 test "an older build's demurrage stays locked, and whatever fails, no more is assumed later"
     with scenarios {
   with_server(() => {
-    send_sigterm()
-    for (file, contents) in older_logs {
-      scenarios.write_file(file, codec.from_base64(contents) else panic("it's in base64"))
-    }
+    restart(:shutdown, () => {
+      for (file, contents) in older_logs {
+        scenarios.write_file(file, codec.from_base64(contents) else panic("it's in base64"))
+      }
 
-    restart_at = time.parse("2027-03-01T09:10:00Z") else panic("that's a time")
-    move_clock(restart_at - Clock.now())
-    start([])
-    reconnect()
+      restart_at = time.parse("2027-03-01T09:10:00Z") else panic("that's a time")
+      move_clock(restart_at - Clock.now())
+    })
+
     expect ask("ann", "AMEND aurora 61s 86400 43200") == "ERR already_charged"
 
     // Each of these saves a time by which boreas is on demurrage too.
@@ -900,12 +961,11 @@ test "a shutdown answers a wait, which can be taken up after the restart" with s
     join_queue("ann", "aurora")
     expect ask("ann", "WAIT aurora") == ""
     since = checkpoint()
-    send_sigterm()
-    expect since.exit_codes() == [0]
-    expect heard("ann") == "OK waiting 1"
+    restart(:shutdown, () => {
+      expect since.exit_codes() == [0]
+      expect heard("ann") == "OK waiting 1"
+    })
 
-    start([])
-    reconnect()
     expect ask("ann", "WAIT aurora") == ""
     expect ask("office", "RELEASE north") == "OK held aurora"
     expect heard("ann") == "OK shifting north"
@@ -990,16 +1050,6 @@ test "however a wait ends, and whatever is held behind it, its client hears why"
 
 // ## Restarts
 
-type Stop = shutdown | crash | power_failure
-
-fn stop(how: Stop) {
-  match how {
-    :shutdown => send_sigterm()
-    :crash => kill()
-    :power_failure => power_loss()
-  }
-}
-
 test "the queue, the berths and the statements survive a restart" with scenarios {
   with_server(() => {
     expect ask_all("ann", ["NOTICE aurora port 0s", "ARRIVE aurora"])[1] == "OK waiting 1"
@@ -1008,10 +1058,7 @@ test "the queue, the berths and the statements survive a restart" with scenarios
     wait(100s)
     expect ask("office", "RELEASE north") == "OK held aurora"
 
-    stop(each(Stop.all))
-    wait(50s)
-    start([])
-    reconnect()
+    restart(each(Stop.all), () => wait(50s))
     expect ask("ann", "STATUS aurora") == "OK shifting north"
     expect ask("ann", "STATUS boreas") == "ERR not_yours"
 
@@ -1028,10 +1075,7 @@ test "a restart with the clock set back doesn't take laytime back" with scenario
     wait(100s)
     expect laytime_of("aurora") == 100
 
-    stop(each(Stop.all))
-    move_clock(-1h)
-    start([])
-    reconnect()
+    restart(each(Stop.all), () => move_clock(-1h))
 
     // The release comes first, so that it would end the wait too early if it were backdated.
     expect ask("office", "RELEASE north") == "OK held aurora"
@@ -1070,13 +1114,10 @@ test "whatever fails, a later statement shows no less laytime" with scenarios {
     expect laytime_of("aurora") == 100
     wait(10s)
     reply = simulate(() => ask("ann", "STATEMENT aurora"))
-    shown = if reply.starts_with("OK") { total_in(reply) } else { 100 }
+    shown = if reply.starts_with("OK") { laytime_in(reply) } else { 100 }
     expect shown >= 100
 
-    power_loss()
-    move_clock(-1h)
-    start([])
-    reconnect()
+    restart(:power_failure, () => move_clock(-1h))
     expect laytime_of("aurora") >= shown
   })
 }
@@ -1142,16 +1183,9 @@ test "whatever fails, what was confirmed is kept and what was refused isn't" wit
     expect_outcome(replies[0], was_made: shown[0] == "OK shifting north")
     expect_outcome(replies[1], was_made: shown[1] != "OK expected")
 
-    power_loss()
-    start([])
-    reconnect()
+    restart(:power_failure)
     expect ask_all("office", statuses) == shown
   })
-}
-
-// A change that had no reply, or `ERR down`, may have gone either way.
-fn expect_outcome(reply: Str, was_made: Bool) {
-  if reply != "" and reply != "ERR down" { expect reply.starts_with("OK") == was_made }
 }
 
 // ## The whole server against the model
@@ -1221,8 +1255,6 @@ fn take_step_in_doubt(take port: Model, step: Step) {
   expect (reply == "ERR clock_in_doubt") == port.try_step(step)
 }
 
-fn timestamp(second: Int) -> Text { "{time.Timestamp.of(Moment.from_seconds(second))}" }
-
 fn expected_status(port: Model, vessel: Vessel) -> Text {
   ship = port.ships[vessel]
   if ship.has_sailed { return "sailed" }
@@ -1283,8 +1315,7 @@ fn expected_use(port: Model, quay: Quay) -> Text {
 }
 
 fn expect_same_replies(edit port: Model, edit saved: Saved) {
-  listed = ask("office", "QUEUE").lines()[1..].map(line => Text(line.cut(' ').0))
-  expect listed == port.queue().map(vessel => Text(vessel.name))
+  expect listed_queue() == port.queue().map(vessel => Text(vessel.name))
 
   // The statements come last, so that a restart begins at the model's time.
   catch_up(edit port)
@@ -1326,10 +1357,7 @@ fn expect_agreement(events: [Event]) {
         }
         :set_clock_back(seconds) => move_clock(-1s * seconds)
         :restart(how, seconds) => {
-          stop(how)
-          move_clock(-1s * seconds)
-          start([])
-          reconnect()
+          restart(how, () => move_clock(-1s * seconds))
           saved.at = MonotonicTime.distant_past()
         }
       }
@@ -1365,7 +1393,7 @@ test "through any restarts, an amendment is refused just when it would take back
     var port = Model { now: Clock.now().seconds() }, saved = Saved {}
     take_step(edit port, edit saved, :tender(:aurora, :wibon, 0))
     take_step(edit port, edit saved, :charter(:aurora, 2))
-    for (seconds, twist, restart, allowed, rates) in rounds {
+    for (seconds, twist, outage, allowed, rates) in rounds {
       wait(1s * seconds)
       match twist {
         :statement => expect_same_replies(edit port, edit saved)
@@ -1377,7 +1405,7 @@ test "through any restarts, an amendment is refused just when it would take back
         :nothing => {}
       }
 
-      if restart is some(how) { restart_after(how, 0s) }
+      if outage is some(how) { restart_after(how, 0s) }
       take_step(edit port, edit saved, :amend(:aurora, allowed, rates))
     }
 
@@ -1413,13 +1441,10 @@ test "however the clock is set back, notices that are a second apart keep their 
         }
         :statement => _ = laytime_of("first")
         :set_clock_back(seconds) => move_clock(-1s * seconds)
-        :restart(how, seconds) => {
-          stop(how)
+        :restart(how, seconds) => restart(how, () => {
           wait(1s)
           move_clock(-1s * seconds)
-          start([])
-          reconnect()
-        }
+        })
       }
     }
 
@@ -1429,7 +1454,7 @@ test "however the clock is set back, notices that are a second apart keep their 
 
     // They arrive in reverse, so a later notice wins any tie.
     for late in reverse tenders { _ = ask("ann", "ARRIVE {late.ship}") }
-    queue = ask("office", "QUEUE").lines()[1..].map(line => Text(line.cut(' ').0))
+    queue = listed_queue()
     for earlier in tenders {
       ahead = queue[..(queue.find(earlier.ship) else panic("a ship isn't in the queue"))]
       for later in tenders {
@@ -1441,30 +1466,10 @@ test "however the clock is set back, notices that are a second apart keep their 
 
 // ## A clock that leaps ahead
 
-// Each exchange takes 100 ms. This takes that off the machine's clock, so that a long scene can
-// expect exact times.
-fn at_once<T: Owned>(steps: fn() -> T) -> T {
-  began = Clock.now()
-  outcome = steps()
-  move_clock(began - Clock.now())
-  outcome
-}
-
-fn ask_now(connection: Str, line: Str) -> Text { at_once(() => ask(connection, line)) }
-
 fn expect_statement(as_of: Str, laytime: Int) {
   statement = ask_now("ann", "STATEMENT aurora")
   expect statement.lines()[1] == "as_of {as_of}"
-  expect total_in(statement) == laytime
-}
-
-fn restart_after(how: Stop, downtime: Duration) {
-  at_once(() => stop(how))
-  move_clock(downtime)
-  at_once(() => {
-    start([])
-    reconnect()
-  })
+  expect laytime_in(statement) == laytime
 }
 
 // This ends on 15 March at 09:42, with Ann's aurora shifting and Bob's boreas arrived.
@@ -1579,8 +1584,6 @@ test "in doubt, reads and waits go on" with scenarios {
   })
 }
 
-fn clock_line(seconds_off: Int) -> Text { "CLOCK {timestamp(Clock.now().seconds() + seconds_off)}" }
-
 test "the office's time has to be within five minutes of the machine's, either way" with scenarios {
   with_server(() => {
     move_clock(day)
@@ -1671,13 +1674,10 @@ fn ClockModel.suffer(edit self, mishap: Mishap) {
     :back(leap) => @jump(-leap.seconds)
     :put_right => @jump(-@error)
     :pause(seconds) => wait(1s * seconds)
-    :restart(how) => {
-      stop(how)
+    :restart(how) => restart(how, () => {
       @next_second()
-      start([])
       @expected = if @saved <= @machine <= @saved + 7 * 86_400 { @machine } else { @saved }
-      reconnect()
-    }
+    })
   }
 
   @next_second()
@@ -1734,16 +1734,6 @@ test "whatever the machine's clock does, it's used exactly when it isn't in doub
 }
 
 // ## Several calls, from notice to settlement
-
-// Lets time pass until a day and a time in March, such as "15T10:00", and then signs in again,
-// since idle connections are closed.
-fn come_back_at(when: Str) {
-  at = time.parse("2027-03-{when}:00Z") else panic("that's a time")
-
-  // A scene moves its clock by whole milliseconds, and could fall just short of the second itself.
-  wait(at + 200ms - Clock.now(), jumps: 2)
-  at_once(() => reconnect())
-}
 
 fn charter_boreas() {
   come_back_at("15T10:00")
@@ -2047,10 +2037,7 @@ fn amend_fram_after_a_full_disk() {
   expect ask_now("bob", "ARRIVE fram") == "OK waiting 2"
   set_disk_fault(:full)
   expect ask_now("bob", "STATEMENT fram") == "ERR try_later"
-  kill()
-  set_disk_fault(:ok)
-  start([])
-  reconnect()
+  restart(:crash, () => set_disk_fault(:ok))
   expect ask_now("bob", "AMEND fram 100h 24000 12000") == "OK waiting 2"
 }
 
