@@ -23,14 +23,14 @@ const settings: List<Text> = [
 // ## Talking to the server
 
 // Starts the server, with a connection each for the office and the agents ann and bob.
-fn with_server(scenario: fn()) {
+pub fn with_server(scenario: fn()) {
   scenarios.run(main, settings: settings.map(setting => setting[..]), () => {
     sign_all_in()
     scenario()
   })
 }
 
-fn sign_in(connection: Str, who: Str) {
+pub fn sign_in(connection: Str, who: Str) {
   role = if who == "office" { "office" } else { "agent" }
   expect ask(connection, "LOGIN token-for-tests-{who}") == "OK {role}"
 }
@@ -39,43 +39,43 @@ fn sign_all_in() {
   for who in ["office", "ann", "bob"] { sign_in(who, who) }
 }
 
-fn reconnect() {
+pub fn reconnect() {
   for who in ["office", "ann", "bob"] { close(who) }
   sign_all_in()
 }
 
 // Sends a line on the named connection, and returns what arrives within a second.
-fn ask(connection: Str, line: Str) -> Text {
+pub fn ask(connection: Str, line: Str) -> Text {
   write_bytes(connection, "{line}\n", 1s).bytes().utf8_lossy().trim_suffix("\n")
 }
 
 // Sends the lines together, so that they're handled in the same second.
-fn ask_all(connection: Str, lines: [Str]) -> List<Text> {
+pub fn ask_all(connection: Str, lines: [Str]) -> List<Text> {
   ask(connection, lines.join("\n")).lines().map(line => Text(line))
 }
 
-fn heard(connection: Str) -> Text {
+pub fn heard(connection: Str) -> Text {
   write_bytes(connection, "", 200ms).bytes().utf8_lossy().trim_suffix("\n")
 }
 
-fn is_closed(connection: Str) -> Bool { write_bytes(connection, "", 200ms).is_closed() }
+pub fn is_closed(connection: Str) -> Bool { write_bytes(connection, "", 200ms).is_closed() }
 
 // ## Time
 
 // Each exchange takes 100 ms. This takes that off the machine's clock, so that a long scene can
 // expect exact times.
-fn at_once<T: Owned>(steps: fn() -> T) -> T {
+pub fn at_once<T: Owned>(steps: fn() -> T) -> T {
   began = Clock.now()
   outcome = steps()
   move_clock(began - Clock.now())
   outcome
 }
 
-fn ask_now(connection: Str, line: Str) -> Text { at_once(() => ask(connection, line)) }
+pub fn ask_now(connection: Str, line: Str) -> Text { at_once(() => ask(connection, line)) }
 
 // Lets time pass until a day and a time in March, such as "15T10:00", and then signs in again,
 // since idle connections are closed.
-fn come_back_at(when: Str) {
+pub fn come_back_at(when: Str) {
   at = time.parse("2027-03-{when}:00Z") else panic("that's a time")
 
   // A scene moves its clock by whole milliseconds, and could fall just short of the second itself.
@@ -83,16 +83,18 @@ fn come_back_at(when: Str) {
   at_once(() => reconnect())
 }
 
-fn timestamp(second: Int) -> Text { "{time.Timestamp.of(Moment.from_seconds(second))}" }
+pub fn timestamp(second: Int) -> Text { "{time.Timestamp.of(Moment.from_seconds(second))}" }
 
-fn clock_line(seconds_off: Int) -> Text { "CLOCK {timestamp(Clock.now().seconds() + seconds_off)}" }
+pub fn clock_line(seconds_off: Int) -> Text {
+  "CLOCK {timestamp(Clock.now().seconds() + seconds_off)}"
+}
 
 // ## Restarts
 
-type Stop = shutdown | crash | power_failure
+pub type Stop = shutdown | crash | power_failure
 
 // Ends the server, starts it again and signs everyone in. Any `args` apply to later starts too.
-fn restart(how: Stop, while_down: fn() = do_nothing, args: [Text] = []) {
+pub fn restart(how: Stop, while_down: fn() = do_nothing, args: [Text] = []) {
   match how {
     :shutdown => send_sigterm()
     :crash => kill()
@@ -104,49 +106,49 @@ fn restart(how: Stop, while_down: fn() = do_nothing, args: [Text] = []) {
   reconnect()
 }
 
-fn do_nothing() {}
+pub fn do_nothing() {}
 
 // A restart that takes exactly that long by the machine's clock.
-fn restart_after(how: Stop, downtime: Duration, args: [Text] = []) {
+pub fn restart_after(how: Stop, downtime: Duration, args: [Text] = []) {
   restarts_at = Clock.now() + downtime
   restart(how, () => move_clock(restarts_at - Clock.now()), args)
   move_clock(restarts_at - Clock.now())
 }
 
 // A change that had no reply, or `ERR down`, may have gone either way.
-fn expect_outcome(reply: Str, was_made: Bool) {
+pub fn expect_outcome(reply: Str, was_made: Bool) {
   if reply != "" and reply != "ERR down" { expect reply.starts_with("OK") == was_made }
 }
 
 // ## Ships and statements
 
-fn join_queue(agent: Str, ship: Str) {
+pub fn join_queue(agent: Str, ship: Str) {
   expect ask(agent, "NOTICE {ship} port 6h") == "OK expected"
   expect ask(agent, "ARRIVE {ship}").starts_with("OK waiting")
 }
 
-fn tender_with_charter(ship: Str, allowed: Str) {
+pub fn tender_with_charter(ship: Str, allowed: Str) {
   expect ask_now("ann", "NOTICE {ship} wibon 0s\nCHARTER {ship} {allowed} 86400 43200")
     == "OK expected\nOK expected"
 }
 
 // Stops and resumes work on one of Ann's ships, all within one second.
-fn stop_and_resume(ship: Str, times: Int) {
+pub fn stop_and_resume(ship: Str, times: Int) {
   replies = ask_now("ann", List.filled(times, "STOP {ship} fog\nRESUME {ship}").join("\n")).lines()
   expect replies.count(reply => reply.starts_with("OK")) == 2 * times
 }
 
-fn listed_queue() -> List<Text> {
+pub fn listed_queue() -> List<Text> {
   ask("office", "QUEUE").lines()[1..].map(line => Text(line.cut(' ').0))
 }
 
-fn laytime_of(ship: Str) -> Int { laytime_in(ask("office", "STATEMENT {ship}")) }
+pub fn laytime_of(ship: Str) -> Int { laytime_in(ask("office", "STATEMENT {ship}")) }
 
-fn laytime_in(statement: Str) -> Int {
+pub fn laytime_in(statement: Str) -> Int {
   statement.cut_text("\nlaytime ").1?.cut('\n').0.to_int() else panic("there's no laytime")
 }
 
-fn expect_ending(ship: Str, ending: [Str]) {
+pub fn expect_ending(ship: Str, ending: [Str]) {
   lines = ask_now("office", "STATEMENT {ship}").lines()
   expect lines.last_items(ending.size).join("\n") == ending.join("\n")
 }
@@ -607,6 +609,40 @@ test "whatever fails, a confirmed report is kept, and the demurrage shown isn't 
     seconds =
       statement.cut_text("\ndemurrage ").1?.cut(' ').0.to_int() else panic("there's no demurrage")
     expect seconds >= 40 and statement.ends_with(" {seconds}.00")
+  })
+}
+
+test "the call in README.md is settled as it shows" with scenarios {
+  with_server(() => {
+    expect ask_now("ann", "NOTICE boreas/7 port 6h") == "OK expected"
+    expect ask_now("ann", "CHARTER boreas/7 24h 24000 12000") == "OK expected"
+    expect ask_now("ann", "ARRIVE boreas/7") == "OK waiting 1"
+    come_back_at("01T18:00")
+    expect ask_now("office", "RELEASE south") == "OK held boreas/7"
+    come_back_at("01T19:00")
+    expect ask_now("ann", "MOOR boreas/7") == "OK moored south"
+    come_back_at("02T00:00")
+    expect ask_now("ann", "STOP boreas/7 rain") == "OK moored south stopped rain"
+    come_back_at("02T10:00")
+    expect ask_now("ann", "RESUME boreas/7") == "OK moored south"
+    come_back_at("03T08:00")
+    expect ask_now("ann", "DONE boreas/7") == "OK moored south done"
+    come_back_at("03T13:00")
+    expect ask_now("ann", "SAIL boreas/7") == "OK sailed"
+    expect ask_now("ann", "STATEMENT boreas/7") == """
+      OK 11
+      as_of 2027-03-03T13:00:00Z
+      notice port 2027-03-01T09:00:00Z 2027-03-01T15:00:00Z
+      anchorage 2027-03-01T09:00:00Z 2027-03-01T18:00:00Z 32400 10800
+      shifting 2027-03-01T18:00:00Z 2027-03-01T19:00:00Z 3600 0
+      alongside 2027-03-01T19:00:00Z 2027-03-03T13:00:00Z 151200 97200
+      stoppage 2027-03-02T00:00:00Z 2027-03-02T10:00:00Z 36000 36000 rain
+      done 2027-03-03T08:00:00Z
+      laytime 108000
+      allowed 86400
+      expired 2027-03-03T02:00:00Z
+      demurrage 21600 6000.00
+      """
   })
 }
 
@@ -1466,67 +1502,6 @@ test "however the clock is set back, notices that are a second apart keep their 
 
 // ## A clock that leaps ahead
 
-fn expect_statement(as_of: Str, laytime: Int) {
-  statement = ask_now("ann", "STATEMENT aurora")
-  expect statement.lines()[1] == "as_of {as_of}"
-  expect laytime_in(statement) == laytime
-}
-
-// This ends on 15 March at 09:42, with Ann's aurora shifting and Bob's boreas arrived.
-fn go_through_leaps(last_stop: Stop) {
-  expect ask_now("ann", "NOTICE aurora wibon 0s") == "OK expected"
-  expect ask_now("ann", "ARRIVE aurora") == "OK waiting 1"
-  wait(100s)
-  expect_statement("2027-03-01T09:01:40Z", 100)
-  move_clock(day * 365)
-  expect ask_now("bob", "ARRIVE boreas") == "ERR clock_in_doubt"
-  expect ask_now("ann", "STATUS aurora") == "OK waiting 1"
-  expect ask_now("ann", "MOOR aurora") == "ERR no_berth"
-  expect_statement("2027-03-01T09:01:40Z", 100)
-
-  // The doubt ends once the clock is put right.
-  move_clock(day * -365)
-  wait(10s)
-  expect_statement("2027-03-01T09:01:50Z", 110)
-  expect ask_now("bob", "ARRIVE boreas") == "OK arrived"
-
-  // A small leap gets through, and a larger one takes the office's word.
-  wait(10s)
-  move_clock(4m)
-  expect_statement("2027-03-01T09:06:00Z", 360)
-  move_clock(6m)
-  expect ask_now("office", "RELEASE north") == "ERR clock_in_doubt"
-  expect ask_now("ann", "CLOCK 2027-03-01T09:12:00Z") == "ERR office_only"
-  expect ask_now("office", "CLOCK 2027-03-01T09:06:00Z") == "ERR wrong_time"
-  expect_statement("2027-03-01T09:06:00Z", 360)
-  expect ask_now("office", "CLOCK 2027-03-01T09:10:00Z") == "OK trusted"
-  expect_statement("2027-03-01T09:12:00Z", 720)
-
-  // A clock that was set back can be put right with no word from the office.
-  move_clock(-1h)
-  wait(30m, jumps: 2)
-  move_clock(1h)
-  expect_statement("2027-03-01T09:42:00Z", 2520)
-
-  // A start trusts six days of downtime, and not eight, however often it's tried.
-  restart_after(:shutdown, day * 6)
-  expect_statement("2027-03-07T09:42:00Z", 520_920)
-  for downtime in [day * 8, 0s] {
-    restart_after(:shutdown, downtime)
-    expect ask_now("office", "RELEASE north") == "ERR clock_in_doubt"
-    expect_statement("2027-03-07T09:42:00Z", 520_920)
-  }
-
-  expect ask_now("office", "CLOCK 2027-03-15T09:42:00Z") == "OK trusted"
-  restart_after(last_stop, 0s)
-  expect ask_now("office", "RELEASE north") == "OK held aurora"
-  expect_statement("2027-03-15T09:42:00Z", 1_212_120)
-}
-
-test "a clock that leaps ahead dates and charges nothing while it's in doubt" with scenarios {
-  with_server(() => go_through_leaps(each(Stop.crash, Stop.power_failure)))
-}
-
 test "a clock may be five minutes ahead, and not a second more" with scenarios {
   with_server(() => {
     wait(each(0ms, 500ms))
@@ -1730,357 +1705,5 @@ test "whatever the machine's clock does, it's used exactly when it isn't in doub
     }
 
     clock.try_use(:statement, "aurora")
-  })
-}
-
-// ## Several calls, from notice to settlement
-
-fn charter_boreas() {
-  come_back_at("15T10:00")
-  charter = "CHARTER boreas 24h 24000 12000"
-  expect ask_now("bob", charter) == "ERR no_notice"
-  expect ask_now("bob", "NOTICE boreas port 6h") == "OK waiting 1"
-  expect ask_now("bob", "STOP boreas rain") == "ERR no_charter"
-  expect ["ann", "office", "bob", "bob"].map(who => ask_now(who, charter))
-    == ["ERR not_yours", "ERR agents_only", "OK waiting 1", "ERR already_chartered"]
-  expect ask_now("bob", "DONE boreas") == "ERR not_moored"
-  expect ask_now("bob", "RESUME boreas") == "ERR not_stopped"
-  expect_ending("boreas", ["laytime 0", "allowed 86400", "remaining 86400"])
-}
-
-fn stop_boreas_in_its_notice_period() {
-  come_back_at("15T15:00")
-  expect ask_now("bob", "STOP boreas rain") == "OK waiting 1 stopped rain"
-  expect ask_now("bob", "STOP boreas rain") == "ERR already_stopped"
-  come_back_at("15T17:00")
-  expect ask_now("ann", "RESUME boreas") == "ERR not_yours"
-  expect ask_now("bob", "RESUME boreas") == "OK waiting 1"
-  come_back_at("15T18:00")
-  expect_ending("boreas", [
-    "stoppage 2027-03-15T15:00:00Z 2027-03-15T17:00:00Z 7200 3600 rain",
-    "laytime 3600",
-    "allowed 86400",
-    "remaining 82800",
-  ])
-}
-
-fn stop_boreas_through_its_shifting() {
-  at_once(() => sign_in("bob-waiting", "bob"))
-  expect ask_now("bob-waiting", "WAIT boreas") == ""
-  come_back_at("15T20:00")
-  expect ask_now("office", "STOP boreas Swell") == "OK waiting 1 stopped swell"
-  expect heard("bob-waiting") == ""
-  come_back_at("15T21:00")
-  expect ask_now("office", "RELEASE south") == "OK held boreas"
-  expect heard("bob-waiting") == "OK shifting south stopped swell"
-  restart_after(:crash, 0s)
-  come_back_at("15T22:00")
-  expect ask_now("bob", "MOOR boreas") == "OK moored south stopped swell"
-  come_back_at("15T23:00")
-  expect ask_now("bob", "RESUME boreas") == "OK moored south"
-  expect_ending("boreas", ["laytime 10800", "allowed 86400", "remaining 75600"])
-}
-
-fn settle_boreas_on_demurrage() {
-  come_back_at("16T20:00")
-  expect_ending("boreas", [
-    "laytime 86400",
-    "allowed 86400",
-    "expired 2027-03-16T20:00:00Z",
-    "remaining 0",
-  ])
-  expect ask_now("bob", "STOP boreas rain") == "OK moored south stopped rain"
-  come_back_at("17T02:00")
-  expect ask_now("bob", "DONE boreas") == "OK moored south done"
-  expect ask_now("bob", "DONE boreas") == "ERR already_done"
-  expect ask_now("bob", "STOP boreas rain") == "ERR already_done"
-  expect ask_now("office", "RELEASE south") == "ERR occupied"
-  come_back_at("17T05:00")
-  expect ask_now("bob", "SAIL boreas") == "OK sailed"
-  expect ask_now("bob", "STATEMENT boreas") == """
-    OK 13
-    as_of 2027-03-17T05:00:00Z
-    notice port 2027-03-15T10:00:00Z 2027-03-15T16:00:00Z
-    anchorage 2027-03-15T10:00:00Z 2027-03-15T21:00:00Z 39600 10800
-    shifting 2027-03-15T21:00:00Z 2027-03-15T22:00:00Z 3600 0
-    alongside 2027-03-15T22:00:00Z 2027-03-17T05:00:00Z 111600 97200
-    stoppage 2027-03-15T15:00:00Z 2027-03-15T17:00:00Z 7200 3600 rain
-    stoppage 2027-03-15T20:00:00Z 2027-03-15T23:00:00Z 10800 7200 swell
-    stoppage 2027-03-16T20:00:00Z 2027-03-17T02:00:00Z 21600 0 rain
-    done 2027-03-17T02:00:00Z
-    laytime 108000
-    allowed 86400
-    expired 2027-03-16T20:00:00Z
-    demurrage 21600 6000.00
-    """
-}
-
-fn charter_castor_once_its_cargo_is_done() {
-  expect ask_now("ann", "NOTICE castor berth 0s") == "OK expected"
-  expect ask_now("ann", "ARRIVE castor") == "OK waiting 1"
-  expect ask_now("office", "RELEASE south") == "OK held castor"
-  expect ask_now("ann", "MOOR castor") == "OK moored south"
-  come_back_at("17T17:00")
-  expect ask_now("office", "DONE castor") == "OK moored south done"
-  come_back_at("17T18:00")
-  expect_ending("castor", ["done 2027-03-17T17:00:00Z", "laytime 43200"])
-  expect ask_now("ann", "CHARTER castor 24h 18000.50 9000.25") == "OK moored south done"
-  expect_ending("castor", ["laytime 43200", "allowed 86400", "despatch 43200 4500.13"])
-}
-
-fn withdraw_dido_during_a_stoppage() {
-  expect ask_now("bob", "NOTICE dido wibon 0s") == "OK expected"
-  expect ask_now("bob", "CHARTER dido 1h 100 50") == "OK expected"
-  come_back_at("17T18:10")
-  expect ask_now("bob", "STOP dido strike") == "OK expected stopped strike"
-  come_back_at("17T18:20")
-  expect ask_now("bob", "SAIL dido") == "OK sailed"
-  expect ask_now("bob", "RESUME dido") == "ERR already_sailed"
-  come_back_at("17T19:00")
-  expect_ending("dido", [
-    "stoppage 2027-03-17T18:10:00Z 2027-03-17T18:20:00Z 600 600 strike",
-    "laytime 600",
-    "allowed 3600",
-    "remaining 3000",
-  ])
-}
-
-fn charter_aurora_long_after_it_expired(checked_again_at: Str) {
-  expect ask_now("ann", "STATUS aurora") == "OK shifting north"
-  expect_ending("aurora", ["laytime 1212120"])
-  for line in [
-    "CHARTER aurora 0s 1 1",
-    "CHARTER aurora 72h 1.5 1",
-    "CHARTER aurora 72h 10000000 1",
-    "STOP aurora",
-  ] {
-    expect ask_now("ann", line) == "ERR bad_request"
-    at_once(() => reconnect())
-  }
-
-  expect ask_now("ann", "CHARTER aurora 72h 10000 0") == "OK shifting north"
-  ending = [
-    "laytime 1212120",
-    "allowed 259200",
-    "expired 2027-03-04T09:00:00Z",
-    "demurrage 952920 110291.67",
-  ]
-  expect_ending("aurora", ending)
-  come_back_at(checked_again_at)
-  expect_ending("aurora", ending)
-}
-
-fn stop_aurora_too_often() {
-  move_clock(day)
-  expect ask_now("ann", "STOP aurora fog") == "ERR clock_in_doubt"
-  move_clock(-day)
-  stop_and_resume("aurora", 500)
-  expect ask_now("ann", "STOP aurora fog") == "ERR too_many_stoppages"
-  restart_after(:crash, 0s)
-  expect ask_now("ann", "STOP aurora fog") == "ERR too_many_stoppages"
-  statement = ask_now("ann", "STATEMENT aurora")
-  expect statement.ends_with("\ndemurrage 952920 110291.67") and not statement.contains("stoppage")
-}
-
-fn amend_castor_once_its_cargo_is_done() {
-  expect ask_now("ann", "AMEND castor 22h 18000.50 9000.25") == "OK moored south done"
-  ending = ["laytime 43200", "allowed 79200", "despatch 36000 3750.10"]
-  expect_ending("castor", ending)
-  expect ask_now("ann", "AMEND castor 1320m 18000.50 9000.25") == "ERR unchanged"
-  expect ask_now("ann", "CHARTER castor 23h 1 1") == "ERR already_chartered"
-
-  expect ask_now("bob", "AMEND castor 23h 1 1") == "ERR not_yours"
-  expect ask_now("office", "AMEND castor 23h 1 1") == "ERR agents_only"
-  expect ask_now("bob", "AMEND dido 2h 100 50") == "ERR already_sailed"
-  for line in ["AMEND castor 23h", "AMEND castor 0s 1 1", "AMEND castor 23h 1.5 1"] {
-    expect ask_now("ann", line) == "ERR bad_request"
-    at_once(() => reconnect())
-  }
-
-  expect_ending("castor", ending)
-}
-
-fn amend_electra_during_a_stoppage() {
-  come_back_at("17T20:00")
-  amend = "AMEND electra 88h 2400 1200"
-  expect ask_now("bob", amend) == "ERR unknown_ship"
-  expect ask_now("bob", "NOTICE electra port 0s") == "OK expected"
-  expect ask_now("bob", "ARRIVE electra") == "OK waiting 1"
-  expect ask_now("bob", amend) == "ERR no_charter"
-  expect ask_now("bob", "CHARTER electra 88h 2400 1200") == "OK waiting 1"
-  come_back_at("17T22:00")
-  expect ask_now("bob", "STOP electra rain") == "OK waiting 1 stopped rain"
-  at_once(() => sign_in("bob-listening", "bob"))
-  expect ask_now("bob-listening", "WAIT electra") == ""
-  come_back_at("18T00:00")
-  expect ask_now("bob", "AMEND electra 88h 24000 12000") == "OK waiting 1 stopped rain"
-  expect heard("bob-listening") == ""
-  come_back_at("18T02:00")
-  expect ask_now("bob", "RESUME electra") == "OK waiting 1"
-  expect_ending("electra", ["laytime 7200", "allowed 316800", "remaining 309600"])
-}
-
-fn allow_electra_longer() {
-  come_back_at("18T06:00")
-  expect ask_now("ann", "SAIL castor") == "OK sailed"
-  expect ask_now("office", "RELEASE south") == "OK held electra"
-  expect heard("bob-listening") == "OK shifting south"
-  come_back_at("18T07:00")
-  expect ask_now("bob", "MOOR electra") == "OK moored south"
-  move_clock(day)
-  expect ask_now("bob", "AMEND electra 90h 24000 12000") == "ERR clock_in_doubt"
-  move_clock(-day)
-  expect ask_now("bob", "AMEND electra 90h 24000 12000") == "OK moored south"
-  restart_after(:crash, 0s)
-  expect_ending("electra", ["laytime 21600", "allowed 324000", "remaining 302400"])
-}
-
-fn settle_electra_on_a_shorter_allowance() {
-  come_back_at("21T15:00")
-  expect ask_now("bob", "STOP electra rain") == "OK moored south stopped rain"
-  come_back_at("21T18:00")
-  expect ask_now("bob", "RESUME electra") == "OK moored south"
-  come_back_at("21T19:00")
-  expect_ending("electra", ["laytime 313200", "allowed 324000", "remaining 10800"])
-  expect ask_now("bob", "AMEND electra 84h 24000 12000") == "OK moored south"
-  expect_ending("electra", [
-    "laytime 324000",
-    "allowed 302400",
-    "expired 2027-03-21T13:00:00Z",
-    "demurrage 21600 6000.00",
-  ])
-
-  come_back_at("21T20:00")
-  expect ask_now("bob", "DONE electra") == "OK moored south done"
-  come_back_at("21T22:00")
-  expect ask_now("bob", "SAIL electra") == "OK sailed"
-  restart_after(:crash, 0s)
-  expect ask_now("bob", "STATEMENT electra") == """
-    OK 12
-    as_of 2027-03-21T22:00:00Z
-    notice port 2027-03-17T20:00:00Z 2027-03-17T20:00:00Z
-    anchorage 2027-03-17T20:00:00Z 2027-03-18T06:00:00Z 36000 21600
-    shifting 2027-03-18T06:00:00Z 2027-03-18T07:00:00Z 3600 0
-    alongside 2027-03-18T07:00:00Z 2027-03-21T22:00:00Z 313200 306000
-    stoppage 2027-03-17T22:00:00Z 2027-03-18T02:00:00Z 14400 14400 rain
-    stoppage 2027-03-21T15:00:00Z 2027-03-21T18:00:00Z 10800 0 rain
-    done 2027-03-21T20:00:00Z
-    laytime 327600
-    allowed 302400
-    expired 2027-03-21T13:00:00Z
-    demurrage 25200 7000.00
-    """
-}
-
-// The server's last restart is at `ends_at`.
-fn settle_four_ships(ends_at: Str) {
-  go_through_leaps(:crash)
-  charter_boreas()
-  stop_boreas_in_its_notice_period()
-  stop_boreas_through_its_shifting()
-  settle_boreas_on_demurrage()
-  charter_castor_once_its_cargo_is_done()
-  withdraw_dido_during_a_stoppage()
-  charter_aurora_long_after_it_expired(ends_at)
-  stop_aurora_too_often()
-}
-
-test "four ships are settled, through stoppages, late charters and restarts" with scenarios {
-  with_server(() => settle_four_ships(ends_at: "17T20:00"))
-}
-
-fn settle_two_amended_ships() {
-  // Electra tenders at 20:00. After a restart in that very second, it would be dated 20:00:01.
-  settle_four_ships(ends_at: "17T19:59")
-  amend_castor_once_its_cargo_is_done()
-  amend_electra_during_a_stoppage()
-  allow_electra_longer()
-  settle_electra_on_a_shorter_allowance()
-}
-
-test "two ships are settled on amended figures, through stoppages and restarts" with scenarios {
-  with_server(settle_two_amended_ships)
-}
-
-fn show_only_gjoa_its_demurrage() {
-  come_back_at("21T23:00")
-  for (who, ship) in [("bob", "fram"), ("ann", "gjoa")] {
-    expect ask_now(who, "NOTICE {ship} wibon 0s\nCHARTER {ship} 84h 24000 12000")
-      == "OK expected\nOK expected"
-  }
-
-  come_back_at("25T13:00")
-  expect_ending("gjoa", [
-    "laytime 309600",
-    "allowed 302400",
-    "expired 2027-03-25T11:00:00Z",
-    "demurrage 7200 2000.00",
-  ])
-}
-
-fn amend_fram_after_a_shutdown_and_a_kill() {
-  restart_after(:shutdown, 0s)
-  expect ask_now("bob", "AMEND fram 90h 24000 12000") == "OK expected"
-  expect_ending("fram", ["laytime 309600", "allowed 324000", "remaining 14400"])
-  expect ask_now("ann", "AMEND gjoa 90h 24000 12000") == "ERR already_charged"
-
-  come_back_at("25T19:00")
-  expect ask_now("ann", "ARRIVE gjoa") == "OK waiting 1"
-  restart_after(:crash, 0s)
-  expect ask_now("bob", "AMEND fram 96h 24000 12000") == "OK expected"
-  expect_ending("fram", ["laytime 331200", "allowed 345600", "remaining 14400"])
-  expect ask_now("ann", "AMEND gjoa 96h 24000 12000") == "ERR already_charged"
-}
-
-fn amend_fram_after_a_full_disk() {
-  come_back_at("26T01:00")
-  expect ask_now("bob", "ARRIVE fram") == "OK waiting 2"
-  set_disk_fault(:full)
-  expect ask_now("bob", "STATEMENT fram") == "ERR try_later"
-  restart(:crash, () => set_disk_fault(:ok))
-  expect ask_now("bob", "AMEND fram 100h 24000 12000") == "OK waiting 2"
-}
-
-test "of two estimates that have run out, restarts leave only the one that was shown locked"
-    with scenarios {
-  with_server(() => {
-    settle_two_amended_ships()
-    show_only_gjoa_its_demurrage()
-    amend_fram_after_a_shutdown_and_a_kill()
-    amend_fram_after_a_full_disk()
-  })
-}
-
-test "the call in README.md is settled as it shows" with scenarios {
-  with_server(() => {
-    expect ask_now("ann", "NOTICE boreas/7 port 6h") == "OK expected"
-    expect ask_now("ann", "CHARTER boreas/7 24h 24000 12000") == "OK expected"
-    expect ask_now("ann", "ARRIVE boreas/7") == "OK waiting 1"
-    come_back_at("01T18:00")
-    expect ask_now("office", "RELEASE south") == "OK held boreas/7"
-    come_back_at("01T19:00")
-    expect ask_now("ann", "MOOR boreas/7") == "OK moored south"
-    come_back_at("02T00:00")
-    expect ask_now("ann", "STOP boreas/7 rain") == "OK moored south stopped rain"
-    come_back_at("02T10:00")
-    expect ask_now("ann", "RESUME boreas/7") == "OK moored south"
-    come_back_at("03T08:00")
-    expect ask_now("ann", "DONE boreas/7") == "OK moored south done"
-    come_back_at("03T13:00")
-    expect ask_now("ann", "SAIL boreas/7") == "OK sailed"
-    expect ask_now("ann", "STATEMENT boreas/7") == """
-      OK 11
-      as_of 2027-03-03T13:00:00Z
-      notice port 2027-03-01T09:00:00Z 2027-03-01T15:00:00Z
-      anchorage 2027-03-01T09:00:00Z 2027-03-01T18:00:00Z 32400 10800
-      shifting 2027-03-01T18:00:00Z 2027-03-01T19:00:00Z 3600 0
-      alongside 2027-03-01T19:00:00Z 2027-03-03T13:00:00Z 151200 97200
-      stoppage 2027-03-02T00:00:00Z 2027-03-02T10:00:00Z 36000 36000 rain
-      done 2027-03-03T08:00:00Z
-      laytime 108000
-      allowed 86400
-      expired 2027-03-03T02:00:00Z
-      demurrage 21600 6000.00
-      """
   })
 }
