@@ -27,6 +27,14 @@ test "the tickets' cases hold, one after another" with scenarios {
     show_only_gjoa_its_demurrage()
     amend_fram_after_a_shutdown_and_a_kill()
     amend_fram_after_a_full_disk()
+    give_gjoa_a_berth()
+
+    amend_gjoa_to_a_rate_that_rounds_the_same()
+    give_fram_the_berth_that_aurora_left()
+    show_only_old_demurrage_on_a_full_disk()
+    moor_fram_at_a_berth_that_is_left_out()
+    lose_a_stoppage_while_the_time_stands_still()
+    give_anns_name_to_another_token()
   })
 }
 
@@ -372,4 +380,85 @@ fn amend_fram_after_a_full_disk() {
   expect ask_now("bob", "STATEMENT fram") == "ERR try_later"
   restart(:crash, () => set_disk_fault(:ok))
   expect ask_now("bob", "AMEND fram 100h 24000 12000") == "OK waiting 2"
+}
+
+// test/connections.stet does this past a crowd of waits.
+fn give_gjoa_a_berth() { expect ask_now("office", "RELEASE south") == "OK held gjoa" }
+
+// ## 26 March: the edges of the rules
+
+fn amend_gjoa_to_a_rate_that_rounds_the_same() {
+  come_back_at("26T02:00")
+  expect ask_now("ann", "AMEND gjoa 82h 11999.96 0") == "ERR already_charged"
+  expect ask_now("ann", "AMEND gjoa 82h 11999.97 0") == "OK shifting south"
+  expect_ending("gjoa", [
+    "laytime 352800",
+    "allowed 295200",
+    "expired 2027-03-25T09:00:00Z",
+    "demurrage 57600 7999.98",
+  ])
+}
+
+fn give_fram_the_berth_that_aurora_left() {
+  at_once(() => sign_in("bob-watching", "bob"))
+  expect ask_now("bob-watching", "WAIT fram") == ""
+  expect ask_now("ann", "SAIL aurora") == "OK sailed"
+  expect ask_now("office", "BERTHS") == "OK 2\nnorth closed\nsouth held gjoa"
+  come_back_at("26T04:00")
+  expect heard("bob-watching") == ""
+  expect ask_now("office", "RELEASE north") == "OK held fram"
+  expect heard("bob-watching") == "OK shifting north"
+}
+
+fn show_only_old_demurrage_on_a_full_disk() {
+  come_back_at("26T05:00")
+  set_disk_fault(:full)
+  statement = ask_now("ann", "STATEMENT aurora").lines()
+  expect statement[1] == "as_of 2027-03-26T04:00:00Z"
+  expect statement.last() == "demurrage 952920 110291.67"
+  expect ask_now("bob", "STATEMENT fram") == "ERR try_later"
+  set_disk_fault(:ok)
+  expect ask_now("bob", "AMEND fram 120h 24000 12000") == "OK shifting north"
+  expect_ending("fram", ["laytime 363600", "allowed 432000", "remaining 68400"])
+}
+
+fn restart_with_berths(berths: Text) {
+  restart_after(:shutdown, 0s, ["--listen", "127.0.0.1:8090", "--berths", berths])
+}
+
+fn moor_fram_at_a_berth_that_is_left_out() {
+  come_back_at("26T06:00")
+  restart_with_berths("south")
+  expect ask_now("office", "BERTHS") == "OK 1\nsouth held gjoa"
+  expect ask_now("office", "RELEASE north") == "ERR unknown_berth"
+  expect ask_now("bob", "MOOR fram") == "OK moored north"
+  restart_with_berths("north,south")
+  expect ask_now("office", "BERTHS") == "OK 2\nnorth held fram\nsouth held gjoa"
+}
+
+fn lose_a_stoppage_while_the_time_stands_still() {
+  come_back_at("26T07:00")
+  move_clock(4m)
+  expect ask_now("bob", "STATEMENT fram").lines()[1] == "as_of 2027-03-26T07:04:00Z"
+  move_clock(-4m)
+  expect ask_now("bob", "STOP fram rain") == "OK moored north stopped rain"
+  come_back_at("26T07:02")
+  expect ask_now("office", "CLOCK 2027-03-26T07:02:00Z") == "OK trusted"
+  expect ask_now("bob", "RESUME fram") == "OK moored north"
+  come_back_at("26T08:00")
+  expect not ask_now("bob", "STATEMENT fram").contains("stoppage")
+  expect_ending("fram", [
+    "alongside 2027-03-26T06:00:00Z 2027-03-26T08:00:00Z 7200 7200",
+    "laytime 370800",
+    "allowed 432000",
+    "remaining 61200",
+  ])
+}
+
+fn give_anns_name_to_another_token() {
+  tokens = "Ann:token-for-tests-ann,ann:token-for-tests-new,bob:token-for-tests-bob"
+  restart_after(:shutdown, 0s, ["AGENT_TOKENS={tokens}"])
+  at_once(() => sign_in("new", "new"))
+  expect ask_now("ann", "STATUS gjoa") == "ERR not_yours"
+  expect ask_now("new", "STATUS gjoa") == "OK shifting south"
 }
