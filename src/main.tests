@@ -7,9 +7,6 @@ import server/scenarios {
   checkpoint, close, day, kill, move_clock, power_loss, send_sigterm, set_disk_fault, start, wait,
   write_bytes,
 }
-import ./model {
-  Model, Quay, Rates, ShortAllowance, ShortPeriod, Step, Vessel, money_text, without_joins,
-}
 
 const settings: List<Text> = [
   "--listen",
@@ -90,6 +87,9 @@ pub fn clock_line(seconds_off: Int) -> Text {
 }
 
 // ## Restarts
+
+// How many seconds a drawn test sets the clock back by.
+pub type Setback = Int where 0 <= it <= 5
 
 pub type Stop = shutdown | crash | power_failure
 
@@ -1224,282 +1224,6 @@ test "whatever fails, what was confirmed is kept and what was refused isn't" wit
   })
 }
 
-// ## The whole server against the model
-
-type Setback = Int where 0 <= it <= 5
-type Event = step(Step) | step_in_doubt(Step) | set_clock_back(Setback) | restart(Stop, Setback)
-type Events = List<Event> where it.size <= 12
-
-// The model's time stands still while the machine's is behind it.
-fn catch_up(edit port: Model) {
-  // A request that's sent at the very end of a second could be handled in the next.
-  if Clock.now().ms() % 1000 >= 950 { wait(50ms) }
-  while port.now < Clock.now().seconds() { port.tick() }
-}
-
-// The last time that the server should have saved, and when it did by the steady clock.
-data Saved { time: Int = 0, at: MonotonicTime = MonotonicTime.distant_past() }
-
-fn Saved.note(edit self, time: Int) {
-  if time > @time { self = Saved { time, at: Clock.monotonic() } }
-}
-
-// Returns who sends the step, and its line, or none if it's only time passing.
-fn request_for(step: Step) -> (Text, Text)? {
-  match step {
-    :tender(vessel, terms, period) => ("ann", "NOTICE {vessel.name} {terms.name} {period}s")
-    :arrive(vessel) => ("ann", "ARRIVE {vessel.name}")
-    :moor(vessel) => ("ann", "MOOR {vessel.name}")
-    :charter(vessel, allowed) => ("ann", "CHARTER {vessel.name} {allowed}s 23760 9000.25")
-    :amend(vessel, allowed, rates) => {
-      figures = "{allowed}s {money_text(rates.demurrage)} {money_text(rates.despatch)}"
-      ("ann", "AMEND {vessel.name} {figures}")
-    }
-    :stop(vessel, reason) => ("ann", "STOP {vessel.name} {reason.name}")
-    :resume(vessel) => ("office", "RESUME {vessel.name}")
-    :finish(vessel) => ("ann", "DONE {vessel.name}")
-    :sail(vessel) => ("ann", "SAIL {vessel.name}")
-    :release(quay) => ("office", "RELEASE {quay.name}")
-    :close(quay) => ("office", "CLOSE {quay.name}")
-    :tick => none
-    :join(_, _, _) => panic("a join is taken as two steps")
-  }
-}
-
-fn take_step(edit port: Model, edit saved: Saved, step: Step) {
-  (who, line) = request_for(step) else return wait(1s)
-
-  // The server reads the steady clock a little later, so stay clear of the end of that second too.
-  if 900ms < Clock.monotonic() - saved.at < 1050ms { wait(150ms) }
-  catch_up(edit port)
-
-  var trial = copy port
-  is_allowed = trial.try_step(step)
-  has_stood_still = port.now == saved.time and Clock.monotonic() - saved.at >= 1s
-  if is_allowed and step is :tender(_, _, _) and has_stood_still { port.tick() }
-  if port.try_step(step) { saved.note(port.now) }
-  expect ask(who, line).starts_with(if is_allowed { "OK " } else { "ERR " })
-}
-
-// The step is sent while the clock is a year ahead, so it mustn't be taken.
-fn take_step_in_doubt(take port: Model, step: Step) {
-  (who, line) = request_for(step) else return
-  move_clock(day * 365)
-  reply = ask(who, line)
-  move_clock(day * -365)
-  expect reply.starts_with("ERR ")
-  expect (reply == "ERR clock_in_doubt") == port.try_step(step)
-}
-
-fn expected_status(port: Model, vessel: Vessel) -> Text {
-  ship = port.ships[vessel]
-  if ship.has_sailed { return "sailed" }
-  if ship.is_stopped and ship.halts.last() is some(halt) {
-    return "{expected_place(port, vessel)} stopped {halt.reason.name}"
-  }
-
-  "{expected_place(port, vessel)}{if ship.done_at is none { "" } else { " done" }}"
-}
-
-fn expected_place(port: Model, vessel: Vessel) -> Text {
-  ship = port.ships[vessel]
-  if ship.berth is some(quay) {
-    return "{if ship.is_moored { "moored" } else { "shifting" }} {quay.name}"
-  }
-
-  if port.queue().find(vessel) is some(ahead) { return "waiting {ahead + 1}" }
-  if port.arrived.has(vessel) { "arrived" } else { "expected" }
-}
-
-fn expected_statement(port: Model, vessel: Vessel) -> List<Text> {
-  ship = port.ships[vessel]
-  var lines: List<Text> = ["as_of {timestamp(port.now)}"]
-  if ship.terms is some(terms) {
-    tendered = port.now - ship.notice_age
-    lines.push(
-      "notice {terms.name} {timestamp(tendered)} {timestamp(tendered + ship.notice_period)}"
-    )
-  }
-
-  for line in ship.stretches {
-    span = "{timestamp(line.from)} {timestamp(line.to)} {line.to - line.from}"
-    lines.push("{line.stage.name} {span} {line.counted}")
-  }
-
-  for halt in ship.halts.filter(halt => halt.to > halt.from) {
-    span = "{timestamp(halt.from)} {timestamp(halt.to)} {halt.to - halt.from}"
-    lines.push("stoppage {span} {halt.excepted} {halt.reason.name}")
-  }
-
-  if ship.done_at is some(done) { lines.push("done {timestamp(done)}") }
-  lines.push("laytime {ship.laytime}")
-  if ship.allowed is some(allowed) {
-    lines.push("allowed {allowed}")
-    if ship.reached_at.get(allowed - 1) is some(at) { lines.push("expired {timestamp(at)}") }
-    lines.push(ship.balance(allowed))
-  }
-
-  lines
-}
-
-fn expected_use(port: Model, quay: Quay) -> Text {
-  for vessel, ship in port.ships {
-    if ship.berth == quay and not ship.has_sailed { return "held {vessel.name}" }
-  }
-
-  if port.free.has(quay) { "free" } else { "closed" }
-}
-
-fn expect_same_replies(edit port: Model, edit saved: Saved) {
-  expect listed_queue() == port.queue().map(vessel => Text(vessel.name))
-
-  // The statements come last, so that a restart begins at the model's time.
-  catch_up(edit port)
-  saved.note(port.now)
-  port.show_statements(port.now)
-  var requests: List<Text> = ["BERTHS"], expected: List<Text> = ["OK 2"]
-  for quay in Quay.all { expected.push("{quay.name} {expected_use(port, quay)}") }
-  for vessel in port.ships.keys() {
-    requests.push("STATUS {vessel.name}\nSTATEMENT {vessel.name}")
-    lines = expected_statement(port, vessel)
-    expected.push("OK {expected_status(port, vessel)}\nOK {lines.size}\n{lines.join("\n")}")
-  }
-
-  expect ask("office", requests.join("\n")) == expected.join("\n")
-}
-
-fn expect_agreement(events: [Event]) {
-  with_server(() => {
-    var port = Model { now: Clock.now().seconds() }, saved = Saved {}
-
-    // It starts with a ship shifting and one waiting, so that a few events can reach every stage.
-    for step in without_joins([
-      :join(:aurora, :berth, 1),
-      :join(:boreas, :port, 1),
-      :release(:north),
-      :charter(:boreas, 2),
-    ]) {
-      take_step(edit port, edit saved, step)
-    }
-
-    expect_same_replies(edit port, edit saved)
-    for event in events {
-      match event {
-        :step(chosen) => for step in without_joins([chosen]) {
-          take_step(edit port, edit saved, step)
-        }
-        :step_in_doubt(chosen) => for step in without_joins([chosen]) {
-          take_step_in_doubt(port, step)
-        }
-        :set_clock_back(seconds) => move_clock(-1s * seconds)
-        :restart(how, seconds) => {
-          restart(how, () => move_clock(-1s * seconds))
-          saved.at = MonotonicTime.distant_past()
-        }
-      }
-
-      expect_same_replies(edit port, edit saved)
-    }
-  })
-}
-
-test "the server agrees with the model, through restarts and a clock that's wrong" (events: Events)
-    with scenarios {
-  expect_agreement(events)
-}
-
-test "a notice moves a clock that has stood still by one second, as in the model" with scenarios {
-  pause = each(Event.step(:tick), Event.restart(:crash, 0), Event.set_clock_back(0))
-  expect_agreement([
-    :set_clock_back(5),
-    pause,
-    :step(:join(:castor, :wibon, 0)),
-    :step(:join(:dorado, :wibon, 0)),
-  ])
-}
-
-type Twist = statement | rain_begins | rain_ends | change_elsewhere | nothing
-type Rounds = List<(ShortPeriod, Twist, Stop?, ShortAllowance, Rates)> where it.size <= 6
-
-// Unlike the test above, this lets demurrage run up with no statement to show it.
-test "through any restarts, an amendment is refused just when it would take back what was shown" (
-  rounds: Rounds,
-) with scenarios {
-  with_server(() => {
-    var port = Model { now: Clock.now().seconds() }, saved = Saved {}
-    take_step(edit port, edit saved, :tender(:aurora, :wibon, 0))
-    take_step(edit port, edit saved, :charter(:aurora, 2))
-    for (seconds, twist, outage, allowed, rates) in rounds {
-      wait(1s * seconds)
-      match twist {
-        :statement => expect_same_replies(edit port, edit saved)
-        :rain_begins => take_step(edit port, edit saved, :stop(:aurora, :rain))
-        :rain_ends => take_step(edit port, edit saved, :resume(:aurora))
-        :change_elsewhere => for step in [Step.release(:north), Step.close(:north)] {
-          take_step(edit port, edit saved, step)
-        }
-        :nothing => {}
-      }
-
-      if outage is some(how) { restart_after(how, 0s) }
-      take_step(edit port, edit saved, :amend(:aurora, allowed, rates))
-    }
-
-    expect_same_replies(edit port, edit saved)
-  })
-}
-
-// ## The queue against the time that really passed
-
-type Pause = Int where 0 <= it <= 25  // in tenths of a second
-type Happening = notice(after: Pause) | statement | set_clock_back(Setback) | restart(Stop, Setback)
-type Happenings = List<Happening> where it.size <= 10
-
-// The times are by the steady clock, which nobody can set.
-data Tender { ship: Text, sent: MonotonicTime, confirmed: MonotonicTime }
-
-fn tender(ship: Str) -> Tender {
-  sent = Clock.monotonic()
-  expect ask("ann", "NOTICE {ship} wibon 0s") == "OK expected"
-  Tender { ship, sent, confirmed: Clock.monotonic() }
-}
-
-test "however the clock is set back, notices that are a second apart keep their order" (
-  happenings: Happenings,
-) with scenarios {
-  with_server(() => {
-    var tenders: List<Tender> = [tender("first")]
-    for number, happening in happenings {
-      match happening {
-        :notice(pause) => {
-          wait(100ms * pause)
-          tenders.push(tender("ship-{number}"))
-        }
-        :statement => _ = laytime_of("first")
-        :set_clock_back(seconds) => move_clock(-1s * seconds)
-        :restart(how, seconds) => restart(how, () => {
-          wait(1s)
-          move_clock(-1s * seconds)
-        })
-      }
-    }
-
-    // Keeping them apart mustn't charge time that hasn't passed, beyond the rounding to seconds.
-    laytime = laytime_of("first")
-    expect 1s * laytime < Clock.monotonic() - tenders[0].sent + 1s
-
-    // They arrive in reverse, so a later notice wins any tie.
-    for late in reverse tenders { _ = ask("ann", "ARRIVE {late.ship}") }
-    queue = listed_queue()
-    for earlier in tenders {
-      ahead = queue[..(queue.find(earlier.ship) else panic("a ship isn't in the queue"))]
-      for later in tenders {
-        if later.sent - earlier.confirmed >= 1s { expect not ahead.has(later.ship) }
-      }
-    }
-  })
-}
-
 // ## A clock that leaps ahead
 
 test "a clock may be five minutes ahead, and not a second more" with scenarios {
@@ -1597,113 +1321,5 @@ test "a change that races with the office's word is either made or refused for t
     status = ask("bob", "STATUS boreas")
     expect (replies[1], status) is ("OK arrived", "OK arrived")
       | ("ERR clock_in_doubt", "ERR unknown_ship")
-  })
-}
-
-// ## The server's time against a model of the doubt
-
-table Leap          | seconds: Int {
-  one_second        | 1
-  four_minutes      | 240
-  five_minutes      | 300
-  over_five_minutes | 301
-  one_hour          | 3600
-  six_days          | 6 * 86_400
-  eight_days        | 8 * 86_400
-  one_year          | 365 * 86_400
-}
-
-type Seconds = Int where 0 <= it <= 20
-type Use = statement | arrival | notice | office_gives_true_time | office_gives_machines_time
-type Mishap = ahead(Leap) | back(Leap) | put_right | pause(Seconds) | restart(Stop)
-type Trials = List<(List<Mishap>, Use)> where it.size <= 6 and it.all(trial => trial.0.size <= 3)
-
-// It counts whole seconds, and `error` is how far the machine's clock is from the true time.
-data ClockModel { machine: Int, saved: Int, expected: Int, error: Int = 0 }
-
-fn ClockModel.is_in_doubt(self) -> Bool { @machine > @expected + 5 * 60 }
-
-fn ClockModel.save(edit self, time: Int) {
-  if time > @saved {
-    @saved = time
-    @expected = time
-  }
-}
-
-fn ClockModel.jump(edit self, seconds: Int) {
-  move_clock(1s * seconds)
-  @machine += seconds
-  @error += seconds
-}
-
-// Waits for the start of a second, so that whatever follows is over within it.
-fn ClockModel.next_second(edit self) {
-  wait(1ms * (1000 - Clock.now().ms() % 1000))
-  @expected += Clock.now().seconds() - @machine
-  @machine = Clock.now().seconds()
-}
-
-fn ClockModel.suffer(edit self, mishap: Mishap) {
-  match mishap {
-    :ahead(leap) => @jump(leap.seconds)
-    :back(leap) => @jump(-leap.seconds)
-    :put_right => @jump(-@error)
-    :pause(seconds) => wait(1s * seconds)
-    :restart(how) => restart(how, () => {
-      @next_second()
-      @expected = if @saved <= @machine <= @saved + 7 * 86_400 { @machine } else { @saved }
-    })
-  }
-
-  @next_second()
-}
-
-fn ClockModel.try_use(edit self, use: Use, ship: Str) {
-  is_in_doubt = @is_in_doubt()
-  match use {
-    :statement => {
-      if not is_in_doubt { @save(@machine) }
-      expect ask("ann", "STATEMENT aurora").lines()[1] == "as_of {timestamp(@saved)}"
-    }
-    :arrival => {
-      if not is_in_doubt { @save(@machine) }
-      expect ask("ann", "ARRIVE {ship}")
-        == if is_in_doubt { "ERR clock_in_doubt" } else { "OK arrived" }
-    }
-    :notice => {
-      if not is_in_doubt { @save(max(@machine, @saved + 1)) }
-      expect ask("ann", "NOTICE {ship} port 0s")
-        == if is_in_doubt { "ERR clock_in_doubt" } else { "OK expected" }
-    }
-    :office_gives_true_time => {
-      is_close = @error.abs() <= 5 * 60
-      if is_close { @save(@machine) }
-      expect ask("office", clock_line(-@error))
-        == if is_close { "OK trusted" } else { "ERR wrong_time" }
-    }
-    :office_gives_machines_time => {
-      @save(@machine)
-      expect ask("office", clock_line(0)) == "OK trusted"
-    }
-  }
-
-  // Two seconds, so that a clock which stands still has plainly done so for one.
-  wait(1s)
-  @next_second()
-}
-
-test "whatever the machine's clock does, it's used exactly when it isn't in doubt" (trials: Trials)
-    with scenarios {
-  with_server(() => {
-    began = Clock.now().seconds()
-    var clock = ClockModel { machine: began, saved: 0, expected: began }
-    clock.next_second()
-    clock.try_use(:arrival, "aurora")
-    for number, (mishaps, use) in trials {
-      for mishap in mishaps { clock.suffer(mishap) }
-      clock.try_use(use, "ship-{number}")
-    }
-
-    clock.try_use(:statement, "aurora")
   })
 }
