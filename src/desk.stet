@@ -9,12 +9,13 @@ import ./board { Board }
 import ./charges { Charge }
 import ./doubt { Baseline }
 import ./harbour { Change, Entry, Harbour }
+import ./logs { Logs, Opened, Unconfirmed }
 import ./memory
 import ./protocol { Request }
 import ./refusal { Refusal }
 import ./replies { Reply }
 import ./ships { Name, Ship, Time }
-import ./timekeeper { Timekeeper }
+import ./timekeeper
 
 // These count the ships that haven't sailed.
 const max_ships_in_port = 10_000
@@ -28,23 +29,17 @@ pub data Slip { caller: Caller, request: Request }
 // A reply is frozen so that a long one isn't copied on its way.
 pub shared port Inbox = mailbox.Mailbox<Slip, Frozen<Reply>>
 
-// The disk failed, and the change or the charge may or may not be in its log.
-type Unconfirmed {}
-
-// The log has no checkpoints, since the state keeps every ship's events and would be about as
-// large.
 pub unique type Desk {
   berths: List<Name>,
-  log: wal.BlockingLog,
+  logs: Logs,
   state: Harbour,
-  clock: Timekeeper,
   baseline: Baseline,
 
   // When the time on disk last moved, by the steady clock. After a restart, that isn't known.
   time_moved_at: MonotonicTime = MonotonicTime.distant_past(),
 }
 
-// Rebuilds the harbour from the log in `folder`.
+// Rebuilds the harbour from the logs in `folder`.
 pub fn open(folder: Path, berths: [Name]) -> Desk {
   // Time goes on from the machine's clock if nothing is saved, or it's up to seven days past the
   // time on disk. Otherwise it goes on from the time on disk.
@@ -60,24 +55,16 @@ pub fn open(folder: Path, berths: [Name]) -> Desk {
       }
   }
 
-  var state = Harbour()
-  log = wal.open_blocking(folder, "harbour", record => {
-    entry = bytes.try_decode<Entry>(record) else return false
-    state.apply(entry) catch _ { return false }
-    true
-  })
+  Opened { logs, state, saved_at } = logs.open(folder)
 
   // Otherwise the next ship would be sent to a berth that the port no longer has.
   if state.free_berths.first_where(berth => not berths.has(berth)) is some(berth) {
     fail config.invalid("--berths", "leaves out {berth}, which is free, so CLOSE it first")
   }
 
-  state.shrink_to_fit()  // An older build's data can need all the room that there is.
-  clock = timekeeper.open(folder, state)
-  saved_at = max(state.changed_at, clock.saved)
   steady = Clock.monotonic()
   baseline = doubt.at_start(saved_at, Clock.now(), steady)
-  Desk { berths, log, state, clock, baseline }
+  Desk { berths, logs, state, baseline }
 }
 
 // Answers requests until it's canceled.
@@ -88,7 +75,7 @@ pub fn Desk.run(edit self) {
     received = tasks.limit_waits(1s, () => mailbox.receive(Inbox))
 
     // After a disk failure, the logs have to be repaired even if nobody is calling.
-    is_log_ok = @log.repair() and @clock.repair()
+    is_log_ok = @logs.repair()
     (ticket, slip) = received else continue
     reply = Reply.ok(@answer(slip, is_log_ok)) catch e {
       match e {
@@ -138,26 +125,26 @@ fn Desk.answer(edit self, slip: Slip, is_log_ok: Bool) -> Text {
     if succeeds
         and slip.request == :statement(name)
         and charges.shown(ship, @time_on_disk()) is some(charge) {
-      @clock.charged.get(name) == charge
+      @logs.charged.get(name) == charge
     } else {
-      @clock.charged.get(name) == (old @clock.charged).get(name)
+      @logs.charged.get(name) == (old @logs.charged).get(name)
     }
   }
 
   // A new charge is on disk before the reply.
-  claim if slip.request is :statement(name) and @clock.charged.get(name) is some(charge) {
-    (old @clock.charged).get(name) == charge or Timekeeper.save_charge(_, name, charge) returned _
+  claim if slip.request is :statement(name) and @logs.charged.get(name) is some(charge) {
+    (old @logs.charged).get(name) == charge or Logs.save_charge(_, name, charge) returned _
   }
 
   claim if succeeds and slip.request is :change(:report(name, :amendment(_))) {
-    if @clock.charged.get(name) is some(charge) {
+    if @logs.charged.get(name) is some(charge) {
       @state.in_port.get(name) is some(ship) and charge.stands(ship)
     }
   }
 
   claim if fails Refusal.already_charged {
     slip.request is :change(:report(name, :amendment(charter)))
-      and @clock.charged.get(name) is some(charge)
+      and @logs.charged.get(name) is some(charge)
       and last Charge.stands(checked, amended) returned false
       and checked == charge
       and @state.in_port.get(name) is some(ship)
@@ -177,7 +164,7 @@ fn Desk.answer(edit self, slip: Slip, is_log_ok: Bool) -> Text {
   claim if succeeds {
     last replies.answer(_, _, asker, asked, as_of) returned text
       and (asker, asked, text) == (slip.caller, slip.request, result)
-      and as_of == max(@state.changed_at, @clock.saved)
+      and as_of == max(@state.changed_at, @logs.clock_time)
   }
 
   // **Time.** The time on disk only moves forward, and only to what the machine's clock shows
@@ -239,7 +226,6 @@ fn Desk.answer(edit self, slip: Slip, is_log_ok: Bool) -> Text {
 
       now = timekeeper.read(machine, @earliest_time(request, asked_at))
       @commit(Entry { at: now, caller, change })
-      if change is :report(name, :sailing) { @clock.forget_charge(name) }
     }
     :statement(name) => {
       _ = @state.ship(caller, name)  // A request that's refused writes nothing.
@@ -260,7 +246,7 @@ fn Desk.answer(edit self, slip: Slip, is_log_ok: Bool) -> Text {
     @baseline = doubt.trusting(@time_on_disk(), machine, asked_at)
   }
 
-  if request is :statement(name) { @save_charge(name) }
+  if request is :statement(name) { @remember_charge(name) }
   replies.answer(@state, @berths, caller, request, @time_on_disk())
 }
 
@@ -311,42 +297,29 @@ fn Desk.commit(edit self, entry: Entry) {
   claim before Board.announce(name) { last Harbour.ship_with_news returned news and news == name }
 
   @state.check(entry)
-  @clock.complete_log() catch e {
-    Log.line("couldn't log the demurrage that has been shown: {e}")
-    fail Refusal.try_later
-  }
-
-  @log.append(bytes.encode(entry)) catch e {
-    Log.line("couldn't log a change: {e}")
-    if e.had_no_effect() { fail Refusal.try_later }
-    fail Unconfirmed {}
-  }
-
+  @logs.save_change(entry)
   @state.apply(entry) catch _ { panic("an entry that passed its check can be applied") }
   if @state.ship_with_news(entry.change) is some(name) { Board.announce(name) }
 }
 
+// If the disk refuses, the time on disk stays as it was.
 fn Desk.save_time(edit self, machine: Moment) {
   now = timekeeper.read(machine, @time_on_disk())
-  if now > @state.changed_at { @clock.save(now) }
+  if now > @time_on_disk() {
+    @logs.save_time(now) catch _ {}
+  }
 }
 
 // Demurrage is on disk before it's shown, so that a restart knows whose figures are locked.
-fn Desk.save_charge(edit self, name: Name) {
+fn Desk.remember_charge(edit self, name: Name) {
   ship = @state.in_port.get(name) else return
   charge = charges.shown(ship, @time_on_disk()) else return
-  if @clock.charged.get(name) == charge { return }
-
-  @clock.save_charge(name, charge) catch e {
-    Log.line("couldn't log a statement's demurrage: {e}")
-    if e.had_no_effect() { fail Refusal.try_later }
-    fail Unconfirmed {}
-  }
+  if @logs.charged.get(name) != charge { @logs.save_charge(name, charge) }
 }
 
 // A statement only runs up to a time that's on disk, so that no restart can take back what it
 // shows.
-fn Desk.time_on_disk(self) -> Time { max(@state.changed_at, @clock.saved) }
+fn Desk.time_on_disk(self) -> Time { max(@state.changed_at, @logs.clock_time) }
 
 // Only the time on disk holds the clock, since nobody has been shown a later one. Once that has
 // stood still for a second, a notice moves it on, or it would tie with notices from long before.
@@ -369,7 +342,7 @@ fn Desk.admit(self, caller: Caller, change: Change) {
       @state.check(Entry { at: @time_on_disk(), caller, change })
       if not @has_room_for_stoppage(@state.ship(caller, name)) { fail Refusal.too_many_stoppages }
     }
-    (_, :report(name, :amendment(charter))) if @clock.charged.get(name) is some(charge) => {
+    (_, :report(name, :amendment(charter))) if @logs.charged.get(name) is some(charge) => {
       // Any other reason comes first here too, so the charge isn't shown to another agent.
       @state.check(Entry { at: @time_on_disk(), caller, change })
       var amended = @state.ship(caller, name)
@@ -390,4 +363,4 @@ fn Desk.has_room_for_stoppage(self, ship: Ship) -> Bool {
   ship.cargo().stoppages.size < max_stoppages_per_ship and memory.has_room(@promised_memory())
 }
 
-pub fn Desk.promised_memory(self) -> Size { memory.promised(@state, @clock.charged.size) }
+pub fn Desk.promised_memory(self) -> Size { memory.promised(@state, @logs.charged.size) }
