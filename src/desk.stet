@@ -14,8 +14,8 @@ import ./memory
 import ./protocol { Request }
 import ./refusal { Refusal }
 import ./replies { Reply }
-import ./ships { Name, Ship, Time }
-import ./timekeeper
+import ./ships { Name, Ship }
+import ./timekeeper { Clocks, Timekeeper }
 
 // These count the ships that haven't sailed.
 const max_ships_in_port = 10_000
@@ -29,32 +29,12 @@ pub data Slip { caller: Caller, request: Request }
 // A reply is frozen so that a long one isn't copied on its way.
 pub shared port Inbox = mailbox.Mailbox<Slip, Frozen<Reply>>
 
-pub unique type Desk {
-  berths: List<Name>,
-  logs: Logs,
-  state: Harbour,
-  baseline: Baseline,
-
-  // When the time on disk last moved, by the steady clock. After a restart, that isn't known.
-  time_moved_at: MonotonicTime = MonotonicTime.distant_past(),
-}
+pub unique type Desk { berths: List<Name>, state: Harbour, logs: Logs, clock: Timekeeper }
+  // The server's time is the last one in either log.
+  claim @clock.saved == max(@state.changed_at, @logs.clock_time)
 
 // Rebuilds the harbour from the logs in `folder`.
 pub fn open(folder: Path, berths: [Name]) -> Desk {
-  // Time goes on from the machine's clock if nothing is saved, or it's up to seven days past the
-  // time on disk. Otherwise it goes on from the time on disk.
-  claim if succeeds {
-    saved = result.time_on_disk()
-    last Clock.now returned machine
-      and last Clock.monotonic returned steady
-      and result.baseline.at == steady
-      and if saved <= machine.seconds() and (saved == 0 or machine.seconds() <= saved + 604_800) {
-        result.baseline.time == machine
-      } else {
-        result.baseline.time.seconds() == saved
-      }
-  }
-
   Opened { logs, state, saved_at } = logs.open(folder)
 
   // Otherwise the next ship would be sent to a berth that the port no longer has.
@@ -62,9 +42,7 @@ pub fn open(folder: Path, berths: [Name]) -> Desk {
     fail config.invalid("--berths", "leaves out {berth}, which is free, so CLOSE it first")
   }
 
-  steady = Clock.monotonic()
-  baseline = doubt.at_start(saved_at, Clock.now(), steady)
-  Desk { berths, logs, state, baseline }
+  Desk { berths, state, logs, clock: timekeeper.start(saved_at) }
 }
 
 // Answers requests until it's canceled.
@@ -93,16 +71,16 @@ pub fn Desk.run(edit self) {
 fn Desk.answer(edit self, slip: Slip, is_log_ok: Bool) -> Text {
   // The only change that's made is the one that was asked for, in the caller's name, and dated by
   // the desk's clock. It's made exactly when the reply is OK.
-  claim before Desk.commit(_, entry) {
+  claim before Desk.commit(_, entry, _) {
     slip.request == :change(entry.change)
       and entry.caller == slip.caller
       and last Clock.now returned machine
       and last Clock.monotonic returned steady
-      and entry.at == max(machine.seconds(), (old self).earliest_time(slip.request, steady))
+      and entry.at == (old @clock).date(Clocks { machine, steady }, slip.request.is_notice())
   }
 
   // **Memory.** A ship is only added while there's memory for it.
-  claim before Desk.commit(_, entry) {
+  claim before Desk.commit(_, entry, _) {
     if entry.change is :report(name, :notice(_, _) | :arrival)
         and entry.caller is :agent(_)
         and (old @state).find(name) is none {
@@ -111,7 +89,7 @@ fn Desk.answer(edit self, slip: Slip, is_log_ok: Bool) -> Text {
   }
 
   // Nor is a stoppage added without it, or once the ship has had 500.
-  claim before Desk.commit(_, entry) {
+  claim before Desk.commit(_, entry, _) {
     if entry.change is :report(name, :stoppage(_)) {
       last memory.has_room returned true
         and (old @state).find(name) is some(ship)
@@ -124,7 +102,7 @@ fn Desk.answer(edit self, slip: Slip, is_log_ok: Bool) -> Text {
   claim every name, ship in @state.in_port {
     if succeeds
         and slip.request == :statement(name)
-        and charges.shown(ship, @time_on_disk()) is some(charge) {
+        and charges.shown(ship, @clock.saved) is some(charge) {
       @logs.charged.get(name) == charge
     } else {
       @logs.charged.get(name) == (old @logs.charged).get(name)
@@ -156,7 +134,7 @@ fn Desk.answer(edit self, slip: Slip, is_log_ok: Bool) -> Text {
   claim if fails { identical(@state, old @state) }
 
   // Only a log or a clock in doubt, or `admit`, keeps a change from being tried.
-  claim if is_log_ok and slip.request is :change(_) and not was_doubted(old @baseline) {
+  claim if is_log_ok and slip.request is :change(_) and not was_doubted(old @clock.baseline) {
     Desk.admit failed _ or Desk.commit returned _ or Desk.commit failed _
   }
 
@@ -164,45 +142,43 @@ fn Desk.answer(edit self, slip: Slip, is_log_ok: Bool) -> Text {
   claim if succeeds {
     last replies.answer(_, _, asker, asked, as_of) returned text
       and (asker, asked, text) == (slip.caller, slip.request, result)
-      and as_of == max(@state.changed_at, @logs.clock_time)
+      and as_of == @clock.saved
   }
 
   // **Time.** The time on disk only moves forward, and only to what the machine's clock shows
   // during this request, or by a second for a notice. So a wrong time that dated nothing is
   // forgotten.
-  claim @time_on_disk() >= (old self).time_on_disk()
-  claim @time_on_disk() == (old self).time_on_disk()
-    or (last Clock.now returned machine and @time_on_disk() == machine.seconds())
-    or (slip.request.is_notice() and @time_on_disk() == (old self).time_on_disk() + 1)
+  claim @clock.saved >= old @clock.saved
+  claim @clock.saved == old @clock.saved
+    or (last Clock.now returned machine and @clock.saved == machine.seconds())
+    or (slip.request.is_notice() and @clock.saved == old @clock.saved + 1)
 
   // A statement is up to date, unless the clock is in doubt or the disk wouldn't take the time.
-  claim if succeeds and slip.request is :statement(_) and not was_doubted(old @baseline) {
+  claim if succeeds and slip.request is :statement(_) and not was_doubted(old @clock.baseline) {
     wal.BlockingLog.append failed _
-      or (last Clock.now returned machine and @time_on_disk() >= machine.seconds())
+      or (last Clock.now returned machine and @clock.saved >= machine.seconds())
   }
 
   // **Doubt.** Nothing is dated or charged by a clock that's in doubt, and the doubt stays, unless
   // the office bears the clock out. No other clock is refused.
-  claim if was_doubted(old @baseline) and not was_confirmed(slip) {
-    identical(@state, old @state) and @time_on_disk() == (old self).time_on_disk()
+  claim if was_doubted(old @clock.baseline) and not was_confirmed(slip) {
+    identical(@state, old @state) and @clock.saved == old @clock.saved
   }
 
-  claim if fails Refusal.clock_in_doubt { was_doubted(old @baseline) }
+  claim if fails Refusal.clock_in_doubt { was_doubted(old @clock.baseline) }
 
   // The baseline moves when the time on disk does, to that time and never behind the machine's.
-  claim if @time_on_disk() == (old self).time_on_disk() {
-    @baseline == old @baseline
+  claim if @clock.saved == old @clock.saved {
+    @clock.baseline == old @clock.baseline
   } else {
-    @baseline.time.seconds() == @time_on_disk() and is_level_with_clock(@baseline)
+    @clock.baseline.time.seconds() == @clock.saved and is_level_with_clock(@clock.baseline)
   }
 
   // The office's word is taken exactly when it's close enough and the disk allows. The machine's
   // time is then on disk.
   claim if slip.request is :clock(_) {
     if succeeds {
-      was_confirmed(slip)
-        and last Clock.now returned machine
-        and @time_on_disk() >= machine.seconds()
+      was_confirmed(slip) and last Clock.now returned machine and @clock.saved >= machine.seconds()
     } else {
       not was_confirmed(slip) or wal.BlockingLog.append failed _
     }
@@ -212,42 +188,34 @@ fn Desk.answer(edit self, slip: Slip, is_log_ok: Bool) -> Text {
   if not is_log_ok { fail Refusal.try_later }
 
   Slip { caller, request } = slip
-  time_before = @time_on_disk()
-  asked_at = Clock.monotonic()
-  machine = Clock.now()
-  is_clock_in_doubt = @baseline.doubts(machine, asked_at)
+  now = timekeeper.read_clocks()
+  is_clock_in_doubt = @clock.doubts(now)
   match request {
     :change(change) => {
       @admit(caller, change)
       if is_clock_in_doubt {
-        @state.check(Entry { at: time_before, caller, change })  // Any other reason comes first.
+        @state.check(Entry { at: @clock.saved, caller, change })  // Any other reason comes first.
         fail Refusal.clock_in_doubt
       }
 
-      now = timekeeper.read(machine, @earliest_time(request, asked_at))
-      @commit(Entry { at: now, caller, change })
+      @commit(Entry { at: @clock.date(now, request.is_notice()), caller, change }, now)
     }
     :statement(name) => {
       _ = @state.ship(caller, name)  // A request that's refused writes nothing.
-      if not is_clock_in_doubt { @save_time(machine) }
+      if not is_clock_in_doubt { @save_time(now) }
     }
     :clock(true_time) => {
       caller.check_is_office()
-      if not doubt.confirms(true_time, machine) { fail Refusal.wrong_time }
-      @save_time(machine)  // That ends any doubt, since the baseline follows the time on disk.
-      if @time_on_disk() < machine.seconds() { fail Refusal.try_later }
+      if not doubt.confirms(true_time, now.machine) { fail Refusal.wrong_time }
+      @save_time(now)  // That ends any doubt, since the baseline follows the time on disk.
+      if @clock.saved < now.machine.seconds() { fail Refusal.try_later }
     }
     :wait(name, _) => if @state.ship(caller, name).needs_berth() { Board.watch(name) }
     :status(_) | :queue | :berths => {}
   }
 
-  if @time_on_disk() > time_before {
-    @time_moved_at = asked_at
-    @baseline = doubt.trusting(@time_on_disk(), machine, asked_at)
-  }
-
   if request is :statement(name) { @remember_charge(name) }
-  replies.answer(@state, @berths, caller, request, @time_on_disk())
+  replies.answer(@state, @berths, caller, request, @clock.saved)
 }
 
 // Whether the machine's clock, as it was last read, was over five minutes ahead of the baseline's
@@ -275,7 +243,7 @@ spec fn is_level_with_clock(baseline: Baseline) -> Bool {
 }
 
 // A change is on disk before it's made, so nobody can hear of one that a crash would undo.
-fn Desk.commit(edit self, entry: Entry) {
+fn Desk.commit(edit self, entry: Entry, now: Clocks) {
   claim before Harbour.apply(_, applied) {
     applied == entry
       and last wal.BlockingLog.append(_, record) returned _
@@ -299,33 +267,24 @@ fn Desk.commit(edit self, entry: Entry) {
   @state.check(entry)
   @logs.save_change(entry)
   @state.apply(entry) catch _ { panic("an entry that passed its check can be applied") }
+  @clock.move_to(entry.at, now)
   if @state.ship_with_news(entry.change) is some(name) { Board.announce(name) }
 }
 
-// If the disk refuses, the time on disk stays as it was.
-fn Desk.save_time(edit self, machine: Moment) {
-  now = timekeeper.read(machine, @time_on_disk())
-  if now > @time_on_disk() {
-    @logs.save_time(now) catch _ {}
-  }
+// If the disk refuses, the server's time stays as it was.
+fn Desk.save_time(edit self, now: Clocks) {
+  time = @clock.date(now, is_notice: false)
+  if time == @clock.saved { return }
+
+  @logs.save_time(time) catch _ { return }
+  @clock.move_to(time, now)
 }
 
 // Demurrage is on disk before it's shown, so that a restart knows whose figures are locked.
 fn Desk.remember_charge(edit self, name: Name) {
   ship = @state.in_port.get(name) else return
-  charge = charges.shown(ship, @time_on_disk()) else return
+  charge = charges.shown(ship, @clock.saved) else return
   if @logs.charged.get(name) != charge { @logs.save_charge(name, charge) }
-}
-
-// A statement only runs up to a time that's on disk, so that no restart can take back what it
-// shows.
-fn Desk.time_on_disk(self) -> Time { max(@state.changed_at, @logs.clock_time) }
-
-// Only the time on disk holds the clock, since nobody has been shown a later one. Once that has
-// stood still for a second, a notice moves it on, or it would tie with notices from long before.
-fn Desk.earliest_time(self, request: Request, asked_at: MonotonicTime) -> Int {
-  has_stood_still = asked_at - @time_moved_at >= 1s
-  if request.is_notice() and has_stood_still { @time_on_disk() + 1 } else { @time_on_disk() }
 }
 
 // The checks that depend on this run's settings and limits, or on what it has shown. They aren't
@@ -339,12 +298,12 @@ fn Desk.admit(self, caller: Caller, change: Change) {
     }
     (_, :report(name, :stoppage(_))) => {
       // Any other reason comes first, so the count isn't shown to another agent.
-      @state.check(Entry { at: @time_on_disk(), caller, change })
+      @state.check(Entry { at: @clock.saved, caller, change })
       if not @has_room_for_stoppage(@state.ship(caller, name)) { fail Refusal.too_many_stoppages }
     }
     (_, :report(name, :amendment(charter))) if @logs.charged.get(name) is some(charge) => {
       // Any other reason comes first here too, so the charge isn't shown to another agent.
-      @state.check(Entry { at: @time_on_disk(), caller, change })
+      @state.check(Entry { at: @clock.saved, caller, change })
       var amended = @state.ship(caller, name)
       amended.amend_charter(charter)
       if not charge.stands(amended) { fail Refusal.already_charged }
