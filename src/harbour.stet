@@ -20,6 +20,8 @@ pub type Report =
 
 pub type Change = report(ship: Name, Report) | release(berth: Name) | close(berth: Name)
 
+pub fn Change.is_notice(self) -> Bool { self is :report(_, :notice(_, _)) }
+
 // A change, with who asked for it and when. The log is a list of these, and the harbour is rebuilt
 // by applying them again. So a later version's rules have to do the same with the entries of this
 // one.
@@ -173,6 +175,9 @@ fn Harbour.first_in_queue(self) -> Name? {
 
 // Fails as `apply` would, so that only an entry that will be applied is logged.
 pub fn Harbour.check(self, entry: Entry) fails Refusal {
+  // Those are the desk's.
+  claim not (fails Refusal.clock_in_doubt or fails Refusal.already_charged)
+
   match entry.change {
     :report(name, report) => _ = @ship_after(entry.caller, name, report, max(entry.at, @changed_at))
     :release(berth) => @check_release(entry.caller, berth)

@@ -69,6 +69,11 @@ pub fn open(folder: Path) -> Opened {
 pub fn Logs.repair(edit self) -> Bool { @changes.repair() and @clock.repair() }
 
 pub fn Logs.save_change(edit self, entry: Entry) fails Refusal | Unconfirmed {
+  claim every name: Name {
+    (succeeds and entry.change == :report(name, :sailing))
+      or @charged.get(name) == (old @charged).get(name)
+  }
+
   @append(:change, bytes.encode(entry))
 
   // A ship that has sailed can't be amended, so its charge is no longer needed.
@@ -116,6 +121,13 @@ table Write | action: Literal {
 
 // Every save comes through here, so none can skip the upgrade.
 fn Logs.append(edit self, write: Write, record: [u8]) fails Refusal | Unconfirmed {
+  claim @clock_time == old @clock_time and identical(@charged, old @charged)
+  claim if succeeds {
+    last wal.BlockingLog.append(_, appended) returned _ and appended == record
+  } else {
+    wal.BlockingLog.append failed _ and (fails Refusal.try_later or fails Unconfirmed)
+  }
+
   @upgrade()
   edit log = if write is :change { @changes } else { @clock }
   log.append(record) catch e {
@@ -128,9 +140,6 @@ fn Logs.append(edit self, write: Write, record: [u8]) fails Refusal | Unconfirme
 // Logs the charges that the start had to assume. That has to come before anything else is saved in
 // either log, or the next start would assume more.
 fn Logs.upgrade(edit self) fails Refusal {
-  claim @clock_time == old @clock_time and identical(@charged, old @charged)
-  claim if fails { wal.BlockingLog.append failed _ }
-
   if not @needs_upgrade { return }
 
   // However this fails, the request's own record hasn't been written.

@@ -13,8 +13,6 @@ pub type Request =
   | berths
   | clock(true_time: Moment)
 
-pub fn Request.is_notice(self) -> Bool { self is :change(:report(_, :notice(_, _))) }
-
 // Returns the token in a connection's first line.
 pub fn parse_login(line: Str) -> Str? { line.strip_prefix("LOGIN ") }
 

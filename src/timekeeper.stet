@@ -46,14 +46,15 @@ pub fn Timekeeper.doubts(self, now: Clocks) -> Bool { @baseline.doubts(now.machi
 // later one. Once that has stood still for a second, a notice moves it on, or it would tie with
 // notices from long before.
 pub fn Timekeeper.date(self, now: Clocks, is_notice: Bool) -> Time {
-  claim result == max(
-    now.machine.seconds(),
-    if is_notice and now.steady - @moved_at >= 1s { @saved + 1 } else { Int(@saved) },
-  )
+  claim result == max(now.machine.seconds(), @earliest(now.steady, is_notice))
 
   has_stood_still = now.steady - @moved_at >= 1s
   earliest: Int = if is_notice and has_stood_still { @saved + 1 } else { @saved }
   Time.of(max(now.machine.seconds(), earliest)) else panic("the clock is before the year 10000")
+}
+
+pub spec fn Timekeeper.earliest(self, steady: MonotonicTime, is_notice: Bool) -> Int {
+  if is_notice and steady - @moved_at >= 1s { @saved + 1 } else { @saved }
 }
 
 // Call it once `time` is on disk. If that's a new time, it ends any doubt.
