@@ -11,12 +11,21 @@ import ./ships { Name, Ship, Time }
 // After `down`, a change may or may not have been made, or a statement counted as shown.
 pub type Reply = ok(Text) | refused(Refusal) | down
 
-pub fn Reply.to_lines(self) -> Text {
-  match self {
-    :ok(text) => "OK {text}\n"
-    :refused(refusal) => "ERR {refusal.name}\n"
-    :down => "ERR down\n"
+// Writes the reply as it's sent. A long one goes in pieces, so that it isn't copied whole.
+pub fn Reply.write<E>(self, piece_size: Size, put: fn([u8]) fails E) fails E {
+  require piece_size > 0
+
+  (word, text): (Str, Str) = match self {
+    :ok(text) => ("OK", text)
+    :refused(refusal) => ("ERR", refusal.name)
+    :down => ("ERR", "down")
   }
+
+  if text.size <= piece_size { return put("{word} {text}\n") }
+
+  put("{word} ")
+  for piece in text.bytes.chunks(piece_size) { put(piece) }
+  put("\n")
 }
 
 // The text of every OK reply. For a change, `state` is the harbour once it has been made.

@@ -3,14 +3,15 @@ import net
 import tasks
 import server/listener { EndReason }
 import server/mailbox
-import server/slots
 import ./access { Caller, Tokens }
 import ./board
 import ./desk { Inbox, Slip }
+import ./long_replies
 import ./memory { Shares }
 import ./protocol { Request }
 import ./replies { Reply }
-import ./seats { Seat, Seats }
+import ./seats { Seats }
+import ./ships { Name }
 
 const max_line_size = 256
 const max_buffered_output = 4096
@@ -31,15 +32,23 @@ pub fn max_connections(shares: Shares) -> Size {
 
 pub fn handle_connection(edit connection: listener.Connection, tokens: Tokens, shares: Shares) {
   caller = identify(edit connection, tokens) else return
-  _seat: Seat? = if caller is :agent(name) {
-    some(Seats.admit(name) else return connection.send("ERR busy\n"))
-  } else {
-    none
+  match caller {
+    :office(_) => {
+      connection.send("OK office\n")
+      serve(edit connection, caller, shares)
+    }
+    :agent(name) => {
+      _seat = Seats.admit(name) else return connection.send("ERR busy\n")
+      connection.send("OK agent\n")
+      serve(edit connection, caller, shares)
+    }
   }
+}
 
-  connection.send(if caller is :office(_) { "OK office\n" } else { "OK agent\n" })
+// Answers a caller's requests in order, until the connection ends.
+fn serve(edit connection: listener.Connection, caller: Caller, shares: Shares) {
   connection.idle_timeout = signed_in_idle_timeout
-  var buffered: Size = 0
+  var output = Output {}
   loop {
     connection.mark_idle()  // A shutdown doesn't wait for a connection that is between requests.
     line = connection.read_line(max_line_size).utf8_lossy()
@@ -47,68 +56,46 @@ pub fn handle_connection(edit connection: listener.Connection, tokens: Tokens, s
     // A bad line closes the connection, since the client may be speaking some other protocol.
     request = protocol.parse(line) else return connection.send("ERR bad_request\n")
     if request is :wait(ship, timeout) {
-      var reply = ask_desk(caller, request)
-      if reply is :ok(_) {
-        // A client that has only closed its sending side looks like one that has gone.
-        board.wait_for_turn(edit connection, ship, timeout) catch :closed {
-          return connection.send("ERR keep_open\n")
-        }
-
-        reply = ask_desk(caller, :status(ship))
-      }
-
-      send_reply(edit connection, reply, edit buffered)
+      reply = wait_for_ship(edit connection, caller, ship, timeout)
+        else return connection.send("ERR keep_open\n")
+      output.send(edit connection, reply)
     } else {
-      in_turn(shares, caller, request, () => {
-        send_reply(edit connection, ask_desk(caller, request), edit buffered)
+      long_replies.with_room(shares, caller, request, () => {
+        output.send(edit connection, ask_desk(caller, request))
       })
     }
   }
 }
 
-// A long reply holds its memory until the client has read it, so only a few are made at once. No
-// agent can keep the office waiting, and no one agent can keep the others.
-fn in_turn(shares: Shares, caller: Caller, request: Request, answer: fn() fails EndReason) {
-  per_caller = shares.statements / 2
-  match (caller, request) {
-    (:office(_), :queue) => with_slot("queue", shares.queues, answer)
-    (:office(_), :statement(_)) => with_slot("office", per_caller, answer)
-    (:agent(name), :statement(_)) => with_slot("agent {name}", per_caller, () => {
-      with_slot("agents", shares.statements, answer)
-    })
-    else => answer()
-  }
+// Returns the reply to a WAIT once it ends, or none if the client has closed its sending side,
+// which looks just as if it had gone.
+fn wait_for_ship(
+  edit connection: listener.Connection,
+  caller: Caller,
+  ship: Name,
+  timeout: Duration,
+) -> Frozen<Reply>? {
+  reply = ask_desk(caller, :wait(ship, timeout))
+  if reply is not :ok(_) { return reply }
+
+  board.wait_for_turn(edit connection, ship, timeout) catch :closed { return none }
+  ask_desk(caller, :status(ship))
 }
 
-fn with_slot(key: Str, count: Int, answer: fn() fails EndReason) {
-  // Only a shutdown cancels the wait.
-  if slots.run_when_free(key, () => count, forever, answer) is none { fail EndReason.draining }
-}
+// The listener would buffer 64 KB for a client that has sent more requests, which is more than
+// memory.stet allows a connection. So this flushes sooner.
+type Output { unflushed: Size = 0 }
 
-// A long reply goes in pieces, so that it isn't copied whole.
-fn send_reply(edit connection: listener.Connection, reply: Reply, edit buffered: Size) {
-  if reply is :ok(text) and text.size > max_buffered_output {
-    send(edit connection, "OK ", edit buffered)
-    for piece in text.bytes.chunks(max_buffered_output) {
-      send(edit connection, piece, edit buffered)
+fn Output.send(edit self, edit connection: listener.Connection, reply: Reply) {
+  reply.write(max_buffered_output, piece => {
+    connection.send(piece)
+    if @unflushed + piece.size < max_buffered_output {
+      @unflushed += piece.size
+    } else {
+      connection.flush()
+      @unflushed = 0
     }
-
-    send(edit connection, "\n", edit buffered)
-  } else {
-    send(edit connection, reply.to_lines(), edit buffered)
-  }
-}
-
-// The listener would buffer 64 KB for a client that has sent more requests. `buffered` counts the
-// bytes since the last flush.
-fn send(edit connection: listener.Connection, bytes: [u8], edit buffered: Size) {
-  connection.send(bytes)
-  if buffered + bytes.size < max_buffered_output {
-    buffered += bytes.size
-  } else {
-    connection.flush()
-    buffered = 0
-  }
+  })
 }
 
 fn ask_desk(caller: Caller, request: Request) -> Frozen<Reply> {
