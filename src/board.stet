@@ -37,8 +37,9 @@ pub fn Watched.answer_waiter(edit self, query: waiters.Query) -> waiters.Reply {
   @waiting.answer(query, ship => if @ships.has(ship) { 0 } else { enough_for_all })
 }
 
-// The rest of what's held behind a wait stays with the operating system. The listener allows each
-// connection 20 KB, and waits that used up the server's memory would be stopped with no reply.
+// The rest of what's held behind a wait stays with the operating system. A connection has to fit
+// in memory.stet's `connection_size`, since waits that used up the server's memory would be stopped
+// with no reply.
 const read_ahead_bytes = 1024
 
 // Returns once the ship isn't watched, the time is up or the server is stopping. Call it once

@@ -1,6 +1,4 @@
-// How the memory is shared out. The runtime stops connections once seven eighths of it is in use,
-// so ships get half, connections a fifth, and long replies a sixteenth. The rest is for a table
-// that doubles, which the runtime only lets it do while under half is in use.
+// How the memory is shared out among ships, connections and long replies.
 import net
 import runtime
 import serving
@@ -9,6 +7,18 @@ import server/config
 import ./archive
 import ./harbour { Harbour }
 import ./replies
+
+// The shares of the limit. What they leave below the runtime's line is for a table that doubles,
+// which the runtime only lets it do while under half is in use.
+fn for_ships(limit: Size) -> Size { limit / 2 }
+fn for_connections(limit: Size) -> Size { limit / 5 }
+fn for_long_replies(limit: Size) -> Size { limit / 16 }
+
+// Beyond this, the runtime stops connections.
+fn runtime_line(limit: Size) -> Size { limit / 8 * 7 }
+
+// Beyond this, `config.has_memory_for_growth` says no.
+fn library_line(limit: Size) -> Size { limit * 7 / 10 }
 
 // These are in bytes, and were measured.
 const connection_size = 40 << 10  // with its buffers full
@@ -54,8 +64,10 @@ pub fn has_room(promised_bytes: Size) -> Bool {
     and fits == result
     and bytes >= promised_bytes
 
-  // The library draws its line at seven tenths.
-  config.has_memory_for_growth((measure(:memory_limit) else 0) / 5 + promised_bytes)
+  // Asking for the gap as well brings the library's line down to the ships' share.
+  limit = measure(:memory_limit) else 0
+  gap = library_line(limit) - for_ships(limit)
+  config.has_memory_for_growth(gap + promised_bytes)
 }
 
 // Call it once the logs have been read. It fails if their ships leave too little to serve them.
@@ -76,12 +88,15 @@ fn measure(what: net.Metric) -> Size? { Size.of(try runtime.read(what)) }
 fn shares(limit: Size, needed: Int) -> Shares? {
   require needed >= 0
 
-  room = min(limit / 5, limit / 8 * 7 - limit / 16 - needed)
+  left_over = runtime_line(limit) - for_long_replies(limit) - needed
+  room = min(for_connections(limit), left_over)
   if room < min_connections * connection_size { return none }
+
+  per_kind = for_long_replies(limit) / 2  // for statements, and as much for queues
   Shares {
     connections: room / connection_size,
-    statements: max(2, limit / 32 / statement_size),
-    queues: max(1, limit / 32 / queue_size),
+    statements: max(2, per_kind / statement_size),
+    queues: max(1, per_kind / queue_size),
   }
 }
 
