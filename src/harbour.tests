@@ -2,7 +2,7 @@
 import ./cargo { Money }
 import ./laytime
 import ./model {
-  Incident, Model, Quay, ShortAllowance, ShortPeriod, Step, Stretch, Vessel, call_with,
+  FewSeconds, Incident, Model, Quay, ShortAllowance, Step, Stretch, Vessel, call_with,
   without_joins,
 }
 import ./settlement
@@ -43,7 +43,7 @@ fn expect_same(state: Harbour, model: Model) {
     ship = state.ship(:agent("ann"), vessel.name)
     sheet = laytime.statement(ship, model.now)
     expect sheet.laytime == expected.laytime
-    lines = sheet.periods.filter(period => period.from != period.to)
+    lines = sheet.stages.filter(line => line.from != line.to)
     expect lines.map(line => Stretch {
       stage: line.stage,
       from: line.from,
@@ -51,9 +51,11 @@ fn expect_same(state: Harbour, model: Model) {
       counted: line.counted,
     }) == expected.stretches
 
-    expect laytime.interruptions(ship, model.now)
+    expect laytime.stoppage_lines(ship, model.now)
         .map(line => "{line.from} {line.to} {line.excepted} {line.reason}")
-      == expected.halts.map(halt => "{halt.from} {halt.to} {halt.excepted} {halt.reason.name}")
+      == expected.stoppages.map(
+        stoppage => "{stoppage.from} {stoppage.to} {stoppage.excepted} {stoppage.reason.name}"
+      )
     expect settlement.settle(ship, model.now)?.expired_at
       == if expected.allowed is some(allowed) {
         expected.reached_at.get(allowed - 1).map(at => Time(at))
@@ -99,9 +101,9 @@ test "the harbour agrees with a model, and its log rebuilds it" (steps: List<Ste
 
 test "a call with many stoppages and amendments agrees with the model" (
   terms: Terms,
-  period: ShortPeriod,
+  period: FewSeconds,
   allowed: ShortAllowance,
-  incidents: List<(Incident, ShortPeriod)>,
+  incidents: List<(Incident, FewSeconds)>,
 ) {
   expect_agreement(call_with(terms, period, allowed, incidents))
 }

@@ -17,19 +17,19 @@ table counts(terms: Terms, stage: Stage) -> Bool {
 }
 
 // The time that a ship spent at one stage, and how many seconds of it are laytime.
-pub data Period { stage: Stage, from: Time, to: Time, counted: Size }
+pub data StageLine { stage: Stage, from: Time, to: Time, counted: Size }
 
-// The periods run from the tender of notice until the ship sails, or until now. There's one for
+// The lines run from the tender of notice until the ship sails, or until now. There's one for
 // each stage, which may be empty, or there are none if no notice has been tendered.
-pub data Statement { periods: List<Period>, laytime: Size }
+pub data Statement { stages: List<StageLine>, laytime: Size }
 
 // A stoppage, and the seconds of it that would otherwise have been laytime.
-pub data Interruption { from: Time, to: Time, excepted: Size, reason: Str }
+pub data StoppageLine { from: Time, to: Time, excepted: Size, reason: Str }
 
 pub fn statement(ship: Ship, now: Time) -> Statement {
   claim never panics
   claim result.laytime == stopwatch(ship, now)
-  claim every each in result.periods {
+  claim every each in result.stages {
     each.counted == stopwatch(ship, each.to) - stopwatch(ship, each.from)
   }
 
@@ -39,48 +39,48 @@ pub fn statement(ship: Ship, now: Time) -> Statement {
   // **Lines.** There's one for each stage, in order. They run from the tender until the ship sails,
   // or until now, with no gap or overlap, and the ship was at a line's stage for all of it.
   claim if ship.notice is some(notice) {
-    result.periods is [outside, anchorage, shifting, alongside]
+    result.stages is [outside, anchorage, shifting, alongside]
       and (outside.stage, anchorage.stage) == (:outside, :anchorage)
       and (shifting.stage, alongside.stage) == (:shifting, :alongside)
       and outside.from == notice.at
       and (anchorage.from, shifting.from, alongside.from) == (outside.to, anchorage.to, shifting.to)
       and (now < notice.at or alongside.to == min(ship.sailed_at else now, now))
   } else {
-    result.periods.is_empty()
+    result.stages.is_empty()
   }
 
-  claim every each in result.periods {
+  claim every each in result.stages {
     each.from <= each.to
       and every second in each.from..each.to { stage_at(ship, second) == each.stage }
   }
 
   // The lines add up to the total, and none counts more time than it covers.
-  claim result.laytime == result.periods.sum(each => each.counted)
-  claim every each in result.periods { each.counted <= each.to - each.from }
+  claim result.laytime == result.stages.sum(each => each.counted)
+  claim every each in result.stages { each.counted <= each.to - each.from }
 
   // Shifting never counts, and under berth terms nor does waiting.
-  claim every each in result.periods {
+  claim every each in result.stages {
     if each.stage is :shifting or (ship.notice?.terms == :berth and each.stage is not :alongside) {
       each.counted == 0
     }
   }
 
-  notice = ship.notice else return Statement { periods: [], laytime: 0 }
+  notice = ship.notice else return Statement { stages: [], laytime: 0 }
   [outside, anchorage, shifting, alongside] = spans(ship, notice, now)
   proof stands_while_nothing_counts(ship, 0, notice.at)
   proof stands_while_nothing_counts(ship, min(alongside.to, now), max(alongside.to, now))
   proof stands_while_nothing_counts(ship, outside.from, anchorage.to)
   proof stands_while_nothing_counts(ship, shifting.from, shifting.to)
-  periods = [
-    period(ship, outside),
-    period(ship, anchorage),
-    period(ship, shifting),
-    period(ship, alongside),
+  stages = [
+    stage_line(ship, outside),
+    stage_line(ship, anchorage),
+    stage_line(ship, shifting),
+    stage_line(ship, alongside),
   ]
-  Statement { periods, laytime: periods.sum(each => each.counted) }
+  Statement { stages, laytime: stages.sum(each => each.counted) }
 }
 
-fn period(ship: Ship, span: Span) -> Period {
+fn stage_line(ship: Ship, span: Span) -> StageLine {
   proved require span.from <= span.to
 
   claim never panics
@@ -90,7 +90,7 @@ fn period(ship: Ship, span: Span) -> Period {
 
   Span { stage, from, to } = span
   proof grows_within_gross(ship, from, to)
-  Period { stage, from, to, counted: counted_by(ship, to) - counted_by(ship, from) }
+  StageLine { stage, from, to, counted: counted_by(ship, to) - counted_by(ship, from) }
 }
 
 // The laytime up to `time`.
@@ -99,11 +99,11 @@ pub fn counted_by(ship: Ship, time: Time) -> Int {
   claim result == stopwatch(ship, time)
 
   proof gross_in_closed_form(ship, time)
-  gross_by(ship, time) - interruptions(ship, time).sum(each => each.excepted)
+  gross_by(ship, time) - stoppage_lines(ship, time).sum(each => each.excepted)
 }
 
 // There's one for each of the ship's stoppages, which may be empty.
-pub fn interruptions(ship: Ship, now: Time) -> List<Interruption> {
+pub fn stoppage_lines(ship: Ship, now: Time) -> List<StoppageLine> {
   claim never panics
 
   // Each runs from its report until work is resumed, cargo is done or the ship sails, or until now.
@@ -128,7 +128,7 @@ pub fn interruptions(ship: Ship, now: Time) -> List<Interruption> {
   proof runs_between_stoppages(ship, 0, 0, now)
   charter = ship.cargo().charter else return []
   end = min(ship.cargo().done_at else ship.sailed_at else now, now)
-  var lines = List<Interruption>(), taken_off = 0
+  var lines = List<StoppageLine>(), taken_off = 0
   spec var reached: Int = 0  // when the previous stoppage ended
   for number, stoppage in ship.cargo().stoppages {
     invariant reached
@@ -154,7 +154,7 @@ pub fn interruptions(ship: Ship, now: Time) -> List<Interruption> {
     is_on_demurrage = gross_by(ship, from) - taken_off >= charter.allowed
     excepted = if is_on_demurrage { 0 } else { gross_by(ship, to) - gross_by(ship, from) }
     taken_off += excepted
-    lines.push(Interruption { from, to, excepted, reason: stoppage.reason })
+    lines.push(StoppageLine { from, to, excepted, reason: stoppage.reason })
   }
 
   proof runs_between_stoppages(ship, lines.size, reached, end)
@@ -252,7 +252,7 @@ pub spec fn shares_past(one: Ship, other: Ship, time: Int) -> Bool {
   }
 }
 
-spec fn is_line_for(ship: Ship, stoppage: Stoppage, now: Int, line: Interruption) -> Bool {
+spec fn is_line_for(ship: Ship, stoppage: Stoppage, now: Int, line: StoppageLine) -> Bool {
   line.reason == stoppage.reason
     and line.from == min(stoppage.at, now)
     and line.to
@@ -284,10 +284,10 @@ pub proof fn counts_each_second(ship: Ship, now: Time, next: Time) {
 pub proof fn counts_on_the_right_line(ship: Ship, now: Time, next: Time) {
   require next == now + 1
 
-  claim every line, each in statement(ship, next).periods {
+  claim every line, each in statement(ship, next).stages {
     is_counted =
       is_laytime(ship, now, statement(ship, now).laytime) and stage_at(ship, now) == each.stage
-    each.counted == statement(ship, now).periods[line].counted + (if is_counted { 1 } else { 0 })
+    each.counted == statement(ship, now).stages[line].counted + (if is_counted { 1 } else { 0 })
   }
 }
 

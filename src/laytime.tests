@@ -16,7 +16,7 @@ fn sailed_ship(terms: Terms, notice_period: NoticePeriod, arrival: Time) -> Ship
 }
 
 // The seconds counted outside port limits, at anchor, shifting and alongside.
-fn counted(ship: Ship) -> List<Int> { statement(ship, 5000).periods.map(each => Int(each.counted)) }
+fn counted(ship: Ship) -> List<Int> { statement(ship, 5000).stages.map(each => Int(each.counted)) }
 
 test "a notice period that ends outside port limits" {
   expect counted(sailed_ship(:berth, 60, 200)) == [0, 0, 0, 550]

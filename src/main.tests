@@ -91,10 +91,10 @@ pub fn clock_line(seconds_off: Int) -> Text {
 // How many seconds a drawn test sets the clock back by.
 pub type Setback = Int where 0 <= it <= 5
 
-pub type Stop = shutdown | crash | power_failure
+pub type Outage = shutdown | crash | power_failure
 
 // Ends the server, starts it again and signs everyone in. Any `args` apply to later starts too.
-pub fn restart(how: Stop, while_down: fn() = do_nothing, args: [Text] = []) {
+pub fn restart(how: Outage, while_down: fn() = do_nothing, args: [Text] = []) {
   match how {
     :shutdown => send_sigterm()
     :crash => kill()
@@ -109,7 +109,7 @@ pub fn restart(how: Stop, while_down: fn() = do_nothing, args: [Text] = []) {
 pub fn do_nothing() {}
 
 // A restart that takes exactly that long by the machine's clock.
-pub fn restart_after(how: Stop, downtime: Duration, args: [Text] = []) {
+pub fn restart_after(how: Outage, downtime: Duration, args: [Text] = []) {
   restarts_at = Clock.now() + downtime
   restart(how, () => move_clock(restarts_at - Clock.now()), args)
   move_clock(restarts_at - Clock.now())

@@ -6,7 +6,7 @@ import ./ships { Terms, Time }
 pub type Vessel = aurora | boreas | castor | dorado
 pub type Quay = north | south
 pub type Reason = rain | strike
-pub type ShortPeriod = Int where 0 <= it <= 3
+pub type FewSeconds = Int where 0 <= it <= 3
 pub type ShortAllowance = Int where 1 <= it <= 8
 
 // In hundredths a day. Every charter begins with the usual ones, which make some amounts end in a
@@ -19,9 +19,9 @@ pub table Rates | demurrage: Int | despatch: Int {
 
 // `join` is a notice and an arrival together, so that random steps often make a queue.
 pub type Step =
-  | tender(Vessel, Terms, ShortPeriod)
+  | tender(Vessel, Terms, FewSeconds)
   | arrive(Vessel)
-  | join(Vessel, Terms, ShortPeriod)
+  | join(Vessel, Terms, FewSeconds)
   | moor(Vessel)
   | charter(Vessel, ShortAllowance)
   | amend(Vessel, ShortAllowance, Rates)
@@ -39,9 +39,9 @@ pub type Incident = rain_begins | rain_ends | next_stage | amendment(ShortAllowa
 // The steps of aurora's call, with each incident followed by that many seconds.
 pub fn call_with(
   terms: Terms,
-  period: ShortPeriod,
+  period: FewSeconds,
   allowed: ShortAllowance,
-  incidents: [(Incident, ShortPeriod)],
+  incidents: [(Incident, FewSeconds)],
 ) -> List<Step> {
   var steps: List<Step> = [:tender(:aurora, terms, period), :charter(:aurora, allowed)]
   var stages: List<Step> = [:arrive(:aurora), :release(:north), :moor(:aurora), :finish(:aurora)]
@@ -69,7 +69,7 @@ pub fn without_joins(steps: [Step]) -> List<Step> {
 // A line of a statement.
 pub data Stretch { stage: Stage, from: Int, to: Int, counted: Int = 0 }
 
-pub data Halt { reason: Reason, from: Int, to: Int, excepted: Int = 0 }
+pub data ModelStoppage { reason: Reason, from: Int, to: Int, excepted: Int = 0 }
 
 pub data ModelShip {
   terms: Terms? = none,
@@ -79,7 +79,7 @@ pub data ModelShip {
   is_moored: Bool = false,
   allowed: Int? = none,
   rates: Rates = :usual,
-  halts: List<Halt> = [],
+  stoppages: List<ModelStoppage> = [],
   is_stopped: Bool = false,
   done_at: Int? = none,
   has_sailed: Bool = false,
@@ -127,9 +127,9 @@ pub fn Model.tick(edit self) {
     var counted = if is_running and is_in_place and not is_shifting { 1 } else { 0 }
     if ship.is_stopped {
       is_on_demurrage = ship.allowed is some(allowed) and ship.laytime >= allowed
-      edit halt = ship.halts[ship.halts.size - 1]
-      halt.to += 1
-      if not is_on_demurrage { halt.excepted += replace(edit counted, 0) }
+      edit stoppage = ship.stoppages[ship.stoppages.size - 1]
+      stoppage.to += 1
+      if not is_on_demurrage { stoppage.excepted += replace(edit counted, 0) }
     }
 
     ship.laytime += counted
@@ -249,7 +249,7 @@ pub fn Model.try_step(edit self, step: Step) -> Bool {
       if ship.has_sailed or ship.done_at is not none { return false }
       if ship.allowed is none or ship.is_stopped { return false }
       ship.is_stopped = true
-      ship.halts.push(Halt { reason, from: @now, to: @now })
+      ship.stoppages.push(ModelStoppage { reason, from: @now, to: @now })
     }
     :resume(vessel) => {
       edit ship = @ships.get(vessel) else return false

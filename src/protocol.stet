@@ -2,7 +2,7 @@
 import time
 import ./cargo { Allowance, Charter, DailyRate, Money }
 import ./harbour { Change, Report }
-import ./ships { Name, NoticePeriod, Terms }
+import ./ships { Name, Terms }
 
 pub type Request =
   | change(Change)
@@ -19,7 +19,7 @@ pub fn parse_login(line: Str) -> Str? { line.strip_prefix("LOGIN ") }
 pub fn parse(line: Str) -> Request? {
   match line.words().list() {
     ["NOTICE", ship, terms, period] => {
-      notice = Report.notice(try Terms.from_name(terms), try parse_period(period))
+      notice = Report.notice(try Terms.from_name(terms), try parse_seconds(period))
       :change(:report(try parse_name(ship), notice))
     }
     ["ARRIVE", ship] => :change(:report(try parse_name(ship), :arrival))
@@ -43,7 +43,7 @@ pub fn parse(line: Str) -> Request? {
     ["STATEMENT", ship] => :statement(try parse_name(ship))
     ["WAIT", ship] => :wait(try parse_name(ship), forever)
     ["WAIT", ship, timeout] => {
-      :wait(try parse_name(ship), Duration.from_seconds(try parse_period(timeout)))
+      :wait(try parse_name(ship), Duration.from_seconds(try parse_seconds(timeout)))
     }
     ["QUEUE"] => :queue
     ["BERTHS"] => :berths
@@ -56,18 +56,21 @@ pub fn parse_name(word: Str) -> Name? { Name.of(word.lower_ascii()) }
 
 fn parse_charter(allowed: Str, demurrage: Str, despatch: Str) -> Charter? {
   Charter {
-    allowed: try Allowance.of(try parse_period(allowed)),
+    allowed: try Allowance.of(try parse_seconds(allowed)),
     demurrage: try parse_rate(demurrage),
     despatch: try parse_rate(despatch),
   }
 }
 
-// Reads a period such as 6h, 90m or 30s.
-fn parse_period(word: Str) -> NoticePeriod? {
+// A notice period, an allowance and a timeout are all written in one way, and are at most a year.
+type Seconds = Int where 0 <= it <= 365 * 24 * 3600
+
+// Reads a length of time such as 6h, 90m or 30s.
+fn parse_seconds(word: Str) -> Seconds? {
   for (unit, seconds) in [("h", 3600), ("m", 60), ("s", 1)] {
     digits = word.strip_suffix(unit) else continue
-    count = try NoticePeriod.of(try digits.parse_digits(10))
-    return NoticePeriod.of(count * seconds)
+    count = try Seconds.of(try digits.parse_digits(10))
+    return Seconds.of(count * seconds)
   }
 
   none
@@ -92,9 +95,9 @@ fn parse_time(word: Str) -> Moment? {
 
 expect parse("NOTICE aurora wibon 6h") == :change(:report("aurora", :notice(:wibon, 21_600)))
 expect parse(each("NOTICE aurora dock 6h", "NOTICE aurora port")) is none
-expect parse_period(each("8760h", "525600m", "31536000s")) == 31_536_000
-expect parse_period("0s") == 0
-expect parse_period(each("8761h", "6", "h", "-1h", "+1h", "1.5h", "9223372036854775807h")) is none
+expect parse_seconds(each("8760h", "525600m", "31536000s")) == 31_536_000
+expect parse_seconds("0s") == 0
+expect parse_seconds(each("8761h", "6", "h", "-1h", "+1h", "1.5h", "9223372036854775807h")) is none
 
 expect parse("CHARTER aurora 24h 18000.50 9000") == :change(:report("aurora", :charter(Charter {
   allowed: 86_400,

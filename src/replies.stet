@@ -112,12 +112,12 @@ fn statement(ship: Ship, now: Time) -> Text {
     lines.push("notice {notice.terms.name} {timestamp(notice.at)} {moment_text(ends)}")
   }
 
-  for period in sheet.periods {
-    if period.from == period.to { continue }
-    lines.push("{period.stage.name} {span(period.from, period.to)} {period.counted}")
+  for line in sheet.stages {
+    if line.from == line.to { continue }
+    lines.push("{line.stage.name} {span(line.from, line.to)} {line.counted}")
   }
 
-  for stoppage in laytime.interruptions(ship, now) {
+  for stoppage in laytime.stoppage_lines(ship, now) {
     if stoppage.from == stoppage.to { continue }
     lines.push("stoppage {span(stoppage.from, stoppage.to)} {stoppage.excepted} {stoppage.reason}")
   }

@@ -2,13 +2,13 @@
 // before it left off, so add a new ticket's at the end.
 import server/scenarios { day, move_clock, set_disk_fault, wait }
 import ./main {
-  Stop, ask_now, at_once, come_back_at, expect_ending, heard, laytime_in, reconnect, restart,
+  Outage, ask_now, at_once, come_back_at, expect_ending, heard, laytime_in, reconnect, restart,
   restart_after, sign_in, stop_and_resume, with_server,
 }
 
 test "the tickets' cases hold, one after another" with scenarios {
   with_server(() => {
-    go_through_leaps(each(Stop.crash, Stop.power_failure))
+    go_through_leaps(each(Outage.crash, Outage.power_failure))
 
     charter_boreas()
     stop_boreas_in_its_notice_period()
@@ -46,7 +46,7 @@ fn expect_aurora_laytime(as_of: Str, laytime: Int) {
   expect laytime_in(statement) == laytime
 }
 
-fn go_through_leaps(last_stop: Stop) {
+fn go_through_leaps(last_outage: Outage) {
   expect ask_now("ann", "NOTICE aurora wibon 0s") == "OK expected"
   expect ask_now("ann", "ARRIVE aurora") == "OK waiting 1"
   wait(100s)
@@ -91,7 +91,7 @@ fn go_through_leaps(last_stop: Stop) {
   }
 
   expect ask_now("office", "CLOCK 2027-03-15T09:42:00Z") == "OK trusted"
-  restart_after(last_stop, 0s)
+  restart_after(last_outage, 0s)
   expect ask_now("office", "RELEASE north") == "OK held aurora"
   expect_aurora_laytime("2027-03-15T09:42:00Z", 1_212_120)
 }

@@ -1,6 +1,6 @@
 // Compares the server's time with a model of the doubt.
 import server/scenarios { move_clock, wait }
-import ../main { Stop, ask, clock_line, restart, timestamp, with_server }
+import ../main { Outage, ask, clock_line, restart, timestamp, with_server }
 
 table Leap          | seconds: Int {
   one_second        | 1
@@ -15,7 +15,7 @@ table Leap          | seconds: Int {
 
 type Seconds = Int where 0 <= it <= 20
 type Use = statement | arrival | notice | office_gives_true_time | office_gives_machines_time
-type Mishap = ahead(Leap) | back(Leap) | put_right | pause(Seconds) | restart(Stop)
+type Mishap = ahead(Leap) | back(Leap) | put_right | pause(Seconds) | restart(Outage)
 type Trials = List<(List<Mishap>, Use)> where it.size <= 6 and it.all(trial => trial.0.size <= 3)
 
 // It counts whole seconds, and `error` is how far the machine's clock is from the true time.

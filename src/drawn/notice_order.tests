@@ -1,9 +1,15 @@
 // Compares the queue with the time that really passed.
 import server/scenarios { move_clock, wait }
-import ../main { Setback, Stop, ask, laytime_of, listed_queue, restart, with_server }
+import ../main { Outage, Setback, ask, laytime_of, listed_queue, restart, with_server }
 
 type Pause = Int where 0 <= it <= 25  // in tenths of a second
-type Happening = notice(after: Pause) | statement | set_clock_back(Setback) | restart(Stop, Setback)
+
+type Happening =
+  | notice(after: Pause)
+  | statement
+  | set_clock_back(Setback)
+  | restart(Outage, Setback)
+
 type Happenings = List<Happening> where it.size <= 10
 
 // The times are by the steady clock, which nobody can set.

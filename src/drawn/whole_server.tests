@@ -1,11 +1,13 @@
 // Compares the whole server's replies with the model in model.tests.
 import server/scenarios { day, move_clock, wait }
-import ../main { Setback, Stop, ask, listed_queue, restart, restart_after, timestamp, with_server }
+import ../main {
+  Outage, Setback, ask, listed_queue, restart, restart_after, timestamp, with_server,
+}
 import ../model {
-  Model, Quay, Rates, ShortAllowance, ShortPeriod, Step, Vessel, money_text, without_joins,
+  Model, Quay, Rates, ShortAllowance, FewSeconds, Step, Vessel, money_text, without_joins,
 }
 
-type Event = step(Step) | step_in_doubt(Step) | set_clock_back(Setback) | restart(Stop, Setback)
+type Event = step(Step) | step_in_doubt(Step) | set_clock_back(Setback) | restart(Outage, Setback)
 type Events = List<Event> where it.size <= 12
 
 // The model's time stands still while the machine's is behind it.
@@ -72,8 +74,8 @@ fn take_step_in_doubt(take port: Model, step: Step) {
 fn expected_status(port: Model, vessel: Vessel) -> Text {
   ship = port.ships[vessel]
   if ship.has_sailed { return "sailed" }
-  if ship.is_stopped and ship.halts.last() is some(halt) {
-    return "{expected_place(port, vessel)} stopped {halt.reason.name}"
+  if ship.is_stopped and ship.stoppages.last() is some(stoppage) {
+    return "{expected_place(port, vessel)} stopped {stoppage.reason.name}"
   }
 
   "{expected_place(port, vessel)}{if ship.done_at is none { "" } else { " done" }}"
@@ -104,9 +106,9 @@ fn expected_statement(port: Model, vessel: Vessel) -> List<Text> {
     lines.push("{line.stage.name} {span} {line.counted}")
   }
 
-  for halt in ship.halts.filter(halt => halt.to > halt.from) {
-    span = "{timestamp(halt.from)} {timestamp(halt.to)} {halt.to - halt.from}"
-    lines.push("stoppage {span} {halt.excepted} {halt.reason.name}")
+  for stoppage in ship.stoppages.filter(stoppage => stoppage.to > stoppage.from) {
+    span = "{timestamp(stoppage.from)} {timestamp(stoppage.to)} {stoppage.to - stoppage.from}"
+    lines.push("stoppage {span} {stoppage.excepted} {stoppage.reason.name}")
   }
 
   if ship.done_at is some(done) { lines.push("done {timestamp(done)}") }
@@ -197,7 +199,7 @@ test "a notice moves a clock that has stood still by one second, as in the model
 }
 
 type Twist = statement | rain_begins | rain_ends | change_elsewhere | nothing
-type Rounds = List<(ShortPeriod, Twist, Stop?, ShortAllowance, Rates)> where it.size <= 6
+type Rounds = List<(FewSeconds, Twist, Outage?, ShortAllowance, Rates)> where it.size <= 6
 
 // Unlike the test above, this lets demurrage run up with no statement to show it.
 test "through any restarts, an amendment is refused just when it would take back what was shown" (

@@ -4,7 +4,7 @@ import tasks
 import time
 import server/scenarios { day, move_clock, set_disk_fault, wait }
 import ../main {
-  Stop, ask, ask_all, ask_now, expect_ending, expect_outcome, restart, restart_after, sign_in,
+  Outage, ask, ask_all, ask_now, expect_ending, expect_outcome, restart, restart_after, sign_in,
   tender_with_charter, with_server,
 }
 
@@ -148,7 +148,7 @@ test "a restart doesn't lock an estimate whose statement nobody has seen" with s
   with_server(() => {
     run_up_demurrage()
     expect ask_now("bob", "ARRIVE boreas") == "OK arrived"
-    restart_after(each(Stop.all), 0s)
+    restart_after(each(Outage.all), 0s)
     expect ask_now("ann", "AMEND aurora 1h 86400 43200") == "OK expected stopped rain"
     expect_ending("aurora", ["laytime 70", "allowed 3600", "remaining 3530"])
   })
@@ -200,7 +200,7 @@ test "whatever fails, a restart finds an estimate locked just if its demurrage w
     wait(10s)
     reply = simulate(() => ask("ann", "STATEMENT aurora"))
 
-    restart_after(each(Stop.crash, Stop.power_failure), 0s)
+    restart_after(each(Outage.crash, Outage.power_failure), 0s)
     amended = ask("ann", "AMEND aurora 1h 86400 43200")
     expect amended is "ERR already_charged" | "OK expected stopped rain"
     expect_outcome(reply, was_made: amended == "ERR already_charged")

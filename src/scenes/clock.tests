@@ -2,8 +2,8 @@
 import tasks
 import server/scenarios { day, move_clock, set_disk_fault, wait }
 import ../main {
-  Stop, ask, ask_all, ask_now, clock_line, heard, join_queue, laytime_of, reconnect, restart_after,
-  with_server,
+  Outage, ask, ask_all, ask_now, clock_line, heard, join_queue, laytime_of, reconnect,
+  restart_after, with_server,
 }
 
 // ## A clock that's set back
@@ -97,7 +97,7 @@ test "a start trusts a clock for seven days after the last change or statement" 
     wait(100s)
     expect ask_now("ann", each("NOTICE aurora port 0s", "STATEMENT aurora")).starts_with("OK")
     (downtime, reply) = each((day * 7, "OK sailed"), (day * 7 + 1s, "ERR clock_in_doubt"))
-    restart_after(each(Stop.all), downtime)
+    restart_after(each(Outage.all), downtime)
     expect ask_now("ann", "SAIL aurora") == reply
   })
 }

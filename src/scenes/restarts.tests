@@ -2,8 +2,8 @@
 import tasks
 import server/scenarios { move_clock, send_sigterm, set_disk_fault, wait }
 import ../main {
-  Stop, ask, ask_all, expect_outcome, heard, join_queue, laytime_in, laytime_of, reconnect, restart,
-  with_server,
+  Outage, ask, ask_all, expect_outcome, heard, join_queue, laytime_in, laytime_of, reconnect,
+  restart, with_server,
 }
 
 test "the queue, the berths and the statements survive a restart" with scenarios {
@@ -14,7 +14,7 @@ test "the queue, the berths and the statements survive a restart" with scenarios
     wait(100s)
     expect ask("office", "RELEASE north") == "OK held aurora"
 
-    restart(each(Stop.all), () => wait(50s))
+    restart(each(Outage.all), () => wait(50s))
     expect ask("ann", "STATUS aurora") == "OK shifting north"
     expect ask("ann", "STATUS boreas") == "ERR not_yours"
 
@@ -31,7 +31,7 @@ test "a restart with the clock set back doesn't take laytime back" with scenario
     wait(100s)
     expect laytime_of("aurora") == 100
 
-    restart(each(Stop.all), () => move_clock(-1h))
+    restart(each(Outage.all), () => move_clock(-1h))
 
     // The release comes first, so that it would end the wait too early if it were backdated.
     expect ask("office", "RELEASE north") == "OK held aurora"
