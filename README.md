@@ -269,4 +269,4 @@ The scripts in slow/ do that at other limits and in other ways. After a change t
     PROGRAM=$PWD/tmp/main PORT=7401 stet run slow/stopped_port.stet
 
 ## The files
-talk.stet handles a connection, and hands each request to the one task in desk.stet, which logs and makes the changes. timekeeper.stet is its clock and remembers the demurrage that has been shown, doubt.stet says when the machine's clock is in doubt, and board.stet is where connections wait. memory.stet shares out the memory, and seats.stet the connections. The rules are in harbour.stet, ships.stet, cargo.stet, laytime.stet, settlement.stet and charges.stet, which do no input or output, archive.stet keeps the ships that have sailed, and replies.stet words the replies. src/proofs has the lemmas about laytime. NOTES.md has the rules that must always hold, and the smaller ones.
+talk.stet handles a connection, and hands each request to the one task in desk.stet, which logs and makes the changes. timekeeper.stet is its clock and remembers the demurrage that has been shown, doubt.stet says when the machine's clock is in doubt, and board.stet is where connections wait. memory.stet shares out the memory, and seats.stet the connections. The rules are in harbour.stet, ships.stet, papers.stet, laytime.stet, settlement.stet and charges.stet, which do no input or output, archive.stet keeps the ships that have sailed, and replies.stet words the replies. src/proofs has the lemmas about laytime. NOTES.md has the rules that must always hold, and the smaller ones.

@@ -39,7 +39,7 @@ pub fn Archive.add(edit self, name: Name, ship: Ship) {
     other == name or @ships.get(other) == (old @ships).get(other)
   }
 
-  @kept[name] = if ship.cargo().stoppages.size > max_packed_stoppages {
+  @kept[name] = if ship.papers().stoppages.size > max_packed_stoppages {
     :whole(Box.of(ship))
   } else {
     var record = bytes.encode(ship)

@@ -1,4 +1,4 @@
-import ./cargo { Charter }
+import ./papers { Charter }
 import ./ships { Notice }
 
 test "a ship comes back as it was added, whether or not it's packed" {

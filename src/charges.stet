@@ -1,6 +1,6 @@
 // The demurrage that statements have shown, which no amendment may take back.
-import ./cargo { Money }
 import ./laytime
+import ./papers { Money }
 import ./settlement
 import ./ships { Ship, Time }
 
@@ -15,7 +15,7 @@ pub fn shown(ship: Ship, as_of: Time) -> Charge? {
     result is none
   }
 
-  charter = try ship.cargo().charter
+  charter = try ship.papers().charter
   seconds = laytime.counted_by(ship, as_of) - charter.allowed
   if seconds <= 0 { return none }
   Charge { as_of, seconds, owed: settlement.amount(seconds, charter.demurrage) }

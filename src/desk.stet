@@ -6,12 +6,12 @@ import server/mailbox
 import server/wal
 import ./access { Caller }
 import ./board { Board }
-import ./cargo { Charter }
 import ./charges { Charge }
 import ./doubt
 import ./harbour { Change, Entry, Harbour }
 import ./logs { Logs, Opened, Unconfirmed }
 import ./memory
+import ./papers { Charter }
 import ./protocol { Request }
 import ./refusal { Refusal }
 import ./replies { Reply }
@@ -200,7 +200,7 @@ fn Desk.admit(self, caller: Caller, change: Change) {
   claim if succeeds and change is :report(name, :stoppage(_)) {
     last memory.has_room returned true
       and @state.find(name) is some(ship)
-      and ship.cargo().stoppages.size < 500
+      and ship.papers().stoppages.size < 500
   }
 
   // An amendment is admitted only if the ship's charge would stand, and is only refused for that if
@@ -250,7 +250,7 @@ fn Desk.has_room_for_ship(self, agent: Str) -> Bool {
 }
 
 fn Desk.has_room_for_stoppage(self, ship: Ship) -> Bool {
-  ship.cargo().stoppages.size < max_stoppages_per_ship and memory.has_room(@promised_memory())
+  ship.papers().stoppages.size < max_stoppages_per_ship and memory.has_room(@promised_memory())
 }
 
 // ## Statements and the clock
@@ -366,7 +366,7 @@ spec fn Desk.remembers_charges(self, slip: Slip, is_ok: Bool, was: Map<Name, Cha
 spec fn is_amended(state: Harbour, name: Name, charter: Charter, amended: Ship) -> Bool {
   state.in_port.get(name) is some(ship)
     and amended.amends(ship)
-    and amended.cargo().charter == charter
+    and amended.papers().charter == charter
 }
 
 // Whether the machine's clock, as it was last read, was over five minutes ahead of the baseline's

@@ -3,7 +3,7 @@
 import bytes { Bytes }
 import ./access { Caller }
 import ./archive { Archive }
-import ./cargo { Cargo, Charter, Stoppage }
+import ./papers { Charter, Papers, Stoppage }
 import ./refusal { Refusal }
 import ./ships { Arrival, Name, Notice, NoticePeriod, Rank, Ship, Terms, Time, Turn }
 
@@ -453,23 +453,24 @@ spec fn is_valid_report(caller: Caller, known: Ship?, report: Report) -> Bool {
     :arrival => is_its_agent and ship.arrival is none
     :mooring => (is_its_agent or is_office) and ship.turn is not none and ship.moored_at is none
     :sailing => is_its_agent or is_office
-    :charter(_) => is_its_agent and ship.notice is not none and ship.cargo().charter is none
+    :charter(_) => is_its_agent and ship.notice is not none and ship.papers().charter is none
     :amendment(charter) =>
-      is_its_agent and ship.cargo().charter is some(agreed) and agreed != charter
+      is_its_agent and ship.papers().charter is some(agreed) and agreed != charter
     :stoppage(_) => {
       (is_its_agent or is_office)
-        and ship.cargo().charter is not none
-        and ship.cargo().done_at is none
+        and ship.papers().charter is not none
+        and ship.papers().done_at is none
         and not is_stopped(ship)
     }
-    :resumption => (is_its_agent or is_office) and ship.cargo().done_at is none and is_stopped(ship)
+    :resumption =>
+      (is_its_agent or is_office) and ship.papers().done_at is none and is_stopped(ship)
     :completion =>
-      (is_its_agent or is_office) and ship.moored_at is not none and ship.cargo().done_at is none
+      (is_its_agent or is_office) and ship.moored_at is not none and ship.papers().done_at is none
   }
 }
 
 spec fn is_stopped(ship: Ship) -> Bool {
-  ship.cargo().stoppages.last() is some(latest) and latest.resumed_at is none
+  ship.papers().stoppages.last() is some(latest) and latest.resumed_at is none
 }
 
 // Whether `ship` is `was` with the reported event added at `now`. It has no other new event, except
@@ -493,32 +494,32 @@ spec fn is_recorded(caller: Caller, report: Report, now: Time, was: Ship?, ship:
     and (if report is :mooring { ship.moored_at == now } else { ship.moored_at == was?.moored_at })
     and (if report is :sailing { ship.sailed_at == now } else { ship.sailed_at == was?.sailed_at })
     and (ship.turn == was?.turn or (report is :notice(_, _) | :arrival and ship.turn?.at == now))
-    and is_recorded_for_cargo(
+    and is_recorded_in_papers(
       report,
       now,
-      if was is some(known) { known.cargo() } else { cargo.unreported },
-      ship.cargo(),
+      if was is some(known) { known.papers() } else { papers.blank },
+      ship.papers(),
     )
 }
 
-spec fn is_recorded_for_cargo(report: Report, now: Time, was: Cargo, work: Cargo) -> Bool {
+spec fn is_recorded_in_papers(report: Report, now: Time, was: Papers, filed: Papers) -> Bool {
   has_stoppages = match report {
-    :stoppage(reason) => work.stoppages == was.stoppages + [Stoppage { at: now, reason }]
+    :stoppage(reason) => filed.stoppages == was.stoppages + [Stoppage { at: now, reason }]
     :resumption => {
       was.stoppages.last() is some(latest)
-        and work.stoppages
+        and filed.stoppages
           == was.stoppages[..was.stoppages.size - 1] + [Stoppage { ..latest, resumed_at: now }]
     }
-    else => work.stoppages == was.stoppages
+    else => filed.stoppages == was.stoppages
   }
 
   has_stoppages
     and (if report is :charter(charter) | :amendment(charter) {
-      work.charter == charter
+      filed.charter == charter
     } else {
-      work.charter == was.charter
+      filed.charter == was.charter
     })
-    and (if report is :completion { work.done_at == now } else { work.done_at == was.done_at })
+    and (if report is :completion { filed.done_at == now } else { filed.done_at == was.done_at })
 }
 
 spec fn is_same_but_for_turn(was: Ship?, ship: Ship?) -> Bool {
@@ -527,5 +528,5 @@ spec fn is_same_but_for_turn(was: Ship?, ship: Ship?) -> Bool {
     and ship?.arrival == was?.arrival
     and ship?.moored_at == was?.moored_at
     and ship?.sailed_at == was?.sailed_at
-    and if ship is some(after) and was is some(before) { after.cargo() == before.cargo() }
+    and if ship is some(after) and was is some(before) { after.papers() == before.papers() }
 }

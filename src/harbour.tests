@@ -1,10 +1,10 @@
 // Compares the harbour and its statements with the model.
-import ./cargo { Money }
 import ./laytime
 import ./model {
   FewSeconds, Incident, Model, Quay, ShortAllowance, Step, Stretch, Vessel, call_with,
   without_joins,
 }
+import ./papers { Money }
 import ./settlement
 
 fn change_for(step: Step) -> Change? {

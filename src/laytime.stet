@@ -2,7 +2,7 @@
 // ship's events, so there's no running total to go wrong over a restart.
 part proofs/laytime
 
-import ./cargo { Stoppage }
+import ./papers { Stoppage }
 import ./ships { Notice, Ship, Terms, Time }
 
 // Where a ship lies. `outside` is outside port limits, and `anchorage` is inside them.
@@ -107,9 +107,9 @@ pub fn stoppage_lines(ship: Ship, now: Time) -> List<StoppageLine> {
   claim never panics
 
   // Each runs from its report until work is resumed, cargo is done or the ship sails, or until now.
-  claim result.size == ship.cargo().stoppages.size
+  claim result.size == ship.papers().stoppages.size
   claim every number, line in result {
-    is_line_for(ship, ship.cargo().stoppages[number], now, line)
+    is_line_for(ship, ship.papers().stoppages[number], now, line)
   }
 
   // **Stoppages.** One takes off just the time that would have counted, and nothing once the
@@ -126,16 +126,16 @@ pub fn stoppage_lines(ship: Ship, now: Time) -> List<StoppageLine> {
   claim result.sum(line => line.excepted) == gross_watch(ship, now) - stopwatch(ship, now)
 
   proof runs_between_stoppages(ship, 0, 0, now)
-  charter = ship.cargo().charter else return []
-  end = min(ship.cargo().done_at else ship.sailed_at else now, now)
+  charter = ship.papers().charter else return []
+  end = min(ship.papers().done_at else ship.sailed_at else now, now)
   var lines = List<StoppageLine>(), taken_off = 0
   spec var reached: Int = 0  // when the previous stoppage ended
-  for number, stoppage in ship.cargo().stoppages {
+  for number, stoppage in ship.papers().stoppages {
     invariant reached
       == if number == 0 {
         0
       } else {
-        min(ship.cargo().stoppages[number - 1].resumed_at else end, end)
+        min(ship.papers().stoppages[number - 1].resumed_at else end, end)
       }
 
     invariant taken_off == gross_watch(ship, reached) - stopwatch(ship, reached)
@@ -165,7 +165,7 @@ pub fn stoppage_lines(ship: Ship, now: Time) -> List<StoppageLine> {
 // What the laytime up to `time` would be with no stoppages.
 fn gross_by(ship: Ship, time: Time) -> Int {
   notice = ship.notice else return 0
-  done = ship.cargo().done_at else time
+  done = ship.papers().done_at else time
   spans(ship, notice, time).sum(span => {
     if not counts(notice.terms, span.stage) { return 0 }
     max(0, min(span.to, done) - max(span.from, notice.at + notice.period))
@@ -199,7 +199,7 @@ fn time_within(event: Time?, start: Time, end: Time) -> Time {
 pub spec fn would_count(ship: Ship, second: Int) -> Bool {
   notice = ship.notice else return false
   if second < notice.at + notice.period or has_happened(ship.sailed_at, second) { return false }
-  if has_happened(ship.cargo().done_at, second) { return false }
+  if has_happened(ship.papers().done_at, second) { return false }
 
   is_in_berth = has_happened(ship.moored_at, second)
   is_shifting = has_happened(ship.turn?.at, second) and not is_in_berth
@@ -211,13 +211,13 @@ pub spec fn would_count(ship: Ship, second: Int) -> Bool {
 }
 
 spec fn is_stopped(ship: Ship, second: Int) -> Bool {
-  any stoppage in ship.cargo().stoppages {
+  any stoppage in ship.papers().stoppages {
     stoppage.at <= second and not has_happened(stoppage.resumed_at, second)
   }
 }
 
 spec fn is_used_up(ship: Ship, laytime: Int) -> Bool {
-  ship.cargo().charter is some(charter) and laytime >= charter.allowed
+  ship.papers().charter is some(charter) and laytime >= charter.allowed
 }
 
 // Whether the second is laytime, if there has been `so_far` before it. Once on demurrage, always on
@@ -256,7 +256,7 @@ spec fn is_line_for(ship: Ship, stoppage: Stoppage, now: Int, line: StoppageLine
   line.reason == stoppage.reason
     and line.from == min(stoppage.at, now)
     and line.to
-      == min(stoppage.resumed_at else ship.cargo().done_at else ship.sailed_at else now, now)
+      == min(stoppage.resumed_at else ship.papers().done_at else ship.sailed_at else now, now)
 }
 
 // Where the ship lay during the second that begins at `second`.

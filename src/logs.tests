@@ -1,7 +1,7 @@
 import system { FakeDisk }
 import server/wal { ended }
-import ./cargo { Charter }
 import ./harbour { Report }
+import ./papers { Charter }
 
 with Fs, Disk, FileInfo, FileControl = FakeDisk.new()
 

@@ -41,12 +41,12 @@ pub data Shares { connections: Size, statements: Size, queues: Size }
 // How much more the ships may need, for the requests that are never refused for lack of memory.
 // `charged` counts the ships in port that have been shown demurrage.
 pub fn promised(state: Harbour, charged: Size) -> Size {
-  unchartered = state.in_port.count((_, ship) => ship.cargo().charter is none)
+  unchartered = state.in_port.count((_, ship) => ship.papers().charter is none)
   var stoppages: Size = 0
   for _, ship in state.in_port {
     // A ship that has too many to pack takes less than that.
     stoppages =
-      stoppages.plus_capped(min(ship.cargo().stoppages.size, archive.max_packed_stoppages))
+      stoppages.plus_capped(min(ship.papers().stoppages.size, archive.max_packed_stoppages))
   }
 
   total = i128(replies.queue_size(state))

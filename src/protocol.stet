@@ -1,7 +1,7 @@
 // The lines that clients send.
 import time
-import ./cargo { Allowance, Charter, DailyRate, Money }
 import ./harbour { Change, Report }
+import ./papers { Allowance, Charter, DailyRate, Money }
 import ./ships { Name, Terms }
 
 pub type Request =

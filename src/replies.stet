@@ -56,8 +56,8 @@ pub fn answer(state: Harbour, names: [Name], caller: Caller, request: Request, a
 
 fn status(state: Harbour, ship: Ship) -> Text {
   if ship.sailed_at is not none { return "sailed" }
-  if ship.cargo().done_at is not none { return "{place(state, ship)} done" }
-  if ship.cargo().stoppage() is some(stoppage) {
+  if ship.papers().done_at is not none { return "{place(state, ship)} done" }
+  if ship.papers().stoppage() is some(stoppage) {
     return "{place(state, ship)} stopped {stoppage.reason}"
   }
 
@@ -122,7 +122,7 @@ fn statement(ship: Ship, now: Time) -> Text {
     lines.push("stoppage {span(stoppage.from, stoppage.to)} {stoppage.excepted} {stoppage.reason}")
   }
 
-  if ship.cargo().done_at is some(done) { lines.push("done {timestamp(done)}") }
+  if ship.papers().done_at is some(done) { lines.push("done {timestamp(done)}") }
   lines.push("laytime {sheet.laytime}")
   if settlement.settle(ship, now) is some(settled) { lines.append(settlement_lines(settled)) }
   listing(lines)

@@ -1,6 +1,6 @@
 // Who owes what, once a ship's laytime is set against its charter.
-import ./cargo { Allowance, DailyRate, Money }
 import ./laytime
+import ./papers { Allowance, DailyRate, Money }
 import ./ships { Ship, Time }
 
 // Each case holds the seconds between the laytime and the allowance.
@@ -14,12 +14,12 @@ pub fn settle(ship: Ship, now: Time) -> Settlement? {
   claim terminates
 
   spec counted = laytime.statement(ship, now).laytime
-  claim result?.allowed == ship.cargo().charter?.allowed
+  claim result?.allowed == ship.papers().charter?.allowed
 
   // **Balance.** Demurrage is for exactly the laytime beyond the allowance, and despatch is only
   // for finishing cargo within it.
-  claim if result is some(settled) and ship.cargo().charter is some(agreed) {
-    is_done = ship.cargo().done_at is not none
+  claim if result is some(settled) and ship.papers().charter is some(agreed) {
+    is_done = ship.papers().done_at is not none
     match settled.balance {
       :demurrage(seconds, owed) => seconds > 0
         and counted == agreed.allowed + seconds
@@ -42,12 +42,12 @@ pub fn settle(ship: Ship, now: Time) -> Settlement? {
     }
   }
 
-  charter = try ship.cargo().charter
+  charter = try ship.papers().charter
   allowed = charter.allowed
   used = laytime.statement(ship, now).laytime
   balance: Balance = if used > allowed {
     :demurrage(used - allowed, amount(used - allowed, charter.demurrage))
-  } else if ship.cargo().done_at is not none {
+  } else if ship.papers().done_at is not none {
     :despatch(allowed - used, amount(allowed - used, charter.despatch))
   } else {
     :remaining(allowed - used)
@@ -129,7 +129,7 @@ pub proof fn keeps_despatch(
   }
 
   laytime.keeps_the_past(before, after, shown_at, changed_at, now)
-  if before.cargo().done_at is not none {
+  if before.papers().done_at is not none {
     laytime.stands_while_nothing_counts(after, shown_at, now)
   }
 }

@@ -1,6 +1,6 @@
 // One ship's call at the port: what has happened to it so far, and what may happen next.
 import bytes { Bytes }
-import ./cargo { Cargo, Charter }
+import ./papers { Charter, Papers }
 import ./refusal { Refusal }
 
 // The time in whole seconds since 1970, up to the end of the year 9999.
@@ -38,8 +38,8 @@ pub type Ship {
   pub readonly moored_at: Time? = none,
   pub readonly sailed_at: Time? = none,
 
-  // A ship with no reports about its cargo only pays for a pointer.
-  reported_cargo: Frozen<Cargo>? = none,
+  // A ship whose papers are blank only pays for a pointer.
+  filed_papers: Frozen<Papers>? = none,
 }
   // A ship's events are in an order that could have happened.
   claim if @turn is some(turn) {
@@ -49,12 +49,12 @@ pub type Ship {
       and arrival.at <= turn.at
   }
   claim if @moored_at is some(moored) { @turn is some(turn) and turn.at <= moored }
-  claim @reported_cargo?.charter is none or @notice is not none
-  claim if @reported_cargo?.done_at is some(done) { @moored_at is some(moored) and moored <= done }
+  claim @filed_papers?.charter is none or @notice is not none
+  claim if @filed_papers?.done_at is some(done) { @moored_at is some(moored) and moored <= done }
   claim if @sailed_at is some(sailed) { @has_nothing_after(sailed) }
 
 // That's for the archive, which is only in memory.
-pub Ship is Bytes
+pub Ship is Bytes { filed_papers as "reported_cargo" }
 
 pub spec fn Ship.has_nothing_after(self, time: Int) -> Bool {
   is_not_after(@notice?.at, time)
@@ -62,7 +62,7 @@ pub spec fn Ship.has_nothing_after(self, time: Int) -> Bool {
     and is_not_after(@turn?.at, time)
     and is_not_after(@moored_at, time)
     and is_not_after(@sailed_at, time)
-    and if @reported_cargo is some(work) { work.has_nothing_after(time) }
+    and if @filed_papers is some(filed) { filed.has_nothing_after(time) }
 }
 
 // Whether this is `earlier` with all of its events unchanged, and any new ones dated `time`.
@@ -73,7 +73,7 @@ pub spec fn Ship.follows(self, earlier: Ship, time: Int) -> Bool {
     and (@turn == earlier.turn or (earlier.turn is none and is_at(@turn?.at, time)))
     and (@moored_at == earlier.moored_at or (earlier.moored_at is none and is_at(@moored_at, time)))
     and (@sailed_at == earlier.sailed_at or (earlier.sailed_at is none and is_at(@sailed_at, time)))
-    and @cargo().follows(earlier.cargo(), time)
+    and @papers().follows(earlier.papers(), time)
 }
 
 // Whether this is `earlier` with nothing changed but its charter's figures.
@@ -81,9 +81,9 @@ pub spec fn Ship.amends(self, earlier: Ship) -> Bool {
   (@agent, @notice, @arrival, @turn)
       == (earlier.agent, earlier.notice, earlier.arrival, earlier.turn)
     and (@moored_at, @sailed_at) == (earlier.moored_at, earlier.sailed_at)
-    and @cargo().stoppages == earlier.cargo().stoppages
-    and @cargo().done_at == earlier.cargo().done_at
-    and @cargo().charter is not none
+    and @papers().stoppages == earlier.papers().stoppages
+    and @papers().done_at == earlier.papers().done_at
+    and @papers().charter is not none
 }
 
 pub spec fn is_at(event: Time?, time: Int) -> Bool { event is some(at) and at == time }
@@ -94,8 +94,8 @@ pub spec fn is_not_after(event: Time?, time: Int) -> Bool {
 
 pub fn Ship.new(agent: Str) -> Ship { Ship { agent } }
 
-pub fn Ship.cargo(self) -> read Cargo {
-  if @reported_cargo is some(reported) { reported.value } else { cargo.unreported }
+pub fn Ship.papers(self) -> read Papers {
+  if @filed_papers is some(filed) { filed.value } else { papers.blank }
 }
 
 pub fn Ship.needs_berth(self) -> Bool { @turn is none and @sailed_at is none }
@@ -142,26 +142,26 @@ pub fn Ship.moor(edit self, now: Time) {
 pub fn Ship.agree_charter(edit self, charter: Charter) {
   @check_not_sailed()
   if @notice is none { fail Refusal.no_notice }
-  @reported_cargo = @cargo_after(work => work.agree(charter))
+  @filed_papers = @papers_after(filed => filed.agree(charter))
 }
 
 pub fn Ship.amend_charter(edit self, charter: Charter) {
   @check_not_sailed()
-  @reported_cargo = @cargo_after(work => work.amend(charter))
+  @filed_papers = @papers_after(filed => filed.amend(charter))
 }
 
 pub fn Ship.stop_work(edit self, reason: Name, now: Time) {
   proved require @has_nothing_after(now)
 
   @check_not_sailed()
-  @reported_cargo = @cargo_after(work => work.stop(reason, now))
+  @filed_papers = @papers_after(filed => filed.stop(reason, now))
 }
 
 pub fn Ship.resume_work(edit self, now: Time) {
   proved require @has_nothing_after(now)
 
   @check_not_sailed()
-  @reported_cargo = @cargo_after(work => work.resume(now))
+  @filed_papers = @papers_after(filed => filed.resume(now))
 }
 
 // The ship keeps its berth until it sails.
@@ -170,7 +170,7 @@ pub fn Ship.finish_cargo(edit self, now: Time) {
 
   @check_not_sailed()
   if @moored_at is none { fail Refusal.not_moored }
-  @reported_cargo = @cargo_after(work => work.finish(now))
+  @filed_papers = @papers_after(filed => filed.finish_cargo(now))
 }
 
 // A ship may leave at any stage, which is also how it withdraws from the queue.
@@ -181,10 +181,10 @@ pub fn Ship.sail(edit self, now: Time) {
   @sailed_at = now
 }
 
-fn Ship.cargo_after(self, change: fn(edit Cargo) fails Refusal) -> Frozen<Cargo> {
-  var work = copy @cargo()
-  change(edit work)
-  Frozen.of(work)
+fn Ship.papers_after(self, change: fn(edit Papers) fails Refusal) -> Frozen<Papers> {
+  var filed = copy @papers()
+  change(edit filed)
+  Frozen.of(filed)
 }
 
 fn Ship.check_not_sailed(self) {

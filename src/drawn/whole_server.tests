@@ -4,7 +4,7 @@ import ../main {
   Outage, Setback, ask, listed_queue, restart, restart_after, timestamp, with_server,
 }
 import ../model {
-  Model, Quay, Rates, ShortAllowance, FewSeconds, Step, Vessel, money_text, without_joins,
+  FewSeconds, Model, Quay, Rates, ShortAllowance, Step, Vessel, money_text, without_joins,
 }
 
 type Event = step(Step) | step_in_doubt(Step) | set_clock_back(Setback) | restart(Outage, Setback)

@@ -14,7 +14,7 @@ pub proof fn grows_within_gross(ship: Ship, from: Int, to: Int) {
 
 // No stoppage is going on after the first `count` have ended, and before the next begins.
 proof fn runs_between_stoppages(ship: Ship, count: Int, from: Int, to: Int) {
-  spec stoppages = ship.cargo().stoppages
+  spec stoppages = ship.papers().stoppages
 
   require 0 <= from <= to, 0 <= count <= stoppages.size
 
@@ -27,10 +27,10 @@ proof fn runs_between_stoppages(ship: Ship, count: Int, from: Int, to: Int) {
 }
 
 proof fn runs_through_stoppage(ship: Ship, number: Int, from: Int, to: Int) {
-  require 0 <= from <= to, 0 <= number < ship.cargo().stoppages.size
+  require 0 <= from <= to, 0 <= number < ship.papers().stoppages.size
   require from == to
-    or (ship.cargo().stoppages[number].at <= from
-      and not has_happened(ship.cargo().stoppages[number].resumed_at, to - 1))
+    or (ship.papers().stoppages[number].at <= from
+      and not has_happened(ship.papers().stoppages[number].resumed_at, to - 1))
 
   claim stopwatch(ship, to) - stopwatch(ship, from)
     == if is_used_up(ship, stopwatch(ship, from)) {
@@ -72,7 +72,7 @@ pub proof fn runs_no_slower(ship: Ship, other: Ship, time: Int) {
   require shares_past(ship, other, time)
 
   claim if not is_used_up(ship, stopwatch(ship, time) - 1)
-      or (ship.cargo().charter is some(charter) and is_used_up(other, charter.allowed)) {
+      or (ship.papers().charter is some(charter) and is_used_up(other, charter.allowed)) {
     stopwatch(other, time) >= stopwatch(ship, time)
   }
 

@@ -1,4 +1,4 @@
-// What has been reported about the work on a ship's cargo, and what the charter allows for it.
+// A ship's papers: its charter, its stoppages and when its cargo was done.
 import bytes { Bytes }
 import ./refusal { Refusal }
 import ./ships { Name, Time, is_at, is_not_after }
@@ -15,7 +15,7 @@ pub data Charter { allowed: Allowance, demurrage: DailyRate, despatch: DailyRate
 // One that's never resumed ends when cargo is done or the ship sails.
 pub data Stoppage { at: Time, reason: Name, resumed_at: Time? = none }
 
-pub type Cargo {
+pub type Papers {
   pub readonly charter: Charter? = none,
   pub readonly stoppages: List<Stoppage> = [],  // oldest first
   pub readonly done_at: Time? = none,
@@ -33,16 +33,16 @@ pub type Cargo {
     }
   }
 
-pub Cargo is Bytes
+pub Papers is Bytes
 
-pub spec fn Cargo.has_nothing_after(self, time: Int) -> Bool {
+pub spec fn Papers.has_nothing_after(self, time: Int) -> Bool {
   is_not_after(@done_at, time) and every stoppage in @stoppages {
     stoppage.at <= time and is_not_after(stoppage.resumed_at, time)
   }
 }
 
 // Whether this is `earlier` with all of its events unchanged, and any new ones dated `time`.
-pub spec fn Cargo.follows(self, earlier: Cargo, time: Int) -> Bool {
+pub spec fn Papers.follows(self, earlier: Papers, time: Int) -> Bool {
   (@charter == earlier.charter or earlier.charter is none)
     and (@done_at == earlier.done_at or (earlier.done_at is none and is_at(@done_at, time)))
     and @stoppages.size >= earlier.stoppages.size
@@ -62,26 +62,26 @@ spec fn Stoppage.follows(self, earlier: Stoppage, time: Int) -> Bool {
       or (earlier.resumed_at is none and is_at(@resumed_at, time)))
 }
 
-pub const unreported = Cargo {}
+pub const blank = Papers {}
 
 // The stoppage that's going on, unless the ship has sailed.
-pub fn Cargo.stoppage(self) -> read Stoppage? {
+pub fn Papers.stoppage(self) -> read Stoppage? {
   latest = try @stoppages.last()
   if latest.resumed_at is none and @done_at is none { latest } else { none }
 }
 
-pub fn Cargo.agree(edit self, charter: Charter) {
+pub fn Papers.agree(edit self, charter: Charter) {
   if @charter is not none { fail Refusal.already_chartered }
   @charter = charter
 }
 
-pub fn Cargo.amend(edit self, charter: Charter) {
+pub fn Papers.amend(edit self, charter: Charter) {
   if @charter is none { fail Refusal.no_charter }
   if @charter == charter { fail Refusal.unchanged }
   @charter = charter
 }
 
-pub fn Cargo.stop(edit self, reason: Name, now: Time) {
+pub fn Papers.stop(edit self, reason: Name, now: Time) {
   proved require @has_nothing_after(now)
 
   if @done_at is not none { fail Refusal.already_done }
@@ -90,14 +90,14 @@ pub fn Cargo.stop(edit self, reason: Name, now: Time) {
   @stoppages.push(Stoppage { at: now, reason })
 }
 
-pub fn Cargo.resume(edit self, now: Time) {
+pub fn Papers.resume(edit self, now: Time) {
   proved require @has_nothing_after(now)
 
   if @stoppage() is none { fail Refusal.not_stopped }
   @stoppages[@stoppages.size - 1].resumed_at = now
 }
 
-pub fn Cargo.finish(edit self, now: Time) {
+pub fn Papers.finish_cargo(edit self, now: Time) {
   proved require @has_nothing_after(now)
 
   if @done_at is not none { fail Refusal.already_done }
