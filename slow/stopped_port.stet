@@ -1,12 +1,10 @@
 // Fills the memory with the stoppages of ships that are all still in port, and then sails them.
 // Their stoppages lie mixed up in memory, so a sailing frees little that can be used again.
-import exec
 import io
 import net
-import settings
-import ../test/driver { Agents, Machine, ask, expect_reply, sign_in }
+import ../test/driver { Setup, ask, expect_reply, sign_in }
 
-fn stop_in_turn(agent: net.Conn, ship_count: Int) {
+fn stop_each_ship(agent: net.Conn, ship_count: Int) {
   for _ in 0..500 {
     for ship in 0..ship_count {
       if ask(agent, "STOP {ship} {"r".repeat(64)}") == "ERR too_many_stoppages" { return }
@@ -22,18 +20,17 @@ fn main() {
 }
 
 fn fill_and_sail(folder: Str) {
-  port = settings.port("PORT") else panic("PORT isn't set")
   ship_count = 1000
-  server = driver.start_server(port, Machine { memory: 16, folder }, Agents { count: 1 })
-  agent = sign_in(port, "0")
+  server = Setup { agent_count: 1, memory: 16, folder }.start()
+  agent = sign_in("0")
   for ship in 0..ship_count {
     expect_reply(agent, "NOTICE {ship} wibon 0s", "OK expected")
     expect_reply(agent, "CHARTER {ship} 8760h 100 1", "OK expected")
   }
 
-  stop_in_turn(agent, ship_count)
-  _crowd = driver.crowd(port, "0", "STATEMENT 0\n".repeat(1000))
-  office = sign_in(port, "office")
+  stop_each_ship(agent, ship_count)
+  _crowd = driver.crowd("0", "STATEMENT 0\n".repeat(1000))
+  office = sign_in("office")
   for ship in 0..ship_count { expect_reply(office, "SAIL {ship}", "OK sailed") }
-  _ = exec.stop(server, :kill, 10s)
+  driver.kill(server)
 }

@@ -1,23 +1,21 @@
 // Has the agents take every connection that they can, which a scene has no limit on.
-import exec
 import net
 import random
-import settings
 import tasks
-import ./driver { Agents, Machine, crowd, expect_reply, read_lines, sign_in }
+import ./driver { Setup, crowd, expect_reply, read_lines, sign_in }
 
 const agent_count = 12
 
-fn release_past_waits(port: net.Port, machine: Machine) {
-  server = driver.start_server(port, machine, Agents { count: agent_count })
-  expect_reply(sign_in(port, "0"), "NOTICE gjoa wibon 0s", "OK expected")
-  expect_reply(sign_in(port, "0"), "ARRIVE gjoa", "OK waiting 1")
+fn release_past_waits(setup: Setup) {
+  server = setup.start()
+  expect_reply(sign_in("0"), "NOTICE gjoa wibon 0s", "OK expected")
+  expect_reply(sign_in("0"), "ARRIVE gjoa", "OK waiting 1")
   _ = tasks.sleep(200ms)  // This gives the server time to see that those have closed.
 
-  var waits = crowd(port, "0", "WAIT gjoa\n"), others: List<net.Conn> = [sign_in(port, "1")]
-  _ = sign_in(port, "office")
-  for agent in 2..agent_count { others.append(crowd(port, "{agent}", "")) }
-  expect_reply(sign_in(port, "office"), "RELEASE south", "OK held gjoa")
+  var waits = crowd("0", "WAIT gjoa\n"), others: List<net.Conn> = [sign_in("1")]
+  _ = sign_in("office")
+  for agent in 2..agent_count { others.append(crowd("{agent}", "")) }
+  expect_reply(sign_in("office"), "RELEASE south", "OK held gjoa")
   for client in waits {
     if read_lines(client, 1) != ["OK shifting south"] { panic("a wait didn't hear") }
   }
@@ -26,24 +24,24 @@ fn release_past_waits(port: net.Port, machine: Machine) {
   waits.clear()
   others.clear()
   _ = tasks.sleep(1s)
-  count = crowd(port, "0", "").size
+  count = crowd("0", "").size
   if count != first_count {
     panic("an agent had {first_count} connections, and then {count}")
   }
 
-  _ = exec.stop(server, :kill, 10s)
+  driver.kill(server)
 }
 
 // Agents take all that they can and give it up, in any order, and do anything with it meanwhile.
-fn draw_crowds(port: net.Port, seed: Int) {
+fn draw_crowds(seed: Int) {
   var rng = random.new(seed)
-  machine = if seed % 2 == 0 {
-    Machine { files: 100 + rng.below(500), folder: "drawn-{seed}" }
+  setup = if seed % 2 == 0 {
+    Setup { agent_count: agent_count + 1, files: 100 + rng.below(500), folder: "drawn-{seed}" }
   } else {
-    Machine { memory: 16 + rng.below(32), folder: "drawn-{seed}" }
+    Setup { agent_count: agent_count + 1, memory: 16 + rng.below(32), folder: "drawn-{seed}" }
   }
 
-  server = driver.start_server(port, machine, Agents { count: agent_count + 1 })
+  server = setup.start()
   var held = List.filled_by(agent_count, _ => List<net.Conn>())
   for step in 0..20 {
     agent = rng.below(agent_count)
@@ -52,19 +50,18 @@ fn draw_crowds(port: net.Port, seed: Int) {
     if step > 0 and rng.below(4) == 0 {
       held[agent].clear()
     } else {
-      held[agent].append(crowd(port, "{agent}", uses[rng.below(3)]))
+      held[agent].append(crowd("{agent}", uses[rng.below(3)]))
     }
 
-    expect_reply(sign_in(port, "office"), "CLOSE north", "ERR not_free")
-    if step == 0 { _ = sign_in(port, "{agent_count}") }
+    expect_reply(sign_in("office"), "CLOSE north", "ERR not_free")
+    if step == 0 { _ = sign_in("{agent_count}") }
   }
 
-  _ = exec.stop(server, :kill, 10s)
+  driver.kill(server)
 }
 
 fn main() {
-  port = settings.port("PORT") else panic("PORT isn't set")
-  for seed in 0..8 { draw_crowds(port, seed) }
-  release_past_waits(port, Machine { files: 1024, folder: "few-files" })
-  release_past_waits(port, Machine { memory: 64, folder: "little-memory" })
+  for seed in 0..8 { draw_crowds(seed) }
+  release_past_waits(Setup { agent_count, files: 1024, folder: "few-files" })
+  release_past_waits(Setup { agent_count, memory: 64, folder: "little-memory" })
 }

@@ -1,10 +1,8 @@
 // Fills the port and then the memory, and has the office work through every ship.
-import exec
 import io
 import net
-import settings
 import tasks
-import ./driver { Agents, Machine, ask, crowd, expect_reply, read_lines, sign_in }
+import ./driver { Setup, ask, crowd, expect_reply, read_lines, sign_in }
 
 const ships_per_agent = 999
 const agent_count = 11  // The last one fills the memory.
@@ -17,14 +15,6 @@ pub data Trial {
   agent_name_size: Int = 1,
   stoppages_per_ship: Int = 0,  // for each of the ships that fill the memory
   is_crowded: Bool = false,     // Agents take every connection, and the office lists on several.
-}
-
-fn Trial.start_server(self, port: net.Port, folder: Str) -> exec.Child {
-  driver.start_server(
-    port,
-    Machine { memory: @memory, folder },
-    Agents { count: agent_count, name_size: @agent_name_size },
-  )
 }
 
 fn Trial.ship(self, number: Int) -> Text { "ship/{number}".pad_start(@name_size, 's') }
@@ -80,8 +70,8 @@ fn Trial.show_demurrage(self, agents: [net.Conn], ships: [Int]) {
   }
 }
 
-fn Trial.fill(self, port: net.Port) -> List<Int> {
-  agents = List.filled_by(agent_count, agent => sign_in(port, "{agent}"))
+fn Trial.fill(self) -> List<Int> {
+  agents = List.filled_by(agent_count, agent => sign_in("{agent}"))
   ships = @fill_port(agents)
   @fill_memory(agents[agent_count - 1])
   @show_demurrage(agents, ships)
@@ -90,12 +80,12 @@ fn Trial.fill(self, port: net.Port) -> List<Int> {
 
 // Every connection that the agents can get asks for more than it reads, or holds requests behind a
 // wait.
-fn Trial.crowd_in(self, port: net.Port, ships: [Int]) -> List<net.Conn> {
+fn Trial.crowd_in(self, ships: [Int]) -> List<net.Conn> {
   var clients = List<net.Conn>()
   for agent in 0..agent_count {
     ship = @ship(ships.first_where(number => number / ships_per_agent == agent) else 0)
     line = "{if agent % 2 == 0 { "STATEMENT" } else { "WAIT" }} {ship}\n"
-    clients.append(crowd(port, "{agent}", line.repeat(60_000 / line.size)))
+    clients.append(crowd("{agent}", line.repeat(60_000 / line.size)))
   }
 
   _ = tasks.sleep(1s)  // This gives the server time to fill its buffers.
@@ -107,17 +97,17 @@ fn Trial.list_queue(self, office: net.Conn, ships: [Int]) {
   if listed != ships.map(number => @ship(number)) { panic("the queue is wrong") }
 }
 
-fn Trial.empty_port(self, port: net.Port, ships: [Int]) {
+fn Trial.empty_port(self, ships: [Int]) {
   last = ships.last() else panic("no ship was taken")
-  wait = sign_in(port, "{last / ships_per_agent}")
+  wait = sign_in("{last / ships_per_agent}")
   wait.add("WAIT {@ship(last)}\n".bytes)
 
-  _crowd = if @is_crowded { @crowd_in(port, ships) } else { [] }
+  _crowd = if @is_crowded { @crowd_in(ships) } else { [] }
   if @is_crowded {
-    _ = tasks.map_index(4, _ => @list_queue(sign_in(port, "office"), ships))
+    _ = tasks.map_index(4, _ => @list_queue(sign_in("office"), ships))
   }
 
-  office = sign_in(port, "office")
+  office = sign_in("office")
   @list_queue(office, ships)
   for at, number in ships {
     expect_reply(office, "WAIT {@ship(number)} 0s", "OK waiting {at + 1}")
@@ -127,24 +117,30 @@ fn Trial.empty_port(self, port: net.Port, ships: [Int]) {
     expect_reply(office, "SAIL {@ship(number)}", "OK sailed")
   }
 
-  expect_reply(sign_in(port, "office"), "RELEASE north", "OK held {@ship(last)}")
+  expect_reply(sign_in("office"), "RELEASE north", "OK held {@ship(last)}")
   if read_lines(wait, 1) != ["OK shifting north"] { panic("the wait didn't hear") }
 }
 
 // Returns how many waiting ships the server took.
 pub fn Trial.run(self) -> Int {
   Log.line("trying {self}")
-  port = settings.port("PORT") else panic("PORT isn't set")
   io.with_temp_folder(folder => {
-    var server = @start_server(port, folder.display())
-    ships = @fill(port)
-    if @restarts {
-      _ = exec.stop(server, :kill, 10s)
-      server = @start_server(port, folder.display())
+    setup = Setup {
+      agent_count,
+      agent_name_size: @agent_name_size,
+      memory: @memory,
+      folder: folder.display(),
     }
 
-    @empty_port(port, ships)
-    _ = exec.stop(server, :kill, 10s)
+    var server = setup.start()
+    ships = @fill()
+    if @restarts {
+      driver.kill(server)
+      server = setup.start()
+    }
+
+    @empty_port(ships)
+    driver.kill(server)
     ships.size
   })
 }

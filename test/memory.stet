@@ -1,22 +1,16 @@
 // Runs the built server short of memory, which a scene can't do.
-import exec
 import net
-import settings
 import tasks
-import ./driver { Agents, Machine, crowd, expect_reply, read_lines, ship_name, sign_in }
+import ./driver { Setup, crowd, expect_reply, read_lines, ship_name, sign_in }
 
 // Each ship keeps its agent's name, so the longest one fills the memory soonest.
-const one_agent: Agents = Agents { count: 1, name_size: 255 }
-
-fn start_server(port: net.Port, memory: Int = 16) -> exec.Child {
-  driver.start_server(port, Machine { memory }, one_agent)
-}
+const small: Setup = Setup { agent_count: 1, agent_name_size: 255, memory: 16 }
 
 // What's held behind each of these waits is more than a connection's share of the memory.
-fn crowd_waits(port: net.Port, ann: net.Conn) {
+fn crowd_waits(ann: net.Conn) {
   expect_reply(ann, "ARRIVE awaited", "OK arrived")
   held = "STATUS {ship_name(0)}\n".repeat(800)
-  clients = crowd(port, "0", "WAIT awaited\n{held}")
+  clients = crowd("0", "WAIT awaited\n{held}")
 
   _ = tasks.sleep(1s)  // This gives the server time to read ahead.
   expect_reply(ann, "SAIL awaited", "OK sailed")
@@ -40,25 +34,24 @@ fn fill_memory(ann: net.Conn, first: Int) {
 
 // More memory takes more ships, and the server then won't start with less than it can serve them
 // in.
-fn outgrow_memory(port: net.Port) {
-  larger = start_server(port, memory: 28)
-  fill_memory(sign_in(port, "0"), 100_000)
-  _ = exec.stop(larger, :kill, 10s)
+fn outgrow_memory() {
+  larger = Setup { ..small, memory: 28 }.start()
+  fill_memory(sign_in("0"), 100_000)
+  driver.kill(larger)
 
-  smaller = driver.launch_server(port, Machine { memory: 16 }, one_agent)
+  smaller = small.launch()
   if tasks.limit_waits(30s, () => Exec.wait(smaller)) is not :exited(2) {
     panic("the server didn't refuse to start")
   }
 }
 
 fn main() {
-  port = settings.port("PORT") else panic("PORT isn't set")
-  crowded = start_server(port)
-  crowd_waits(port, sign_in(port, "0"))
-  _ = exec.stop(crowded, :kill, 10s)
+  crowded = small.start()
+  crowd_waits(sign_in("0"))
+  driver.kill(crowded)
 
-  killed = start_server(port)
-  ann = sign_in(port, "0")
+  killed = small.start()
+  ann = sign_in("0")
   expect_reply(ann, "ARRIVE first", "OK arrived")
   expect_reply(ann, "NOTICE stopped port 0s", "OK expected")
   expect_reply(ann, "CHARTER stopped 1h 100 50", "OK expected")
@@ -68,10 +61,10 @@ fn main() {
   expect_reply(ann, "STOP stopped rain", "ERR too_many_stoppages")
   expect_reply(ann, "AMEND stopped 2h 100 50", "OK expected")
   expect_reply(ann, "STATUS first", "OK arrived")
-  _ = exec.stop(killed, :kill, 10s)
+  driver.kill(killed)
 
-  server = start_server(port)
-  expect_reply(sign_in(port, "0"), "STATUS first", "OK arrived")
-  _ = exec.stop(server, :kill, 10s)
-  outgrow_memory(port)
+  server = small.start()
+  expect_reply(sign_in("0"), "STATUS first", "OK arrived")
+  driver.kill(server)
+  outgrow_memory()
 }
