@@ -123,5 +123,3 @@ pub fn crowd(who: Str, lines: Str) -> List<net.Conn> {
 
   clients
 }
-
-pub fn ship_name(number: Int) -> Text { "{number}".pad_start(64, 's') }

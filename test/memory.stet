@@ -1,7 +1,8 @@
 // Runs the built server short of memory, which a scene can't do.
 import net
 import tasks
-import ./driver { Setup, crowd, expect_reply, read_lines, ship_name, sign_in }
+import ./driver { Setup, crowd, expect_reply, read_lines, sign_in }
+import ./fleet { fill_memory, longest_name, ship_name }
 
 // Each ship keeps its agent's name, so the longest one fills the memory soonest.
 const small: Setup = Setup { agent_count: 1, agent_name_size: 255, memory: 16 }
@@ -19,24 +20,16 @@ fn crowd_waits(ann: net.Conn) {
   }
 }
 
-// Each ship sails at once, so no quota is reached.
-fn fill_memory(ann: net.Conn, first: Int) {
-  for number in first..first + 100_000 {
-    ann.add("ARRIVE {ship_name(number)}\n".bytes)
-    reply = read_lines(ann, 1).join("\n")
-    if reply == "ERR too_many_ships" and number > first + 10_000 { return }
-    if reply != "OK arrived" { panic("ship {number} got {reply}") }
-    expect_reply(ann, "SAIL {ship_name(number)}", "OK sailed")
-  }
-
-  panic("no ship was refused")
+fn expect_room_to_run_out(ann: net.Conn, first: Int) {
+  count = fill_memory(ann, longest_name, first)
+  if not (10_000 < count < 100_000) { panic("the memory took {count} ships") }
 }
 
 // More memory takes more ships, and the server then won't start with less than it can serve them
 // in.
 fn outgrow_memory() {
   larger = Setup { ..small, memory: 28 }.start()
-  fill_memory(sign_in("0"), 100_000)
+  expect_room_to_run_out(sign_in("0"), 100_000)
   driver.kill(larger)
 
   smaller = small.launch()
@@ -56,7 +49,7 @@ fn main() {
   expect_reply(ann, "NOTICE stopped port 0s", "OK expected")
   expect_reply(ann, "CHARTER stopped 1h 100 50", "OK expected")
   expect_reply(ann, "STOP stopped rain", "OK expected stopped rain")
-  fill_memory(ann, 0)
+  expect_room_to_run_out(ann, 0)
   expect_reply(ann, "RESUME stopped", "OK expected")
   expect_reply(ann, "STOP stopped rain", "ERR too_many_stoppages")
   expect_reply(ann, "AMEND stopped 2h 100 50", "OK expected")

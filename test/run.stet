@@ -3,26 +3,24 @@
 import exec
 import net
 import unix
-import ./driver { Setup, expect_reply, read_lines, ship_name, sign_in }
+import ./driver { Setup, expect_reply, read_lines, sign_in }
+import ./fleet { fill_port, list_queue, longest_name, ship_name }
 
 const agent_count = 11  // Ten fill the port.
 const ships_per_agent = 1000
 const listener_count = 200
-const longest_reason: Text = "r".repeat(64)
+const longest_reason: Text = "r".repeat(longest_name)
 const setup: Setup = Setup { agent_count }
 
-fn fill_port() {
-  for agent in 0..agent_count - 1 {
-    client = sign_in("{agent}")
-    for number in agent * ships_per_agent..(agent + 1) * ships_per_agent {
-      expect_reply(client, "NOTICE {ship_name(number)} wibon 6h", "OK expected")
-      expect_reply(client, "ARRIVE {ship_name(number)}", "OK waiting {number + 1}")
-    }
+fn expect_no_room(agent: net.Conn) { expect_reply(agent, "ARRIVE extra", "ERR too_many_ships") }
 
-    expect_reply(client, "ARRIVE extra", "ERR too_many_ships")
-  }
-
-  expect_reply(sign_in("{agent_count - 1}"), "ARRIVE extra", "ERR too_many_ships")
+// Each agent reaches its own quota, and the last finds the port's used up.
+fn reach_quotas() -> List<Int> {
+  agents = List.filled_by(agent_count, agent => sign_in("{agent}"))
+  ships = fill_port(agents[..agent_count - 1], ships_per_agent, longest_name, expect_no_room)
+  if ships.size != 10_000 { panic("a ship was refused within its quota") }
+  expect_no_room(agents[agent_count - 1])
+  ships
 }
 
 fn stop_line() -> Text { "STOP {ship_name(1)} {longest_reason}" }
@@ -36,12 +34,6 @@ fn use_up_stoppages(agent: net.Conn) {
 }
 
 fn amend_line() -> Text { "AMEND {ship_name(1)} 8760h 9999999.99 9999999.98" }
-
-fn list_queue() -> List<Text> {
-  office = sign_in("office")
-  office.add("QUEUE\n".bytes)
-  read_lines(office, 1 + (agent_count - 1) * ships_per_agent)
-}
 
 fn serve_first_ship() {
   first = ship_name(0)
@@ -61,14 +53,17 @@ fn serve_first_ship() {
 
 fn main() {
   killed = setup.start()
-  fill_port()
+  ships = reach_quotas()
   use_up_stoppages(sign_in("0"))
   expect_reply(sign_in("0"), amend_line(), "OK waiting 2")
-  queue = list_queue()
+  queue = list_queue(sign_in("office"), ships, longest_name)
   driver.kill(killed)
 
   server = setup.start()
-  if list_queue() != queue { panic("the queue changed over a restart") }
+  if list_queue(sign_in("office"), ships, longest_name) != queue {
+    panic("the queue changed over a restart")
+  }
+
   expect_reply(sign_in("0"), stop_line(), "ERR too_many_stoppages")
   expect_reply(sign_in("0"), amend_line(), "ERR unchanged")
   serve_first_ship()
