@@ -159,6 +159,8 @@ fn Desk.make_change(edit self, caller: Caller, change: Change) {
 
 // A change is on disk before it's made, so nobody can hear of one that a crash would undo.
 fn Desk.commit(edit self, entry: Entry, now: Clocks) {
+  proved require entry.at >= now.machine.seconds()
+
   claim before Harbour.apply(_, applied) {
     applied == entry
       and last wal.BlockingLog.append(_, record) returned _
@@ -295,6 +297,11 @@ fn Desk.trust_clock(edit self, caller: Caller, true_time: Moment) {
 
 // If the disk refuses, the server's time stays as it was.
 fn Desk.save_time(edit self, now: Clocks) {
+  claim @clock == old @clock
+    or (@clock.saved == now.machine.seconds()
+      and @clock.saved > old @clock.saved
+      and @clock.is_level_with(now))
+
   time = @clock.date(now, is_notice: false)
   if time == @clock.saved { return }
 
@@ -342,8 +349,7 @@ spec fn keeps_time(slip: Slip, was: Timekeeper, clock: Timekeeper) -> Bool {
       and (clock.saved == machine.seconds() or (is_for_notice and clock.saved == was.saved + 1))
       and (not was_doubted(was)
         or (slip.request is :clock(true_time) and was_confirmed(slip.caller, true_time)))
-      and (clock.baseline.time.seconds(), clock.baseline.at) == (clock.saved, steady)
-      and clock.baseline.time >= machine
+      and clock.is_level_with(Clocks { machine, steady })
   }
 }
 

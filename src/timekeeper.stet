@@ -59,9 +59,20 @@ pub spec fn Timekeeper.earliest(self, steady: MonotonicTime, is_notice: Bool) ->
 
 // Call it once `time` is on disk. If that's a new time, it ends any doubt.
 pub fn Timekeeper.move_to(edit self, time: Time, now: Clocks) {
+  proved require time >= now.machine.seconds()
+
+  claim if time > old @saved { @saved == time and @is_level_with(now) } else { self == old self }
+
   if time <= @saved { return }
 
   @saved = time
   @moved_at = now.steady
   @baseline = doubt.trusting(time, now.machine, now.steady)
+}
+
+// Whether the baseline is at the time on disk, was taken at this reading and isn't behind it.
+pub spec fn Timekeeper.is_level_with(self, now: Clocks) -> Bool {
+  @baseline.time.seconds() == @saved
+    and @baseline.at == now.steady
+    and @baseline.time >= now.machine
 }
