@@ -19,27 +19,32 @@ These are the ones that neither SPEC.md nor README.md gives.
 
 ### Ships and berths
 - A ship outside port limits isn't waiting for a berth. It keeps the rank of its notice, and goes ahead of later notices once it arrives.
-- A ship keeps its place, and is given its berth, whether or not a connection is waiting for it. Any ship fits any berth.
+- A ship keeps its place, and is given its berth, whether or not a connection is waiting for it. Any ship fits any berth, and if several are free it gets the one that was released first.
 - A berth starts closed. A ship that withdraws while it's shifting closes its berth too, even if others are waiting, and the office only finds out from `BERTHS`.
 - The server won't start if `--berths` leaves out a berth that's free. If it leaves out one that's held, the ship keeps it, and `BERTHS` doesn't list it.
-- There may be 10,000 ships that haven't sailed, and 1,000 for one agent.
 
 ### Laytime and figures
 - A notice is accepted as it's tendered, and its period runs from then under all three terms. Berth terms count from the later of its end and the mooring.
 - Reports can't be backdated or undone, and laytime runs on while the server is down.
-- No days are excepted, other than by a stoppage.
+- No days are excepted, other than by a stoppage. A stoppage doesn't lengthen the notice period, and one of no seconds counts toward the 500.
+- No report about a charter, a stoppage or cargo affects a ship's place in the queue, or ends a wait.
+- An amendment gets the first of these refusals that applies: `bad_request`, `agents_only`, `unknown_ship` or `not_yours`, `already_sailed`, `no_charter`, `unchanged` and `already_charged`. The last can tell an agent that the office has seen the statement.
 - Figures are `unchanged` if their values are, however they're written. A rate or a period may have leading zeros.
 
 ### The clock
 - While the server's time stands still, a notice moves it on by a second, if it has stood for that long or the server has restarted. So only notices that are less than a second apart are tied. That second is a saved time like any other, so putting the clock right afterwards can leave it in doubt.
-- A start saves no time itself, and `CLOCK` never moves the server's time back.
-- `CLOCK` takes a time in UTC and in whole seconds, and any other form is a bad request.
+- A start saves no time itself. If its clock is behind the saved time, or over seven days past it, it expects time to go on from the saved one.
+- `CLOCK` takes a time in UTC and in whole seconds, and any other form is a bad request. It never moves the server's time back.
 
 ### Connections
 - A line is at most 256 bytes, and a notice period or a wait's timeout at most a year.
-- Requests are answered in order, so those after a `WAIT` are held until it ends. If they're more than the operating system will buffer, a closed sending side goes unnoticed, and the wait goes on.
-- An agent's connections are counted by its name, whatever their tokens or addresses. The office's have no limit but the server's, so it can crowd out itself and the agents.
+- Requests are answered in order, so those after a `WAIT` are held until it ends. They're dropped after `ERR keep_open`, which isn't given if the ship's turn has already come or the timeout is `0s`. If they're more than the operating system will buffer, a closed sending side goes unnoticed, and the wait goes on.
+- An agent's connections are counted by its name, whatever their tokens or addresses. The office's have no limit but the server's, so it can crowd out itself and the agents. No wait is ended to make room.
 - A silent connection is closed after a minute if it hasn't signed in, and otherwise after an hour, unless it's in a `WAIT`.
+
+### Memory
+- The ships' half includes what each ship in port may still need. So only a new ship or a stoppage is ever refused for lack of memory.
+- The agents may have one statement on its way for each 4 MB of memory, and one agent half of those. The office has as many of its own as one agent. It may also have one `QUEUE` on its way for each 128 MB, and always one.
 
 ### The disk
 - A change gets any other refusal that applies ahead of `clock_in_doubt`, and that ahead of a full disk's `try_later`.

@@ -1,25 +1,51 @@
 // What README.md shows and warns of.
-import server/scenarios
-import ../main { ask, ask_now, come_back_at, tender_with_charter, with_server }
+import server/scenarios { wait }
+import ../main {
+  ask, ask_now, come_back_at, expect_ending, heard, tender_with_charter, with_server,
+}
 
-test "the call in README.md is settled as it shows" with scenarios {
+test "the example in README.md runs as shown, however long it takes to type" with scenarios {
+  pause = each(0s, 1m)
   with_server(() => {
-    expect ask_now("ann", "NOTICE boreas/7 port 6h") == "OK expected"
-    expect ask_now("ann", "CHARTER boreas/7 24h 24000 12000") == "OK expected"
-    expect ask_now("ann", "ARRIVE boreas/7") == "OK waiting 1"
+    for (who, line, reply) in [
+      ("ann", "NOTICE aurora/12 port 6h", "OK expected"),
+      ("ann", "CHARTER aurora/12 24h 24000 12000", "OK expected"),
+      ("ann", "ARRIVE aurora/12", "OK waiting 1"),
+      ("ann", "WAIT aurora/12", ""),
+      ("office", "RELEASE north", "OK held aurora/12"),
+      ("ann", "MOOR aurora/12", "OK moored north"),
+      ("ann", "STOP aurora/12 rain", "OK moored north stopped rain"),
+      ("ann", "RESUME aurora/12", "OK moored north"),
+      ("ann", "DONE aurora/12", "OK moored north done"),
+      ("ann", "SAIL aurora/12", "OK sailed"),
+    ] {
+      wait(pause)
+      expect ask(who, line) == reply
+      if who == "office" { expect heard("ann") == "OK shifting north" }
+    }
+
+    expect_ending("aurora/12", ["laytime 0", "allowed 86400", "despatch 86400 12000.00"])
+  })
+}
+
+test "the longer call in README.md is settled as it shows" with scenarios {
+  with_server(() => {
+    expect ask_now("ann", "NOTICE aurora/12 port 6h") == "OK expected"
+    expect ask_now("ann", "CHARTER aurora/12 24h 24000 12000") == "OK expected"
+    expect ask_now("ann", "ARRIVE aurora/12") == "OK waiting 1"
     come_back_at("01T18:00")
-    expect ask_now("office", "RELEASE south") == "OK held boreas/7"
+    expect ask_now("office", "RELEASE north") == "OK held aurora/12"
     come_back_at("01T19:00")
-    expect ask_now("ann", "MOOR boreas/7") == "OK moored south"
+    expect ask_now("ann", "MOOR aurora/12") == "OK moored north"
     come_back_at("02T00:00")
-    expect ask_now("ann", "STOP boreas/7 rain") == "OK moored south stopped rain"
+    expect ask_now("ann", "STOP aurora/12 rain") == "OK moored north stopped rain"
     come_back_at("02T10:00")
-    expect ask_now("ann", "RESUME boreas/7") == "OK moored south"
+    expect ask_now("ann", "RESUME aurora/12") == "OK moored north"
     come_back_at("03T08:00")
-    expect ask_now("ann", "DONE boreas/7") == "OK moored south done"
+    expect ask_now("ann", "DONE aurora/12") == "OK moored north done"
     come_back_at("03T13:00")
-    expect ask_now("ann", "SAIL boreas/7") == "OK sailed"
-    expect ask_now("ann", "STATEMENT boreas/7") == """
+    expect ask_now("ann", "SAIL aurora/12") == "OK sailed"
+    expect ask_now("ann", "STATEMENT aurora/12") == """
       OK 11
       as_of 2027-03-03T13:00:00Z
       notice port 2027-03-01T09:00:00Z 2027-03-01T15:00:00Z
