@@ -51,6 +51,7 @@ pub fn Desk.promised_memory(self) -> Size { memory.promised(@state, @logs.charge
 // Answers requests until it's canceled.
 pub fn Desk.run(edit self) {
   claim never uses Harbour.apply except [Desk.commit]
+  claim never uses Desk.commit except [Desk.make_change]
 
   while not tasks.is_canceled() {
     received = tasks.limit_waits(1s, () => mailbox.receive(Inbox))
